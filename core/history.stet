@@ -1,0 +1,140 @@
+// The shape of some logs: how long each is, and which steps the messages link. It knows nothing of
+// what the states hold.
+//
+// Processes and states are numbered from 0. A *cut* picks one state of each process, and a
+// *snapshot* is a cut that includes the sending of every message whose receipt it includes.
+
+// The step that takes a process into a state. State 0 is where the process begins, so every cut
+// includes it.
+pub data Event { process: Int, state: Int }
+
+pub data Link { sent: Event, received: Event }
+
+pub type History {
+  // The last state of each process.
+  pub readonly end: List<Int>,
+  pub readonly links: List<Link>,
+  // For each process and state, the positions of the links that are received there.
+  arrivals: List<List<List<Int>>>,
+}
+  claim every last in @end { last >= 0 }
+  claim every link in @links { fits(link, @end) }
+  claim is_index(@arrivals, @end, @links, @links.size)
+
+pub fn History.new(take end: List<Int>, take links: List<Link>) -> History {
+  proved require every last in end { last >= 0 }
+  proved require every link in links { fits(link, end) }
+  claim result.end == old end and result.links == old links
+
+  var arrivals = end.map(last => List.filled(last + 1, List<Int>()))
+  for position, link in links {
+    invariant is_index(arrivals, end, links, position)
+
+    arrivals[link.received.process][link.received.state].push(position)
+  }
+
+  History { end, links, arrivals }
+}
+
+// The snapshot in which no process has taken a step.
+pub fn History.start(self) -> List<Int> {
+  claim result == zeros(@end.size) and @is_snapshot(result)
+
+  List.filled(@end.size, 0)
+}
+
+// Returns the positions of the links that a step receives.
+pub fn History.arrivals_at(self, process: Int, state: Int) -> [Int] {
+  proved require 0 <= process < @end.size and 0 <= state <= @end[process]
+  claim every position in result {
+    0 <= position < @links.size and @links[position].received == Event { process, state }
+  }
+
+  claim every position, link in @links {
+    if link.received == Event { process, state } { result.has(position) }
+  }
+
+  @arrivals[process][state]
+}
+
+// Returns the position of a link that the next step of a process receives, and that hasn't been
+// sent. It picks the one with the latest sending state, so that a step that receives a batch of
+// messages waits only once for each sender.
+pub fn History.awaited(self, cut: [Int], process: Int) -> Int? {
+  proved require @is_snapshot(cut) and 0 <= process < cut.size and cut[process] < @end[process]
+  claim (result is none) == @is_snapshot(stepped(cut, process))
+  claim if result is some(position) { 0 <= position < @links.size }
+
+  spec next = stepped(cut, process)
+  arrivals = @arrivals_at(process, cut[process] + 1)
+  var found: Int? = none, latest = 0
+  for done, position in arrivals {
+    invariant match found {
+      none => latest == 0 and every i in 0..done { includes(next, @links[arrivals[i]].sent) }
+      some(link) => arrivals.has(link) and not includes(next, @links[link].sent)
+    }
+
+    sent = @links[position].sent
+
+    // A step may receive what it sends itself.
+    reached = if sent.process == process { cut[process] + 1 } else { cut[sent.process] }
+    if sent.state > max(reached, latest) {
+      found = position
+      latest = sent.state
+    }
+  }
+
+  found
+}
+
+// The claims are written in terms of these definitions, which are never compiled.
+
+pub spec fn includes(cut: [Int], event: Event) -> Bool {
+  0 <= event.process < cut.size and 0 <= event.state <= cut[event.process]
+}
+
+// Both ends of the link are in the logs, and it doesn't make the first states inconsistent.
+pub spec fn fits(link: Link, end: [Int]) -> Bool {
+  includes(end, link.sent)
+    and includes(end, link.received)
+    and (link.received.state > 0 or link.sent.state == 0)
+}
+
+pub spec fn History.is_cut(self, cut: [Int]) -> Bool {
+  cut.size == @end.size and every process, state in cut { 0 <= state <= @end[process] }
+}
+
+pub spec fn History.is_snapshot(self, cut: [Int]) -> Bool {
+  @is_cut(cut) and every link in @links {
+    if includes(cut, link.received) { includes(cut, link.sent) }
+  }
+}
+
+pub spec fn zeros(count: Int) -> [Int] {
+  claim result.size == max(count, 0) and every state in result { state == 0 }
+
+  range_list(0, count).map(_ => 0)
+}
+
+// The cut after one more step of a process.
+pub spec fn stepped(cut: [Int], process: Int) -> [Int] {
+  if 0 <= process < cut.size { cut.with_item_at(process, cut[process] + 1) } else { cut }
+}
+
+// Whether arrivals lists exactly the first `count` links, each under the event that receives it.
+spec fn is_index(arrivals: [List<List<Int>>], end: [Int], links: [Link], count: Int) -> Bool {
+  arrivals.size == end.size
+    and 0 <= count <= links.size
+    and (every process, states in arrivals { states.size == end[process] + 1 })
+    and (every process, states in arrivals {
+      every state, positions in states {
+        every position in positions {
+          0 <= position < count and links[position].received == Event { process, state }
+        }
+      }
+    })
+    and every position in 0..count {
+      at = links[position].received
+      includes(end, at) and arrivals[at.process][at.state].has(position)
+    }
+}
