@@ -1,9 +1,4 @@
-fn link(sender: Int, sent: Int, receiver: Int, received: Int) -> Link {
-  Link {
-    sent: Event { process: sender, state: sent },
-    received: Event { process: receiver, state: received },
-  }
-}
+import ./links { link }
 
 test "a step waits until its message has been sent" {
   history = History.new([2, 1], [link(0, 2, 1, 1)])

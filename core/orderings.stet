@@ -1,0 +1,99 @@
+// Puts the steps of the logs in an order that sends each message before it's received. An ordering
+// is a list of processes, each of which takes its next step in turn.
+import ./history { Event, History, includes, stepped, zeros }
+
+// Each of these links is received before the next one is sent, and the last before the first.
+pub data Cycle { links: List<Int> }
+
+// Returns an ordering that reaches each milestone in turn, by taking only the steps that it depends
+// on, and then takes the steps that are left.
+pub fn ordering_through(history: History, milestones: [Event]) -> List<Int> fails Cycle {
+  proved require every milestone in milestones { includes(history.end, milestone) }
+  claim if succeeds { is_ordering(history, result) }
+
+  var steps = List<Int>(), cut = history.start()
+  for milestone in milestones {
+    invariant is_walk(history, steps) and cut == after(history, steps)
+
+    reach(history, milestone, edit steps, edit cut)
+  }
+
+  for process, state in history.end {
+    invariant is_walk(history, steps) and cut == after(history, steps)
+    invariant every done in 0..process { cut[done] == history.end[done] }
+
+    reach(history, Event { process, state }, edit steps, edit cut)
+  }
+
+  steps
+}
+
+// A goal that can't be reached until a link has been sent.
+data Blocked { goal: Event, link: Int }
+
+// Takes the steps that the target depends on, and then the target itself.
+fn reach(history: History, target: Event, edit steps: List<Int>, edit cut: List<Int>) fails Cycle {
+  proved require includes(history.end, target)
+  proved require is_walk(history, steps) and cut == after(history, steps)
+  claim is_walk(history, steps) and cut == after(history, steps)
+  claim every process, state in old cut { state <= cut[process] }
+  claim if succeeds { includes(cut, target) }
+
+  var goal = target, blocked = List<Blocked>()
+  loop {
+    invariant is_walk(history, steps) and cut == after(history, steps)
+    invariant every process, state in old cut { state <= cut[process] }
+    invariant includes(history.end, goal)
+    invariant every each in blocked { includes(history.end, each.goal) }
+    invariant target == if blocked.is_empty() { goal } else { blocked[0].goal }
+
+    if cut[goal.process] >= goal.state {
+      goal = (blocked.pop() else return).goal
+    } else if history.awaited(cut, goal.process) is some(link) {
+      blocked.push(Blocked { goal, link })
+      goal = history.links[link].sent
+
+      // With a goal for every process, the new one must be for a process that's already blocked.
+      if blocked.size == cut.size { fail cycle_from(blocked, goal.process) }
+    } else {
+      proof one_step_further(history, steps, goal.process)
+      steps.push(goal.process)
+      cut[goal.process] += 1
+    }
+  }
+}
+
+fn cycle_from(blocked: [Blocked], process: Int) -> Cycle {
+  first = blocked.find_last_where(each => each.goal.process == process)
+    else panic("a process that's blocked waits for the same link each time")
+
+  Cycle { links: blocked[first..].reversed().map(each => each.link) }
+}
+
+// The cut that some steps lead to.
+pub spec fn after(history: History, steps: [Int]) -> [Int] {
+  claim result.size == history.end.size
+
+  last = steps.last() else return zeros(history.end.size)
+  stepped(after(history, steps[..steps.size - 1]), last)
+}
+
+// Each step is by one of the processes, and leads to a snapshot.
+pub spec fn is_walk(history: History, steps: [Int]) -> Bool {
+  (every process in steps { 0 <= process < history.end.size })
+    and every taken in 0..=steps.size { history.is_snapshot(after(history, steps[..taken])) }
+}
+
+// An ordering that's consistent with the logs is a walk that takes every step.
+pub spec fn is_ordering(history: History, steps: [Int]) -> Bool {
+  is_walk(history, steps) and after(history, steps) == history.end
+}
+
+proof fn one_step_further(history: History, steps: [Int], process: Int) {
+  require is_walk(history, steps) and 0 <= process < history.end.size
+  require history.is_snapshot(stepped(after(history, steps), process))
+  claim is_walk(history, steps + [process])
+  claim after(history, steps + [process]) == stepped(after(history, steps), process)
+
+  prove every taken in 0..=steps.size { (steps + [process])[..taken] == steps[..taken] }
+}
