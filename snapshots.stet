@@ -2,3 +2,5 @@
 // have held, at some moment, without trusting their clocks.
 
 pub module
+
+part logs

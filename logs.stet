@@ -1,0 +1,142 @@
+// What the tester supplies: each process's states, and the messages that link them.
+part of snapshots
+
+import ./core/history { Event, History, Link, fits }
+import ./core/orderings { is_ordering, ordering_through }
+
+// The states are in the order that the process went through them, and are numbered from 0.
+pub data Process<State: Owned> { name: Text, states: List<State> }
+
+// `sent` is the sender's first state after it sent the message, and `received` is the receiver's
+// first state after it received it. Leave out a message that never arrived, since it orders
+// nothing.
+pub data Message { sender: Text, sent: Int, receiver: Text, received: Int }
+
+pub data UnknownProcess { name: Text }
+
+pub type InvalidLogs =
+  | duplicate_name(Text)
+  | no_states(Text)
+  | no_such_state(Message)
+  | received_before_start(Message)
+  // Each of these is received before the next one is sent, and the last before the first.
+  | cycle(List<Message>)
+
+// Logs that some real run could have written.
+pub type Logs<State: Owned> {
+  pub readonly processes: List<Process<State>>,
+  numbers: Map<Text, Int>,
+  history: History,
+  // One ordering that's consistent with the logs, which shows that they have no cycle.
+  ordering: List<Int>,
+}
+  claim @history.end.size == @processes.size
+  claim every number, process in @processes { @history.end[number] == process.states.size - 1 }
+  claim is_numbering(@numbers, @processes, @processes.size)
+  claim is_ordering(@history, @ordering)
+
+pub fn Logs.new(take processes: List<Process<State>>, messages: [Message]) -> Logs<State>
+    fails InvalidLogs | UnknownProcess {
+  claim if succeeds { identical(result.processes, old processes) }
+  claim if succeeds { result.history.links.size == messages.size }
+  claim if succeeds {
+    every position, message in messages {
+      stands_for(result.history.links[position], message, result.processes)
+    }
+  }
+
+  var numbers = Map<Text, Int>(), end = List<Int>()
+  for number, process in processes {
+    invariant is_numbering(numbers, processes, number) and end.size == number
+    invariant every done, last in end { last == processes[done].states.size - 1 and last >= 0 }
+
+    if numbers.has(process.name) { fail InvalidLogs.duplicate_name(process.name) }
+    if process.states.is_empty() { fail InvalidLogs.no_states(process.name) }
+    numbers[process.name] = number
+    end.push(process.states.size - 1)
+  }
+
+  var links = List<Link>()
+  for position, message in messages {
+    invariant links.size == position
+    invariant every done, link in links {
+      fits(link, end) and stands_for(link, messages[done], processes)
+    }
+
+    links.push(link_for(message, numbers, end))
+  }
+
+  history = History.new(end, links)
+  ordering = ordering_through(history, []) catch cycle {
+    fail InvalidLogs.cycle(cycle.links.map(position => messages[position]))
+  }
+
+  Logs { processes, numbers, history, ordering }
+}
+
+fn link_for(message: Message, numbers: Map<Text, Int>, end: [Int]) -> Link {
+  sent = Event { process: number_of(message.sender, numbers), state: message.sent }
+  received = Event { process: number_of(message.receiver, numbers), state: message.received }
+  if not (0 <= sent.state <= end[sent.process] and 0 <= received.state <= end[received.process]) {
+    fail InvalidLogs.no_such_state(message)
+  }
+
+  // Every ordering begins with the first states, so they have to be a snapshot.
+  if received.state == 0 and sent.state > 0 { fail InvalidLogs.received_before_start(message) }
+  Link { sent, received }
+}
+
+fn number_of(name: Str, numbers: Map<Text, Int>) -> Int {
+  numbers.get(name) else fail UnknownProcess { name }
+}
+
+// The processes' names, in the order that they were given.
+pub fn Logs.names(self) -> List<Text> { @processes.map(process => process.name) }
+
+Message is Shown {
+  fn text(self) -> Text { "{@sender}[{@sent}] -> {@receiver}[{@received}]" }
+}
+
+UnknownProcess is Shown {
+  fn text(self) -> Text { "no process is named {@name}" }
+}
+
+InvalidLogs is Shown {
+  fn text(self) -> Text {
+    match self {
+      :duplicate_name(name) => "two processes are named {name}"
+      :no_states(name) => "the process {name} has no states"
+      :no_such_state(message) => "the message {message} names a state that isn't in the logs"
+      :received_before_start(message) => {
+        "the message {message} arrives before its receiver's log begins, but is sent after its "
+          + "sender's begins"
+      }
+      :cycle(messages) => {
+        "these messages would have to arrive before they were sent: "
+          + messages.map(message => "{message}").join(", ")
+      }
+    }
+  }
+}
+
+// Whether the map gives the position of each of the first `count` processes, and nothing else.
+spec fn is_numbering<State: Owned>(
+  numbers: Map<Text, Int>,
+  processes: [Process<State>],
+  count: Int,
+) -> Bool {
+  0 <= count <= processes.size
+    and (every name, number in numbers { 0 <= number < count and processes[number].name == name })
+    and every number in 0..count { numbers.get(processes[number].name) == number }
+}
+
+spec fn stands_for<State: Owned>(
+  link: Link,
+  message: Message,
+  processes: [Process<State>],
+) -> Bool {
+  processes.get(link.sent.process)?.name == message.sender
+    and link.sent.state == message.sent
+    and processes.get(link.received.process)?.name == message.receiver
+    and link.received.state == message.received
+}

@@ -1,0 +1,15 @@
+import snapshots { Logs, Message, Process }
+
+pub fn message(sender: Str, sent: Int, receiver: Str, received: Int) -> Message {
+  Message { sender, sent, receiver, received }
+}
+
+// Each log is a word, with a letter for each state. The processes are named a, b, c and so on.
+pub fn logs_of(words: [Str], messages: [Message] = []) -> Logs<Char> {
+  processes = List.filled_by(words.size, number => Process {
+    name: "{Char(u8('a' + number))}",
+    states: words[number].char_list(),
+  })
+
+  Logs.new(processes, messages)
+}

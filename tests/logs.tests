@@ -1,0 +1,49 @@
+import snapshots { InvalidLogs, Logs, Message, Process, UnknownProcess }
+import ./builders { logs_of, message }
+
+fn refusal(words: [Str], messages: [Message]) -> Text {
+  _ = logs_of(words, messages) catch e { return "{e}" }
+  "accepted"
+}
+
+test "logs keep their processes in order" {
+  expect logs_of(["..", ".", "..."], [message("c", 2, "a", 1)]).names() == ["a", "b", "c"]
+  expect logs_of([]).names().is_empty()
+}
+
+test "a name can't be used twice" {
+  twin = Process { name: "a", states: [1] }
+  expect Logs.new([twin, twin], []) fails InvalidLogs.duplicate_name("a")
+}
+
+test "a process needs a first state" {
+  expect refusal([".", ""], []) == "the process b has no states"
+}
+
+test "a message has to name processes that are in the logs" {
+  stray = each(message("z", 1, "a", 1), message("a", 1, "z", 1))
+  expect logs_of([".."], [stray]) fails UnknownProcess { name: "z" }
+}
+
+test "a message has to name states that are in the logs" {
+  state = each(-1, 2, Int.min_value(), Int.max_value())
+  stray = each(message("a", state, "b", 1), message("a", 1, "b", state))
+  expect refusal(["..", ".."], [stray])
+    == "the message {stray} names a state that isn't in the logs"
+}
+
+test "a first state can only have received what was sent before the logs began" {
+  expect refusal(["..", ".."], [message("a", 0, "b", 0), message("a", 0, "b", 1)]) == "accepted"
+  expect logs_of(["..", ".."], [message("a", 1, "b", 0)]) fails InvalidLogs.received_before_start(_)
+}
+
+test "a cycle is refused, with the messages that make it" {
+  messages = [message("a", 2, "b", 1), message("a", 1, "c", 1), message("b", 2, "a", 1)]
+  expect refusal(["...", "...", ".."], messages)
+    == "these messages would have to arrive before they were sent: b[2] -> a[1], a[2] -> b[1]"
+}
+
+test "two steps can't each receive what the other sends" {
+  exchange = [message("a", 1, "b", 1), message("b", 1, "a", 1)]
+  expect logs_of(["..", ".."], exchange) fails InvalidLogs.cycle(_)
+}
