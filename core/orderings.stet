@@ -89,7 +89,7 @@ pub spec fn is_ordering(history: History, steps: [Int]) -> Bool {
   is_walk(history, steps) and after(history, steps) == history.end
 }
 
-proof fn one_step_further(history: History, steps: [Int], process: Int) {
+pub proof fn one_step_further(history: History, steps: [Int], process: Int) {
   require is_walk(history, steps) and 0 <= process < history.end.size
   require history.is_snapshot(stepped(after(history, steps), process))
   claim is_walk(history, steps + [process])

@@ -1,0 +1,18 @@
+// Limits the work on one question. A unit is about one look at a state, a message or a part of a
+// condition, so the budget also limits the memory that the work can fill.
+
+pub type Budget { pub readonly left: Size }
+
+// Its field is private, so only Budget.spend can fail with it.
+pub type Exhausted { wanted: Int }
+
+pub fn Budget.new(units: Size) -> Budget { Budget { left: units } }
+
+pub fn Budget.spend(edit self, units: Int) fails Exhausted {
+  require units >= 0
+  claim fails == (units > old @left)
+  claim @left == if succeeds { old @left - units } else { old @left }
+
+  if units > @left { fail Exhausted { wanted: units } }
+  @left -= units
+}

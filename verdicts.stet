@@ -1,0 +1,33 @@
+// The answer to a question about some logs.
+part of snapshots
+
+import ./core/findings { Findings }
+
+// The number of one state of each process, in the order that the processes were given.
+pub type Snapshot = List<Int>
+
+// The process that takes each step, by its position. It leads from the first states to the last.
+pub type Ordering = List<Int>
+
+pub type Verdict =
+  // The condition holds in no snapshot, so this ordering avoids it, like every other.
+  | impossible(Ordering)
+  // It holds in this snapshot, and this ordering avoids it.
+  | possible(Snapshot, Ordering)
+  // Every ordering passes through it. This is one of the snapshots in which it holds.
+  | unavoidable(Snapshot)
+  // The budget ended first. A snapshot rules out `impossible`, and an ordering `unavoidable`.
+  | undecided(Snapshot?, Ordering?)
+
+// Enough for a fraction of a second.
+pub const default_budget = 20_000_000
+
+// `is_settled` says that a method ran to its end, so that whatever it didn't find isn't there.
+fn Logs.verdict(self, take found: Findings, is_settled: Bool) -> Verdict {
+  match (take found.witness, take found.avoiding) {
+    (some(witness), some(avoiding)) => :possible(witness, avoiding)
+    (witness, avoiding) if not is_settled => :undecided(witness, avoiding)
+    (some(witness), none) => :unavoidable(witness)
+    (none, _) => :impossible(@ordering)
+  }
+}
