@@ -1,0 +1,38 @@
+import random
+import snapshots { Logs }
+import ./model { kind_of, random_run }
+
+test "logs are refused exactly when no ordering is consistent with them" {
+  var rng = random.new(1), refused = 0
+  for _ in 0..2000 {
+    run = random_run(edit rng)
+    _ = Logs.new(run.processes, run.messages) catch _ {
+      expect run.orderings().is_empty()
+      refused += 1
+      continue
+    }
+
+    expect not run.orderings().is_empty()
+  }
+
+  expect 200 < refused < 1800
+}
+
+test "a search agrees with the model, whatever its budget" {
+  var rng = random.new(2), kinds = Map<Text, Int>()
+  for _ in 0..4000 {
+    run = random_run(edit rng)
+    logs = Logs.new(run.processes, run.messages) catch _ { continue }
+    watched = List.filled_by(rng.below(5), _ => rng.below(run.processes.size))
+    names = watched.map(number => run.processes[number].name)
+    total = rng.below(watched.size * 2 + 1)
+    for budget in [rng.below(100), 100_000] {
+      verdict = logs.search(names, states => states.sum(state => state) == total, budget)
+      run.expect_true(verdict, states => watched.sum(number => states[number]) == total)
+      expect budget < 100 or verdict is not :undecided(_, _)
+      kinds.increment(kind_of(verdict))
+    }
+  }
+
+  expect kinds.size == 4 and kinds.all((_, count) => count > 50)
+}

@@ -1,0 +1,100 @@
+// A slow, plain reading of the spec, which calls nothing of the package's. It lists every way to
+// interleave the steps, and keeps those that never receive a message before it's sent.
+import random
+import snapshots { Message, Process, Verdict }
+
+pub data Run { processes: List<Process<Int>>, messages: List<Message> }
+
+// Makes logs of a few steps, whose states are from 0 to 2. Its messages may form a cycle.
+pub fn random_run(edit rng: random.Rng, max_steps: Int = 8) -> Run {
+  var processes = List.filled_by(1 + rng.below(4), number => Process {
+    name: "p{number}",
+    states: [rng.below(3)],
+  })
+
+  for _ in 0..rng.below(max_steps + 1) {
+    number = rng.below(processes.size)
+    processes[number].states.push(rng.below(3))
+  }
+
+  var messages = List<Message>()
+  for _ in 0..rng.below(6) {
+    sender = processes[rng.below(processes.size)]
+    receiver = processes[rng.below(processes.size)]
+    sent = rng.below(sender.states.size)
+    received = rng.below(receiver.states.size)
+    messages.push(Message { sender: sender.name, sent, receiver: receiver.name, received })
+  }
+
+  Run { processes, messages }
+}
+
+fn Run.state_of(self, name: Str, cut: [Int]) -> Int {
+  cut[@processes.find_where(process => process.name == name) else panic("no such process")]
+}
+
+pub fn Run.is_consistent(self, cut: [Int]) -> Bool {
+  cut.size == @processes.size
+    and every number in 0..cut.size { 0 <= cut[number] < @processes[number].states.size }
+    and not @messages.any(message => {
+      is_received = @state_of(message.receiver, cut) >= message.received
+      is_sent = @state_of(message.sender, cut) >= message.sent
+      is_received and not is_sent
+    })
+}
+
+// Each is the list of the cuts that an ordering passes through.
+pub fn Run.orderings(self) -> List<List<List<Int>>> {
+  var paths: List<List<List<Int>>> = [[List.filled(@processes.size, 0)]]
+  paths.retain(path => @is_consistent(path[0]))
+  for taken in 0..@processes.sum(process => process.states.size - 1) {
+    var longer = List<List<List<Int>>>()
+    for path in paths {
+      for number in 0..@processes.size {
+        var cut = copy path[taken]
+        cut[number] += 1
+        if @is_consistent(cut) { longer.push(path + [cut]) }
+      }
+    }
+
+    paths = longer
+  }
+
+  paths
+}
+
+fn Run.path_of(self, steps: [Int]) -> List<List<Int>> {
+  List.filled_by(steps.size + 1, taken => {
+    List.filled_by(@processes.size, number => steps[..taken].count(step => step == number))
+  })
+}
+
+// Expects that everything that the verdict says is true. `holds` gets a state of each process.
+pub fn Run.expect_true(self, verdict: Verdict, holds: fn([Int]) -> Bool) {
+  var meeting = List<List<Int>>(), avoiding = List<List<List<Int>>>()
+  for path in @orderings() {
+    met = path.filter(cut => holds(List.filled_by(cut.size, at => @processes[at].states[cut[at]])))
+    if met.is_empty() { avoiding.push(path) }
+    meeting.append(met)
+  }
+
+  match verdict {
+    :impossible(steps) => expect meeting.is_empty() and avoiding.has(@path_of(steps))
+    :possible(cut, steps) => expect meeting.has(cut) and avoiding.has(@path_of(steps))
+    :unavoidable(cut) => expect meeting.has(cut) and avoiding.is_empty()
+    :undecided(witness, ordering) => {
+      expect witness is none or ordering is none
+      if witness is some(cut) { expect meeting.has(cut) }
+      if ordering is some(steps) { expect avoiding.has(@path_of(steps)) }
+    }
+  }
+}
+
+pub fn kind_of(verdict: Verdict) -> Text {
+  match verdict {
+    :impossible(_) => "impossible"
+    :possible(_, _) => "possible"
+    :unavoidable(_) => "unavoidable"
+    :undecided(_, _) => "undecided"
+  }
+}
