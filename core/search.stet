@@ -4,27 +4,26 @@
 // A step is *quiet* if it can't change whether the condition holds. Taking such a step early never
 // closes off a route, so the search takes each as soon as it can, and only branches on the others.
 import ./budget { Budget, Exhausted }
-import ./findings { Findings, are_true, avoids, is_impossible, is_unavoidable }
-import ./history { History, stepped }
-import ./orderings { after, is_ordering, is_walk, one_step_further }
+import ./findings { Findings }
+import ./formula { Formula }
+import ./history { History }
 
 // A snapshot on the current route, which its first `depth` steps lead to. The processes before
 // `tried` have had their turn to step from it.
 data Fork { cut: List<Int>, depth: Int, tried: Int = 0 }
 
 // Searches until it has both a witness and an avoiding ordering, or has seen all that it can reach.
-// `quiet` has an entry for each event, and `cost` is the budget for one call of `holds`.
-pub fn explore(
+pub fn explore<State>(
   history: History,
-  quiet: [List<Bool>],
-  holds: pure fn([Int]) -> Bool,
-  cost: Int,
+  formula: Formula<State>,
   edit found: Findings,
   edit budget: Budget,
 ) fails Exhausted {
+  quiet = formula.quiet_steps(history)
+  cost = formula.cost()
   var steps = List<Int>(), start = history.start()
   budget.spend(cost)
-  if holds(start) {
+  if formula.is_met(start) {
     found.witness = start
     return
   }
@@ -46,7 +45,7 @@ pub fn explore(
     budget.spend(fork.cut.size + cost)
     var next = copy fork.cut
     next[process] += 1
-    if holds(next) {
+    if formula.is_met(next) {
       if found.witness is none { found.witness = next }
       continue
     }

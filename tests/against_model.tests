@@ -18,17 +18,15 @@ test "logs are refused exactly when no ordering is consistent with them" {
   expect 200 < refused < 1800
 }
 
-test "a search agrees with the model, whatever its budget" {
+test "any condition agrees with the model, whatever its budget" {
   var rng = random.new(2), kinds = Map<Text, Int>()
-  for _ in 0..4000 {
+  for _ in 0..10_000 {
     run = random_run(edit rng)
     logs = Logs.new(run.processes, run.messages) catch _ { continue }
-    watched = List.filled_by(rng.below(5), _ => rng.below(run.processes.size))
-    names = watched.map(number => run.processes[number].name)
-    total = rng.below(watched.size * 2 + 1)
+    condition = run.random_condition(edit rng, 2, has_joints: true)
     for budget in [rng.below(100), 100_000] {
-      verdict = logs.search(names, states => states.sum(state => state) == total, budget)
-      run.expect_true(verdict, states => watched.sum(number => states[number]) == total)
+      verdict = logs.check(condition, budget)
+      run.expect_true(verdict, condition)
       expect budget < 100 or verdict is not :undecided(_, _)
       kinds.increment(kind_of(verdict))
     }

@@ -13,3 +13,11 @@ pub fn logs_of(words: [Str], messages: [Message] = []) -> Logs<Char> {
 
   Logs.new(processes, messages)
 }
+
+pub fn is_leader(state: Char) -> Bool { state == 'L' }
+
+pub fn spell(states: [read Char], word: Str) -> Bool {
+  states.map(state => "{state}").join("") == word
+}
+
+pub fn add_up_to(states: [read Int], total: Int) -> Bool { states.sum(state => state) == total }

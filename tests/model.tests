@@ -1,7 +1,8 @@
 // A slow, plain reading of the spec, which calls nothing of the package's. It lists every way to
 // interleave the steps, and keeps those that never receive a message before it's sent.
 import random
-import snapshots { Message, Process, Verdict }
+import snapshots { Condition, Message, Process, Verdict }
+import ./builders { add_up_to }
 
 pub data Run { processes: List<Process<Int>>, messages: List<Message> }
 
@@ -27,6 +28,49 @@ pub fn random_run(edit rng: random.Rng, max_steps: Int = 8) -> Run {
   }
 
   Run { processes, messages }
+}
+
+fn is_among(state: Int, mask: Int) -> Bool { (mask >> state) & 1 == 1 }
+
+pub fn Run.random_part(self, edit rng: random.Rng) -> Condition<Int> {
+  :local(@processes[rng.below(@processes.size)].name, is_among(_, rng.below(8)))
+}
+
+pub fn Run.random_condition(
+  self,
+  edit rng: random.Rng,
+  depth: Int,
+  has_joints: Bool,
+) -> Condition<Int> {
+  if depth == 0 or rng.below(4) == 0 {
+    if not has_joints or rng.below(2) == 0 { return @random_part(edit rng) }
+    names = List.filled_by(rng.below(4), _ => @processes[rng.below(@processes.size)].name)
+    return :joint(names, add_up_to(_, rng.below(names.size * 2 + 1)))
+  }
+
+  inner = List.filled_by(rng.below(5), _ => @random_condition(edit rng, depth - 1, has_joints))
+  match rng.below(4) {
+    0 => :all_of(inner)
+    1 => :any_of(inner)
+    2 => :none_of(inner)
+    else => :at_least(rng.below(inner.size + 2), inner)
+  }
+}
+
+fn Run.holds(self, condition: Condition<Int>, cut: [Int]) -> Bool {
+  match condition {
+    :local(name, test) => test(@value_of(name, cut))
+    :joint(names, test) => test(names.map(name => @value_of(name, cut)))
+    :all_of(inner) => inner.all(each => @holds(each, cut))
+    :any_of(inner) => inner.any(each => @holds(each, cut))
+    :none_of(inner) => not inner.any(each => @holds(each, cut))
+    :at_least(needed, inner) => inner.count(each => @holds(each, cut)) >= needed
+  }
+}
+
+fn Run.value_of(self, name: Str, cut: [Int]) -> read Int {
+  process = @processes.first_where(each => each.name == name) else panic("no such process")
+  process.states[@state_of(name, cut)]
 }
 
 fn Run.state_of(self, name: Str, cut: [Int]) -> Int {
@@ -69,11 +113,11 @@ fn Run.path_of(self, steps: [Int]) -> List<List<Int>> {
   })
 }
 
-// Expects that everything that the verdict says is true. `holds` gets a state of each process.
-pub fn Run.expect_true(self, verdict: Verdict, holds: fn([Int]) -> Bool) {
+// Expects that everything that the verdict says is true.
+pub fn Run.expect_true(self, verdict: Verdict, condition: Condition<Int>) {
   var meeting = List<List<Int>>(), avoiding = List<List<List<Int>>>()
   for path in @orderings() {
-    met = path.filter(cut => holds(List.filled_by(cut.size, at => @processes[at].states[cut[at]])))
+    met = path.filter(cut => @holds(condition, cut))
     if met.is_empty() { avoiding.push(path) }
     meeting.append(met)
   }

@@ -1,0 +1,36 @@
+import snapshots { Condition, UnknownProcess, on_each }
+import ./builders { is_leader, logs_of, message }
+import ./model { kind_of }
+
+fn kind(words: [Str], condition: Condition<Char>) -> Text {
+  kind_of(logs_of(words).check(condition))
+}
+
+test "two of three nodes may have led at once" {
+  logs = logs_of(["L.", ".L.", ".L."], [message("a", 1, "b", 1), message("a", 1, "c", 1)])
+  leaders = on_each(logs.names(), is_leader)
+  expect logs.check(:at_least(2, leaders)) is :possible(witness, _) and witness == [1, 1, 1]
+  expect logs.check(:all_of(leaders)) is :impossible(_)
+  expect logs.check(:any_of(leaders)) is :unavoidable(_)
+}
+
+test "a gap between leaders can be avoided unless the old one steps down first" {
+  nobody_leads: Condition<Char> = :none_of(on_each(["a", "b"], is_leader))
+  expect logs_of(["L.", ".L"]).check(nobody_leads) == :possible([1, 0], [1, 0])
+  expect logs_of(["L.", ".L"], [message("a", 1, "b", 1)]).check(nobody_leads)
+    == :unavoidable([1, 0])
+}
+
+test "an empty list has all of its conditions, and none of them" {
+  words = each(["..", ".."].list(), [])
+  expect kind(words, :all_of([])) == "unavoidable" and kind(words, :none_of([])) == "unavoidable"
+  expect kind(words, :at_least(0, [])) == "unavoidable"
+  expect kind(words, :any_of([])) == "impossible" and kind(words, :at_least(1, [])) == "impossible"
+}
+
+test "a misspelled name is refused, even where it couldn't matter" {
+  expect logs_of(["L"])
+    .check(:any_of(on_each(["a", "z"], is_leader)), budget: each(0, 1000)) fails UnknownProcess {
+      name: "z",
+    }
+}
