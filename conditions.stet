@@ -23,6 +23,9 @@ pub fn on_each<State>(names: [Text], take test: fn(State) -> Bool) -> List<Condi
 // Returns a formula that holds where the condition's truth is `wanted`.
 fn Logs.formula_for(self, condition: Condition<State>, wanted: Bool) -> Formula<State>
     fails UnknownProcess {
+  claim succeeds == @has_names(condition)
+  claim if succeeds { @means(result, condition, wanted) }
+
   match condition {
     :local(name, test) => {
       process = number_of(name, @numbers)
@@ -52,8 +55,71 @@ fn Logs.threshold(
   conditions: [Condition<State>],
   wanted: Bool,
 ) -> Formula<State> fails UnknownProcess {
-  formulas = conditions.map(condition => @formula_for(condition, wanted))
+  claim succeeds == every each in conditions { @has_names(each) }
+  claim if succeeds { result.fits(@history.end) }
+  claim if succeeds {
+    every cut: List<Int> {
+      if @history.is_cut(cut) {
+        result.holds(cut) == ((conditions.count(each => @holds(each, cut)) >= needed) == wanted)
+      }
+    }
+  }
+
+  var formulas = List<Formula<State>>()
+  for done, condition in conditions {
+    invariant formulas.size == done
+    invariant every i in 0..done {
+      @has_names(conditions[i]) and @means(formulas[i], conditions[i], wanted)
+    }
+
+    formulas.push(@formula_for(condition, wanted))
+  }
+
+  prove every cut: List<Int> {
+    if @history.is_cut(cut) {
+      met = conditions.count(each => @holds(each, cut))
+      formulas.count(each => each.holds(cut)) == if wanted { met } else { conditions.size - met }
+    }
+  } by {
+    counts_agree(self, formulas, conditions, wanted, cut)
+  }
 
   // Fewer than k of n hold when at least n - k + 1 don't.
   :at_least(if wanted { needed } else { conditions.size - needed + 1 }, formulas)
+}
+
+// What a condition means. The claims are written in terms of this, and it's never compiled.
+pub spec fn Logs.holds(self, condition: Condition<State>, cut: [Int]) -> Bool {
+  match condition {
+    :local(name, test) => @has_state(name, cut) and test(@state_in(name, cut))
+    :joint(names, test) => (every name in names { @has_state(name, cut) })
+      and test(names.map(name => @state_in(name, cut)))
+    :all_of(conditions) => conditions.count(each => @holds(each, cut)) == conditions.size
+    :any_of(conditions) => conditions.count(each => @holds(each, cut)) > 0
+    :none_of(conditions) => conditions.count(each => @holds(each, cut)) == 0
+    :at_least(needed, conditions) => conditions.count(each => @holds(each, cut)) >= needed
+  }
+}
+
+spec fn Logs.has_state(self, name: Str, cut: [Int]) -> Bool {
+  @numbers.get(name) is some(number)
+    and 0 <= number < min(cut.size, @processes.size)
+    and 0 <= cut[number] < @processes[number].states.size
+}
+
+spec fn Logs.state_in(self, name: Str, cut: [Int]) -> read State {
+  require @has_state(name, cut)
+
+  @processes[@numbers[name]].states[cut[@numbers[name]]]
+}
+
+// Whether the logs have every process that the condition names.
+pub spec fn Logs.has_names(self, condition: Condition<State>) -> Bool {
+  match condition {
+    :local(name, _) => @numbers.has(name)
+    :joint(names, _) => every name in names { @numbers.has(name) }
+    :all_of(conditions) | :any_of(conditions) | :none_of(conditions) | :at_least(_, conditions) => {
+      every each in conditions { @has_names(each) }
+    }
+  }
 }

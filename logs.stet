@@ -2,7 +2,7 @@
 part of snapshots
 
 import ./core/history { Event, History, Link, fits }
-import ./core/orderings { is_ordering, ordering_through }
+import ./core/orderings { after, is_ordering, ordering_through }
 
 // The states are in the order that the process went through them, and are numbered from 0.
 pub data Process<State: Owned> { name: Text, states: List<State> }

@@ -3,7 +3,7 @@
 
 pub module
 
-part logs, conditions, verdicts
+part logs, conditions, verdicts, proofs/conditions
 
 import ./core/budget { Budget }
 import ./core/search { explore }
@@ -12,11 +12,40 @@ import ./core/search { explore }
 // the logs.
 pub fn Logs.check(self, condition: Condition<State>, budget: Size = default_budget) -> Verdict
     fails UnknownProcess {
+  claim succeeds == @has_names(condition)
+
+  // A snapshot that's shown has the sending of every receipt, and meets the condition.
+  claim if succeeds and result.witness() is some(cut) {
+    @history.is_snapshot(cut) and @holds(condition, cut)
+  }
+
+  // An ordering that's shown is consistent with the logs, and never meets the condition.
+  claim if succeeds and result.avoiding() is some(steps) {
+    is_ordering(@history, steps) and not @passes_through(steps, condition)
+  }
+
+  claim if succeeds and result is :unavoidable(_) {
+    every steps: List<Int> {
+      if is_ordering(@history, steps) { @passes_through(steps, condition) }
+    }
+  }
+
+  claim if succeeds and result is :impossible(_) {
+    every cut: List<Int> {
+      if @history.is_snapshot(cut) { not @holds(condition, cut) }
+    }
+  }
+
   formula = @formula_for(condition, wanted: true)
+  proof same_orderings_avoid(self, formula, condition)
   var found = Findings {}, left = Budget.new(budget)
   explore(@history, formula, edit found, edit left) catch _ {
     return @verdict(found, is_settled: false)
   }
 
   @verdict(found, is_settled: true)
+}
+
+pub spec fn Logs.passes_through(self, steps: [Int], condition: Condition<State>) -> Bool {
+  any taken in 0..=steps.size { @holds(condition, after(@history, steps[..taken])) }
 }

@@ -1,7 +1,7 @@
 // The answer to a question about some logs.
 part of snapshots
 
-import ./core/findings { Findings }
+import ./core/findings { Findings, avoids, is_impossible }
 
 // The number of one state of each process, in the order that the processes were given.
 pub type Snapshot = List<Int>
@@ -18,6 +18,24 @@ pub type Verdict =
   | unavoidable(Snapshot)
   // The budget ended first. A snapshot rules out `impossible`, and an ordering `unavoidable`.
   | undecided(Snapshot?, Ordering?)
+
+// A snapshot in which the condition holds, if one was found.
+pub fn Verdict.witness(self) -> Snapshot? {
+  match self {
+    :impossible(_) => none
+    :possible(cut, _) | :unavoidable(cut) => cut
+    :undecided(cut, _) => cut
+  }
+}
+
+// An ordering that never passes through the condition, if one was found.
+pub fn Verdict.avoiding(self) -> Ordering? {
+  match self {
+    :impossible(steps) | :possible(_, steps) => steps
+    :unavoidable(_) => none
+    :undecided(_, steps) => steps
+  }
+}
 
 // Enough for a fraction of a second.
 pub const default_budget = 20_000_000

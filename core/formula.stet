@@ -1,5 +1,7 @@
 // A condition that has been applied to some logs. Names have become numbers, each local test has
 // been run on each state, and negations have been moved to the leaves.
+part proofs/formula
+
 import ./history { History }
 
 // A condition on one process, with an entry for each of its states.
@@ -17,6 +19,8 @@ pub data Joint<State> {
 pub type Formula<State> = local(Part) | joint(Joint<State>) | at_least(Int, List<Formula<State>>)
 
 pub fn Formula.is_met(self, cut: [Int]) -> Bool {
+  claim result == @holds(cut)
+
   match self {
     :local(part) => part.holds[cut[part.process]]
     :joint(joint) => {
@@ -29,6 +33,8 @@ pub fn Formula.is_met(self, cut: [Int]) -> Bool {
 
 // The budget for one call of is_met.
 pub fn Formula.cost(self) -> Int {
+  claim result >= 1
+
   match self {
     :local(_) => 1
     :joint(joint) => 1 + joint.watched.size
@@ -39,17 +45,104 @@ pub fn Formula.cost(self) -> Int {
 // Says for each process and state whether the step into it is quiet, which means that it can't
 // change whether the formula holds.
 pub fn Formula.quiet_steps(self, history: History) -> List<List<Bool>> {
+  proved require @fits(history.end)
+  claim covers_events(result, history.end) and @ignores(result)
+
   var quiet = history.end.map(last => List.filled(last + 1, true))
   @mark_changes(edit quiet)
   quiet
 }
 
 fn Formula.mark_changes(self, edit quiet: List<List<Bool>>) {
+  proved require @fits(quiet.map(steps => steps.size - 1))
+  claim is_stricter(quiet, old quiet) and @ignores(quiet)
+
+  spec end = quiet.map(steps => steps.size - 1)
   match self {
     :local(part) => for state in 1..part.holds.size {
+      invariant is_stricter(quiet, old quiet)
+      invariant every done in 1..state {
+        if is_quiet(quiet, part.process, done) { part.holds[done] == part.holds[done - 1] }
+      }
+
       if part.holds[state] != part.holds[state - 1] { quiet[part.process][state] = false }
     }
-    :joint(joint) => for each in joint.watched { quiet[each.process].fill(false) }
-    :at_least(_, formulas) => for formula in formulas { formula.mark_changes(edit quiet) }
+    :joint(joint) => for done, each in joint.watched {
+      invariant is_stricter(quiet, old quiet)
+      invariant every i in 0..done { is_never_quiet(quiet, joint.watched[i].process) }
+
+      quiet[each.process].fill(false)
+    }
+    :at_least(_, formulas) => for done, formula in formulas {
+      invariant is_stricter(quiet, old quiet) and quiet.map(steps => steps.size - 1) == end
+      invariant every i in 0..done { formulas[i].ignores(quiet) }
+
+      spec before = quiet
+      formula.mark_changes(edit quiet)
+      prove every i in 0..done { formulas[i].ignores(quiet) } by {
+        still_ignores(formulas[i], before, quiet)
+      }
+    }
+  }
+}
+
+// The claims are written in terms of these definitions, which are never compiled.
+
+pub spec fn Part.is_true(self, cut: [Int]) -> Bool {
+  0 <= @process < cut.size and 0 <= cut[@process] < @holds.size and @holds[cut[@process]]
+}
+
+pub spec fn Watched.has_state(self, cut: [Int]) -> Bool {
+  0 <= @process < cut.size and 0 <= cut[@process] < @states.size
+}
+
+pub spec fn Formula.holds(self, cut: [Int]) -> Bool {
+  match self {
+    :local(part) => part.is_true(cut)
+    :joint(joint) => (every each in joint.watched { each.has_state(cut) })
+      and joint.test(joint.watched.map(each => each.states[cut[each.process]])) == joint.wanted
+    :at_least(needed, formulas) => formulas.count(formula => formula.holds(cut)) >= needed
+  }
+}
+
+pub spec fn Part.fits(self, end: [Int]) -> Bool {
+  0 <= @process < end.size and @holds.size == end[@process] + 1
+}
+
+// Whether the formula was made for logs that end in these states.
+pub spec fn Formula.fits(self, end: [Int]) -> Bool {
+  match self {
+    :local(part) => part.fits(end)
+    :joint(joint) => every each in joint.watched {
+      0 <= each.process < end.size and each.states.size == end[each.process] + 1
+    }
+    :at_least(_, formulas) => every formula in formulas { formula.fits(end) }
+  }
+}
+
+pub spec fn covers_events(quiet: [List<Bool>], end: [Int]) -> Bool {
+  quiet.size == end.size and every process, steps in quiet { steps.size == end[process] + 1 }
+}
+
+pub spec fn is_quiet(quiet: [List<Bool>], process: Int, state: Int) -> Bool {
+  0 <= process < quiet.size and 1 <= state < quiet[process].size and quiet[process][state]
+}
+
+// Whether `later` is `cut` with some more steps, all of them quiet.
+pub spec fn is_ahead(quiet: [List<Bool>], later: [Int], cut: [Int]) -> Bool {
+  later.size == cut.size and every process in 0..cut.size {
+    cut[process] <= later[process]
+      and every state in cut[process] + 1..=later[process] { is_quiet(quiet, process, state) }
+  }
+}
+
+// Whether no quiet step changes what a leaf of the formula sees.
+pub spec fn Formula.ignores(self, quiet: [List<Bool>]) -> Bool {
+  match self {
+    :local(part) => every state in 1..part.holds.size {
+      if is_quiet(quiet, part.process, state) { part.holds[state] == part.holds[state - 1] }
+    }
+    :joint(joint) => every each in joint.watched { is_never_quiet(quiet, each.process) }
+    :at_least(_, formulas) => every formula in formulas { formula.ignores(quiet) }
   }
 }

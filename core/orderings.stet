@@ -97,3 +97,11 @@ pub proof fn one_step_further(history: History, steps: [Int], process: Int) {
 
   prove every taken in 0..=steps.size { (steps + [process])[..taken] == steps[..taken] }
 }
+
+pub proof fn step_taken(history: History, steps: [Int], taken: Int) {
+  require 1 <= taken <= steps.size
+  claim after(history, steps[..taken])
+    == stepped(after(history, steps[..taken - 1]), steps[taken - 1])
+
+  prove steps[..taken][..taken - 1] == steps[..taken - 1]
+}

@@ -3,10 +3,13 @@
 //
 // A step is *quiet* if it can't change whether the condition holds. Taking such a step early never
 // closes off a route, so the search takes each as soon as it can, and only branches on the others.
+part proofs/search
+
 import ./budget { Budget, Exhausted }
-import ./findings { Findings }
-import ./formula { Formula }
-import ./history { History }
+import ./findings { Findings, avoids, is_impossible, is_unavoidable }
+import ./formula { Formula, covers_events, is_ahead, quiet_steps_change_nothing }
+import ./history { History, stepped, zeros }
+import ./orderings { after, is_ordering, is_walk, one_step_further, step_taken }
 
 // A snapshot on the current route, which its first `depth` steps lead to. The processes before
 // `tried` have had their turn to step from it.
@@ -19,44 +22,128 @@ pub fn explore<State>(
   edit found: Findings,
   edit budget: Budget,
 ) fails Exhausted {
+  proved require formula.fits(history.end) and found.are_true(history, formula)
+  claim found.are_true(history, formula)
+  claim if succeeds and (any steps: List<Int> { is_ordering(history, steps) }) {
+    found.are_complete(history, formula)
+  }
+
   quiet = formula.quiet_steps(history)
   cost = formula.cost()
   var steps = List<Int>(), start = history.start()
   budget.spend(cost)
   if formula.is_met(start) {
+    proof first_snapshot_is_unavoidable(history, formula)
     found.witness = start
     return
   }
 
   take_quiet_steps(history, quiet, edit start, edit steps, edit budget)
+  proof quiet_steps_still_avoid(history, formula, quiet, [], steps)
   var seen = Set.of([start]), route: List<Fork> = [Fork { cut: start, depth: steps.size }]
+  proof unfold is_explored(history, formula, quiet, seen, route, found.witness is not none)
   while edit route.last() is some(fork) {
+    invariant found.are_true(history, formula)
+    invariant is_walk(history, steps) and avoids(history, steps, formula)
+    invariant is_route(history, route, steps)
+    invariant covers(quiet, seen, zeros(history.end.size))
+    invariant every cut in seen { history.is_snapshot(cut) and not formula.holds(cut) }
+    invariant is_explored(history, formula, quiet, seen, route, found.witness is not none)
+    invariant if seen.has(history.end) {
+      found.avoiding is not none or any each in route { each.cut == history.end }
+    }
+
+    spec old_route = route
+    spec old_seen = seen
+    spec had_witness = found.witness is not none
+    proof shorter_route(history, formula, route, steps)
     steps.truncate(fork.depth)
     if found.avoiding is none and fork.cut == history.end { found.avoiding = steps }
     if found.avoiding is not none and found.witness is not none { return }
-    process = fork.tried
-    if process == fork.cut.size {
+    if fork.tried == fork.cut.size {
       route.pop()
+      proof fork_is_done(history, formula, quiet, seen, old_route, had_witness)
       continue
     }
 
+    spec kept = steps
+    next = try_step(history, formula, quiet, cost, fork, edit steps, edit found, edit budget)
     fork.tried += 1
-    if not can_step(history, fork.cut, process, edit budget) { continue }
-    budget.spend(fork.cut.size + cost)
-    var next = copy fork.cut
-    next[process] += 1
-    if formula.is_met(next) {
-      if found.witness is none { found.witness = next }
-      continue
-    }
-
-    steps.push(process)
-    take_quiet_steps(history, quiet, edit next, edit steps, edit budget)
-    if seen.add(next) { route.push(Fork { cut: next, depth: steps.size }) }
+    proof longer_route(history, route, kept, steps)
+    if next is some(cut) and seen.add(cut) { route.push(Fork { cut, depth: steps.size }) }
+    proof turn_is_taken(
+      history,
+      formula,
+      quiet,
+      old_seen,
+      old_route,
+      had_witness,
+      seen,
+      route,
+      found.witness is not none,
+    )
   }
+
+  proof nothing_was_missed(history, formula, quiet, seen, found)
+}
+
+// Takes the step of the process whose turn it is at a fork, and the quiet steps that follow.
+// Returns none if that step can't be taken, or if it meets the condition.
+fn try_step<State>(
+  history: History,
+  formula: Formula<State>,
+  quiet: [List<Bool>],
+  cost: Int,
+  fork: Fork,
+  edit steps: List<Int>,
+  edit found: Findings,
+  edit budget: Budget,
+) -> List<Int>? {
+  spec first = stepped(fork.cut, fork.tried)
+  proved require formula.fits(history.end)
+    and formula.ignores(quiet)
+    and covers_events(quiet, history.end)
+  proved require is_walk(history, steps) and avoids(history, steps, formula)
+  proved require fork.cut == after(history, steps) and 0 <= fork.tried < fork.cut.size
+  proved require found.are_true(history, formula)
+  claim found.are_true(history, formula) and found.avoiding == old found.avoiding
+  claim if old found.witness is not none { found.witness is not none }
+  claim if succeeds {
+    is_walk(history, steps) and avoids(history, steps, formula) and (old steps).is_prefix_of(steps)
+  }
+
+  claim if succeeds and result is some(cut) {
+    cut == after(history, steps)
+      and history.is_snapshot(cut)
+      and not formula.holds(cut)
+      and is_ahead(quiet, cut, first)
+  }
+
+  claim if succeeds and result is none and history.is_snapshot(first) {
+    formula.holds(first) and found.witness is not none
+  }
+
+  if not can_step(history, fork.cut, fork.tried, edit budget) { return none }
+  budget.spend(fork.cut.size + cost)
+  var cut = copy fork.cut
+  cut[fork.tried] += 1
+  if formula.is_met(cut) {
+    if found.witness is none { found.witness = cut }
+    return none
+  }
+
+  proof still_avoids(history, formula, steps, fork.tried)
+  steps.push(fork.tried)
+  spec before = steps
+  take_quiet_steps(history, quiet, edit cut, edit steps, edit budget)
+  proof quiet_steps_still_avoid(history, formula, quiet, before, steps)
+  cut
 }
 
 fn can_step(history: History, cut: [Int], process: Int, edit budget: Budget) -> Bool {
+  proved require history.is_snapshot(cut) and 0 <= process < cut.size
+  claim if succeeds { result == history.is_snapshot(stepped(cut, process)) }
+
   if cut[process] == history.end[process] { return false }
   budget.spend(1 + history.arrivals_at(process, cut[process] + 1).size)
   history.awaited(cut, process) is none
@@ -70,12 +157,30 @@ fn take_quiet_steps(
   edit steps: List<Int>,
   edit budget: Budget,
 ) {
+  proved require covers_events(quiet, history.end)
+  proved require is_walk(history, steps) and cut == after(history, steps)
+  claim is_walk(history, steps) and cut == after(history, steps)
+  claim adds_quiet_steps(history, quiet, old steps, steps)
+  claim is_ahead(quiet, cut, old cut)
+
   loop {
+    invariant is_walk(history, steps) and cut == after(history, steps)
+    invariant adds_quiet_steps(history, quiet, old steps, steps) and is_ahead(quiet, cut, old cut)
+
     budget.spend(cut.size)
     taken = steps.size
     for process in 0..cut.size {
+      invariant is_walk(history, steps) and cut == after(history, steps)
+      invariant adds_quiet_steps(history, quiet, old steps, steps) and is_ahead(quiet, cut, old cut)
+
       while quiet[process].get(cut[process] + 1) == true
           and can_step(history, cut, process, edit budget) {
+        invariant is_walk(history, steps) and cut == after(history, steps)
+        invariant adds_quiet_steps(history, quiet, old steps, steps)
+          and is_ahead(quiet, cut, old cut)
+
+        proof one_step_further(history, steps, process)
+        proof one_more_quiet_step(history, quiet, old steps, steps, process)
         steps.push(process)
         cut[process] += 1
       }
