@@ -2,6 +2,7 @@
 // been run on each state, and negations have been moved to the leaves.
 part proofs/formula
 
+import ./budget { Budget, Exhausted }
 import ./history { History }
 
 // A condition on one process, with an entry for each of its states.
@@ -18,27 +19,28 @@ pub data Joint<State> {
 
 pub type Formula<State> = local(Part) | joint(Joint<State>) | at_least(Int, List<Formula<State>>)
 
-pub fn Formula.is_met(self, cut: [Int]) -> Bool {
-  claim result == @holds(cut)
+pub fn Formula.is_met(self, cut: [Int], edit budget: Budget) -> Bool fails Exhausted {
+  claim if succeeds { result == @holds(cut) }
 
+  budget.spend(1)
   match self {
     :local(part) => part.holds[cut[part.process]]
     :joint(joint) => {
+      budget.spend(joint.watched.size)
       states: List<read State> = joint.watched.map(each => each.states[cut[each.process]])
       joint.test(states) == joint.wanted
     }
-    :at_least(needed, formulas) => formulas.count(formula => formula.is_met(cut)) >= needed
-  }
-}
+    :at_least(needed, formulas) => {
+      var met = 0
+      for done, formula in formulas {
+        invariant met == formulas[..done].count(each => each.holds(cut))
 
-// The budget for one call of is_met.
-pub fn Formula.cost(self) -> Int {
-  claim result >= 1
+        if met >= needed or met + (formulas.size - done) < needed { break }
+        if formula.is_met(cut, edit budget) { met += 1 }
+      }
 
-  match self {
-    :local(_) => 1
-    :joint(joint) => 1 + joint.watched.size
-    :at_least(_, formulas) => 1 + formulas.sum(formula => formula.cost())
+      met >= needed
+    }
   }
 }
 

@@ -29,10 +29,8 @@ pub fn explore<State>(
   }
 
   quiet = formula.quiet_steps(history)
-  cost = formula.cost()
   var steps = List<Int>(), start = history.start()
-  budget.spend(cost)
-  if formula.is_met(start) {
+  if formula.is_met(start, edit budget) {
     proof first_snapshot_is_unavoidable(history, formula)
     found.witness = start
     return
@@ -67,7 +65,7 @@ pub fn explore<State>(
     }
 
     spec kept = steps
-    next = try_step(history, formula, quiet, cost, fork, edit steps, edit found, edit budget)
+    next = try_step(history, formula, quiet, fork, edit steps, edit found, edit budget)
     fork.tried += 1
     proof longer_route(history, route, kept, steps)
     if next is some(cut) and seen.add(cut) { route.push(Fork { cut, depth: steps.size }) }
@@ -93,7 +91,6 @@ fn try_step<State>(
   history: History,
   formula: Formula<State>,
   quiet: [List<Bool>],
-  cost: Int,
   fork: Fork,
   edit steps: List<Int>,
   edit found: Findings,
@@ -124,10 +121,10 @@ fn try_step<State>(
   }
 
   if not can_step(history, fork.cut, fork.tried, edit budget) { return none }
-  budget.spend(fork.cut.size + cost)
+  budget.spend(fork.cut.size)
   var cut = copy fork.cut
   cut[fork.tried] += 1
-  if formula.is_met(cut) {
+  if formula.is_met(cut, edit budget) {
     if found.witness is none { found.witness = cut }
     return none
   }
