@@ -6,6 +6,7 @@ pub module
 part logs, conditions, verdicts, proofs/conditions
 
 import ./core/budget { Budget }
+import ./core/fast { try_to_settle }
 import ./core/search { explore }
 
 // Decides whether the condition held in none, some or all of the orderings that are consistent with
@@ -38,8 +39,15 @@ pub fn Logs.check(self, condition: Condition<State>, budget: Size = default_budg
 
   formula = @formula_for(condition, wanted: true)
   proof same_orderings_avoid(self, formula, condition)
-  var found = Findings {}, left = Budget.new(budget)
-  explore(@history, formula, edit found, edit left) catch _ {
+
+  // The fast method leaves half of the budget alone, since a condition with very many alternatives
+  // may still be easy to search.
+  var found = Findings {}, first_half = Budget.new(budget / 2)
+  is_settled = try_to_settle(@history, formula, edit found, edit first_half) catch _ { false }
+  if is_settled { return @verdict(found, is_settled) }
+
+  var rest = Budget.new(budget - budget / 2 + first_half.left)
+  explore(@history, formula, edit found, edit rest) catch _ {
     return @verdict(found, is_settled: false)
   }
 

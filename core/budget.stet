@@ -16,3 +16,6 @@ pub fn Budget.spend(edit self, units: Int) fails Exhausted {
   if units > @left { fail Exhausted { wanted: units } }
   @left -= units
 }
+
+// Pays for a list that's kept. It costs more than its items, since it has to be allocated.
+pub fn Budget.spend_on_list(edit self, size: Int) fails Exhausted { @spend(size + 16) }

@@ -18,12 +18,14 @@ test "logs are refused exactly when no ordering is consistent with them" {
   expect 200 < refused < 1800
 }
 
-test "any condition agrees with the model, whatever its budget" {
+test "a condition agrees with the model, whatever its budget" {
+  set_time_limit(120s)
+  has_joints = each(false, true)
   var rng = random.new(2), kinds = Map<Text, Int>()
   for _ in 0..10_000 {
     run = random_run(edit rng)
     logs = Logs.new(run.processes, run.messages) catch _ { continue }
-    condition = run.random_condition(edit rng, 2, has_joints: true)
+    condition = run.hard_condition(edit rng, has_joints)
     for budget in [rng.below(100), 100_000] {
       verdict = logs.check(condition, budget)
       run.expect_true(verdict, condition)

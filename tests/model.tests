@@ -57,6 +57,22 @@ pub fn Run.random_condition(
   }
 }
 
+// Most random conditions hold at the start or the end, or nowhere, which is easy to decide. So this
+// tries several times for one that holds only in between.
+pub fn Run.hard_condition(self, edit rng: random.Rng, has_joints: Bool) -> Condition<Int> {
+  start = @processes.map(_ => 0)
+  end = @processes.map(process => process.states.size - 1)
+  for _ in 0..10 {
+    condition = @random_condition(edit rng, 2, has_joints)
+    cut = end.map(last => rng.below(last + 1))
+    if @holds(condition, cut) and not @holds(condition, start) and not @holds(condition, end) {
+      return condition
+    }
+  }
+
+  @random_condition(edit rng, 2, has_joints)
+}
+
 fn Run.holds(self, condition: Condition<Int>, cut: [Int]) -> Bool {
   match condition {
     :local(name, test) => test(@value_of(name, cut))

@@ -1,0 +1,155 @@
+// Rewrites a formula as a list of alternatives, each a list of parts that must all hold. "Two of a,
+// b and c" becomes "a and b, a and c, or b and c". The list can be huge, so each item is paid for.
+import ./budget { Budget, Exhausted }
+import ./conjunction { all_hold }
+import ./formula { Formula, Part }
+
+// Returns none if the formula depends on a joint test.
+pub fn alternatives<State>(formula: Formula<State>, edit budget: Budget) -> List<List<read Part>>?
+    fails Exhausted {
+  claim if succeeds and result is some(ways) {
+    every cut: List<Int> { any_holds(ways, cut) == formula.holds(cut) }
+  }
+
+  claim if succeeds and result is some(ways) {
+    every end: List<Int> {
+      if formula.fits(end) { all_fit(ways, end) }
+    }
+  }
+
+  budget.spend(1)
+  match formula {
+    :local(part) => [[part]]
+    :joint(_) => none
+    :at_least(needed, formulas) => {
+      if needed <= 0 { return [[]] }
+      if needed > formulas.size { return [] }
+
+      // For each count, the ways in which at least that many of the formulas so far can hold. A
+      // count is left behind once the formulas that remain couldn't bring it up to `needed`.
+      var ways = List.filled(needed + 1, List<List<read Part>>())
+      ways[0].push([])
+      for done, inner in formulas {
+        spec lowest = max(0, needed - (formulas.size - done))
+
+        invariant ways.size == needed + 1
+        invariant every count in lowest..=needed { are_ways(ways[count], formulas[..done], count) }
+        invariant every end: List<Int> {
+          if formula.fits(end) {
+            every each in ways { all_fit(each, end) }
+          }
+        }
+
+        own = try alternatives(inner, edit budget)
+        remaining = formulas.size - done - 1
+        spec before = ways
+        for count in reverse max(1, needed - remaining)..min(needed, done + 1) + 1 {
+          invariant ways.size == needed + 1
+            and every each in 0..count { ways[each] == before[each] }
+          invariant every each in count..=needed {
+            are_ways(ways[each], formulas[..done + 1], each)
+          }
+
+          invariant every end: List<Int> {
+            if formula.fits(end) {
+              every each in ways { all_fit(each, end) }
+            }
+          }
+
+          more = product(ways[count - 1], own, edit budget)
+          proof one_more_formula(formulas, done, count, ways[count], ways[count - 1], own, more)
+          ways[count].append(more)
+        }
+      }
+
+      ways.swap_remove(needed)
+    }
+  }
+}
+
+// Joins each alternative of one list to each of another.
+fn product(
+  firsts: [List<read Part>],
+  seconds: [List<read Part>],
+  edit budget: Budget,
+) -> List<List<read Part>> fails Exhausted {
+  claim if succeeds {
+    every cut: List<Int> {
+      any_holds(result, cut) == (any_holds(firsts, cut) and any_holds(seconds, cut))
+    }
+  }
+
+  claim if succeeds {
+    every end: List<Int> {
+      if all_fit(firsts, end) and all_fit(seconds, end) { all_fit(result, end) }
+    }
+  }
+
+  budget.spend(1 + firsts.size)
+  var joined = List<List<read Part>>()
+  for done, first in firsts {
+    invariant every cut: List<Int> {
+      any_holds(joined, cut) == (any_holds(firsts[..done], cut) and any_holds(seconds, cut))
+    }
+
+    invariant every end: List<Int> {
+      if all_fit(firsts, end) and all_fit(seconds, end) { all_fit(joined, end) }
+    }
+
+    spec before = joined
+    for paired, second in seconds {
+      invariant every cut: List<Int> {
+        any_holds(joined, cut)
+          == (any_holds(before, cut)
+            or (all_hold(first, cut) and any_holds(seconds[..paired], cut)))
+      }
+
+      invariant every end: List<Int> {
+        if all_fit(firsts, end) and all_fit(seconds, end) { all_fit(joined, end) }
+      }
+
+      budget.spend_on_list(first.size + second.size)
+      joined.push(first + second)
+    }
+  }
+
+  joined
+}
+
+// The claims are written in terms of these definitions, which are never compiled.
+
+pub spec fn any_holds(ways: [List<read Part>], cut: [Int]) -> Bool {
+  ways.count(parts => all_hold(parts, cut)) > 0
+}
+
+pub spec fn all_fit(ways: [List<read Part>], end: [Int]) -> Bool {
+  every parts in ways {
+    every part in parts { part.fits(end) }
+  }
+}
+
+spec fn are_ways<State>(ways: [List<read Part>], formulas: [Formula<State>], count: Int) -> Bool {
+  every cut: List<Int> {
+    any_holds(ways, cut) == (formulas.count(each => each.holds(cut)) >= count)
+  }
+}
+
+proof fn one_more_formula<State>(
+  formulas: [Formula<State>],
+  done: Int,
+  count: Int,
+  without: [List<read Part>],
+  one_short: [List<read Part>],
+  own: [List<read Part>],
+  more: [List<read Part>],
+) {
+  require 0 <= done < formulas.size
+  require are_ways(without, formulas[..done], count)
+    and are_ways(one_short, formulas[..done], count - 1)
+  require every cut: List<Int> { any_holds(own, cut) == formulas[done].holds(cut) }
+  require every cut: List<Int> {
+    any_holds(more, cut) == (any_holds(one_short, cut) and any_holds(own, cut))
+  }
+
+  claim are_ways(without + more, formulas[..done + 1], count)
+}
