@@ -35,7 +35,8 @@ pub fn earliest(history: History, parts: [read Part], edit budget: Budget) -> Li
 
 // Returns the first state from `start` on in which the part's truth is `wanted`, or else the number
 // of states.
-fn next_state(part: Part, start: Int, wanted: Bool, edit budget: Budget) -> Int fails Exhausted {
+pub fn next_state(part: Part, start: Int, wanted: Bool, edit budget: Budget) -> Int
+    fails Exhausted {
   proved require 0 <= start <= part.holds.size
   claim if succeeds {
     start <= result <= part.holds.size
@@ -49,7 +50,7 @@ fn next_state(part: Part, start: Int, wanted: Bool, edit budget: Budget) -> Int 
 }
 
 // Moves a snapshot forward as little as it can, so that it includes the target.
-fn advance(history: History, edit cut: List<Int>, target: Event, edit budget: Budget)
+pub fn advance(history: History, edit cut: List<Int>, target: Event, edit budget: Budget)
     fails Exhausted {
   proved require history.is_snapshot(cut) and includes(history.end, target)
   claim if succeeds { history.is_snapshot(cut) and includes(cut, target) }
@@ -88,7 +89,7 @@ pub spec fn all_hold(parts: [read Part], cut: [Int]) -> Bool {
   every part in parts { part.is_true(cut) }
 }
 
-spec fn is_within(cut: [Int], later: [Int]) -> Bool {
+pub spec fn is_within(cut: [Int], later: [Int]) -> Bool {
   cut.size == later.size and every process, state in cut { state <= later[process] }
 }
 
@@ -99,7 +100,7 @@ spec fn precedes_answers(history: History, parts: [read Part], cut: [Int]) -> Bo
 }
 
 // Every snapshot from `start` on that includes the target also includes the cut and the events.
-spec fn is_forced(
+pub spec fn is_forced(
   history: History,
   start: [Int],
   target: Event,

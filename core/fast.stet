@@ -2,10 +2,12 @@
 // one at a time.
 import ./alternatives { alternatives, any_holds }
 import ./budget { Budget, Exhausted }
-import ./conjunction { earliest }
-import ./findings { Findings }
-import ./formula { Formula }
+import ./conjunction { all_hold, earliest }
+import ./findings { Findings, avoids, is_unavoidable }
+import ./formula { Formula, Part, is_ahead, quiet_steps_change_nothing }
 import ./history { History }
+import ./orderings { after, is_ordering, is_walk, ordering_through, step_taken }
+import ./overlap { escape, meets }
 
 // Returns whether the question is settled.
 pub fn try_to_settle<State>(
@@ -19,6 +21,7 @@ pub fn try_to_settle<State>(
   claim if succeeds and result { found.are_complete(history, formula) }
 
   ways = alternatives(formula, edit budget) else return false
+  quiet = formula.quiet_steps(history)
   for done, parts in ways {
     invariant found.are_true(history, formula)
     invariant if found.witness is none {
@@ -29,9 +32,78 @@ pub fn try_to_settle<State>(
 
     cut = earliest(history, parts, edit budget) else continue
     prove any_holds(ways, cut)
-    found.witness = cut
-    return false
+    if found.witness is none { found.witness = cut }
+    exits = escape(history, parts, edit budget) else {
+      proof one_alternative_is_enough(history, formula, ways, done)
+      return true
+    }
+
+    // This avoids one alternative, but may pass through another.
+    budget.spend(history.end.sum() + history.links.size)
+    steps = ordering_through(history, exits) catch _ { panic("logs with a cycle are refused") }
+    if is_avoiding(history, formula, quiet, steps, edit budget) {
+      found.avoiding = steps
+      return true
+    }
   }
 
   found.witness is none
+}
+
+fn is_avoiding<State>(
+  history: History,
+  formula: Formula<State>,
+  quiet: [List<Bool>],
+  steps: [Int],
+  edit budget: Budget,
+) -> Bool fails Exhausted {
+  proved require formula.fits(history.end) and formula.ignores(quiet) and is_walk(history, steps)
+  claim if succeeds { result == avoids(history, steps, formula) }
+
+  var cut = history.start()
+  prove cut == after(history, steps[..0])
+  if formula.is_met(cut, edit budget) { return false }
+  for done, process in steps {
+    invariant cut == after(history, steps[..done])
+    invariant every taken in 0..=done { not formula.holds(after(history, steps[..taken])) }
+
+    spec before = cut
+    proof step_taken(history, steps, done + 1)
+    cut[process] += 1
+    prove cut == after(history, steps[..done + 1])
+    if quiet[process][cut[process]] {
+      proof quiet_steps_change_nothing(formula, history, quiet, cut, before)
+    } else if formula.is_met(cut, edit budget) {
+      return false
+    }
+  }
+
+  true
+}
+
+proof fn one_alternative_is_enough<State>(
+  history: History,
+  formula: Formula<State>,
+  ways: [List<read Part>],
+  at: Int,
+) {
+  require 0 <= at < ways.size
+    and every cut: List<Int> { any_holds(ways, cut) == formula.holds(cut) }
+  require every steps: List<Int> {
+    if is_ordering(history, steps) { meets(history, ways[at], steps) }
+  }
+
+  claim is_unavoidable(history, formula)
+
+  prove every steps: List<Int> {
+    if is_ordering(history, steps) { not avoids(history, steps, formula) }
+  } by {
+    prove every taken in 0..=steps.size {
+      cut = after(history, steps[..taken])
+      if all_hold(ways[at], cut) { formula.holds(cut) }
+    } by {
+      prove any_holds(ways, after(history, steps[..taken]))
+        or not all_hold(ways[at], after(history, steps[..taken]))
+    }
+  }
 }

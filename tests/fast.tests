@@ -16,3 +16,37 @@ test "a condition with too many alternatives is searched" {
   condition: Condition<Char> = :all_of(List.filled(60, either) + on_each(["a", "b"], is_leader))
   expect logs.check(condition, budget: 10_000) is :impossible(_)
 }
+
+test "busy processes that all may have led at once get an ordering in which they don't" {
+  busy = ".L".repeat(50) + "."
+  logs = logs_of(List.filled(10, busy[..]))
+  expect logs.check(:all_of(on_each(logs.names(), is_leader)), budget: 20_000) is :possible(_, _)
+}
+
+test "an overlap after a long busy stretch is found unavoidable" {
+  busy = ".L".repeat(50) + "."
+  var messages = List<Message>()
+  names = logs_of(List.filled(10, ".")).names()
+  for sender in names {
+    for receiver in names { messages.push(message(sender, 99, receiver, 100)) }
+  }
+
+  logs = logs_of(List.filled(10, busy[..]), messages)
+
+  // Each of the ten parts walks all 1,000 steps once, on the fast method's half of the budget.
+  expect logs.check(:all_of(on_each(names, is_leader)), budget: 50_000) is :unavoidable(_)
+}
+
+test "the order matters when one process never steps down" {
+  leaders: Condition<Char> = :all_of(on_each(["a", "b"], is_leader))
+  expect logs_of([".L", ".L."]).check(leaders) == :possible([1, 1], [1, 1, 0])
+}
+
+test "a condition can be unavoidable though each of its alternatives can be avoided" {
+  one_leads: Condition<Char> = :any_of([
+    :all_of([:local("a", is_leader), :none_of([:local("b", is_leader)])]),
+    :all_of([:local("b", is_leader), :none_of([:local("a", is_leader)])]),
+  ])
+
+  expect logs_of([".L", ".L"]).check(one_leads) is :unavoidable(_)
+}
