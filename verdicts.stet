@@ -37,8 +37,8 @@ pub fn Verdict.avoiding(self) -> Ordering? {
   }
 }
 
-// Enough for a fraction of a second.
-pub const default_budget = 20_000_000
+// Spending all of this takes about a second, and up to about 500 MB.
+pub const default_budget = 100_000_000
 
 // `is_settled` says that a method ran to its end, so that whatever it didn't find isn't there.
 fn Logs.verdict(self, take found: Findings, is_settled: Bool) -> Verdict {

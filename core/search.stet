@@ -130,6 +130,7 @@ fn try_step<State>(
   }
 
   proof still_avoids(history, formula, steps, fork.tried)
+  budget.spend_on_list(cut.size)
   steps.push(fork.tried)
   spec before = steps
   take_quiet_steps(history, quiet, edit cut, edit steps, edit budget)

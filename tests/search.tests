@@ -43,8 +43,8 @@ test "when the budget ends, the answer is undecided, with what has been found" {
   long = ".".repeat(100)
   expect logs_of([long, long]).check(:joint(["a", "b"], spell(_, "LL")), budget: 0)
     == :undecided(none, none)
-  expect logs_of([long, long]).check(:joint(["a", "b"], spell(_, "LL")), budget: 5000)
+  expect logs_of([long, long]).check(:joint(["a", "b"], spell(_, "LL")), budget: 10_000)
     is :undecided(none, some(_))
-  expect logs_of([long + "L", long + "L"]).check(:joint(["a", "b"], spell(_, "LL")), budget: 5000)
+  expect logs_of([long + "L", long + "L"]).check(:joint(["a", "b"], spell(_, "LL")), budget: 10_000)
     == :undecided([100, 100], none)
 }

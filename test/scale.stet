@@ -1,0 +1,132 @@
+// Runs the built package on large logs, prints how long each takes, and fails on a wrong verdict.
+import snapshots { Condition, Logs, Message, Process, Verdict, default_budget, on_each }
+
+data WrongVerdict { title: Text, got: Text }
+
+fn is_leader(leads: Bool) -> Bool { leads }
+
+fn all_lead(states: [read Bool]) -> Bool { states.all(leads => leads) }
+
+data Run { processes: List<Process<Bool>>, messages: List<Message> = [] }
+
+fn followers(count: Int, states: Int = 1) -> Run {
+  Run {
+    processes: List.filled_by(count, number => Process {
+      name: "node {number}",
+      states: List.filled(states, false),
+    }),
+  }
+}
+
+// Sends a message, which takes a step of each process and changes neither's role.
+fn Run.send(edit self, sender: Int, receiver: Int) {
+  for number in [sender, receiver] {
+    edit states = @processes[number].states
+    states.push(states[states.size - 1])
+  }
+
+  @messages.push(Message {
+    sender: @processes[sender].name,
+    sent: @processes[sender].states.size - 1,
+    receiver: @processes[receiver].name,
+    received: @processes[receiver].states.size - 1,
+  })
+}
+
+// The nodes lead in turn, and each sends some heartbeats. In a faulty term, the leader hands over
+// before it steps down.
+fn rotation(nodes: Int, terms: Int, faulty_terms: [Int] = []) -> Run {
+  var run = followers(nodes)
+  for term in 0..terms {
+    leader = term % nodes
+    run.processes[leader].states.push(true)
+    for beat in 0..48 { run.send(leader, (leader + 1 + beat % (nodes - 1)) % nodes) }
+    is_faulty = faulty_terms.has(term)
+    if is_faulty { run.send(leader, (leader + 1) % nodes) }
+    run.processes[leader].states.push(false)
+    if not is_faulty { run.send(leader, (leader + 1) % nodes) }
+  }
+
+  run
+}
+
+fn expect_verdict(
+  title: Str,
+  run: Run,
+  condition: Condition<Bool>,
+  expected: Str,
+  budget: Size = default_budget,
+) {
+  start = Clock.monotonic()
+  logs = Logs.new(run.processes, run.messages)
+  loaded = Clock.monotonic()
+  got = match logs.check(condition, budget) {
+    :impossible(_) => "impossible"
+    :possible(_, _) => "possible"
+    :unavoidable(_) => "unavoidable"
+    :undecided(_, _) => "undecided"
+  }
+
+  Console.print(
+    "{title}: {got}, loaded in {loaded - start}, checked in {Clock.monotonic() - loaded}"
+  )
+  if got != expected { fail WrongVerdict { title, got } }
+}
+
+fn names(count: Int) -> List<Text> { List.filled_by(count, number => "node {number}") }
+
+fn leaders(count: Int) -> List<Condition<Bool>> { on_each(names(count), is_leader) }
+
+fn main() {
+  safe = rotation(5, 10_000)
+  expect_verdict("two of 5 lead, in a million states", safe, :at_least(2, leaders(5)), "impossible")
+  expect_verdict("none of them leads", safe, :none_of(leaders(5)), "unavoidable")
+  expect_verdict(
+    "a joint test on two of 5, in 100,000 states",
+    rotation(5, 1000),
+    :joint(names(2), all_lead),
+    "impossible",
+  )
+
+  faulty = rotation(5, 10_000, [3, 5_001, 9_997])
+  expect_verdict("the same with three faults", faulty, :at_least(2, leaders(5)), "possible")
+  expect_verdict(
+    "two of 100 lead, in a million states",
+    rotation(100, 10_000),
+    :at_least(2, leaders(100)),
+    "impossible",
+  )
+
+  var flickering = followers(1000)
+  for edit process in flickering.processes {
+    process.states = List.filled_by(1001, at => at % 2 == 1)
+  }
+
+  expect_verdict("all of 1,000 flicker", flickering, :all_of(leaders(1000)), "possible")
+  expect_verdict("half of them", flickering, :at_least(500, leaders(1000)), "undecided")
+
+  expect_verdict("all of 3,000 idle", followers(3000), :none_of(leaders(3000)), "unavoidable")
+
+  var batch = followers(2, 200_001)
+  batch.messages = List.filled_by(200_000, at => Message {
+    sender: "node 1",
+    sent: at + 1,
+    receiver: "node 0",
+    received: 1,
+  })
+
+  expect_verdict("one step receives 200,000 messages", batch, :all_of(leaders(2)), "impossible")
+
+  var chain = followers(100_000)
+  for number in reverse 1..100_000 { chain.send(number, number - 1) }
+  expect_verdict("a chain of 100,000 processes", chain, :any_of(leaders(3)), "impossible")
+
+  for count in [2, 3, 100] {
+    expect_verdict(
+      "a search of {count} that can't end",
+      followers(count, 10_000),
+      :joint(names(count), all_lead),
+      "undecided",
+    )
+  }
+}
