@@ -3,7 +3,7 @@
 
 pub module
 
-part logs, conditions, verdicts, proofs/conditions
+part logs, conditions, verdicts, reports, proofs/conditions
 
 import ./core/budget { Budget }
 import ./core/fast { try_to_settle }

@@ -60,13 +60,7 @@ fn expect_verdict(
   start = Clock.monotonic()
   logs = Logs.new(run.processes, run.messages)
   loaded = Clock.monotonic()
-  got = match logs.check(condition, budget) {
-    :impossible(_) => "impossible"
-    :possible(_, _) => "possible"
-    :unavoidable(_) => "unavoidable"
-    :undecided(_, _) => "undecided"
-  }
-
+  got = "{logs.check(condition, budget)}"
   Console.print(
     "{title}: {got}, loaded in {loaded - start}, checked in {Clock.monotonic() - loaded}"
   )

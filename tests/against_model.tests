@@ -1,6 +1,6 @@
 import random
 import snapshots { Logs }
-import ./model { kind_of, random_run }
+import ./model { random_run }
 
 test "logs are refused exactly when no ordering is consistent with them" {
   var rng = random.new(1), refused = 0
@@ -30,7 +30,7 @@ test "a condition agrees with the model, whatever its budget" {
       verdict = logs.check(condition, budget)
       run.expect_true(verdict, condition)
       expect budget < 100 or verdict is not :undecided(_, _)
-      kinds.increment(kind_of(verdict))
+      kinds.increment("{verdict}")
     }
   }
 

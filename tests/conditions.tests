@@ -1,10 +1,7 @@
 import snapshots { Condition, UnknownProcess, on_each }
 import ./builders { is_leader, logs_of, message }
-import ./model { kind_of }
 
-fn kind(words: [Str], condition: Condition<Char>) -> Text {
-  kind_of(logs_of(words).check(condition))
-}
+fn kind(words: [Str], condition: Condition<Char>) -> Text { "{logs_of(words).check(condition)}" }
 
 test "two of three nodes may have led at once" {
   logs = logs_of(["L.", ".L.", ".L."], [message("a", 1, "b", 1), message("a", 1, "c", 1)])

@@ -149,12 +149,3 @@ pub fn Run.expect_true(self, verdict: Verdict, condition: Condition<Int>) {
     }
   }
 }
-
-pub fn kind_of(verdict: Verdict) -> Text {
-  match verdict {
-    :impossible(_) => "impossible"
-    :possible(_, _) => "possible"
-    :unavoidable(_) => "unavoidable"
-    :undecided(_, _) => "undecided"
-  }
-}
