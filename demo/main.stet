@@ -1,0 +1,56 @@
+// Asks whether two nodes could both have believed that they were in charge, in three versions of
+// one failover, and then whether money could have gone missing between two accounts.
+import snapshots { Condition, Logs, Message, Process, on_each }
+
+type Role = follower | leader
+
+fn is_leader(role: Role) -> Bool { role == :leader }
+
+fn check_failover(title: Str, messages: [Message]) {
+  logs = Logs<Role>.new(
+    [
+      Process { name: "east", states: [:leader, :leader, :follower] },
+      Process { name: "west", states: [:follower, :leader, :leader] },
+    ],
+    messages,
+  )
+
+  two_leaders: Condition<Role> = :at_least(2, on_each(logs.names(), is_leader))
+  Console.print("{title}: {logs.describe(logs.check(two_leaders))}")
+}
+
+data Account { cents: Int }
+
+fn total_is_below(accounts: [read Account], cents: Int) -> Bool {
+  accounts.sum(account => account.cents) < cents
+}
+
+// No part of this condition can be judged from one log, so it's a joint test.
+fn check_transfer() {
+  logs = Logs.new(
+    [
+      Process { name: "payer", states: [Account { cents: 900 }, Account { cents: 400 }] },
+      Process { name: "payee", states: [Account { cents: 100 }, Account { cents: 600 }] },
+    ],
+    [Message { sender: "payer", sent: 1, receiver: "payee", received: 1 }],
+  )
+
+  verdict = logs.check(:joint(["payer", "payee"], total_is_below(_, 1000)))
+  Console.print("The books are short during a transfer: {logs.describe(verdict)}")
+  if verdict.witness() is some(snapshot) {
+    Console.print("  balances there: {logs.states_in(snapshot).map(account => account.cents)}")
+  }
+}
+
+fn main() {
+  check_failover("Two leaders, if east hands over as it steps down", [
+    Message { sender: "east", sent: 2, receiver: "west", received: 1 },
+  ])
+
+  check_failover("Two leaders, if west takes over after a timeout", [])
+  check_failover("Two leaders, if east steps down on hearing from west", [
+    Message { sender: "west", sent: 1, receiver: "east", received: 2 },
+  ])
+
+  check_transfer()
+}

@@ -1,0 +1,18 @@
+import system { FakeLog, FakeStdout }
+
+test "the demo shows each kind of verdict" {
+  var stdout = FakeStdout.new()
+  code = with Console = edit stdout, Log = FakeLog.new() { main() }
+  expect code == 0
+  expect stdout.out.utf8_lossy().lines() == [
+    "Two leaders, if east hands over as it steps down: impossible",
+    "Two leaders, if west takes over after a timeout: possible",
+    "  holds at: east[0], west[1]",
+    "  avoided by: east to [2], west to [2]",
+    "Two leaders, if east steps down on hearing from west: unavoidable",
+    "  holds at: east[0], west[1]",
+    "The books are short during a transfer: unavoidable",
+    "  holds at: payer[1], payee[0]",
+    "  balances there: [400, 100]",
+  ]
+}
