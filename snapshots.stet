@@ -3,11 +3,11 @@
 
 pub module
 
-part logs, conditions, verdicts, reports, proofs/conditions
+part api/logs, api/conditions, api/verdicts, api/reports, proofs/conditions
 
-import ./core/budget { Budget }
-import ./core/fast { try_to_settle }
-import ./core/search { explore }
+import ./budget { Budget }
+import ./fast { try_to_settle }
+import ./search { explore }
 
 // Decides whether the condition held in none, some or all of the orderings that are consistent with
 // the logs.

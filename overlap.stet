@@ -23,7 +23,7 @@ data Span {
 // spans that were dropped, and an ordering that reaches those in turn, with no needless steps,
 // avoids it: on the way to each exit some other part stays false, and after the last, its own part
 // does.
-pub fn escape(history: History, parts: [read Part], edit budget: Budget) -> List<Event>?
+internal fn escape(history: History, parts: [read Part], edit budget: Budget) -> List<Event>?
     fails Exhausted {
   proved require every part in parts { part.fits(history.end) }
   claim if succeeds and result is some(exits) {
@@ -126,6 +126,6 @@ fn Span.move_on(edit self, history: History, part: Part, edit budget: Budget) ->
 }
 
 // Whether some steps pass through a cut in which every part holds.
-pub spec fn meets(history: History, parts: [read Part], steps: [Int]) -> Bool {
+internal spec fn meets(history: History, parts: [read Part], steps: [Int]) -> Bool {
   any taken in 0..=steps.size { all_hold(parts, after(history, steps[..taken])) }
 }

@@ -6,20 +6,23 @@ import ./budget { Budget, Exhausted }
 import ./history { History }
 
 // A condition on one process, with an entry for each of its states.
-pub data Part { process: Int, holds: List<Bool> }
+internal data Part { process: Int, holds: List<Bool> }
 
-pub data Watched<State> { process: Int, states: [State] }
+internal data Watched<State> { process: Int, states: [State] }
 
 // A condition on several processes, which holds when its test returns `wanted`.
-pub data Joint<State> {
+internal data Joint<State> {
   watched: List<Watched<State>>,
   test: fn([read State]) -> Bool,
   wanted: Bool,
 }
 
-pub type Formula<State> = local(Part) | joint(Joint<State>) | at_least(Int, List<Formula<State>>)
+internal type Formula<State> =
+  | local(Part)
+  | joint(Joint<State>)
+  | at_least(Int, List<Formula<State>>)
 
-pub fn Formula.is_met(self, cut: [Int], edit budget: Budget) -> Bool fails Exhausted {
+internal fn Formula.is_met(self, cut: [Int], edit budget: Budget) -> Bool fails Exhausted {
   claim if succeeds { result == @holds(cut) }
 
   budget.spend(1)
@@ -46,7 +49,7 @@ pub fn Formula.is_met(self, cut: [Int], edit budget: Budget) -> Bool fails Exhau
 
 // Says for each process and state whether the step into it is quiet, which means that it can't
 // change whether the formula holds.
-pub fn Formula.quiet_steps(self, history: History) -> List<List<Bool>> {
+internal fn Formula.quiet_steps(self, history: History) -> List<List<Bool>> {
   proved require @fits(history.end)
   claim covers_events(result, history.end) and @ignores(result)
 
@@ -90,15 +93,15 @@ fn Formula.mark_changes(self, edit quiet: List<List<Bool>>) {
 
 // The claims are written in terms of these definitions, which are never compiled.
 
-pub spec fn Part.is_true(self, cut: [Int]) -> Bool {
+internal spec fn Part.is_true(self, cut: [Int]) -> Bool {
   0 <= @process < cut.size and 0 <= cut[@process] < @holds.size and @holds[cut[@process]]
 }
 
-pub spec fn Watched.has_state(self, cut: [Int]) -> Bool {
+internal spec fn Watched.has_state(self, cut: [Int]) -> Bool {
   0 <= @process < cut.size and 0 <= cut[@process] < @states.size
 }
 
-pub spec fn Formula.holds(self, cut: [Int]) -> Bool {
+internal spec fn Formula.holds(self, cut: [Int]) -> Bool {
   match self {
     :local(part) => part.is_true(cut)
     :joint(joint) => (every each in joint.watched { each.has_state(cut) })
@@ -107,12 +110,12 @@ pub spec fn Formula.holds(self, cut: [Int]) -> Bool {
   }
 }
 
-pub spec fn Part.fits(self, end: [Int]) -> Bool {
+internal spec fn Part.fits(self, end: [Int]) -> Bool {
   0 <= @process < end.size and @holds.size == end[@process] + 1
 }
 
 // Whether the formula was made for logs that end in these states.
-pub spec fn Formula.fits(self, end: [Int]) -> Bool {
+internal spec fn Formula.fits(self, end: [Int]) -> Bool {
   match self {
     :local(part) => part.fits(end)
     :joint(joint) => every each in joint.watched {
@@ -122,16 +125,16 @@ pub spec fn Formula.fits(self, end: [Int]) -> Bool {
   }
 }
 
-pub spec fn covers_events(quiet: [List<Bool>], end: [Int]) -> Bool {
+internal spec fn covers_events(quiet: [List<Bool>], end: [Int]) -> Bool {
   quiet.size == end.size and every process, steps in quiet { steps.size == end[process] + 1 }
 }
 
-pub spec fn is_quiet(quiet: [List<Bool>], process: Int, state: Int) -> Bool {
+internal spec fn is_quiet(quiet: [List<Bool>], process: Int, state: Int) -> Bool {
   0 <= process < quiet.size and 1 <= state < quiet[process].size and quiet[process][state]
 }
 
 // Whether `later` is `cut` with some more steps, all of them quiet.
-pub spec fn is_ahead(quiet: [List<Bool>], later: [Int], cut: [Int]) -> Bool {
+internal spec fn is_ahead(quiet: [List<Bool>], later: [Int], cut: [Int]) -> Bool {
   later.size == cut.size and every process in 0..cut.size {
     cut[process] <= later[process]
       and every state in cut[process] + 1..=later[process] { is_quiet(quiet, process, state) }
@@ -139,7 +142,7 @@ pub spec fn is_ahead(quiet: [List<Bool>], later: [Int], cut: [Int]) -> Bool {
 }
 
 // Whether no quiet step changes what a leaf of the formula sees.
-pub spec fn Formula.ignores(self, quiet: [List<Bool>]) -> Bool {
+internal spec fn Formula.ignores(self, quiet: [List<Bool>]) -> Bool {
   match self {
     :local(part) => every state in 1..part.holds.size {
       if is_quiet(quiet, part.process, state) { part.holds[state] == part.holds[state - 1] }

@@ -6,7 +6,7 @@ import ./history { Event, History, includes }
 
 // Returns the earliest snapshot in which every part holds. A part that's false in the current
 // snapshot is false in any answer until its next true state, so the snapshot can skip to there.
-pub fn earliest(history: History, parts: [read Part], edit budget: Budget) -> List<Int>?
+internal fn earliest(history: History, parts: [read Part], edit budget: Budget) -> List<Int>?
     fails Exhausted {
   proved require every part in parts { part.fits(history.end) }
   claim if succeeds and result is some(cut) { history.is_snapshot(cut) and all_hold(parts, cut) }
@@ -35,7 +35,7 @@ pub fn earliest(history: History, parts: [read Part], edit budget: Budget) -> Li
 
 // Returns the first state from `start` on in which the part's truth is `wanted`, or else the number
 // of states.
-pub fn next_state(part: Part, start: Int, wanted: Bool, edit budget: Budget) -> Int
+internal fn next_state(part: Part, start: Int, wanted: Bool, edit budget: Budget) -> Int
     fails Exhausted {
   proved require 0 <= start <= part.holds.size
   claim if succeeds {
@@ -50,7 +50,7 @@ pub fn next_state(part: Part, start: Int, wanted: Bool, edit budget: Budget) -> 
 }
 
 // Moves a snapshot forward as little as it can, so that it includes the target.
-pub fn advance(history: History, edit cut: List<Int>, target: Event, edit budget: Budget)
+internal fn advance(history: History, edit cut: List<Int>, target: Event, edit budget: Budget)
     fails Exhausted {
   proved require history.is_snapshot(cut) and includes(history.end, target)
   claim if succeeds { history.is_snapshot(cut) and includes(cut, target) }
@@ -85,11 +85,11 @@ pub fn advance(history: History, edit cut: List<Int>, target: Event, edit budget
 
 // The claims are written in terms of these definitions, which are never compiled.
 
-pub spec fn all_hold(parts: [read Part], cut: [Int]) -> Bool {
+internal spec fn all_hold(parts: [read Part], cut: [Int]) -> Bool {
   every part in parts { part.is_true(cut) }
 }
 
-pub spec fn is_within(cut: [Int], later: [Int]) -> Bool {
+internal spec fn is_within(cut: [Int], later: [Int]) -> Bool {
   cut.size == later.size and every process, state in cut { state <= later[process] }
 }
 
@@ -100,7 +100,7 @@ spec fn precedes_answers(history: History, parts: [read Part], cut: [Int]) -> Bo
 }
 
 // Every snapshot from `start` on that includes the target also includes the cut and the events.
-pub spec fn is_forced(
+internal spec fn is_forced(
   history: History,
   start: [Int],
   target: Event,

@@ -6,11 +6,11 @@
 
 // The step that takes a process into a state. State 0 is where the process begins, so every cut
 // includes it.
-pub data Event { process: Int, state: Int }
+internal data Event { process: Int, state: Int }
 
-pub data Link { sent: Event, received: Event }
+internal data Link { sent: Event, received: Event }
 
-pub type History {
+internal type History {
   // The last state of each process.
   pub readonly end: List<Int>,
   pub readonly links: List<Link>,
@@ -21,7 +21,7 @@ pub type History {
   claim every link in @links { fits(link, @end) }
   claim is_index(@arrivals, @end, @links, @links.size)
 
-pub fn History.new(take end: List<Int>, take links: List<Link>) -> History {
+internal fn History.new(take end: List<Int>, take links: List<Link>) -> History {
   proved require every last in end { last >= 0 }
   proved require every link in links { fits(link, end) }
   claim result.end == old end and result.links == old links
@@ -37,14 +37,14 @@ pub fn History.new(take end: List<Int>, take links: List<Link>) -> History {
 }
 
 // The snapshot in which no process has taken a step.
-pub fn History.start(self) -> List<Int> {
+internal fn History.start(self) -> List<Int> {
   claim result == zeros(@end.size) and @is_snapshot(result)
 
   List.filled(@end.size, 0)
 }
 
 // Returns the positions of the links that a step receives.
-pub fn History.arrivals_at(self, process: Int, state: Int) -> [Int] {
+internal fn History.arrivals_at(self, process: Int, state: Int) -> [Int] {
   proved require 0 <= process < @end.size and 0 <= state <= @end[process]
   claim every position in result {
     0 <= position < @links.size and @links[position].received == Event { process, state }
@@ -60,7 +60,7 @@ pub fn History.arrivals_at(self, process: Int, state: Int) -> [Int] {
 // Returns the position of a link that the next step of a process receives, and that hasn't been
 // sent. It picks the one with the latest sending state, so that a step that receives a batch of
 // messages waits only once for each sender.
-pub fn History.awaited(self, cut: [Int], process: Int) -> Int? {
+internal fn History.awaited(self, cut: [Int], process: Int) -> Int? {
   proved require @is_snapshot(cut) and 0 <= process < cut.size and cut[process] < @end[process]
   claim (result is none) == @is_snapshot(stepped(cut, process))
   claim if result is some(position) { 0 <= position < @links.size }
@@ -89,35 +89,35 @@ pub fn History.awaited(self, cut: [Int], process: Int) -> Int? {
 
 // The claims are written in terms of these definitions, which are never compiled.
 
-pub spec fn includes(cut: [Int], event: Event) -> Bool {
+internal spec fn includes(cut: [Int], event: Event) -> Bool {
   0 <= event.process < cut.size and 0 <= event.state <= cut[event.process]
 }
 
 // Both ends of the link are in the logs, and it doesn't make the first states inconsistent.
-pub spec fn fits(link: Link, end: [Int]) -> Bool {
+internal spec fn fits(link: Link, end: [Int]) -> Bool {
   includes(end, link.sent)
     and includes(end, link.received)
     and (link.received.state > 0 or link.sent.state == 0)
 }
 
-pub spec fn History.is_cut(self, cut: [Int]) -> Bool {
+internal spec fn History.is_cut(self, cut: [Int]) -> Bool {
   cut.size == @end.size and every process, state in cut { 0 <= state <= @end[process] }
 }
 
-pub spec fn History.is_snapshot(self, cut: [Int]) -> Bool {
+internal spec fn History.is_snapshot(self, cut: [Int]) -> Bool {
   @is_cut(cut) and every link in @links {
     if includes(cut, link.received) { includes(cut, link.sent) }
   }
 }
 
-pub spec fn zeros(count: Int) -> [Int] {
+internal spec fn zeros(count: Int) -> [Int] {
   claim result.size == max(count, 0) and every state in result { state == 0 }
 
   range_list(0, count).map(_ => 0)
 }
 
 // The cut after one more step of a process.
-pub spec fn stepped(cut: [Int], process: Int) -> [Int] {
+internal spec fn stepped(cut: [Int], process: Int) -> [Int] {
   if 0 <= process < cut.size { cut.with_item_at(process, cut[process] + 1) } else { cut }
 }
 

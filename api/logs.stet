@@ -1,8 +1,8 @@
 // What the tester supplies: each process's states, and the messages that link them.
 part of snapshots
 
-import ./core/history { Event, History, Link, fits }
-import ./core/orderings { after, is_ordering, ordering_through }
+import ../history { Event, History, Link, fits }
+import ../orderings { after, is_ordering, ordering_through }
 
 // The states are in the order that the process went through them, and are numbered from 0.
 pub data Process<State: Owned> { name: Text, states: List<State> }

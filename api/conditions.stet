@@ -2,7 +2,7 @@
 // have them.
 part of snapshots
 
-import ./core/formula { Formula, Joint, Part, Watched }
+import ../formula { Formula, Joint, Part, Watched }
 
 pub type Condition<State> =
   // The named process is in a state that passes the test.

@@ -16,7 +16,7 @@ import ./orderings { after, is_ordering, is_walk, one_step_further, step_taken }
 data Fork { cut: List<Int>, depth: Int, tried: Int = 0 }
 
 // Searches until it has both a witness and an avoiding ordering, or has seen all that it can reach.
-pub fn explore<State>(
+internal fn explore<State>(
   history: History,
   formula: Formula<State>,
   edit found: Findings,

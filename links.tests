@@ -1,6 +1,6 @@
 import ./history { Event, Link }
 
-pub fn link(sender: Int, sent: Int, receiver: Int, received: Int) -> Link {
+internal fn link(sender: Int, sent: Int, receiver: Int, received: Int) -> Link {
   Link {
     sent: Event { process: sender, state: sent },
     received: Event { process: receiver, state: received },

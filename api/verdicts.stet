@@ -1,7 +1,7 @@
 // The answer to a question about some logs.
 part of snapshots
 
-import ./core/findings { Findings, avoids, is_impossible }
+import ../findings { Findings, avoids, is_impossible }
 
 // The number of one state of each process, in the order that the processes were given.
 pub type Snapshot = List<Int>

@@ -5,8 +5,10 @@ import ./conjunction { all_hold }
 import ./formula { Formula, Part }
 
 // Returns none if the formula depends on a joint test.
-pub fn alternatives<State>(formula: Formula<State>, edit budget: Budget) -> List<List<read Part>>?
-    fails Exhausted {
+internal fn alternatives<State>(
+  formula: Formula<State>,
+  edit budget: Budget,
+) -> List<List<read Part>>? fails Exhausted {
   claim if succeeds and result is some(ways) {
     every cut: List<Int> { any_holds(ways, cut) == formula.holds(cut) }
   }
@@ -118,11 +120,11 @@ fn product(
 
 // The claims are written in terms of these definitions, which are never compiled.
 
-pub spec fn any_holds(ways: [List<read Part>], cut: [Int]) -> Bool {
+internal spec fn any_holds(ways: [List<read Part>], cut: [Int]) -> Bool {
   ways.count(parts => all_hold(parts, cut)) > 0
 }
 
-pub spec fn all_fit(ways: [List<read Part>], end: [Int]) -> Bool {
+internal spec fn all_fit(ways: [List<read Part>], end: [Int]) -> Bool {
   every parts in ways {
     every part in parts { part.fits(end) }
   }

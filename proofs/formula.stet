@@ -1,7 +1,7 @@
 // Why quiet steps can't change whether a formula holds.
 part of formula
 
-pub proof fn quiet_steps_change_nothing<State>(
+internal proof fn quiet_steps_change_nothing<State>(
   formula: Formula<State>,
   history: History,
   quiet: [List<Bool>],

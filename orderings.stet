@@ -3,11 +3,11 @@
 import ./history { Event, History, includes, stepped, zeros }
 
 // Each of these links is received before the next one is sent, and the last before the first.
-pub data Cycle { links: List<Int> }
+internal data Cycle { links: List<Int> }
 
 // Returns an ordering that reaches each milestone in turn, by taking only the steps that it depends
 // on, and then takes the steps that are left.
-pub fn ordering_through(history: History, milestones: [Event]) -> List<Int> fails Cycle {
+internal fn ordering_through(history: History, milestones: [Event]) -> List<Int> fails Cycle {
   proved require every milestone in milestones { includes(history.end, milestone) }
   claim if succeeds { is_ordering(history, result) }
 
@@ -71,7 +71,7 @@ fn cycle_from(blocked: [Blocked], process: Int) -> Cycle {
 }
 
 // The cut that some steps lead to.
-pub spec fn after(history: History, steps: [Int]) -> [Int] {
+internal spec fn after(history: History, steps: [Int]) -> [Int] {
   claim result.size == history.end.size
 
   last = steps.last() else return zeros(history.end.size)
@@ -79,17 +79,17 @@ pub spec fn after(history: History, steps: [Int]) -> [Int] {
 }
 
 // Each step is by one of the processes, and leads to a snapshot.
-pub spec fn is_walk(history: History, steps: [Int]) -> Bool {
+internal spec fn is_walk(history: History, steps: [Int]) -> Bool {
   (every process in steps { 0 <= process < history.end.size })
     and every taken in 0..=steps.size { history.is_snapshot(after(history, steps[..taken])) }
 }
 
 // An ordering that's consistent with the logs is a walk that takes every step.
-pub spec fn is_ordering(history: History, steps: [Int]) -> Bool {
+internal spec fn is_ordering(history: History, steps: [Int]) -> Bool {
   is_walk(history, steps) and after(history, steps) == history.end
 }
 
-pub proof fn one_step_further(history: History, steps: [Int], process: Int) {
+internal proof fn one_step_further(history: History, steps: [Int], process: Int) {
   require is_walk(history, steps) and 0 <= process < history.end.size
   require history.is_snapshot(stepped(after(history, steps), process))
   claim is_walk(history, steps + [process])
@@ -98,7 +98,7 @@ pub proof fn one_step_further(history: History, steps: [Int], process: Int) {
   prove every taken in 0..=steps.size { (steps + [process])[..taken] == steps[..taken] }
 }
 
-pub proof fn step_taken(history: History, steps: [Int], taken: Int) {
+internal proof fn step_taken(history: History, steps: [Int], taken: Int) {
   require 1 <= taken <= steps.size
   claim after(history, steps[..taken])
     == stepped(after(history, steps[..taken - 1]), steps[taken - 1])

@@ -1,14 +1,14 @@
 // Limits the work on one question. A unit is about one look at a state, a message or a part of a
 // condition, so the budget also limits the memory that the work can fill.
 
-pub type Budget { pub readonly left: Size }
+internal type Budget { pub readonly left: Size }
 
 // Its field is private, so only Budget.spend can fail with it.
-pub type Exhausted { wanted: Int }
+internal type Exhausted { wanted: Int }
 
-pub fn Budget.new(units: Size) -> Budget { Budget { left: units } }
+internal fn Budget.new(units: Size) -> Budget { Budget { left: units } }
 
-pub fn Budget.spend(edit self, units: Int) fails Exhausted {
+internal fn Budget.spend(edit self, units: Int) fails Exhausted {
   require units >= 0
   claim fails == (units > old @left)
   claim @left == if succeeds { old @left - units } else { old @left }
@@ -18,4 +18,4 @@ pub fn Budget.spend(edit self, units: Int) fails Exhausted {
 }
 
 // Pays for a list that's kept. It costs more than its items, since it has to be allocated.
-pub fn Budget.spend_on_list(edit self, size: Int) fails Exhausted { @spend(size + 16) }
+internal fn Budget.spend_on_list(edit self, size: Int) fails Exhausted { @spend(size + 16) }

@@ -10,7 +10,7 @@ import ./orderings { after, is_ordering, is_walk, ordering_through, step_taken }
 import ./overlap { escape, meets }
 
 // Returns whether the question is settled.
-pub fn try_to_settle<State>(
+internal fn try_to_settle<State>(
   history: History,
   formula: Formula<State>,
   edit found: Findings,
