@@ -20,6 +20,7 @@ internal fn earliest(history: History, parts: [read Part], edit budget: Budget) 
   var cut = history.start()
   loop {
     invariant history.is_snapshot(cut) and precedes_answers(history, parts, cut)
+    decreases budget.left
 
     budget.spend(parts.size)
     if parts.all(part => part.holds[cut[part.process]]) { return cut }
@@ -55,6 +56,7 @@ internal fn advance(history: History, edit cut: List<Int>, target: Event, edit b
   proved require history.is_snapshot(cut) and includes(history.end, target)
   claim if succeeds { history.is_snapshot(cut) and includes(cut, target) }
   claim if succeeds { is_forced(history, old cut, target, cut, []) }
+  claim budget.left <= old budget.left
 
   var needed: List<Event> = [target]
   while needed.last() is some(event) {
@@ -65,6 +67,7 @@ internal fn advance(history: History, edit cut: List<Int>, target: Event, edit b
     }
 
     invariant is_forced(history, old cut, target, cut, needed)
+    decreases (budget.left, needed.size)
 
     if cut[event.process] >= event.state {
       needed.pop()

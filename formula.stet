@@ -24,6 +24,7 @@ internal type Formula<State> =
 
 internal fn Formula.is_met(self, cut: [Int], edit budget: Budget) -> Bool fails Exhausted {
   claim if succeeds { result == @holds(cut) }
+  claim budget.left <= old budget.left
 
   budget.spend(1)
   match self {

@@ -63,7 +63,9 @@ internal fn History.arrivals_at(self, process: Int, state: Int) -> [Int] {
 internal fn History.awaited(self, cut: [Int], process: Int) -> Int? {
   proved require @is_snapshot(cut) and 0 <= process < cut.size and cut[process] < @end[process]
   claim (result is none) == @is_snapshot(stepped(cut, process))
-  claim if result is some(position) { 0 <= position < @links.size }
+  claim if result is some(position) {
+    0 <= position < @links.size and not includes(cut, @links[position].sent)
+  }
 
   spec next = stepped(cut, process)
   arrivals = @arrivals_at(process, cut[process] + 1)

@@ -46,6 +46,13 @@ fn reach(history: History, target: Event, edit steps: List<Int>, edit cut: List<
     invariant includes(history.end, goal)
     invariant every each in blocked { includes(history.end, each.goal) }
     invariant target == if blocked.is_empty() { goal } else { blocked[0].goal }
+    invariant blocked.size < cut.size
+
+    // Between steps, the list of blocked goals first shrinks and then grows.
+    decreases (
+      steps_left(history, cut),
+      if includes(cut, goal) { cut.size + 1 + blocked.size } else { cut.size - blocked.size },
+    )
 
     if cut[goal.process] >= goal.state {
       goal = (blocked.pop() else return).goal
@@ -59,6 +66,7 @@ fn reach(history: History, target: Event, edit steps: List<Int>, edit cut: List<
       proof one_step_further(history, steps, goal.process)
       steps.push(goal.process)
       cut[goal.process] += 1
+      prove cut.sum() <= history.end.sum()
     }
   }
 }
@@ -77,6 +85,8 @@ internal spec fn after(history: History, steps: [Int]) -> [Int] {
   last = steps.last() else return zeros(history.end.size)
   stepped(after(history, steps[..steps.size - 1]), last)
 }
+
+spec fn steps_left(history: History, cut: [Int]) -> Int { max(0, history.end.sum() - cut.sum()) }
 
 // Each step is by one of the processes, and leads to a snapshot.
 internal spec fn is_walk(history: History, steps: [Int]) -> Bool {

@@ -60,6 +60,8 @@ internal fn escape(history: History, parts: [read Part], edit budget: Budget) ->
       }
     }
 
+    decreases budget.left
+
     budget.spend(parts.size)
     early = find_early(parts, spans, at) else {
       unchecked.pop()

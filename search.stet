@@ -51,6 +51,8 @@ internal fn explore<State>(
       found.avoiding is not none or any each in route { each.cut == history.end }
     }
 
+    decreases (budget.left, route.size)
+
     spec old_route = route
     spec old_seen = seen
     spec had_witness = found.witness is not none
@@ -104,6 +106,7 @@ fn try_step<State>(
   proved require fork.cut == after(history, steps) and 0 <= fork.tried < fork.cut.size
   proved require found.are_true(history, formula)
   claim found.are_true(history, formula) and found.avoiding == old found.avoiding
+  claim if succeeds { budget.left < old budget.left }
   claim if old found.witness is not none { found.witness is not none }
   claim if succeeds {
     is_walk(history, steps) and avoids(history, steps, formula) and (old steps).is_prefix_of(steps)
@@ -142,8 +145,9 @@ fn can_step(history: History, cut: [Int], process: Int, edit budget: Budget) -> 
   proved require history.is_snapshot(cut) and 0 <= process < cut.size
   claim if succeeds { result == history.is_snapshot(stepped(cut, process)) }
 
+  budget.spend(1)
   if cut[process] == history.end[process] { return false }
-  budget.spend(1 + history.arrivals_at(process, cut[process] + 1).size)
+  budget.spend(history.arrivals_at(process, cut[process] + 1).size)
   history.awaited(cut, process) is none
 }
 
@@ -160,10 +164,12 @@ fn take_quiet_steps(
   claim is_walk(history, steps) and cut == after(history, steps)
   claim adds_quiet_steps(history, quiet, old steps, steps)
   claim is_ahead(quiet, cut, old cut)
+  claim budget.left <= old budget.left
 
   loop {
     invariant is_walk(history, steps) and cut == after(history, steps)
     invariant adds_quiet_steps(history, quiet, old steps, steps) and is_ahead(quiet, cut, old cut)
+    decreases budget.left
 
     budget.spend(cut.size)
     taken = steps.size
@@ -176,6 +182,7 @@ fn take_quiet_steps(
         invariant is_walk(history, steps) and cut == after(history, steps)
         invariant adds_quiet_steps(history, quiet, old steps, steps)
           and is_ahead(quiet, cut, old cut)
+        decreases budget.left
 
         proof one_step_further(history, steps, process)
         proof one_more_quiet_step(history, quiet, old steps, steps, process)

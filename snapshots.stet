@@ -13,6 +13,7 @@ import ./search { explore }
 // the logs.
 pub fn Logs.check(self, condition: Condition<State>, budget: Size = default_budget) -> Verdict
     fails UnknownProcess {
+  claim terminates
   claim succeeds == @has_names(condition)
 
   // A snapshot that's shown has the sending of every receipt, and meets the condition.

@@ -37,6 +37,7 @@ pub type Logs<State: Owned> {
 
 pub fn Logs.new(take processes: List<Process<State>>, messages: [Message]) -> Logs<State>
     fails InvalidLogs | UnknownProcess {
+  claim terminates
   claim if succeeds { identical(result.processes, old processes) }
   claim if succeeds { result.history.links.size == messages.size }
   claim if succeeds {
