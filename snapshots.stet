@@ -17,12 +17,13 @@ pub fn Logs.check(self, condition: Condition<State>, budget: Size = default_budg
   claim succeeds == @has_names(condition)
 
   // A snapshot that's shown has the sending of every receipt, and meets the condition.
-  claim if succeeds and result.witness() is some(cut) {
+  claim if succeeds and result is :possible(cut, _) | :unavoidable(cut) | :undecided(some(cut), _) {
     @history.is_snapshot(cut) and @holds(condition, cut)
   }
 
   // An ordering that's shown is consistent with the logs, and never meets the condition.
-  claim if succeeds and result.avoiding() is some(steps) {
+  claim if succeeds
+      and result is :impossible(steps) | :possible(_, steps) | :undecided(_, some(steps)) {
     is_ordering(@history, steps) and not @passes_through(steps, condition)
   }
 
@@ -37,6 +38,10 @@ pub fn Logs.check(self, condition: Condition<State>, budget: Size = default_budg
       if @history.is_snapshot(cut) { not @holds(condition, cut) }
     }
   }
+
+  // It only gives up when there's too little left in the budget for the search's next piece of
+  // work.
+  claim if succeeds { (result is :undecided(_, _)) == (explore failed _) }
 
   formula = @formula_for(condition, wanted: true)
   proof same_orderings_avoid(self, formula, condition)
