@@ -34,7 +34,6 @@ internal fn alternatives<State>(
       for done, inner in formulas {
         spec lowest = max(0, needed - (formulas.size - done))
 
-        invariant ways.size == needed + 1
         invariant every count in lowest..=needed { are_ways(ways[count], formulas[..done], count) }
         invariant every end: List<Int> {
           if formula.fits(end) {
@@ -44,18 +43,9 @@ internal fn alternatives<State>(
 
         own = try alternatives(inner, edit budget)
         remaining = formulas.size - done - 1
-        spec before = ways
         for count in reverse max(1, needed - remaining)..min(needed, done + 1) + 1 {
-          invariant ways.size == needed + 1
-            and every each in 0..count { ways[each] == before[each] }
           invariant every each in count..=needed {
             are_ways(ways[each], formulas[..done + 1], each)
-          }
-
-          invariant every end: List<Int> {
-            if formula.fits(end) {
-              every each in ways { all_fit(each, end) }
-            }
           }
 
           more = product(ways[count - 1], own, edit budget)
@@ -94,20 +84,12 @@ fn product(
       any_holds(joined, cut) == (any_holds(firsts[..done], cut) and any_holds(seconds, cut))
     }
 
-    invariant every end: List<Int> {
-      if all_fit(firsts, end) and all_fit(seconds, end) { all_fit(joined, end) }
-    }
-
     spec before = joined
     for paired, second in seconds {
       invariant every cut: List<Int> {
         any_holds(joined, cut)
           == (any_holds(before, cut)
             or (all_hold(first, cut) and any_holds(seconds[..paired], cut)))
-      }
-
-      invariant every end: List<Int> {
-        if all_fit(firsts, end) and all_fit(seconds, end) { all_fit(joined, end) }
       }
 
       budget.spend_on_list(first.size + second.size)

@@ -25,8 +25,6 @@ internal fn earliest(history: History, parts: [read Part], edit budget: Budget) 
     budget.spend(parts.size)
     if parts.all(part => part.holds[cut[part.process]]) { return cut }
     for part in parts {
-      invariant history.is_snapshot(cut) and precedes_answers(history, parts, cut)
-
       state = next_state(part, cut[part.process], true, edit budget)
       if state == part.holds.size { return none }
       advance(history, edit cut, Event { process: part.process, state }, edit budget)

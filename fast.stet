@@ -23,7 +23,6 @@ internal fn try_to_settle<State>(
   ways = alternatives(formula, edit budget) else return false
   quiet = formula.quiet_steps(history)
   for done, parts in ways {
-    invariant found.are_true(history, formula)
     invariant if found.witness is none {
       every cut: List<Int> {
         if history.is_snapshot(cut) { not any_holds(ways[..done], cut) }
@@ -31,7 +30,6 @@ internal fn try_to_settle<State>(
     }
 
     cut = earliest(history, parts, edit budget) else continue
-    prove any_holds(ways, cut)
     if found.witness is none { found.witness = cut }
     exits = escape(history, parts, edit budget) else {
       proof one_alternative_is_enough(history, formula, ways, done)
@@ -65,12 +63,10 @@ fn is_avoiding<State>(
   if formula.is_met(cut, edit budget) { return false }
   for done, process in steps {
     invariant cut == after(history, steps[..done])
-    invariant every taken in 0..=done { not formula.holds(after(history, steps[..taken])) }
 
     spec before = cut
     proof step_taken(history, steps, done + 1)
     cut[process] += 1
-    prove cut == after(history, steps[..done + 1])
     if quiet[process][cut[process]] {
       proof quiet_steps_change_nothing(formula, history, quiet, cut, before)
     } else if formula.is_met(cut, edit budget) {
@@ -94,16 +90,4 @@ proof fn one_alternative_is_enough<State>(
   }
 
   claim is_unavoidable(history, formula)
-
-  prove every steps: List<Int> {
-    if is_ordering(history, steps) { not avoids(history, steps, formula) }
-  } by {
-    prove every taken in 0..=steps.size {
-      cut = after(history, steps[..taken])
-      if all_hold(ways[at], cut) { formula.holds(cut) }
-    } by {
-      prove any_holds(ways, after(history, steps[..taken]))
-        or not all_hold(ways[at], after(history, steps[..taken]))
-    }
-  }
 }

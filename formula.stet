@@ -37,8 +37,6 @@ internal fn Formula.is_met(self, cut: [Int], edit budget: Budget) -> Bool fails 
     :at_least(needed, formulas) => {
       var met = 0
       for done, formula in formulas {
-        invariant met == formulas[..done].count(each => each.holds(cut))
-
         if met >= needed or met + (formulas.size - done) < needed { break }
         if formula.is_met(cut, edit budget) { met += 1 }
       }
@@ -67,21 +65,12 @@ fn Formula.mark_changes(self, edit quiet: List<List<Bool>>) {
   match self {
     :local(part) => for state in 1..part.holds.size {
       invariant is_stricter(quiet, old quiet)
-      invariant every done in 1..state {
-        if is_quiet(quiet, part.process, done) { part.holds[done] == part.holds[done - 1] }
-      }
 
       if part.holds[state] != part.holds[state - 1] { quiet[part.process][state] = false }
     }
-    :joint(joint) => for done, each in joint.watched {
-      invariant is_stricter(quiet, old quiet)
-      invariant every i in 0..done { is_never_quiet(quiet, joint.watched[i].process) }
-
-      quiet[each.process].fill(false)
-    }
+    :joint(joint) => for each in joint.watched { quiet[each.process].fill(false) }
     :at_least(_, formulas) => for done, formula in formulas {
       invariant is_stricter(quiet, old quiet) and quiet.map(steps => steps.size - 1) == end
-      invariant every i in 0..done { formulas[i].ignores(quiet) }
 
       spec before = quiet
       formula.mark_changes(edit quiet)

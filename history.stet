@@ -28,8 +28,6 @@ internal fn History.new(take end: List<Int>, take links: List<Link>) -> History 
 
   var arrivals = end.map(last => List.filled(last + 1, List<Int>()))
   for position, link in links {
-    invariant is_index(arrivals, end, links, position)
-
     arrivals[link.received.process][link.received.state].push(position)
   }
 

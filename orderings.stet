@@ -12,14 +12,9 @@ internal fn ordering_through(history: History, milestones: [Event]) -> List<Int>
   claim if succeeds { is_ordering(history, result) }
 
   var steps = List<Int>(), cut = history.start()
-  for milestone in milestones {
-    invariant is_walk(history, steps) and cut == after(history, steps)
-
-    reach(history, milestone, edit steps, edit cut)
-  }
+  for milestone in milestones { reach(history, milestone, edit steps, edit cut) }
 
   for process, state in history.end {
-    invariant is_walk(history, steps) and cut == after(history, steps)
     invariant every done in 0..process { cut[done] == history.end[done] }
 
     reach(history, Event { process, state }, edit steps, edit cut)
@@ -104,14 +99,10 @@ internal proof fn one_step_further(history: History, steps: [Int], process: Int)
   require history.is_snapshot(stepped(after(history, steps), process))
   claim is_walk(history, steps + [process])
   claim after(history, steps + [process]) == stepped(after(history, steps), process)
-
-  prove every taken in 0..=steps.size { (steps + [process])[..taken] == steps[..taken] }
 }
 
 internal proof fn step_taken(history: History, steps: [Int], taken: Int) {
   require 1 <= taken <= steps.size
   claim after(history, steps[..taken])
     == stepped(after(history, steps[..taken - 1]), steps[taken - 1])
-
-  prove steps[..taken][..taken - 1] == steps[..taken - 1]
 }

@@ -48,12 +48,10 @@ internal fn escape(history: History, parts: [read Part], edit budget: Budget) ->
 
   // Only a span in this list may still end too early, or begin too late, for another.
   var unchecked = List.filled_by(parts.size, at => at)
-  prove every i in 0..parts.size { unchecked[i] == i }
   while unchecked.last() is some(at) {
     invariant spans.size == parts.size
       and every i in 0..parts.size { is_span(history, parts[i], spans[i]) }
     invariant every i in unchecked { 0 <= i < parts.size }
-    invariant every exit in exits { includes(history.end, exit) }
     invariant every i in 0..parts.size {
       every j in 0..parts.size {
         unchecked.has(i) or unchecked.has(j) or are_tied(parts, spans, i, j)
@@ -93,8 +91,6 @@ fn find_early(parts: [read Part], spans: [Span], at: Int) -> Int? {
   }
 
   for other in 0..parts.size {
-    invariant every done in 0..other { are_tied(parts, spans, at, done) }
-
     if can_end_before(parts[at], spans[at], parts[other], spans[other]) { return at }
     if can_end_before(parts[other], spans[other], parts[at], spans[at]) { return other }
   }

@@ -68,9 +68,6 @@ fn Logs.threshold(
   var formulas = List<Formula<State>>()
   for done, condition in conditions {
     invariant formulas.size == done
-    invariant every i in 0..done {
-      @has_names(conditions[i]) and @means(formulas[i], conditions[i], wanted)
-    }
 
     formulas.push(@formula_for(condition, wanted))
   }
@@ -80,8 +77,6 @@ fn Logs.threshold(
       met = conditions.count(each => @holds(each, cut))
       formulas.count(each => each.holds(cut)) == if wanted { met } else { conditions.size - met }
     }
-  } by {
-    counts_agree(self, formulas, conditions, wanted, cut)
   }
 
   // Fewer than k of n hold when at least n - k + 1 don't.

@@ -49,7 +49,6 @@ pub fn Logs.new(take processes: List<Process<State>>, messages: [Message]) -> Lo
   var numbers = Map<Text, Int>(), end = List<Int>()
   for number, process in processes {
     invariant is_numbering(numbers, processes, number) and end.size == number
-    invariant every done, last in end { last == processes[done].states.size - 1 and last >= 0 }
 
     if numbers.has(process.name) { fail InvalidLogs.duplicate_name(process.name) }
     if process.states.is_empty() { fail InvalidLogs.no_states(process.name) }

@@ -12,27 +12,6 @@ spec fn Logs.means(
   }
 }
 
-proof fn counts_agree<State: Owned>(
-  logs: Logs<State>,
-  formulas: [Formula<State>],
-  conditions: [Condition<State>],
-  wanted: Bool,
-  cut: [Int],
-) {
-  spec met = conditions.count(each => logs.holds(each, cut))
-
-  require formulas.size == conditions.size
-  require every i in 0..formulas.size {
-    formulas[i].holds(cut) == (logs.holds(conditions[i], cut) == wanted)
-  }
-
-  claim formulas.count(each => each.holds(cut)) == if wanted { met } else { conditions.size - met }
-
-  if formulas.size > 0 {
-    counts_agree(logs, formulas[..formulas.size - 1], conditions[..formulas.size - 1], wanted, cut)
-  }
-}
-
 proof fn same_orderings_avoid<State: Owned>(
   logs: Logs<State>,
   formula: Formula<State>,

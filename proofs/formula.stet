@@ -12,29 +12,11 @@ internal proof fn quiet_steps_change_nothing<State>(
   require history.is_cut(cut) and history.is_cut(later) and is_ahead(quiet, later, cut)
   claim formula.holds(later) == formula.holds(cut)
 
-  if formula is :local(part) {
-    stays_the_same(part.holds, cut[part.process], later[part.process])
-  }
-
-  if formula is :joint(joint) {
-    prove every each in joint.watched { later[each.process] == cut[each.process] } by {
-      prove not is_quiet(quiet, each.process, later[each.process])
-    }
-  }
-
   if formula is :at_least(_, formulas) {
     prove every inner in formulas { inner.holds(later) == inner.holds(cut) } by {
       quiet_steps_change_nothing(inner, history, quiet, later, cut)
     }
   }
-}
-
-proof fn stays_the_same(holds: [Bool], first: Int, last: Int) {
-  require 0 <= first <= last < holds.size
-  require every state in first + 1..=last { holds[state] == holds[state - 1] }
-  claim holds[last] == holds[first]
-
-  if first < last { stays_the_same(holds, first, last - 1) }
 }
 
 spec fn is_never_quiet(quiet: [List<Bool>], process: Int) -> Bool {

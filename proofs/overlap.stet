@@ -56,6 +56,7 @@ proof fn all_hold_before_an_exit(
 
   claim none_has_ended(parts, spans, next) or all_hold(parts, cut)
 
+  // The step that ends a span comes after every span has begun.
   prove every i in 0..parts.size {
     if next[parts[i].process] >= spans[i].exit { all_hold(parts, cut) }
   } by {
@@ -80,6 +81,7 @@ proof fn no_exit_is_missed(
     step_taken(history, steps, taken)
     cut = after(history, steps[..taken - 1])
     if none_has_ended(parts, spans, cut) {
+      // This is the first step that could end a span.
       all_hold_before_an_exit(history, parts, spans, cut, steps[taken - 1])
     }
   }
@@ -90,6 +92,7 @@ proof fn spans_overlap(history: History, parts: [read Part], spans: [Span], step
   claim meets(history, parts, steps)
 
   no_exit_is_missed(history, parts, spans, steps, steps.size)
-  prove steps[..steps.size] == steps
+
+  // Spans that never end overlap in the last snapshot.
   prove if none_has_ended(parts, spans, history.end) { all_hold(parts, history.end) }
 }

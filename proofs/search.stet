@@ -73,17 +73,11 @@ proof fn one_more_quiet_step(
   require adds_quiet_steps(history, quiet, before, steps)
   require is_ahead(quiet, stepped(after(history, steps), process), after(history, before))
   claim adds_quiet_steps(history, quiet, before, steps + [process])
-
-  prove every taken in 0..=steps.size { (steps + [process])[..taken] == steps[..taken] }
 }
 
 proof fn first_snapshot_is_unavoidable<State>(history: History, formula: Formula<State>) {
   require formula.holds(zeros(history.end.size))
   claim is_unavoidable(history, formula)
-
-  prove every steps: List<Int> { not avoids(history, steps, formula) } by {
-    prove formula.holds(after(history, steps[..0]))
-  }
 }
 
 proof fn still_avoids<State>(
@@ -99,9 +93,6 @@ proof fn still_avoids<State>(
   require not formula.holds(stepped(after(history, steps), process))
   claim is_walk(history, steps + [process]) and avoids(history, steps + [process], formula)
   claim after(history, steps + [process]) == stepped(after(history, steps), process)
-
-  one_step_further(history, steps, process)
-  prove every taken in 0..=steps.size { (steps + [process])[..taken] == steps[..taken] }
 }
 
 proof fn quiet_steps_still_avoid<State>(
@@ -116,7 +107,6 @@ proof fn quiet_steps_still_avoid<State>(
   require avoids(history, before, formula)
   claim avoids(history, steps, formula) and not formula.holds(after(history, steps))
 
-  prove before[..before.size] == before and steps[..steps.size] == steps
   prove every taken in 0..=before.size { steps[..taken] == before[..taken] }
   prove every taken in before.size..=steps.size {
     not formula.holds(after(history, steps[..taken]))
@@ -142,15 +132,11 @@ proof fn shorter_route<State>(
 
   spec kept = steps[..route[route.size - 1].depth]
   claim is_walk(history, kept) and avoids(history, kept, formula) and is_route(history, route, kept)
-
-  prove every taken in 0..=kept.size { kept[..taken] == steps[..taken] }
 }
 
 proof fn longer_route(history: History, route: [Fork], before: [Int], steps: [Int]) {
   require is_route(history, route, before) and before.is_prefix_of(steps)
   claim is_route(history, route, steps)
-
-  prove every taken in 0..=before.size { before[..taken] == steps[..taken] }
 }
 
 proof fn fork_is_done<State>(
@@ -236,6 +222,7 @@ proof fn next_is_covered<State>(
     }
   } by {
     if later[process] > cut[process] {
+      // It has taken the step, so it covers the next snapshot too.
       prove is_ahead(quiet, later, next)
     } else {
       beyond = stepped(later, process)
@@ -294,19 +281,13 @@ proof fn snapshot_is_covered<State>(
   decreases taken
 
   cut = capped(after(history, steps[..taken]), target)
-  if taken == 0 {
-    prove cut == zeros(history.end.size)
-  } else {
+  if taken > 0 {
     snapshot_is_covered(history, formula, quiet, seen, steps, taken - 1, target)
-    step_taken(history, steps, taken)
     before = capped(after(history, steps[..taken - 1]), target)
     process = steps[taken - 1]
-    if before[process] == target[process] {
-      prove cut == before
-    } else {
+    if before[process] < target[process] {
       prove cut == stepped(before, process)
       capped_is_snapshot(history, after(history, steps[..taken - 1]), target)
-      capped_is_snapshot(history, after(history, steps[..taken]), target)
       next_is_covered(history, formula, quiet, seen, false, before, process)
     }
   }
@@ -346,10 +327,6 @@ proof fn nothing_was_missed<State>(
       if is_ordering(history, steps) { not avoids(history, steps, formula) }
     } by {
       avoiding_walk_is_covered(history, formula, quiet, seen, has_witness, steps, steps.size)
-      prove steps[..steps.size] == steps
-      prove every later in seen {
-        if is_ahead(quiet, later, history.end) { later == history.end }
-      }
     }
   }
 
@@ -361,7 +338,6 @@ proof fn nothing_was_missed<State>(
         if history.is_snapshot(cut) { not formula.holds(cut) }
       } by {
         snapshot_is_covered(history, formula, quiet, seen, steps, steps.size, cut)
-        prove steps[..steps.size] == steps and capped(history.end, cut) == cut
         prove every later in seen {
           if is_ahead(quiet, later, cut) { not formula.holds(cut) }
         } by {
