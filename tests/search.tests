@@ -1,4 +1,4 @@
-import snapshots { Logs, Process, UnknownProcess }
+import snapshots { Condition, Logs, Process, UnknownProcess }
 import ./builders { add_up_to, logs_of, message, spell }
 
 test "two terms that no message orders may have overlapped" {
@@ -47,4 +47,17 @@ test "when the budget ends, the answer is undecided, with what has been found" {
     is :undecided(none, some(_))
   expect logs_of([long + "L", long + "L"]).check(:joint(["a", "b"], spell(_, "LL")), budget: 10_000)
     == :undecided([100, 100], none)
+}
+
+test "the search gets all of the budget that the fast method leaves" {
+  // The fast method spends 1 to see the joint test, and one call of that on 100 states costs 101.
+  condition: Condition<Char> = :joint(List.filled(100, "a"), spell(_, "L".repeat(100)))
+  expect logs_of(["L"]).check(condition, budget: 101) == :undecided(none, none)
+  expect logs_of(["L"]).check(condition, budget: 102) == :unavoidable([0])
+}
+
+test "the largest budget and count are accepted" {
+  largest = 1 << 56
+  expect logs_of([".L."]).check(:at_least(largest, []), budget: largest) is :impossible(_)
+  expect logs_of([".L."]).check(:none_of([:at_least(largest, [])]), largest) is :unavoidable(_)
 }
