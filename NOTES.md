@@ -17,3 +17,15 @@
 5. If the budget ends before the question is settled, I'm told that it's undecided, and never given a
    guess. I'm told so for no other reason.
 6. Logs that no real run could have written are refused, and not judged.
+
+## Other rules
+- The first and last snapshots count as moments, so a condition that holds in either is unavoidable.
+- One step may send and receive any number of messages, and may receive one that it sends itself.
+- A message whose `sent` is 0 was sent before the logs began. One whose `received` is 0 is refused
+  unless its `sent` is 0 too, since the first states have to be a snapshot.
+- Messages may overtake one another, and one may be listed twice.
+- Every process needs a name of its own and at least one state. Logs with no processes are accepted.
+- `:all_of([])`, `:none_of([])` and `:at_least(0, …)` always hold, and `:any_of([])` never does.
+- A name that isn't in the logs fails the check, whatever the budget and the rest of the condition.
+- The same logs, condition and budget always give the same verdict, with the same evidence.
+- `describe` and `states_in` may panic on a verdict or a snapshot from other logs.
