@@ -73,7 +73,7 @@ pub fn Run.hard_condition(self, edit rng: random.Rng, has_joints: Bool) -> Condi
   @random_condition(edit rng, 2, has_joints)
 }
 
-fn Run.holds(self, condition: Condition<Int>, cut: [Int]) -> Bool {
+pub fn Run.holds(self, condition: Condition<Int>, cut: [Int]) -> Bool {
   match condition {
     :local(name, test) => test(@value_of(name, cut))
     :joint(names, test) => test(names.map(name => @value_of(name, cut)))
@@ -89,8 +89,10 @@ fn Run.value_of(self, name: Str, cut: [Int]) -> read Int {
   process.states[@state_of(name, cut)]
 }
 
-fn Run.state_of(self, name: Str, cut: [Int]) -> Int {
-  cut[@processes.find_where(process => process.name == name) else panic("no such process")]
+fn Run.state_of(self, name: Str, cut: [Int]) -> Int { cut[@number_of(name)] }
+
+pub fn Run.number_of(self, name: Str) -> Int {
+  @processes.find_where(process => process.name == name) else panic("no such process")
 }
 
 pub fn Run.is_consistent(self, cut: [Int]) -> Bool {
@@ -123,7 +125,7 @@ pub fn Run.orderings(self) -> List<List<List<Int>>> {
   paths
 }
 
-fn Run.path_of(self, steps: [Int]) -> List<List<Int>> {
+pub fn Run.path_of(self, steps: [Int]) -> List<List<Int>> {
   List.filled_by(steps.size + 1, taken => {
     List.filled_by(@processes.size, number => steps[..taken].count(step => step == number))
   })

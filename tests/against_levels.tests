@@ -1,0 +1,68 @@
+import random
+import snapshots { Condition, Logs }
+import ./levels { Levels, played_run }
+import ./model { Run }
+
+test "the two models agree on short logs" {
+  var rng = random.new(4)
+  for _ in 0..1000 {
+    run = played_run(edit rng, 1 + rng.below(3), rng.below(8))
+    condition = run.hard_condition(edit rng, has_joints: true)
+    orderings = run.orderings()
+    meeting = orderings.count(path => path.any(cut => run.holds(condition, cut)))
+    expect Levels.new(run).answer(condition)
+      == if meeting == 0 {
+        "impossible"
+      } else if meeting < orderings.size {
+        "possible"
+      } else {
+        "unavoidable"
+      }
+  }
+}
+
+type Shape = conjunction | threshold | nested | joint
+
+// Long logs pass through most conditions, so this one needs several things at once. Most of them
+// hold in one snapshot, and not in the first.
+fn rare_condition(levels: Levels, shape: Shape, edit rng: random.Rng) -> Condition<Int> {
+  run = levels.run
+  level = levels.snapshots[rng.below(levels.snapshots.size)].keys()
+  cut = level[rng.below(level.size)]
+  inner = List.filled_by(3 + rng.below(8), _ => {
+    loop {
+      condition = match shape {
+        :conjunction | :threshold => run.random_part(edit rng)
+        :nested | :joint => run.random_condition(edit rng, 2, has_joints: shape == :joint)
+      }
+
+      is_hard = run.holds(condition, cut) and not run.holds(condition, cut.map(_ => 0))
+      if is_hard or rng.below(30) == 0 { return condition }
+    }
+  })
+
+  if shape == :threshold { :at_least(inner.size - 1, inner) } else { :all_of(inner) }
+}
+
+test "a condition on logs of up to 100 steps agrees with the model, whatever its budget" {
+  set_time_limit(120s)
+  shape = each(Shape.all)
+  var rng = random.new(5 + u64(Int(shape))), kinds = Map<Text, Int>()
+  for _ in 0..150 {
+    run = played_run(edit rng, 2 + rng.below(5), 9 + rng.below(92))
+    logs = Logs.new(run.processes, run.messages)
+    levels = Levels.new(run)
+    for _ in 0..5 {
+      condition = rare_condition(levels, shape, edit rng)
+      answer = levels.answer(condition)
+      for budget in [rng.below(300), rng.below(3000), 1 << 56] {
+        verdict = logs.check(condition, budget)
+        expect "{verdict}" == answer or (budget < 3000 and verdict is :undecided(_, _))
+        levels.expect_evidence(verdict, condition)
+        kinds.increment("{verdict}")
+      }
+    }
+  }
+
+  expect kinds.size == 4 and kinds.all((_, count) => count > 50)
+}
