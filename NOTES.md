@@ -5,7 +5,9 @@
   two steps that each receive what the other sends are refused as a cycle. Such an exchange has to be
   logged as a send followed by a receipt.
 - **What does the budget measure?** The spec doesn't say. It counts work and not time, so that a test
-  gets the same answer on every machine.
+  gets the same answer on every machine. Running local tests counts as work, so that it limits their
+  memory too. The price is that more than about 400 million answers need more than the default budget,
+  even where the rest is easy.
 
 ## Rules that must always hold
 1. No snapshot that I'm shown includes a message's receipt without its sending, and the condition

@@ -1,5 +1,6 @@
 // Limits the work on one question. A unit is about one look at a state, a message or a part of a
-// condition, so the budget also limits the memory that the work can fill.
+// condition. Whatever can outgrow the logs and the condition is paid for before it's built, so the
+// budget also limits the memory that the work can fill beyond their size.
 
 internal type Budget { pub readonly left: Size }
 

@@ -19,6 +19,7 @@ internal fn try_to_settle<State>(
   proved require formula.fits(history.end) and found.are_true(history, formula)
   claim found.are_true(history, formula)
   claim if succeeds and result { found.are_complete(history, formula) }
+  claim (succeeds and result) or found.avoiding == old found.avoiding
 
   ways = alternatives(formula, edit budget) else return false
   quiet = formula.quiet_steps(history)

@@ -100,6 +100,15 @@ internal spec fn Formula.holds(self, cut: [Int]) -> Bool {
   }
 }
 
+// How many answers of local tests the formula keeps, which is a byte for each.
+internal spec fn Formula.answers(self) -> Int {
+  match self {
+    :local(part) => part.holds.size
+    :joint(_) => 0
+    :at_least(_, formulas) => formulas.sum(formula => formula.answers())
+  }
+}
+
 internal spec fn Part.fits(self, end: [Int]) -> Bool {
   0 <= @process < end.size and @holds.size == end[@process] + 1
 }

@@ -101,6 +101,11 @@ internal proof fn one_step_further(history: History, steps: [Int], process: Int)
   claim after(history, steps + [process]) == stepped(after(history, steps), process)
 }
 
+internal proof fn steps_add_up(history: History, steps: [Int]) {
+  require every process in steps { 0 <= process < history.end.size }
+  claim after(history, steps).sum() == steps.size
+}
+
 internal proof fn step_taken(history: History, steps: [Int], taken: Int) {
   require 1 <= taken <= steps.size
   claim after(history, steps[..taken])

@@ -28,6 +28,8 @@ internal fn explore<State>(
     found.are_complete(history, formula)
   }
 
+  claim if fails and old found.avoiding is none { found.witness is none or found.avoiding is none }
+
   quiet = formula.quiet_steps(history)
   var steps = List<Int>(), start = history.start()
   if formula.is_met(start, edit budget) {

@@ -3,7 +3,7 @@
 
 pub module
 
-part api/logs, api/conditions, api/verdicts, api/reports, proofs/conditions
+part api/logs, api/conditions, api/prices, api/verdicts, api/reports, proofs/conditions
 
 import ./budget { Budget }
 import ./fast { try_to_settle }
@@ -39,20 +39,28 @@ pub fn Logs.check(self, condition: Condition<State>, budget: Size = default_budg
     }
   }
 
-  // It only gives up when there's too little left in the budget for the search's next piece of
-  // work.
-  claim if succeeds { (result is :undecided(_, _)) == (explore failed _) }
+  // No local test is run, and no answer kept, unless the budget covers them all.
+  claim before Logs.formula_for {
+    @answers_in(condition) <= @state_count() + answers_per_unit * budget
+  }
 
+  // Otherwise it only gives up when there's too little left in the budget for the search's next
+  // piece of work.
+  claim if succeeds {
+    (result is :undecided(_, _)) == (@price_of_tests(condition) > budget or explore failed _)
+  }
+
+  available = @pay_for_tests(condition, budget) else return :undecided(none, none)
   formula = @formula_for(condition, wanted: true)
   proof same_orderings_avoid(self, formula, condition)
 
-  // The fast method leaves half of the budget alone, since a condition with very many alternatives
+  // The fast method leaves half of the rest alone, since a condition with very many alternatives
   // may still be easy to search.
-  var found = Findings {}, first_half = Budget.new(budget / 2)
+  var found = Findings {}, first_half = Budget.new(available / 2)
   is_settled = try_to_settle(@history, formula, edit found, edit first_half) catch _ { false }
   if is_settled { return @verdict(found, is_settled) }
 
-  var rest = Budget.new(budget - budget / 2 + first_half.left)
+  var rest = Budget.new(available - available / 2 + first_half.left)
   explore(@history, formula, edit found, edit rest) catch _ {
     return @verdict(found, is_settled: false)
   }

@@ -25,6 +25,7 @@ fn Logs.formula_for(self, condition: Condition<State>, wanted: Bool) -> Formula<
     fails UnknownProcess {
   claim succeeds == @has_names(condition)
   claim if succeeds { @means(result, condition, wanted) }
+  claim if succeeds { result.answers() == @answers_in(condition) }
 
   match condition {
     :local(name, test) => {
@@ -57,6 +58,10 @@ fn Logs.threshold(
 ) -> Formula<State> fails UnknownProcess {
   claim succeeds == every each in conditions { @has_names(each) }
   claim if succeeds { result.fits(@history.end) }
+  claim if succeeds {
+    result.answers() == conditions.sum(each => @answers_in(each))
+  }
+
   claim if succeeds {
     every cut: List<Int> {
       if @history.is_cut(cut) {

@@ -2,7 +2,7 @@
 part of snapshots
 
 import ../history { Event, History, Link, fits }
-import ../orderings { after, is_ordering, ordering_through }
+import ../orderings { after, is_ordering, ordering_through, steps_add_up }
 
 // The states are in the order that the process went through them, and are numbered from 0.
 pub data Process<State: Owned> { name: Text, states: List<State> }

@@ -101,6 +101,12 @@ fn main() {
 
   expect_verdict("all of 3,000 idle", followers(3000), :none_of(leaders(3000)), "unavoidable")
 
+  // Their answers would fill 676 MB.
+  many: Condition<Bool> = :any_of(List.filled(2000, leaders(5)).join([]))
+  for budget in [0, default_budget] {
+    expect_verdict("10,000 tests on long logs", followers(5, 67_601), many, "undecided", budget)
+  }
+
   var batch = followers(2, 200_001)
   batch.messages = List.filled_by(200_000, at => Message {
     sender: "node 1",

@@ -1,0 +1,73 @@
+// What it costs to run a condition's local tests. Each is run on every state of its process and its
+// answers are kept, so many tests on long logs can fill far more memory than either takes alone.
+part of snapshots
+
+// An answer takes a byte, and this many take about the time and memory of any other unit of work.
+const answers_per_unit = 4
+
+// Returns what's left of the budget once the local tests are paid for, or none if it's too small.
+// There's one free answer for each state in the logs, which covers one test on every process.
+fn Logs.pay_for_tests(self, condition: Condition<State>, budget: Size) -> Size?
+    fails UnknownProcess {
+  claim succeeds == @has_names(condition)
+  claim if succeeds { (result is none) == (@price_of_tests(condition) > budget) }
+  claim if succeeds and result is some(left) {
+    left == budget - @price_of_tests(condition)
+      and @answers_in(condition) <= @state_count() + answers_per_unit * budget
+  }
+
+  proof steps_add_up(@history, @ordering)
+  states = @ordering.size + @processes.size
+  prove states == @state_count()
+  Size.of(budget - max(0, @count_answers(condition) - states).ceil_div(answers_per_unit))
+}
+
+// It stops counting at the largest Int, which is more than any budget covers.
+fn Logs.count_answers(self, condition: Condition<State>) -> Int fails UnknownProcess {
+  claim succeeds == @has_names(condition)
+  claim if succeeds { result == min(@answers_in(condition), Int.max_value()) }
+
+  match condition {
+    :local(name, _) => @processes[number_of(name, @numbers)].states.size
+    :joint(names, _) => {
+      for name in names { _ = number_of(name, @numbers) }
+      0
+    }
+    :all_of(conditions) | :any_of(conditions) | :none_of(conditions) | :at_least(_, conditions) => {
+      var count = 0
+      for done, inner in conditions {
+        invariant count == min(conditions[..done].sum(each => @answers_in(each)), Int.max_value())
+
+        count = count.saturating_add(@count_answers(inner))
+      }
+
+      count
+    }
+  }
+}
+
+// The claims are written in terms of these definitions, which are never compiled.
+
+spec fn Logs.price_of_tests(self, condition: Condition<State>) -> Int {
+  opaque
+
+  max(0, @answers_in(condition) - @state_count()).ceil_div(answers_per_unit)
+}
+
+spec fn Logs.state_count(self) -> Int { @processes.sum(process => process.states.size) }
+
+spec fn Logs.answers_in(self, condition: Condition<State>) -> Int {
+  claim result >= 0
+
+  match condition {
+    :local(name, _) => if @numbers.get(name) is some(number) {
+      @processes[number].states.size
+    } else {
+      0
+    }
+    :joint(_, _) => 0
+    :all_of(conditions) | :any_of(conditions) | :none_of(conditions) | :at_least(_, conditions) => {
+      conditions.sum(each => @answers_in(each))
+    }
+  }
+}

@@ -1,0 +1,35 @@
+import snapshots { Condition, UnknownProcess, on_each }
+import ./builders { is_leader, logs_of, spell }
+
+fn must_not_run(_state: Char) -> Bool { panic("this test wasn't paid for") }
+
+test "local tests that the budget doesn't cover are never run" {
+  // The logs have 2,000 states, so 8,000 of these 10,000 answers have to be paid for.
+  logs = logs_of(List.filled(2, ".".repeat(1000)[..]))
+  tests = on_each(List.filled(10, "a"), must_not_run)
+  condition =
+    each(Condition.any_of(tests), :none_of([:all_of(tests[..3]), :at_least(2, tests[3..])]))
+  expect logs.check(condition, budget: each(0, 1999)) == :undecided(none, none)
+}
+
+// A joint test that holds at once, so that the local tests after it are run but never looked at.
+fn settled_before(tests: [Condition<Char>]) -> Condition<Char> {
+  :any_of([Condition.joint([], spell(_, ""))] + tests)
+}
+
+test "one local test on each process is free, and then a unit pays for four answers" {
+  logs = logs_of(["....", "....."])
+  (names, price) =
+    each((["a", "b"].list(), 0), (["b", "b"], 1), (["a", "b", "a"], 1), (["a", "b", "b"], 2))
+  condition = settled_before(on_each(names.map(name => "{name}"), is_leader))
+
+  // The fast method uses up its half, and the search needs 2 to reach the joint test.
+  expect logs.check(condition, budget: price + 2) == :undecided(none, none)
+  expect logs.check(condition, budget: price + 3) == :unavoidable([0, 0])
+}
+
+test "a misspelled name is refused, even if the tests can't be paid for" {
+  stray = each(Condition<Char>.local("z", must_not_run), :joint(["a", "z"], spell(_, "")))
+  tests = on_each(List.filled(10, "a"), must_not_run) + [stray]
+  expect logs_of(["...."]).check(:any_of(tests), budget: 0) fails UnknownProcess { name: "z" }
+}
