@@ -93,7 +93,13 @@ fn product(
       }
 
       budget.spend_on_list(first.size + second.size)
-      joined.push(first + second)
+
+      // `first + second` could leave twice the room that was paid for.
+      var both = List<read Part>()
+      both.reserve(first.size + second.size)
+      both.extend(first)
+      both.extend(second)
+      joined.push(both)
     }
   }
 

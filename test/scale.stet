@@ -98,6 +98,7 @@ fn main() {
 
   expect_verdict("all of 1,000 flicker", flickering, :all_of(leaders(1000)), "possible")
   expect_verdict("half of them", flickering, :at_least(500, leaders(1000)), "undecided")
+  expect_verdict("all but one of them", flickering, :at_least(999, leaders(1000)), "undecided")
 
   expect_verdict("all of 3,000 idle", followers(3000), :none_of(leaders(3000)), "unavoidable")
 
