@@ -62,7 +62,9 @@ internal fn History.awaited(self, cut: [Int], process: Int) -> Int? {
   proved require @is_snapshot(cut) and 0 <= process < cut.size and cut[process] < @end[process]
   claim (result is none) == @is_snapshot(stepped(cut, process))
   claim if result is some(position) {
-    0 <= position < @links.size and not includes(cut, @links[position].sent)
+    0 <= position < @links.size
+      and @links[position].received == Event { process, state: cut[process] + 1 }
+      and not includes(stepped(cut, process), @links[position].sent)
   }
 
   spec next = stepped(cut, process)

@@ -1,6 +1,8 @@
 // Puts the steps of the logs in an order that sends each message before it's received. An ordering
 // is a list of processes, each of which takes its next step in turn.
-import ./history { Event, History, includes, stepped, zeros }
+part proofs/cycles
+
+import ./history { Event, History, Link, includes, stepped, zeros }
 
 // Each of these links is received before the next one is sent, and the last before the first.
 internal data Cycle { links: List<Int> }
@@ -10,6 +12,7 @@ internal data Cycle { links: List<Int> }
 internal fn ordering_through(history: History, milestones: [Event]) -> List<Int> fails Cycle {
   proved require every milestone in milestones { includes(history.end, milestone) }
   claim if succeeds { is_ordering(history, result) }
+  claim if fails Cycle { links } { is_cycle(history, links) }
 
   var steps = List<Int>(), cut = history.start()
   for milestone in milestones { reach(history, milestone, edit steps, edit cut) }
@@ -33,6 +36,7 @@ fn reach(history: History, target: Event, edit steps: List<Int>, edit cut: List<
   claim is_walk(history, steps) and cut == after(history, steps)
   claim every process, state in old cut { state <= cut[process] }
   claim if succeeds { includes(cut, target) }
+  claim if fails Cycle { links } { is_cycle(history, links) }
 
   var goal = target, blocked = List<Blocked>()
   loop {
@@ -42,6 +46,7 @@ fn reach(history: History, target: Event, edit steps: List<Int>, edit cut: List<
     invariant every each in blocked { includes(history.end, each.goal) }
     invariant target == if blocked.is_empty() { goal } else { blocked[0].goal }
     invariant blocked.size < cut.size
+    invariant are_blocked(history, blocked, goal, cut)
 
     // Between steps, the list of blocked goals first shrinks and then grows.
     decreases (
@@ -55,8 +60,10 @@ fn reach(history: History, target: Event, edit steps: List<Int>, edit cut: List<
       blocked.push(Blocked { goal, link })
       goal = history.links[link].sent
 
-      // With a goal for every process, the new one must be for a process that's already blocked.
-      if blocked.size == cut.size { fail cycle_from(blocked, goal.process) }
+      // With a goal for every process, the new one makes two for some process.
+      if blocked.size == cut.size {
+        fail cycle_in(history, blocked.reversed().map(each => each.link))
+      }
     } else {
       proof one_step_further(history, steps, goal.process)
       steps.push(goal.process)
@@ -66,11 +73,53 @@ fn reach(history: History, target: Event, edit steps: List<Int>, edit cut: List<
   }
 }
 
-fn cycle_from(blocked: [Blocked], process: Int) -> Cycle {
-  first = blocked.find_last_where(each => each.goal.process == process)
-    else panic("a process that's blocked waits for the same link each time")
+// Follows a chain of links, each received before the next one is sent, until it comes back to a
+// process that it has left.
+fn cycle_in(history: History, chain: [Int]) -> Cycle {
+  proved require chain.size == history.end.size and chain.size > 0 and is_chain(history, chain)
+  claim is_cycle(history, result.links)
 
-  Cycle { links: blocked[first..].reversed().map(each => each.link) }
+  var left_by: List<Int?> = List.filled(history.end.size, none)
+  for last, position in chain {
+    invariant left_by.size == history.end.size
+    invariant left_by.count(each => each is not none) == last
+    invariant every process, each in left_by {
+      if each is some(first) {
+        0 <= first < last and history.links[chain[first]].sent.process == process
+      }
+    }
+
+    invariant last == 0 or left_by[history.links[chain[last - 1]].received.process] is none
+
+    link = history.links[position]
+    left_by[link.sent.process] = last
+    if left_by[link.received.process] is some(first) { return Cycle { links: chain[first..=last] } }
+  }
+
+  never
+}
+
+// Each link is received before the next one is sent, and the last before the first.
+internal spec fn is_cycle(history: History, links: [Int]) -> Bool {
+  links.size > 0
+    and (every position in links {
+      0 <= position < history.links.size and delays(history.links[position])
+    })
+    and (every at in 1..links.size {
+      leads_to(history.links[links[at - 1]], history.links[links[at]])
+    })
+    and leads_to(history.links[links[links.size - 1]], history.links[links[0]])
+}
+
+// The second link is sent by the step that receives the first, or by a later step of that process.
+internal spec fn leads_to(first: Link, second: Link) -> Bool {
+  first.received.process == second.sent.process and first.received.state <= second.sent.state
+}
+
+// The link is received by a step, and isn't one that its process has sent itself by then.
+internal spec fn delays(link: Link) -> Bool {
+  link.received.state > 0
+    and (link.sent.process != link.received.process or link.sent.state > link.received.state)
 }
 
 // The cut that some steps lead to.
