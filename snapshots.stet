@@ -3,7 +3,8 @@
 
 pub module
 
-part api/logs, api/conditions, api/prices, api/verdicts, api/reports, proofs/conditions
+part api/logs, api/runs, api/conditions, api/prices, api/verdicts, api/reports
+part proofs/conditions, proofs/runs
 
 import ./budget { Budget }
 import ./fast { try_to_settle }

@@ -1,8 +1,10 @@
 // What the tester supplies: each process's states, and the messages that link them.
 part of snapshots
 
-import ../history { Event, History, Link, fits }
-import ../orderings { after, is_ordering, ordering_through, steps_add_up }
+import ../history { Event, History, Link, fits, includes }
+import ../orderings {
+  after, cycle_has_no_ordering, is_cycle, is_ordering, ordering_through, steps_add_up,
+}
 
 // The states are in the order that the process went through them, and are numbered from 0.
 pub data Process<State: Owned> { name: Text, states: List<State> }
@@ -38,6 +40,13 @@ pub type Logs<State: Owned> {
 pub fn Logs.new(take processes: List<Process<State>>, messages: [Message]) -> Logs<State>
     fails InvalidLogs | UnknownProcess {
   claim terminates
+  claim succeeds == any steps: List<Int> { is_run(old processes, messages, steps) }
+  claim if fails InvalidLogs(fault) { has_fault(old processes, messages, fault) }
+  claim if fails UnknownProcess { name } {
+    (any message in messages { message.sender == name or message.receiver == name })
+      and every process in old processes { process.name != name }
+  }
+
   claim if succeeds { identical(result.processes, old processes) }
   claim if succeeds { result.history.links.size == messages.size }
   claim if succeeds {
@@ -46,6 +55,7 @@ pub fn Logs.new(take processes: List<Process<State>>, messages: [Message]) -> Lo
     }
   }
 
+  proof faulty_logs_have_no_run(processes, messages)
   var numbers = Map<Text, Int>(), end = List<Int>()
   for number, process in processes {
     invariant is_numbering(numbers, processes, number) and end.size == number
@@ -67,7 +77,10 @@ pub fn Logs.new(take processes: List<Process<State>>, messages: [Message]) -> Lo
   }
 
   history = History.new(end, links)
+  proof runs_are_orderings(processes, messages, history)
   ordering = ordering_through(history, []) catch cycle {
+    proof cycle_has_no_ordering(history, cycle.links)
+    proof messages_make_cycle(processes, messages, history, cycle.links)
     fail InvalidLogs.cycle(cycle.links.map(position => messages[position]))
   }
 

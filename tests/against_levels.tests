@@ -1,5 +1,5 @@
 import random
-import snapshots { Condition, Logs }
+import snapshots { Condition, InvalidLogs, Logs, Message }
 import ./levels { Levels, played_run }
 import ./model { Run }
 
@@ -19,6 +19,38 @@ test "the two models agree on short logs" {
         "unavoidable"
       }
   }
+}
+
+test "a stray message is refused exactly when it leaves no ordering, with a cycle that it's in" {
+  var rng = random.new(9), sizes = Map<Int, Int>()
+  for _ in 0..1000 {
+    var run = played_run(edit rng, 2 + rng.below(4), 9 + rng.below(22))
+    sender = run.processes[rng.below(run.processes.size)]
+    receiver = run.processes[rng.below(run.processes.size)]
+    if receiver.states.size == 1 { continue }
+    stray = Message {
+      sender: sender.name,
+      sent: rng.below(sender.states.size),
+      receiver: receiver.name,
+      received: 1 + rng.below(receiver.states.size - 1),
+    }
+
+    run.messages.insert(rng.below(run.messages.size + 1), stray)
+    _ = Logs.new(run.processes, run.messages) catch InvalidLogs(fault) {
+      :cycle(messages) = fault else panic("only a cycle can be wrong")
+      expect messages.has(stray) and messages.all(message => run.messages.has(message))
+
+      // The messages that are listed are enough to rule out every ordering.
+      expect not Levels.new(Run { processes: run.processes, messages }).has_ordering()
+      sizes.increment(min(messages.size, 3))
+      continue
+    }
+
+    expect Levels.new(run).has_ordering()
+    sizes.increment(0)
+  }
+
+  expect sizes.size == 4 and sizes.all((_, count) => count > 5)
 }
 
 type Shape = conjunction | threshold | nested | joint
