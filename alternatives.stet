@@ -9,6 +9,7 @@ internal fn alternatives<State>(
   formula: Formula<State>,
   edit budget: Budget,
 ) -> List<List<read Part>>? fails Exhausted {
+  claim budget.left <= old budget.left
   claim if succeeds and result is some(ways) {
     every cut: List<Int> { any_holds(ways, cut) == formula.holds(cut) }
   }
@@ -65,6 +66,7 @@ fn product(
   seconds: [List<read Part>],
   edit budget: Budget,
 ) -> List<List<read Part>> fails Exhausted {
+  claim budget.left <= old budget.left
   claim if succeeds {
     every cut: List<Int> {
       any_holds(result, cut) == (any_holds(firsts, cut) and any_holds(seconds, cut))

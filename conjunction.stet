@@ -9,6 +9,7 @@ import ./history { Event, History, includes }
 internal fn earliest(history: History, parts: [read Part], edit budget: Budget) -> List<Int>?
     fails Exhausted {
   proved require every part in parts { part.fits(history.end) }
+  claim budget.left <= old budget.left
   claim if succeeds and result is some(cut) { history.is_snapshot(cut) and all_hold(parts, cut) }
   claim if succeeds and result is none {
     every cut: List<Int> {

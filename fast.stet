@@ -4,9 +4,11 @@ import ./alternatives { alternatives, any_holds }
 import ./budget { Budget, Exhausted }
 import ./conjunction { all_hold, earliest }
 import ./findings { Findings, avoids, is_unavoidable }
-import ./formula { Formula, Part, is_ahead, quiet_steps_change_nothing }
+import ./formula { Formula, Part, can_read_cuts, is_ahead, quiet_steps_change_nothing }
 import ./history { History }
-import ./orderings { after, is_ordering, is_walk, ordering_through, step_taken }
+import ./orderings {
+  after, cycle_has_no_ordering, is_ordering, is_walk, ordering_through, step_count, step_taken,
+}
 import ./overlap { escape, meets }
 
 // Returns whether the question is settled.
@@ -17,7 +19,9 @@ internal fn try_to_settle<State>(
   edit budget: Budget,
 ) -> Bool fails Exhausted {
   proved require formula.fits(history.end) and found.are_true(history, formula)
+  proved require any steps: List<Int> { is_ordering(history, steps) }
   claim found.are_true(history, formula)
+  claim budget.left <= old budget.left
   claim if succeeds and result { found.are_complete(history, formula) }
   claim (succeeds and result) or found.avoiding == old found.avoiding
 
@@ -38,8 +42,12 @@ internal fn try_to_settle<State>(
     }
 
     // This avoids one alternative, but may pass through another.
-    budget.spend(history.end.sum() + history.links.size)
-    steps = ordering_through(history, exits) catch _ { panic("logs with a cycle are refused") }
+    budget.spend(step_count(history) + history.links.size)
+    steps = ordering_through(history, exits) catch cycle {
+      proof cycle_has_no_ordering(history, cycle.links)
+      never
+    }
+
     if is_avoiding(history, formula, quiet, steps, edit budget) {
       found.avoiding = steps
       return true
@@ -57,8 +65,10 @@ fn is_avoiding<State>(
   edit budget: Budget,
 ) -> Bool fails Exhausted {
   proved require formula.fits(history.end) and formula.ignores(quiet) and is_walk(history, steps)
+  claim budget.left <= old budget.left
   claim if succeeds { result == avoids(history, steps, formula) }
 
+  proof can_read_cuts(formula, history)
   var cut = history.start()
   prove cut == after(history, steps[..0])
   if formula.is_met(cut, edit budget) { return false }

@@ -23,6 +23,7 @@ internal type Formula<State> =
   | at_least(Int, List<Formula<State>>)
 
 internal fn Formula.is_met(self, cut: [Int], edit budget: Budget) -> Bool fails Exhausted {
+  proved require @can_read(cut)
   claim if succeeds { result == @holds(cut) }
   claim budget.left <= old budget.left
 
@@ -97,6 +98,15 @@ internal spec fn Formula.holds(self, cut: [Int]) -> Bool {
     :joint(joint) => (every each in joint.watched { each.has_state(cut) })
       and joint.test(joint.watched.map(each => each.states[cut[each.process]])) == joint.wanted
     :at_least(needed, formulas) => formulas.count(formula => formula.holds(cut)) >= needed
+  }
+}
+
+// Whether the cut has a state for each leaf of the formula to look at.
+internal spec fn Formula.can_read(self, cut: [Int]) -> Bool {
+  match self {
+    :local(part) => 0 <= part.process < cut.size and 0 <= cut[part.process] < part.holds.size
+    :joint(joint) => every each in joint.watched { each.has_state(cut) }
+    :at_least(_, formulas) => every formula in formulas { formula.can_read(cut) }
   }
 }
 

@@ -26,6 +26,21 @@ internal fn ordering_through(history: History, milestones: [Event]) -> List<Int>
   steps
 }
 
+// The number of steps in each ordering.
+internal fn step_count(history: History) -> Size {
+  proved require any steps: List<Int> { is_ordering(history, steps) }
+  claim never panics
+  claim result == history.end.sum() and result <= 1 << 48
+
+  prove every steps: List<Int> {
+    if is_ordering(history, steps) { history.end.sum() == steps.size }
+  } by {
+    steps_add_up(history, steps)
+  }
+
+  history.end.sum()
+}
+
 // A goal that can't be reached until a link has been sent.
 data Blocked { goal: Event, link: Int }
 

@@ -26,6 +26,7 @@ data Span {
 internal fn escape(history: History, parts: [read Part], edit budget: Budget) -> List<Event>?
     fails Exhausted {
   proved require every part in parts { part.fits(history.end) }
+  claim budget.left <= old budget.left
   claim if succeeds and result is some(exits) {
     every exit in exits { includes(history.end, exit) }
   }

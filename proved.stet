@@ -1,5 +1,5 @@
 // This file is only here for its proofs, and the package's users can't import it.
-import ./snapshots { Condition, Logs, Verdict }
+import ./snapshots { Condition, Logs, Message, Process, Verdict }
 
 // A generic function is proved for the types and the stored functions that the package gives it.
 // These tests look their states up in a list, so between them they stand for any test on Ints.
@@ -17,6 +17,13 @@ pub fn any_joint(names: [Text], passing: [List<Int>]) -> Condition<Int> {
   :joint(names, are_listed(_, passing))
 }
 
+pub fn load(take processes: List<Process<Int>>, messages: [Message]) -> Logs<Int> {
+  Logs.new(processes, messages)
+}
+
+// This can't be claimed of Logs.check itself, since an importer's tests may panic. These can't.
 pub fn check(logs: Logs<Int>, condition: Condition<Int>, budget: Size) -> Verdict {
+  claim never panics except ["deep recursion"]
+
   logs.check(condition, budget)
 }

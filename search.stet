@@ -7,7 +7,7 @@ part proofs/search
 
 import ./budget { Budget, Exhausted }
 import ./findings { Findings, avoids, is_impossible, is_unavoidable }
-import ./formula { Formula, covers_events, is_ahead, quiet_steps_change_nothing }
+import ./formula { Formula, can_read_cuts, covers_events, is_ahead, quiet_steps_change_nothing }
 import ./history { History, stepped, zeros }
 import ./orderings { after, is_ordering, is_walk, one_step_further, step_taken }
 
@@ -32,6 +32,7 @@ internal fn explore<State>(
 
   quiet = formula.quiet_steps(history)
   var steps = List<Int>(), start = history.start()
+  proof can_read_cuts(formula, history)
   if formula.is_met(start, edit budget) {
     proof first_snapshot_is_unavoidable(history, formula)
     found.witness = start
@@ -129,6 +130,7 @@ fn try_step<State>(
   budget.spend(fork.cut.size)
   var cut = copy fork.cut
   cut[fork.tried] += 1
+  proof can_read_cuts(formula, history)
   if formula.is_met(cut, edit budget) {
     if found.witness is none { found.witness = cut }
     return none

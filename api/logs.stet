@@ -40,6 +40,7 @@ pub type Logs<State: Owned> {
 pub fn Logs.new(take processes: List<Process<State>>, messages: [Message]) -> Logs<State>
     fails InvalidLogs | UnknownProcess {
   claim terminates
+  claim never panics
   claim succeeds == any steps: List<Int> { is_run(old processes, messages, steps) }
   claim if fails InvalidLogs(fault) { has_fault(old processes, messages, fault) }
   claim if fails UnknownProcess { name } {

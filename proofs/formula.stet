@@ -1,4 +1,4 @@
-// Why quiet steps can't change whether a formula holds.
+// Why a formula can be evaluated on any cut, and why quiet steps can't change whether it holds.
 part of formula
 
 internal proof fn quiet_steps_change_nothing<State>(
@@ -15,6 +15,23 @@ internal proof fn quiet_steps_change_nothing<State>(
   if formula is :at_least(_, formulas) {
     prove every inner in formulas { inner.holds(later) == inner.holds(cut) } by {
       quiet_steps_change_nothing(inner, history, quiet, later, cut)
+    }
+  }
+}
+
+internal proof fn can_read_cuts<State>(formula: Formula<State>, history: History) {
+  require formula.fits(history.end)
+  claim every cut: List<Int> {
+    if history.is_cut(cut) { formula.can_read(cut) }
+  }
+
+  if formula is :at_least(_, formulas) {
+    prove every inner in formulas {
+      every cut: List<Int> {
+        if history.is_cut(cut) { inner.can_read(cut) }
+      }
+    } by {
+      can_read_cuts(inner, history)
     }
   }
 }

@@ -108,6 +108,11 @@ fn main() {
     expect_verdict("10,000 tests on long logs", followers(5, 67_601), many, "undecided", budget)
   }
 
+  // Running out of stack is the one panic that the proofs leave possible.
+  var nested: Condition<Bool> = :local("node 0", is_leader)
+  for _ in 0..10_000 { nested = :none_of([nested]) }
+  expect_verdict("a condition nested 10,000 deep", followers(1, 3), nested, "impossible")
+
   var batch = followers(2, 200_001)
   batch.messages = List.filled_by(200_000, at => Message {
     sender: "node 1",
