@@ -1,5 +1,7 @@
 // This file is only here for its proofs, and the package's users can't import it.
-import ./snapshots { Condition, Logs, Message, Process, Verdict }
+import ./snapshots {
+  Condition, Logs, Message, Process, Verdict, is_run, is_sent_if_received, on_each, states_after,
+}
 
 // A generic function is proved for the types and the stored functions that the package gives it.
 // These tests look their states up in a list, so between them they stand for any test on Ints.
@@ -26,4 +28,66 @@ pub fn check(logs: Logs<Int>, condition: Condition<Int>, budget: Size) -> Verdic
   claim never panics except ["deep recursion"]
 
   logs.check(condition, budget)
+}
+
+spec fn count_passing(processes: [Process<Int>], passing: [Int], cut: [Int]) -> Int {
+  range_list(0, processes.size).count(number => {
+    cut.get(number) is some(at)
+      and processes[number].states.get(at) is some(state)
+      and passing.has(state)
+  })
+}
+
+spec fn meets(processes: [Process<Int>], passing: [Int], needed: Int, steps: [Int]) -> Bool {
+  any taken in 0..=steps.size {
+    count_passing(processes, passing, states_after(processes.size, steps[..taken])) >= needed
+  }
+}
+
+// The README's example from end to end, in terms of nothing but what the tester supplied: whether
+// `needed` of the processes were in a passing state at once.
+pub fn ask(
+  processes: List<Process<Int>>,
+  messages: [Message],
+  passing: [Int],
+  needed: Size,
+  budget: Size,
+) -> Verdict {
+  claim succeeds == any steps: List<Int> { is_run(processes, messages, steps) }
+  claim if succeeds and result.witness() is some(cut) {
+    (every message in messages { is_sent_if_received(processes, message, cut) })
+      and count_passing(processes, passing, cut) >= needed
+  }
+
+  claim if succeeds and result.avoiding() is some(steps) {
+    is_run(processes, messages, steps) and not meets(processes, passing, needed, steps)
+  }
+
+  claim if succeeds and result is :unavoidable(_) {
+    every steps: List<Int> {
+      if is_run(processes, messages, steps) { meets(processes, passing, needed, steps) }
+    }
+  }
+
+  claim if succeeds and result is :impossible(_) {
+    every steps: List<Int> {
+      if is_run(processes, messages, steps) { not meets(processes, passing, needed, steps) }
+    }
+  }
+
+  logs = Logs.new(processes, messages)
+  conditions = on_each(logs.names(), is_listed(_, passing))
+  prove every steps: List<Int> {
+    every taken in 0..=steps.size {
+      cut = states_after(processes.size, steps[..taken])
+      conditions.count(each => logs.holds(each, cut)) == count_passing(processes, passing, cut)
+    }
+  }
+
+  prove every steps: List<Int> {
+    logs.passes_through(steps, :at_least(needed, conditions))
+      == meets(processes, passing, needed, steps)
+  }
+
+  logs.check(:at_least(needed, conditions), budget)
 }

@@ -40,6 +40,12 @@ pub fn Logs.check(self, condition: Condition<State>, budget: Size = default_budg
     }
   }
 
+  claim if succeeds and result is :impossible(_) {
+    every steps: List<Int> {
+      if is_ordering(@history, steps) { not @passes_through(steps, condition) }
+    }
+  }
+
   // No local test is run, and no answer kept, unless the budget covers them all.
   claim before Logs.formula_for {
     @answers_in(condition) <= @state_count() + answers_per_unit * budget
@@ -70,5 +76,7 @@ pub fn Logs.check(self, condition: Condition<State>, budget: Size = default_budg
 }
 
 pub spec fn Logs.passes_through(self, steps: [Int], condition: Condition<State>) -> Bool {
-  any taken in 0..=steps.size { @holds(condition, after(@history, steps[..taken])) }
+  any taken in 0..=steps.size {
+    @holds(condition, states_after(@processes.size, steps[..taken]))
+  }
 }

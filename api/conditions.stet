@@ -17,6 +17,11 @@ pub type Condition<State> =
 
 // Returns a local condition for each name, as in `:at_least(2, on_each(logs.names(), is_leader))`.
 pub fn on_each<State>(names: [Text], take test: fn(State) -> Bool) -> List<Condition<State>> {
+  claim result.size == names.size
+  claim every at, condition in result {
+    condition is :local(name, own_test) and name == names[at] and identical(own_test, old test)
+  }
+
   names.map(name => :local(name, test))
 }
 

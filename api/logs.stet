@@ -56,6 +56,12 @@ pub fn Logs.new(take processes: List<Process<State>>, messages: [Message]) -> Lo
     }
   }
 
+  claim if succeeds {
+    every steps: List<Int> {
+      is_ordering(result.history, steps) == is_run(result.processes, messages, steps)
+    }
+  }
+
   proof faulty_logs_have_no_run(processes, messages)
   var numbers = Map<Text, Int>(), end = List<Int>()
   for number, process in processes {
@@ -105,7 +111,12 @@ fn number_of(name: Str, numbers: Map<Text, Int>) -> Int {
 }
 
 // The processes' names, in the order that they were given.
-pub fn Logs.names(self) -> List<Text> { @processes.map(process => process.name) }
+pub fn Logs.names(self) -> List<Text> {
+  claim result.size == @processes.size
+  claim every number, name in result { name == @processes[number].name }
+
+  @processes.map(process => process.name)
+}
 
 Message is Shown {
   fn text(self) -> Text { "{@sender}[{@sent}] -> {@receiver}[{@received}]" }

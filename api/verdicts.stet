@@ -21,6 +21,11 @@ pub type Verdict =
 
 // A snapshot in which the condition holds, if one was found.
 pub fn Verdict.witness(self) -> Snapshot? {
+  claim (result is none) == (self is :impossible(_) | :undecided(none, _))
+  claim if self is :possible(cut, _) | :unavoidable(cut) | :undecided(some(cut), _) {
+    result == cut
+  }
+
   match self {
     :impossible(_) => none
     :possible(cut, _) | :unavoidable(cut) => cut
@@ -30,6 +35,11 @@ pub fn Verdict.witness(self) -> Snapshot? {
 
 // An ordering that never passes through the condition, if one was found.
 pub fn Verdict.avoiding(self) -> Ordering? {
+  claim (result is none) == (self is :unavoidable(_) | :undecided(_, none))
+  claim if self is :impossible(steps) | :possible(_, steps) | :undecided(_, some(steps)) {
+    result == steps
+  }
+
   match self {
     :impossible(steps) | :possible(_, steps) => steps
     :unavoidable(_) => none

@@ -24,5 +24,17 @@ proof fn same_orderings_avoid<State: Owned>(
     }
   }
 
-  claim if is_impossible(logs.history, formula) { avoids(logs.history, logs.ordering, formula) }
+  claim if is_impossible(logs.history, formula) {
+    every steps: List<Int> {
+      if is_ordering(logs.history, steps) { avoids(logs.history, steps, formula) }
+    }
+  }
+
+  prove every steps: List<Int> {
+    every taken in 0..=steps.size {
+      after(logs.history, steps[..taken]) == states_after(logs.processes.size, steps[..taken])
+    }
+  } by {
+    after_counts_steps(logs.history, steps[..taken])
+  }
 }
