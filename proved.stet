@@ -30,6 +30,14 @@ pub fn check(logs: Logs<Int>, condition: Condition<Int>, budget: Size) -> Verdic
   logs.check(condition, budget)
 }
 
+pub fn report(logs: Logs<Int>, condition: Condition<Int>, budget: Size) -> Text {
+  claim never panics except ["deep recursion"]
+
+  verdict = logs.check(condition, budget)
+  if verdict.witness() is some(snapshot) { _ = logs.states_in(snapshot) }
+  logs.describe(verdict)
+}
+
 spec fn count_passing(processes: [Process<Int>], passing: [Int], cut: [Int]) -> Int {
   range_list(0, processes.size).count(number => {
     cut.get(number) is some(at)

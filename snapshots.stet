@@ -4,7 +4,7 @@
 pub module
 
 part api/logs, api/runs, api/conditions, api/prices, api/verdicts, api/reports
-part proofs/conditions, proofs/runs
+part proofs/conditions, proofs/reports, proofs/runs
 
 import ./budget { Budget }
 import ./fast { try_to_settle }

@@ -15,6 +15,18 @@ pub fn Logs.states_in(self, snapshot: [Int]) -> List<read State> {
 
 // Says what a verdict found, for a person to read. `a[2]` is state 2 of the process named a.
 pub fn Logs.describe(self, verdict: Verdict) -> Text {
+  claim result == match verdict {
+    :impossible(_) => "impossible"
+    :possible(cut, steps) =>
+      "possible\n  holds at: {@snapshot_text(cut)}\n  avoided by: {@ordering_text(steps)}"
+    :unavoidable(cut) => "unavoidable\n  holds at: {@snapshot_text(cut)}"
+    :undecided(none, none) => "undecided"
+    :undecided(some(cut), none) => "undecided\n  holds at: {@snapshot_text(cut)}"
+    :undecided(none, some(steps)) => "undecided\n  avoided by: {@ordering_text(steps)}"
+    :undecided(some(cut), some(steps)) =>
+      "undecided\n  holds at: {@snapshot_text(cut)}\n  avoided by: {@ordering_text(steps)}"
+  }
+
   var lines = "{verdict}"
   if verdict.witness() is some(snapshot) { lines.add("\n  holds at: {@snapshot_text(snapshot)}") }
 
@@ -39,20 +51,70 @@ Verdict is Shown {
 
 fn Logs.snapshot_text(self, snapshot: [Int]) -> Text {
   require snapshot.size == @processes.size
+  claim result.bytes
+    == range_list(0, snapshot.size).map(number => @label(number, "[", snapshot[number])).join(", ")
 
   List
     .filled_by(snapshot.size, number => "{@processes[number].name}[{snapshot[number]}]")
     .join(", ")
 }
 
-// Lists the state that each process runs to before another takes over.
 fn Logs.ordering_text(self, ordering: [Int]) -> Text {
-  if ordering.is_empty() { return "no steps" }
-  var cut = @history.start(), turns = List<Text>()
-  for at, number in ordering {
-    cut[number] += 1
-    if ordering.get(at + 1) != number { turns.push("{@processes[number].name} to [{cut[number]}]") }
+  claim if ordering.size == 0 {
+    result == "no steps"
+  } else {
+    result.bytes
+      == @turns(ordering).map(turn => @label(turn.process, " to [", turn.state)).join(", ")
   }
 
-  turns.join(", ")
+  if ordering.is_empty() { return "no steps" }
+  turns = @turns(ordering)
+  prove every turn in turns { 0 <= turn.process < @processes.size }
+  turns.map(turn => "{@processes[turn.process].name} to [{turn.state}]").join(", ")
+}
+
+// Lists the state that each process runs to before another takes over.
+fn Logs.turns(self, ordering: [Int]) -> List<Event> {
+  claim replayed(result) == ordering
+  claim every turn in result { 0 <= turn.process < @processes.size }
+
+  var cut = @history.start(), turns = List<Event>()
+  spec var done = 0
+  for at, number in ordering {
+    invariant cut == states_after(@processes.size, ordering[..at])
+    invariant 0 <= done <= at and replayed(turns) == ordering[..done]
+    invariant done == at
+      or (at < ordering.size and every i in done..at { ordering[i] == ordering[at] })
+
+    cut[number] += 1
+    if ordering.get(at + 1) != number {
+      proof turn_is_replayed(
+        turns,
+        Event { process: number, state: cut[number] },
+        ordering[..=at],
+        done,
+      )
+      turns.push(Event { process: number, state: cut[number] })
+      spec done = at + 1
+    }
+  }
+
+  turns
+}
+
+// The claims are written in terms of these definitions, which are never compiled.
+
+spec fn Logs.label(self, number: Int, opening: [u8], state: Int) -> [u8] {
+  if 0 <= number < @processes.size {
+    @processes[number].name.bytes + opening + signed_decimal(state) + "]"
+  } else {
+    []
+  }
+}
+
+// The steps that a reader takes by running each process in turn up to the state that's given.
+spec fn replayed(turns: [Event]) -> [Int] {
+  last = turns.last() else return []
+  before = replayed(turns[..turns.size - 1])
+  before + range_list(before.count_of(last.process), last.state).map(_ => last.process)
 }
