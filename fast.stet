@@ -24,6 +24,8 @@ internal fn try_to_settle<State>(
   claim budget.left <= old budget.left
   claim if succeeds and result { found.are_complete(history, formula) }
   claim (succeeds and result) or found.avoiding == old found.avoiding
+  claim if earliest returned some(_) or Formula.is_met returned true { found.witness is not none }
+  claim if is_avoiding returned true { found.avoiding is not none }
 
   ways = alternatives(formula, edit budget) else return false
   quiet = formula.quiet_steps(history)

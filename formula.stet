@@ -27,6 +27,15 @@ internal fn Formula.is_met(self, cut: [Int], edit budget: Budget) -> Bool fails 
   claim if succeeds { result == @holds(cut) }
   claim budget.left <= old budget.left
 
+  @evaluate(cut, edit budget)
+}
+
+// The recursion is kept out of is_met, so that a claim about its calls is about whole formulas.
+fn Formula.evaluate(self, cut: [Int], edit budget: Budget) -> Bool fails Exhausted {
+  proved require @can_read(cut)
+  claim if succeeds { result == @holds(cut) }
+  claim budget.left <= old budget.left
+
   budget.spend(1)
   match self {
     :local(part) => part.holds[cut[part.process]]
@@ -39,7 +48,7 @@ internal fn Formula.is_met(self, cut: [Int], edit budget: Budget) -> Bool fails 
       var met = 0
       for done, formula in formulas {
         if met >= needed or met + (formulas.size - done) < needed { break }
-        if formula.is_met(cut, edit budget) { met += 1 }
+        if formula.evaluate(cut, edit budget) { met += 1 }
       }
 
       met >= needed

@@ -30,6 +30,13 @@ internal fn explore<State>(
 
   claim if fails and old found.avoiding is none { found.witness is none or found.avoiding is none }
 
+  // Nothing that has been found is lost, even if the budget ends.
+  claim if old found.witness is not none or Formula.is_met returned true {
+    found.witness is not none
+  }
+
+  claim if old found.avoiding is not none or has_reached(history.end) { found.avoiding is not none }
+
   quiet = formula.quiet_steps(history)
   var steps = List<Int>(), start = history.start()
   proof can_read_cuts(formula, history)
@@ -51,8 +58,15 @@ internal fn explore<State>(
     invariant every cut in seen { history.is_snapshot(cut) and not formula.holds(cut) }
     invariant is_explored(history, formula, quiet, seen, route, found.witness is not none)
     invariant if seen.has(history.end) {
-      found.avoiding is not none or any each in route { each.cut == history.end }
+      found.avoiding is not none or (route.size > 0 and route[route.size - 1].cut == history.end)
     }
+
+    invariant if has_reached(history.end) { seen.has(history.end) }
+    invariant if old found.witness is not none or Formula.is_met returned true {
+      found.witness is not none
+    }
+
+    invariant if old found.avoiding is not none { found.avoiding is not none }
 
     decreases (budget.left, route.size)
 
@@ -110,7 +124,11 @@ fn try_step<State>(
   proved require found.are_true(history, formula)
   claim found.are_true(history, formula) and found.avoiding == old found.avoiding
   claim if succeeds { budget.left < old budget.left }
-  claim if old found.witness is not none { found.witness is not none }
+  claim if old found.witness is not none or Formula.is_met returned true {
+    found.witness is not none
+  }
+
+  claim if has_reached(history.end) { succeeds and result == history.end }
   claim if succeeds {
     is_walk(history, steps) and avoids(history, steps, formula) and (old steps).is_prefix_of(steps)
   }
@@ -197,4 +215,9 @@ fn take_quiet_steps(
 
     if steps.size == taken { return }
   }
+}
+
+// Whether the search has come to this snapshot, by a route that avoids the condition.
+internal spec fn has_reached(target: [Int]) -> Bool {
+  any take_quiet_steps(cut: cut) returned _ { cut == target }
 }

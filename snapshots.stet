@@ -7,8 +7,9 @@ part api/logs, api/runs, api/conditions, api/prices, api/verdicts, api/reports
 part proofs/conditions, proofs/reports, proofs/runs
 
 import ./budget { Budget }
+import ./conjunction { earliest }
 import ./fast { try_to_settle }
-import ./search { explore }
+import ./search { explore, has_reached }
 
 // Decides whether the condition held in none, some or all of the orderings that are consistent with
 // the logs.
@@ -56,6 +57,27 @@ pub fn Logs.check(self, condition: Condition<State>, budget: Size = default_budg
   claim if succeeds {
     (result is :undecided(_, _)) == (@price_of_tests(condition) > budget or explore failed _)
   }
+
+  // The fast method gets half of what the tests leave, and the search all that it doesn't spend.
+  spec left = budget - @price_of_tests(condition)
+  claim before try_to_settle(budget: given) { given.left == left / 2 }
+  claim before explore(budget: given) {
+    (any try_to_settle(budget: unspent) returned _ { given.left == left - left / 2 + unspent.left })
+      or any try_to_settle(budget: unspent) failed _ {
+        given.left == left - left / 2 + unspent.left
+      }
+  }
+
+  // A snapshot or an ordering that either method found is in the verdict, however the check ends.
+  claim if succeeds and (earliest returned some(_) or Formula.is_met returned true) {
+    result.witness() is not none
+  }
+
+  claim if succeeds and (fast.is_avoiding returned true or has_reached(@history.end)) {
+    result.avoiding() is not none
+  }
+
+  claim if succeeds { result is not :undecided(some(_), some(_)) }
 
   available = @pay_for_tests(condition, budget) else return :undecided(none, none)
   formula = @formula_for(condition, wanted: true)

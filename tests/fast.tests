@@ -50,3 +50,11 @@ test "a condition can be unavoidable though each of its alternatives can be avoi
 
   expect logs_of([".L", ".L"]).check(one_leads) is :unavoidable(_)
 }
+
+test "a snapshot that the fast method found outlasts the budget" {
+  // Neither method can afford the 5,000 steps of the third log, which the search takes first.
+  long = ".".repeat(50) + "L."
+  logs = logs_of([long, long, ".".repeat(5000)])
+  expect logs.check(:all_of(on_each(["a", "b"], is_leader)), budget: 1000)
+    == :undecided([50, 50, 0], none)
+}
