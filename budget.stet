@@ -20,3 +20,8 @@ internal fn Budget.spend(edit self, units: Int) fails Exhausted {
 
 // Pays for a list that's kept. It costs more than its items, since it has to be allocated.
 internal fn Budget.spend_on_list(edit self, size: Int) fails Exhausted { @spend(size + 16) }
+
+// Whether some work took no more than this price, and only ran out if it began with less.
+internal spec fn Budget.costs_at_most(self, before: Budget, price: Int, ran_out: Bool) -> Bool {
+  if ran_out { before.left < price } else { before.left - @left <= price }
+}

@@ -26,6 +26,7 @@ internal fn Formula.is_met(self, cut: [Int], edit budget: Budget) -> Bool fails 
   proved require @can_read(cut)
   claim if succeeds { result == @holds(cut) }
   claim budget.left <= old budget.left
+  claim budget.costs_at_most(old budget, @price(), fails)
 
   @evaluate(cut, edit budget)
 }
@@ -35,6 +36,7 @@ fn Formula.evaluate(self, cut: [Int], edit budget: Budget) -> Bool fails Exhaust
   proved require @can_read(cut)
   claim if succeeds { result == @holds(cut) }
   claim budget.left <= old budget.left
+  claim budget.costs_at_most(old budget, @price(), fails)
 
   budget.spend(1)
   match self {
@@ -47,6 +49,8 @@ fn Formula.evaluate(self, cut: [Int], edit budget: Budget) -> Bool fails Exhaust
     :at_least(needed, formulas) => {
       var met = 0
       for done, formula in formulas {
+        invariant old budget.left - budget.left <= 1 + formulas[..done].sum(each => each.price())
+
         if met >= needed or met + (formulas.size - done) < needed { break }
         if formula.evaluate(cut, edit budget) { met += 1 }
       }
@@ -116,6 +120,17 @@ internal spec fn Formula.can_read(self, cut: [Int]) -> Bool {
     :local(part) => 0 <= part.process < cut.size and 0 <= cut[part.process] < part.holds.size
     :joint(joint) => every each in joint.watched { each.has_state(cut) }
     :at_least(_, formulas) => every formula in formulas { formula.can_read(cut) }
+  }
+}
+
+// The most that it costs to evaluate the formula once.
+internal spec fn Formula.price(self) -> Int {
+  claim result >= 1
+
+  match self {
+    :local(_) => 1
+    :joint(joint) => 1 + joint.watched.size
+    :at_least(_, formulas) => 1 + formulas.sum(formula => formula.price())
   }
 }
 

@@ -44,6 +44,7 @@ internal fn History.start(self) -> List<Int> {
 // Returns the positions of the links that a step receives.
 internal fn History.arrivals_at(self, process: Int, state: Int) -> [Int] {
   proved require 0 <= process < @end.size and 0 <= state <= @end[process]
+  claim result.size <= @links.size
   claim every position in result {
     0 <= position < @links.size and @links[position].received == Event { process, state }
   }
@@ -130,7 +131,7 @@ spec fn is_index(arrivals: [List<List<Int>>], end: [Int], links: [Link], count: 
     and (every process, states in arrivals { states.size == end[process] + 1 })
     and (every process, states in arrivals {
       every state, positions in states {
-        every position in positions {
+        positions.size <= count and every position in positions {
           0 <= position < count and links[position].received == Event { process, state }
         }
       }

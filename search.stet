@@ -3,13 +3,13 @@
 //
 // A step is *quiet* if it can't change whether the condition holds. Taking such a step early never
 // closes off a route, so the search takes each as soon as it can, and only branches on the others.
-part proofs/search
+part proofs/costs, proofs/search
 
 import ./budget { Budget, Exhausted }
 import ./findings { Findings, avoids, is_impossible, is_unavoidable }
 import ./formula { Formula, can_read_cuts, covers_events, is_ahead, quiet_steps_change_nothing }
 import ./history { History, stepped, zeros }
-import ./orderings { after, is_ordering, is_walk, one_step_further, step_taken }
+import ./orderings { after, is_ordering, is_walk, one_step_further, step_taken, steps_add_up }
 
 // A snapshot on the current route, which its first `depth` steps lead to. The processes before
 // `tried` have had their turn to step from it.
@@ -30,6 +30,8 @@ internal fn explore<State>(
 
   claim if fails and old found.avoiding is none { found.witness is none or found.avoiding is none }
 
+  claim if fails { outruns(history, formula.price(), old budget.left) }
+
   // Nothing that has been found is lost, even if the budget ends.
   claim if old found.witness is not none or Formula.is_met returned true {
     found.witness is not none
@@ -40,6 +42,7 @@ internal fn explore<State>(
   quiet = formula.quiet_steps(history)
   var steps = List<Int>(), start = history.start()
   proof can_read_cuts(formula, history)
+  proof start_is_paid_for(history, formula.price(), budget.left)
   if formula.is_met(start, edit budget) {
     proof first_snapshot_is_unavoidable(history, formula)
     found.witness = start
@@ -49,13 +52,14 @@ internal fn explore<State>(
   take_quiet_steps(history, quiet, edit start, edit steps, edit budget)
   proof quiet_steps_still_avoid(history, formula, quiet, [], steps)
   var seen = Set.of([start]), route: List<Fork> = [Fork { cut: start, depth: steps.size }]
+  proof first_is_clear(history, formula, route[0].cut, seen)
   proof unfold is_explored(history, formula, quiet, seen, route, found.witness is not none)
   while edit route.last() is some(fork) {
     invariant found.are_true(history, formula)
     invariant is_walk(history, steps) and avoids(history, steps, formula)
     invariant is_route(history, route, steps)
     invariant covers(quiet, seen, zeros(history.end.size))
-    invariant every cut in seen { history.is_snapshot(cut) and not formula.holds(cut) }
+    invariant are_clear(history, formula, seen)
     invariant is_explored(history, formula, quiet, seen, route, found.witness is not none)
     invariant if seen.has(history.end) {
       found.avoiding is not none or (route.size > 0 and route[route.size - 1].cut == history.end)
@@ -67,6 +71,12 @@ internal fn explore<State>(
     }
 
     invariant if old found.avoiding is not none { found.avoiding is not none }
+    invariant is_on_budget(
+      history,
+      formula.price(),
+      turns_taken(history, seen.size, route),
+      old budget.left - budget.left,
+    )
 
     decreases (budget.left, route.size)
 
@@ -84,10 +94,14 @@ internal fn explore<State>(
     }
 
     spec kept = steps
+    proof turn_is_paid_for(history, formula, seen, old_route, old budget.left, budget.left)
     next = try_step(history, formula, quiet, fork, edit steps, edit found, edit budget)
     fork.tried += 1
     proof longer_route(history, route, kept, steps)
     if next is some(cut) and seen.add(cut) { route.push(Fork { cut, depth: steps.size }) }
+    proof still_clear(history, formula, old_seen, next, seen)
+    prove turns_taken(history, seen.size, route)
+      == turns_taken(history, old_seen.size, old_route) + 1
     proof turn_is_taken(
       history,
       formula,
@@ -122,12 +136,14 @@ fn try_step<State>(
   proved require is_walk(history, steps) and avoids(history, steps, formula)
   proved require fork.cut == after(history, steps) and 0 <= fork.tried < fork.cut.size
   proved require found.are_true(history, formula)
+  claim budget.costs_at_most(old budget, turn_price(history, formula.price()), fails)
   claim found.are_true(history, formula) and found.avoiding == old found.avoiding
   claim if succeeds { budget.left < old budget.left }
   claim if old found.witness is not none or Formula.is_met returned true {
     found.witness is not none
   }
 
+  claim if fails { found.witness == old found.witness }
   claim if has_reached(history.end) { succeeds and result == history.end }
   claim if succeeds {
     is_walk(history, steps) and avoids(history, steps, formula) and (old steps).is_prefix_of(steps)
@@ -165,6 +181,7 @@ fn try_step<State>(
 
 fn can_step(history: History, cut: [Int], process: Int, edit budget: Budget) -> Bool {
   proved require history.is_snapshot(cut) and 0 <= process < cut.size
+  claim budget.costs_at_most(old budget, 1 + history.links.size, fails)
   claim if succeeds { result == history.is_snapshot(stepped(cut, process)) }
 
   budget.spend(1)
@@ -183,6 +200,7 @@ fn take_quiet_steps(
 ) {
   proved require covers_events(quiet, history.end)
   proved require is_walk(history, steps) and cut == after(history, steps)
+  claim budget.costs_at_most(old budget, quiet_price(history), fails)
   claim is_walk(history, steps) and cut == after(history, steps)
   claim adds_quiet_steps(history, quiet, old steps, steps)
   claim is_ahead(quiet, cut, old cut)
@@ -191,25 +209,46 @@ fn take_quiet_steps(
   loop {
     invariant is_walk(history, steps) and cut == after(history, steps)
     invariant adds_quiet_steps(history, quiet, old steps, steps) and is_ahead(quiet, cut, old cut)
+    invariant old budget.left - budget.left <= (steps.size - old steps.size) * pass_price(history)
     decreases budget.left
 
+    proof passes_are_paid_for(history, steps, steps.size - old steps.size)
     budget.spend(cut.size)
     taken = steps.size
     for process in 0..cut.size {
       invariant is_walk(history, steps) and cut == after(history, steps)
       invariant adds_quiet_steps(history, quiet, old steps, steps) and is_ahead(quiet, cut, old cut)
+      invariant steps.size >= taken
+        and is_pass_on_budget(
+          history,
+          old budget.left - budget.left,
+          steps.size - old steps.size,
+          steps.size == taken,
+          process,
+        )
 
+      proof passes_are_paid_for(history, steps, steps.size - old steps.size)
       while quiet[process].get(cut[process] + 1) == true
           and can_step(history, cut, process, edit budget) {
         invariant is_walk(history, steps) and cut == after(history, steps)
         invariant adds_quiet_steps(history, quiet, old steps, steps)
           and is_ahead(quiet, cut, old cut)
+        invariant steps.size >= taken
+          and is_pass_on_budget(
+            history,
+            old budget.left - budget.left,
+            steps.size - old steps.size,
+            steps.size == taken,
+            process,
+          )
+        invariant (steps.size - old steps.size + 1) * pass_price(history) <= quiet_price(history)
         decreases budget.left
 
         proof one_step_further(history, steps, process)
         proof one_more_quiet_step(history, quiet, old steps, steps, process)
         steps.push(process)
         cut[process] += 1
+        proof passes_are_paid_for(history, steps, steps.size - old steps.size)
       }
     }
 
@@ -217,7 +256,40 @@ fn take_quiet_steps(
   }
 }
 
+// The claims are written in terms of these definitions, which are never compiled.
+
 // Whether the search has come to this snapshot, by a route that avoids the condition.
 internal spec fn has_reached(target: [Int]) -> Bool {
   any take_quiet_steps(cut: cut) returned _ { cut == target }
+}
+
+// The most that a pass over the processes costs, with one quiet step.
+spec fn pass_price(history: History) -> Int {
+  claim result >= 0
+
+  history.end.size + (history.end.size + 1) * (1 + history.links.size)
+}
+
+// Each pass but the last takes a step.
+spec fn quiet_price(history: History) -> Int {
+  claim result >= 0
+
+  (history.end.sum() + 1) * pass_price(history)
+}
+
+// The most that it costs to try one step from a snapshot.
+spec fn turn_price(history: History, formula_price: Int) -> Int {
+  opaque
+
+  17 + history.links.size + 2 * history.end.size + formula_price + quiet_price(history)
+}
+
+// Whether there are so many snapshots that the units couldn't pay for trying every step from each.
+internal spec fn outruns(history: History, formula_price: Int, units: Int) -> Bool {
+  opaque
+
+  any cuts: Set<List<Int>> {
+    (every cut in cuts { history.is_snapshot(cut) })
+      and units < (cuts.size * history.end.size + 1) * turn_price(history, formula_price)
+  }
 }

@@ -9,7 +9,7 @@ part proofs/conditions, proofs/reports, proofs/runs
 import ./budget { Budget }
 import ./conjunction { earliest }
 import ./fast { try_to_settle }
-import ./search { explore, has_reached }
+import ./search { explore, has_reached, outruns, outruns_less }
 
 // Decides whether the condition held in none, some or all of the orderings that are consistent with
 // the logs.
@@ -68,6 +68,11 @@ pub fn Logs.check(self, condition: Condition<State>, budget: Size = default_budg
       }
   }
 
+  // So a budget that could pay for every step from every snapshot, twice over, always decides.
+  claim if succeeds and result is :undecided(_, _) {
+    left < 0 or outruns(@history, size_of(condition), left / 2)
+  }
+
   // A snapshot or an ordering that either method found is in the verdict, however the check ends.
   claim if succeeds and (earliest returned some(_) or Formula.is_met returned true) {
     result.witness() is not none
@@ -90,6 +95,7 @@ pub fn Logs.check(self, condition: Condition<State>, budget: Size = default_budg
   if is_settled { return @verdict(found, is_settled) }
 
   var rest = Budget.new(available - available / 2 + first_half.left)
+  proof outruns_less(@history, size_of(condition), available / 2)
   explore(@history, formula, edit found, edit rest) catch _ {
     return @verdict(found, is_settled: false)
   }

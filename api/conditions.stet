@@ -31,6 +31,7 @@ fn Logs.formula_for(self, condition: Condition<State>, wanted: Bool) -> Formula<
   claim succeeds == @has_names(condition)
   claim if succeeds { @means(result, condition, wanted) }
   claim if succeeds { result.answers() == @answers_in(condition) }
+  claim if succeeds { result.price() == size_of(condition) }
 
   match condition {
     :local(name, test) => {
@@ -63,6 +64,7 @@ fn Logs.threshold(
 ) -> Formula<State> fails UnknownProcess {
   claim succeeds == every each in conditions { @has_names(each) }
   claim if succeeds { result.fits(@history.end) }
+  claim if succeeds { result.price() == 1 + conditions.sum(each => size_of(each)) }
   claim if succeeds {
     result.answers() == conditions.sum(each => @answers_in(each))
   }

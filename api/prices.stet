@@ -71,3 +71,14 @@ spec fn Logs.answers_in(self, condition: Condition<State>) -> Int {
     }
   }
 }
+
+// One for each part of the condition, and for each name in a joint test.
+spec fn size_of<State>(condition: Condition<State>) -> Int {
+  match condition {
+    :local(_, _) => 1
+    :joint(names, _) => 1 + names.size
+    :all_of(conditions) | :any_of(conditions) | :none_of(conditions) | :at_least(_, conditions) => {
+      1 + conditions.sum(each => size_of(each))
+    }
+  }
+}

@@ -6,6 +6,38 @@ spec fn covers(quiet: [List<Bool>], seen: Set<List<Int>>, cut: [Int]) -> Bool {
   any later in seen { is_ahead(quiet, later, cut) }
 }
 
+// The search only goes on from snapshots that don't meet the condition.
+spec fn are_clear<State>(history: History, formula: Formula<State>, seen: Set<List<Int>>) -> Bool {
+  opaque
+
+  every cut in seen { history.is_snapshot(cut) and not formula.holds(cut) }
+}
+
+proof fn first_is_clear<State>(
+  history: History,
+  formula: Formula<State>,
+  start: [Int],
+  seen: Set<List<Int>>,
+) {
+  require history.is_snapshot(start)
+    and not formula.holds(start)
+    and every cut in seen { cut == start }
+  claim are_clear(history, formula, seen)
+}
+
+proof fn still_clear<State>(
+  history: History,
+  formula: Formula<State>,
+  old_seen: Set<List<Int>>,
+  next: List<Int>?,
+  seen: Set<List<Int>>,
+) {
+  require are_clear(history, formula, old_seen)
+    and every cut in seen { old_seen.has(cut) or next == cut }
+  require if next is some(cut) { history.is_snapshot(cut) and not formula.holds(cut) }
+  claim are_clear(history, formula, seen)
+}
+
 // The step of a process from a cut can't be taken, or leads to a witness or to a covered snapshot.
 spec fn is_tried<State>(
   history: History,
@@ -194,7 +226,7 @@ spec fn is_closed<State>(
   formula.fits(history.end)
     and formula.ignores(quiet)
     and covers(quiet, seen, zeros(history.end.size))
-    and (every cut in seen { history.is_snapshot(cut) and not formula.holds(cut) })
+    and are_clear(history, formula, seen)
     and is_explored(history, formula, quiet, seen, [], has_witness)
 }
 
