@@ -50,6 +50,8 @@ internal fn alternatives<State>(
           }
 
           more = product(ways[count - 1], own, edit budget)
+
+          // Either enough of the earlier formulas hold, or one fewer do and this one does too.
           proof one_more_formula(formulas, done, count, ways[count], ways[count - 1], own, more)
           ways[count].append(more)
         }
@@ -82,6 +84,7 @@ fn product(
   budget.spend(1 + firsts.size)
   var joined = List<List<read Part>>()
   for done, first in firsts {
+    // What has been joined stands for the alternatives so far and the whole of the other list.
     invariant every cut: List<Int> {
       any_holds(joined, cut) == (any_holds(firsts[..done], cut) and any_holds(seconds, cut))
     }

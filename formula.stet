@@ -78,8 +78,6 @@ fn Formula.mark_changes(self, edit quiet: List<List<Bool>>) {
   spec end = quiet.map(steps => steps.size - 1)
   match self {
     :local(part) => for state in 1..part.holds.size {
-      invariant is_stricter(quiet, old quiet)
-
       if part.holds[state] != part.holds[state - 1] { quiet[part.process][state] = false }
     }
     :joint(joint) => for each in joint.watched { quiet[each.process].fill(false) }

@@ -56,7 +56,6 @@ fn reach(history: History, target: Event, edit steps: List<Int>, edit cut: List<
   var goal = target, blocked = List<Blocked>()
   loop {
     invariant is_walk(history, steps) and cut == after(history, steps)
-    invariant every process, state in old cut { state <= cut[process] }
     invariant includes(history.end, goal)
     invariant every each in blocked { includes(history.end, each.goal) }
     invariant target == if blocked.is_empty() { goal } else { blocked[0].goal }
@@ -83,7 +82,6 @@ fn reach(history: History, target: Event, edit steps: List<Int>, edit cut: List<
       proof one_step_further(history, steps, goal.process)
       steps.push(goal.process)
       cut[goal.process] += 1
-      prove cut.sum() <= history.end.sum()
     }
   }
 }
@@ -96,7 +94,6 @@ fn cycle_in(history: History, chain: [Int]) -> Cycle {
 
   var left_by: List<Int?> = List.filled(history.end.size, none)
   for last, position in chain {
-    invariant left_by.size == history.end.size
     invariant left_by.count(each => each is not none) == last
     invariant every process, each in left_by {
       if each is some(first) {

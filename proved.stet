@@ -92,10 +92,5 @@ pub fn ask(
     }
   }
 
-  prove every steps: List<Int> {
-    logs.passes_through(steps, :at_least(needed, conditions))
-      == meets(processes, passing, needed, steps)
-  }
-
   logs.check(:at_least(needed, conditions), budget)
 }

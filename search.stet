@@ -170,7 +170,6 @@ fn try_step<State>(
     return none
   }
 
-  proof still_avoids(history, formula, steps, fork.tried)
   budget.spend_on_list(cut.size)
   steps.push(fork.tried)
   spec before = steps

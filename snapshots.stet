@@ -9,7 +9,7 @@ part proofs/conditions, proofs/reports, proofs/runs
 import ./budget { Budget }
 import ./conjunction { earliest }
 import ./fast { try_to_settle }
-import ./search { explore, has_reached, outruns, outruns_less }
+import ./search { explore, has_reached, outruns }
 
 // Decides whether the condition held in none, some or all of the orderings that are consistent with
 // the logs.
@@ -95,7 +95,6 @@ pub fn Logs.check(self, condition: Condition<State>, budget: Size = default_budg
   if is_settled { return @verdict(found, is_settled) }
 
   var rest = Budget.new(available - available / 2 + first_half.left)
-  proof outruns_less(@history, size_of(condition), available / 2)
   explore(@history, formula, edit found, edit rest) catch _ {
     return @verdict(found, is_settled: false)
   }

@@ -69,6 +69,8 @@ fn Logs.ordering_text(self, ordering: [Int]) -> Text {
 
   if ordering.is_empty() { return "no steps" }
   turns = @turns(ordering)
+
+  // So looking up the names can't panic.
   prove every turn in turns { 0 <= turn.process < @processes.size }
   turns.map(turn => "{@processes[turn.process].name} to [{turn.state}]").join(", ")
 }
@@ -82,9 +84,12 @@ fn Logs.turns(self, ordering: [Int]) -> List<Event> {
   spec var done = 0
   for at, number in ordering {
     invariant cut == states_after(@processes.size, ordering[..at])
-    invariant 0 <= done <= at and replayed(turns) == ordering[..done]
-    invariant done == at
-      or (at < ordering.size and every i in done..at { ordering[i] == ordering[at] })
+
+    // The turns so far give the first `done` steps, and the steps since are all by one process.
+    invariant 0 <= done <= at
+      and replayed(turns) == ordering[..done]
+      and (done == at
+        or (at < ordering.size and every i in done..at { ordering[i] == ordering[at] }))
 
     cut[number] += 1
     if ordering.get(at + 1) != number {

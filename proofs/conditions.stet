@@ -34,7 +34,5 @@ proof fn same_orderings_avoid<State: Owned>(
     every taken in 0..=steps.size {
       after(logs.history, steps[..taken]) == states_after(logs.processes.size, steps[..taken])
     }
-  } by {
-    after_counts_steps(logs.history, steps[..taken])
   }
 }

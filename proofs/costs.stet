@@ -57,7 +57,6 @@ proof fn turn_is_paid_for<State>(
     }
   }
 
-  prove turns + 1 <= seen.size * history.end.size and price >= 0
   if left < price { has_outrun(history, formula_price, units, seen) }
 }
 
@@ -80,13 +79,4 @@ proof fn passes_are_paid_for(history: History, steps: [Int], taken: Int) {
 
   steps_add_up(history, steps)
   prove history.is_snapshot(after(history, steps[..steps.size]))
-  prove after(history, steps).sum() <= history.end.sum()
-}
-
-internal proof fn outruns_less(history: History, formula_price: Int, fewer: Int) {
-  claim every units: Int {
-    if fewer <= units and outruns(history, formula_price, units) {
-      outruns(history, formula_price, fewer)
-    }
-  }
 }

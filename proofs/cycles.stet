@@ -57,6 +57,7 @@ proof fn cycle_is_never_sent(history: History, links: [Int], steps: [Int], taken
     step_taken(history, steps, taken)
   }
 
+  // To send a link, a process has to have received the one before it, which no earlier step sent.
   prove every at in 0..links.size {
     not includes(after(history, steps[..taken]), history.links[links[at]].sent)
   } by {
@@ -73,6 +74,5 @@ internal proof fn cycle_has_no_ordering(history: History, links: [Int]) {
     if is_walk(history, steps) { after(history, steps) != history.end }
   } by {
     cycle_is_never_sent(history, links, steps, steps.size)
-    prove includes(history.end, history.links[links[0]].sent)
   }
 }

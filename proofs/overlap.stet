@@ -60,6 +60,7 @@ proof fn all_hold_before_an_exit(
   prove every i in 0..parts.size {
     if next[parts[i].process] >= spans[i].exit { all_hold(parts, cut) }
   } by {
+    // Its exit is this very step, whose past has each other span's beginning.
     prove parts[i].process == process and is_within(spans[i].past, next)
     prove every j in 0..parts.size { spans[j].first <= cut[parts[j].process] }
   }
@@ -78,7 +79,6 @@ proof fn no_exit_is_missed(
 
   if taken > 0 {
     no_exit_is_missed(history, parts, spans, steps, taken - 1)
-    step_taken(history, steps, taken)
     cut = after(history, steps[..taken - 1])
     if none_has_ended(parts, spans, cut) {
       // This is the first step that could end a span.

@@ -8,5 +8,4 @@ proof fn turn_is_replayed(turns: [Event], turn: Event, steps: [Int], done: Int) 
   claim replayed(turns + [turn]) == steps
 
   prove steps[done..].count_of(turn.process) == steps.size - done
-  prove steps.count_of(turn.process) == steps[..done].count_of(turn.process) + steps.size - done
 }

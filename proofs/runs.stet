@@ -17,10 +17,6 @@ spec fn is_history_of<State: Owned>(
 
 proof fn after_counts_steps(history: History, steps: [Int]) {
   claim after(history, steps) == states_after(history.end.size, steps)
-
-  prove every number in 0..history.end.size {
-    after(history, steps)[number] == steps.count_of(number)
-  }
 }
 
 proof fn snapshots_send_first<State: Owned>(
@@ -33,6 +29,7 @@ proof fn snapshots_send_first<State: Owned>(
   claim history.is_snapshot(cut)
     == every message in messages { is_sent_if_received(processes, message, cut) }
 
+  // No two processes share a name, so each message means what its link does.
   prove every position, link in history.links {
     is_sent_if_received(processes, messages[position], cut)
       == (not includes(cut, link.received) or includes(cut, link.sent))
@@ -49,6 +46,8 @@ proof fn run_is_ordering<State: Owned>(
   claim is_ordering(history, steps)
 
   after_counts_steps(history, steps)
+
+  // No process has gone past its last state, and no message is received before it's sent.
   prove every taken in 0..=steps.size { history.is_snapshot(after(history, steps[..taken])) } by {
     after_counts_steps(history, steps[..taken])
     prove every number in 0..processes.size {
@@ -69,7 +68,8 @@ proof fn ordering_is_run<State: Owned>(
   claim is_run(processes, messages, steps)
 
   after_counts_steps(history, steps)
-  prove every position, _ in history.links { has_both_ends(processes, messages[position]) }
+
+  // Each cut on the way is a snapshot.
   prove every taken in 0..=steps.size {
     every message in messages {
       is_sent_if_received(processes, message, states_after(processes.size, steps[..taken]))
@@ -96,6 +96,7 @@ proof fn runs_are_orderings<State: Owned>(
     run_is_ordering(processes, messages, history, steps)
   }
 
+  // And the other way round.
   prove every steps: List<Int> {
     if is_ordering(history, steps) { is_run(processes, messages, steps) }
   } by {

@@ -112,21 +112,6 @@ proof fn first_snapshot_is_unavoidable<State>(history: History, formula: Formula
   claim is_unavoidable(history, formula)
 }
 
-proof fn still_avoids<State>(
-  history: History,
-  formula: Formula<State>,
-  steps: [Int],
-  process: Int,
-) {
-  require is_walk(history, steps)
-    and avoids(history, steps, formula)
-    and 0 <= process < history.end.size
-  require history.is_snapshot(stepped(after(history, steps), process))
-  require not formula.holds(stepped(after(history, steps), process))
-  claim is_walk(history, steps + [process]) and avoids(history, steps + [process], formula)
-  claim after(history, steps + [process]) == stepped(after(history, steps), process)
-}
-
 proof fn quiet_steps_still_avoid<State>(
   history: History,
   formula: Formula<State>,
