@@ -14,6 +14,7 @@ test "logs keep their processes in order" {
 test "a name can't be used twice" {
   twin = Process { name: "a", states: [1] }
   expect Logs.new([twin, twin], []) fails InvalidLogs.duplicate_name("a")
+  expect "{InvalidLogs.duplicate_name("a")}" == "two processes are named a"
 }
 
 test "a process needs a first state" {
@@ -23,6 +24,7 @@ test "a process needs a first state" {
 test "a message has to name processes that are in the logs" {
   stray = each(message("z", 1, "a", 1), message("a", 1, "z", 1))
   expect logs_of([".."], [stray]) fails UnknownProcess { name: "z" }
+  expect refusal([".."], [stray]) == "no process is named z"
 }
 
 test "a message has to name states that are in the logs" {
@@ -35,6 +37,9 @@ test "a message has to name states that are in the logs" {
 test "a first state can only have received what was sent before the logs began" {
   expect refusal(["..", ".."], [message("a", 0, "b", 0), message("a", 0, "b", 1)]) == "accepted"
   expect logs_of(["..", ".."], [message("a", 1, "b", 0)]) fails InvalidLogs.received_before_start(_)
+  expect refusal(["..", ".."], [message("a", 1, "b", 0)])
+    == "the message a[1] -> b[0] arrives before its receiver's log begins, but is sent after its "
+      + "sender's begins"
 }
 
 test "a cycle is refused, with the messages that make it" {
