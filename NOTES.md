@@ -18,7 +18,12 @@
    and never passes through the condition.
 5. If the budget ends before the question is settled, I'm told that it's undecided, and never given a
    guess. I'm told so for no other reason.
-6. Logs that no real run could have written are refused, and not judged.
+6. Logs that no real run could have written are refused, and not judged. All others are accepted, and
+   the fault that a refusal names is really in my logs.
+7. A snapshot or an ordering that was found is shown to me, even if the budget then ends.
+8. A check doesn't fill more memory than my logs, my condition and my budget account for.
+9. Loading and checking end, and don't panic unless my own test does or my condition is nested too
+   deeply for the stack.
 
 ## Other rules
 - The first and last snapshots count as moments, so a condition that holds in either is unavoidable.
