@@ -1,0 +1,20 @@
+// A test counts CPU time in steps, so these limits give the same result on every machine.
+import snapshots { Condition, Logs, Process, on_each }
+import tasks
+import ./builders { is_leader, message }
+
+fn at_most(steps: Int) -> tasks.Limits { tasks.Limits { cpu: :total(1us * (steps / 1000)) } }
+
+fn processes_of(prefix: Str, count: Int, word: Str) -> List<Process<Char>> {
+  List.filled_by(count, number => Process { name: "{prefix}{number}", states: word.char_list() })
+}
+
+test "a step that hears from 3,000 workers doesn't slow loading, or outlast the budget" {
+  workers = processes_of("worker", 3000, "..")
+  processes = processes_of("boss", 1, "..") + workers + processes_of("node", 2, ".L.")
+  messages = workers.map(worker => message(worker.name, 1, "boss0", 1))
+  logs = tasks.isolated(at_most(3_000_000), f: () => Logs.new(processes, messages))
+  both_lead: Condition<Char> = :all_of(on_each(["node0", "node1"], is_leader))
+  expect tasks.isolated(at_most(3_000_000), f: () => logs.check(both_lead, budget: 100_000))
+    is :possible(_, _)
+}
