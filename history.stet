@@ -92,6 +92,9 @@ internal fn History.awaited(self, cut: [Int], process: Int) -> Int? {
 
 // The claims are written in terms of these definitions, which are never compiled.
 
+// One for the logs themselves, and for each process, step and link.
+internal spec fn History.size(self) -> Int { 1 + @end.size + @end.sum() + @links.size }
+
 internal spec fn includes(cut: [Int], event: Event) -> Bool {
   0 <= event.process < cut.size and 0 <= event.state <= cut[event.process]
 }

@@ -2,6 +2,7 @@
 // is a list of processes, each of which takes its next step in turn.
 part proofs/cycles
 
+import cost
 import ./history { Event, History, Link, includes, stepped, zeros }
 
 // Each of these links is received before the next one is sent, and the last before the first.
@@ -13,6 +14,9 @@ internal fn ordering_through(history: History, milestones: [Event]) -> List<Int>
   proved require every milestone in milestones { includes(history.end, milestone) }
   claim if succeeds { is_ordering(history, result) }
   claim if fails Cycle { links } { is_cycle(history, links) }
+
+  // Loading and the budget rely on this, so no shape of logs may make it slower.
+  claim cost.steps() <= 20 * (history.size() + milestones.size)
 
   var steps = List<Int>(), cut = history.start()
   for milestone in milestones { reach(history, milestone, edit steps, edit cut) }
