@@ -4,6 +4,8 @@
 // Processes and states are numbered from 0. A *cut* picks one state of each process, and a
 // *snapshot* is a cut that includes the sending of every message whose receipt it includes.
 
+import cost
+
 // The step that takes a process into a state. State 0 is where the process begins, so every cut
 // includes it.
 internal data Event { process: Int, state: Int }
@@ -22,8 +24,9 @@ internal type History {
   claim is_index(@arrivals, @end, @links, @links.size)
 
 internal fn History.new(take end: List<Int>, take links: List<Link>) -> History {
-  proved require every last in end { last >= 0 }
+  proved require every last in end { 0 <= last < Int.max_value() }
   proved require every link in links { fits(link, end) }
+  claim never panics
   claim result.end == old end and result.links == old links
 
   var arrivals = end.map(last => List.filled(last + 1, List<Int>()))
@@ -44,7 +47,7 @@ internal fn History.start(self) -> List<Int> {
 // Returns the positions of the links that a step receives.
 internal fn History.arrivals_at(self, process: Int, state: Int) -> [Int] {
   proved require 0 <= process < @end.size and 0 <= state <= @end[process]
-  claim result.size <= @links.size
+  claim result.size == @arrival_count(process, state) and result.size <= @links.size
   claim every position in result {
     0 <= position < @links.size and @links[position].received == Event { process, state }
   }
@@ -57,10 +60,14 @@ internal fn History.arrivals_at(self, process: Int, state: Int) -> [Int] {
 }
 
 // Returns the position of a link that the next step of a process receives, and that hasn't been
-// sent. It picks the one with the latest sending state, so that a step that receives a batch of
-// messages waits only once for each sender.
-internal fn History.awaited(self, cut: [Int], process: Int) -> Int? {
+// sent. `passed` counts the step's arrivals that have been found to be sent, so that asking again
+// doesn't look at those again.
+internal fn History.awaited(self, cut: [Int], process: Int, edit passed: Int) -> Int? {
   proved require @is_snapshot(cut) and 0 <= process < cut.size and cut[process] < @end[process]
+  proved require @are_sent(cut, process, passed)
+  claim @are_sent(cut, process, passed)
+  claim cost.steps() <= passed - old passed + 1 and passed >= old passed
+  claim if result is none { passed == @arrival_count(process, cut[process] + 1) }
   claim (result is none) == @is_snapshot(stepped(cut, process))
   claim if result is some(position) {
     0 <= position < @links.size
@@ -68,26 +75,20 @@ internal fn History.awaited(self, cut: [Int], process: Int) -> Int? {
       and not includes(stepped(cut, process), @links[position].sent)
   }
 
-  spec next = stepped(cut, process)
   arrivals = @arrivals_at(process, cut[process] + 1)
-  var found: Int? = none, latest = 0
-  for done, position in arrivals {
-    invariant match found {
-      none => latest == 0 and every i in 0..done { includes(next, @links[arrivals[i]].sent) }
-      some(link) => arrivals.has(link) and not includes(next, @links[link].sent)
-    }
+  while passed < arrivals.size {
+    invariant @are_sent(cut, process, passed)
+    invariant cost.steps() <= passed - old passed
 
-    sent = @links[position].sent
+    sent = @links[arrivals[passed]].sent
 
     // A step may receive what it sends itself.
     reached = if sent.process == process { cut[process] + 1 } else { cut[sent.process] }
-    if sent.state > max(reached, latest) {
-      found = position
-      latest = sent.state
-    }
+    if sent.state > reached { return arrivals[passed] }
+    passed += 1
   }
 
-  found
+  none
 }
 
 // The claims are written in terms of these definitions, which are never compiled.
@@ -116,6 +117,24 @@ internal spec fn History.is_snapshot(self, cut: [Int]) -> Bool {
   }
 }
 
+internal spec fn History.arrival_count(self, process: Int, state: Int) -> Int {
+  @links.count(link => link.received == Event { process, state })
+}
+
+// Whether the next step of a process has at least `count` arrivals, and the first `count` of them
+// have been sent by then.
+internal spec fn History.are_sent(self, cut: [Int], process: Int, count: Int) -> Bool {
+  @is_cut(cut)
+    and 0 <= process < cut.size
+    and (count == 0 or {
+      cut[process] < @end[process]
+        and 0 < count <= @arrivals[process][cut[process] + 1].size
+        and every at in 0..count {
+          includes(stepped(cut, process), @links[@arrivals[process][cut[process] + 1][at]].sent)
+        }
+    })
+}
+
 internal spec fn zeros(count: Int) -> [Int] {
   claim result.size == max(count, 0) and every state in result { state == 0 }
 
@@ -134,9 +153,10 @@ spec fn is_index(arrivals: [List<List<Int>>], end: [Int], links: [Link], count: 
     and (every process, states in arrivals { states.size == end[process] + 1 })
     and (every process, states in arrivals {
       every state, positions in states {
-        positions.size <= count and every position in positions {
-          0 <= position < count and links[position].received == Event { process, state }
-        }
+        positions.size == links[..count].count(link => link.received == Event { process, state })
+          and every position in positions {
+            0 <= position < count and links[position].received == Event { process, state }
+          }
       }
     })
     and every position in 0..count {

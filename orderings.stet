@@ -1,6 +1,6 @@
 // Puts the steps of the logs in an order that sends each message before it's received. An ordering
 // is a list of processes, each of which takes its next step in turn.
-part proofs/cycles
+part proofs/cycles, proofs/progress
 
 import cost
 import ./history { Event, History, Link, includes, stepped, zeros }
@@ -18,13 +18,32 @@ internal fn ordering_through(history: History, milestones: [Event]) -> List<Int>
   // Loading and the budget rely on this, so no shape of logs may make it slower.
   claim cost.steps() <= 20 * (history.size() + milestones.size)
 
-  var steps = List<Int>(), cut = history.start()
-  for milestone in milestones { reach(history, milestone, edit steps, edit cut) }
+  var steps = List<Int>(), cut = history.start(), passed = List.filled(cut.size, 0)
+  proof nothing_is_passed(history, cut, passed)
+  prove every later: List<Int> {
+    every places: List<Int> {
+      if keeps_places(history, later, places) {
+        progress(history, later, places) <= 10 * history.end.sum() + history.links.size
+      }
+    }
+  } by {
+    progress_is_limited(history, later, places)
+  }
+
+  for done, milestone in milestones {
+    invariant keeps_places(history, cut, passed)
+    invariant cost.steps() <= 2 * cut.size + progress(history, cut, passed) + 8 * done
+
+    reach(history, milestone, edit steps, edit cut, edit passed)
+  }
 
   for process, state in history.end {
     invariant every done in 0..process { cut[done] == history.end[done] }
+    invariant keeps_places(history, cut, passed)
+    invariant cost.steps()
+      <= 2 * cut.size + progress(history, cut, passed) + 8 * (milestones.size + process)
 
-    reach(history, Event { process, state }, edit steps, edit cut)
+    reach(history, Event { process, state }, edit steps, edit cut, edit passed)
   }
 
   steps
@@ -48,10 +67,24 @@ internal fn step_count(history: History) -> Size {
 // A goal that can't be reached until a link has been sent.
 data Blocked { goal: Event, link: Int }
 
-// Takes the steps that the target depends on, and then the target itself.
-fn reach(history: History, target: Event, edit steps: List<Int>, edit cut: List<Int>) fails Cycle {
+// Takes the steps that the target depends on, and then the target itself. For each process,
+// `passed` counts the arrivals at its next step that have been found to be sent.
+fn reach(
+  history: History,
+  target: Event,
+  edit steps: List<Int>,
+  edit cut: List<Int>,
+  edit passed: List<Int>,
+) fails Cycle {
   proved require includes(history.end, target)
   proved require is_walk(history, steps) and cut == after(history, steps)
+  proved require keeps_places(history, cut, passed)
+  claim keeps_places(history, cut, passed)
+  claim cost.steps()
+    <= progress(history, cut, passed)
+      - progress(history, old cut, old passed)
+      + 7
+      + if fails { 10 * cut.size } else { 0 }
   claim is_walk(history, steps) and cut == after(history, steps)
   claim every process, state in old cut { state <= cut[process] }
   claim if succeeds { includes(cut, target) }
@@ -65,6 +98,14 @@ fn reach(history: History, target: Event, edit steps: List<Int>, edit cut: List<
     invariant target == if blocked.is_empty() { goal } else { blocked[0].goal }
     invariant blocked.size < cut.size
     invariant are_blocked(history, blocked, goal, cut)
+    invariant keeps_places(history, cut, passed)
+
+    // A step pays for blocking the goal that it reaches, and for going back to the one before.
+    invariant cost.steps()
+      <= progress(history, cut, passed)
+        - progress(history, old cut, old passed)
+        + 3 * blocked.size
+        + if includes(cut, goal) { 0 } else { 5 }
 
     // Between steps, the list of blocked goals first shrinks and then grows.
     decreases (
@@ -72,9 +113,12 @@ fn reach(history: History, target: Event, edit steps: List<Int>, edit cut: List<
       if includes(cut, goal) { cut.size + 1 + blocked.size } else { cut.size - blocked.size },
     )
 
+    spec old_cut = cut
+    spec old_passed = passed
     if cut[goal.process] >= goal.state {
       goal = (blocked.pop() else return).goal
-    } else if history.awaited(cut, goal.process) is some(link) {
+    } else if history.awaited(cut, goal.process, edit passed[goal.process]) is some(link) {
+      proof place_is_kept(history, cut, old_passed, passed, goal.process)
       blocked.push(Blocked { goal, link })
       goal = history.links[link].sent
 
@@ -86,6 +130,8 @@ fn reach(history: History, target: Event, edit steps: List<Int>, edit cut: List<
       proof one_step_further(history, steps, goal.process)
       steps.push(goal.process)
       cut[goal.process] += 1
+      passed[goal.process] = 0
+      proof step_makes_progress(history, old_cut, old_passed, cut, passed, goal.process)
     }
   }
 }

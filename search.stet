@@ -186,7 +186,8 @@ fn can_step(history: History, cut: [Int], process: Int, edit budget: Budget) -> 
   budget.spend(1)
   if cut[process] == history.end[process] { return false }
   budget.spend(history.arrivals_at(process, cut[process] + 1).size)
-  history.awaited(cut, process) is none
+  var passed = 0
+  history.awaited(cut, process, edit passed) is none
 }
 
 // Takes quiet steps until none can be taken.
