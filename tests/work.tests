@@ -1,7 +1,7 @@
 // A test counts CPU time in steps, so these limits give the same result on every machine.
 import snapshots { Condition, Logs, Process, on_each }
 import tasks
-import ./builders { is_leader, message }
+import ./builders { is_leader, message, spell }
 
 fn at_most(steps: Int) -> tasks.Limits { tasks.Limits { cpu: :total(1us * (steps / 1000)) } }
 
@@ -17,4 +17,11 @@ test "a step that hears from 3,000 workers doesn't slow loading, or outlast the 
   both_lead: Condition<Char> = :all_of(on_each(["node0", "node1"], is_leader))
   expect tasks.isolated(at_most(3_000_000), f: () => logs.check(both_lead, budget: 100_000))
     is :possible(_, _)
+}
+
+test "many joint tests on long logs don't outlast the budget" {
+  logs = Logs.new(processes_of("node", 2, ".".repeat(20_000)), [])
+  tests = List.filled(2000, Condition<Char>.joint(logs.names(), spell(_, "LL")))
+  expect tasks.isolated(at_most(3_000_000), f: () => logs.check(:any_of(tests), budget: 0))
+    == :undecided(none, none)
 }
