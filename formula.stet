@@ -2,6 +2,7 @@
 // been run on each state, and negations have been moved to the leaves.
 part proofs/formula
 
+import cost
 import ./budget { Budget, Exhausted }
 import ./history { History }
 
@@ -65,6 +66,9 @@ fn Formula.evaluate(self, cut: [Int], edit budget: Budget) -> Bool fails Exhaust
 internal fn Formula.quiet_steps(self, history: History) -> List<List<Bool>> {
   proved require @fits(history.end)
   claim covers_events(result, history.end) and @ignores(result)
+
+  // The budget doesn't pay for this, so it's limited by what's already in memory.
+  claim cost.steps() <= 20 * (history.size() + @price() + @answers())
 
   var quiet = history.end.map(last => List.filled(last + 1, true))
   @mark_changes(edit quiet)
