@@ -71,22 +71,40 @@ internal fn Formula.quiet_steps(self, history: History) -> List<List<Bool>> {
   claim cost.steps() <= 20 * (history.size() + @price() + @answers())
 
   var quiet = history.end.map(last => List.filled(last + 1, true))
+  prove unwatched_states(quiet) == history.end.size + history.end.sum()
   @mark_changes(edit quiet)
   quiet
 }
 
+// No step leads into state 0, so that entry is false only once a joint test has marked the whole
+// log.
 fn Formula.mark_changes(self, edit quiet: List<List<Bool>>) {
-  proved require @fits(quiet.map(steps => steps.size - 1))
-  claim is_stricter(quiet, old quiet) and @ignores(quiet)
+  proved require @fits(quiet.map(steps => steps.size - 1)) and are_watches_marked(quiet)
+  claim is_stricter(quiet, old quiet) and @ignores(quiet) and are_watches_marked(quiet)
+  claim cost.steps()
+    <= 4 * @price() - 2 + @answers() + unwatched_states(old quiet) - unwatched_states(quiet)
 
   spec end = quiet.map(steps => steps.size - 1)
   match self {
     :local(part) => for state in 1..part.holds.size {
+      invariant are_watches_marked(quiet) and unwatched_states(quiet) == unwatched_states(old quiet)
+
       if part.holds[state] != part.holds[state - 1] { quiet[part.process][state] = false }
     }
-    :joint(joint) => for each in joint.watched { quiet[each.process].fill(false) }
+    :joint(joint) => for done, each in joint.watched {
+      invariant are_watches_marked(quiet) and is_stricter(quiet, old quiet)
+      invariant cost.steps() <= 2 * done + unwatched_states(old quiet) - unwatched_states(quiet)
+
+      if quiet[each.process][0] { quiet[each.process].fill(false) }
+    }
     :at_least(_, formulas) => for done, formula in formulas {
       invariant is_stricter(quiet, old quiet) and quiet.map(steps => steps.size - 1) == end
+      invariant are_watches_marked(quiet)
+      invariant cost.steps()
+        <= 4 * formulas[..done].sum(each => each.price())
+          + formulas[..done].sum(each => each.answers())
+          + unwatched_states(old quiet)
+          - unwatched_states(quiet)
 
       spec before = quiet
       formula.mark_changes(edit quiet)
@@ -138,6 +156,8 @@ internal spec fn Formula.price(self) -> Int {
 
 // How many answers of local tests the formula keeps, which is a byte for each.
 internal spec fn Formula.answers(self) -> Int {
+  claim result >= 0
+
   match self {
     :local(part) => part.holds.size
     :joint(_) => 0

@@ -40,6 +40,19 @@ spec fn is_never_quiet(quiet: [List<Bool>], process: Int) -> Bool {
   0 <= process < quiet.size and every step in quiet[process] { not step }
 }
 
+spec fn are_watches_marked(quiet: [List<Bool>]) -> Bool {
+  every process, steps in quiet {
+    steps.size > 0 and (steps[0] or is_never_quiet(quiet, process))
+  }
+}
+
+// How many states a joint test could still have to mark.
+spec fn unwatched_states(quiet: [List<Bool>]) -> Int {
+  claim result >= 0
+
+  quiet.sum(steps => if steps.size > 0 and steps[0] { steps.size } else { 0 })
+}
+
 // Whether `quiet` has the same shape as `before`, and no more quiet steps.
 spec fn is_stricter(quiet: [List<Bool>], before: [List<Bool>]) -> Bool {
   quiet.size == before.size and every process, steps in quiet {
