@@ -1,5 +1,5 @@
 // A test counts CPU time in steps, so these limits give the same result on every machine.
-import snapshots { Condition, Logs, Process, on_each }
+import snapshots { Condition, Logs, Message, Process, on_each }
 import tasks
 import ./builders { is_leader, message, spell }
 
@@ -35,4 +35,76 @@ test "processes that have finished don't make a search outlast its budget" {
   one_leads: Condition<Char> = :joint(nodes.map(node => node.name), any_leads)
   expect tasks.isolated(at_most(30_000_000), f: () => logs.check(one_leads, budget: 1_500_000))
     is :undecided(some(_), none)
+}
+
+// How a large number of workers talk to one another.
+type Crowd = idle | silent | gather | broadcast | chain | backward_chain | batch
+
+fn Crowd.messages(self, workers: [Process<Char>]) -> List<Message> {
+  first = workers[0].name
+  List.filled_by(workers.size - 1, at => at + 1).filter_map(at => {
+    (previous, own) = (workers[at - 1].name, workers[at].name)
+    match self {
+      :idle | :silent => none
+      :gather => message(own, 1, first, 1)
+      :broadcast => message(first, 1, own, 1)
+      :chain => message(previous, 1, own, 1)
+      :backward_chain => message(own, 1, previous, 1)
+      :batch => message(workers[1].name, 1 + at % 2, first, 1)
+    }
+  })
+}
+
+type Question =
+  | one_joint
+  | many_joints
+  | wide_joint
+  | two
+  | many_ways
+  | majority
+  | everyone
+  | anyone
+
+fn Question.condition(self, nodes: [Text], workers: [Text]) -> Condition<Char> {
+  never_holds: Condition<Char> = :joint(nodes, spell(_, ""))
+  leaders = on_each(workers, is_leader)
+  match self {
+    :one_joint => :joint(nodes, any_leads)
+    :many_joints => :any_of(List.filled(workers.size, never_holds))
+    :wide_joint => :joint(workers, spell(_, ""))
+    :two => :at_least(2, on_each(nodes, is_leader))
+    :many_ways => :any_of(leaders.map(leader => Condition.all_of([
+      leader,
+      :none_of(on_each(nodes, is_leader)),
+    ])))
+    :majority => :at_least(workers.size / 2 + 1, leaders)
+    :everyone => :all_of(leaders)
+    :anyone => :any_of(leaders)
+  }
+}
+
+fn part_count(condition: Condition<Char>) -> Int {
+  1 + match condition {
+    :local(_, _) => 0
+    :joint(names, _) => names.size
+    :all_of(inner) | :any_of(inner) | :none_of(inner) | :at_least(_, inner) => inner.sum(part_count)
+  }
+}
+
+test "no shape of logs or condition takes more time or memory than its size and budget allow" {
+  set_time_limit(120s)
+  crowd = each(Crowd.all)
+  workers = processes_of("worker", 1000, if crowd == :idle { "." } else { ".L." })
+  nodes = processes_of("node", 3, ".".repeat(each(20, 2000)) + "L.")
+  processes = each(workers + nodes, nodes + workers)
+  messages = crowd.messages(workers)
+  size = processes.sum(process => process.states.size) + messages.size
+  logs = tasks.isolated(at_most(300 * size), f: () => Logs.new(processes, messages))
+
+  budget = each(0, 500_000)
+  question = each(Question.all)
+  condition = question.condition(nodes.map(node => node.name), workers.map(worker => worker.name))
+  base = 200 * (size + part_count(condition))
+  limits = tasks.Limits { ..at_most(base + 60 * budget), memory: base + 8 * budget }
+  expect tasks.isolated(limits, f: () => logs.check(condition, budget)) succeeds
 }
