@@ -62,7 +62,8 @@ internal fn explore<State>(
     invariant are_clear(history, formula, seen)
     invariant is_explored(history, formula, quiet, seen, route, found.witness is not none)
     invariant if seen.has(history.end) {
-      found.avoiding is not none or (route.size > 0 and route[route.size - 1].cut == history.end)
+      found.avoiding is not none
+        or (route.last() is some(top) and top.cut == history.end and top.tried == 0)
     }
 
     invariant if has_reached(history.end) { seen.has(history.end) }
@@ -85,7 +86,12 @@ internal fn explore<State>(
     spec had_witness = found.witness is not none
     proof shorter_route(history, formula, route, steps)
     steps.truncate(fork.depth)
-    if found.avoiding is none and fork.cut == history.end { found.avoiding = steps }
+
+    // Comparing the whole snapshot is paid for once, and not for each process's turn.
+    if fork.tried == 0 and found.avoiding is none and fork.cut == history.end {
+      found.avoiding = steps
+    }
+
     if found.avoiding is not none and found.witness is not none { return }
     if fork.tried == fork.cut.size {
       route.pop()
