@@ -21,6 +21,12 @@ test "the first and last snapshots are in every ordering" {
   expect logs_of([".L", ".L"]).check(:joint(["a", "b"], spell(_, "LL"))) == :unavoidable([1, 1])
 }
 
+test "a condition that holds at the end is unavoidable, however many snapshots come before" {
+  logs = logs_of(List.filled(3, (".".repeat(1000) + "L")[..]))
+  expect logs.check(:joint(logs.names(), spell(_, "LLL")), budget: 100_000)
+    == :unavoidable([1000, 1000, 1000])
+}
+
 test "a condition can be unavoidable though no one snapshot is" {
   logs =
     Logs.new([Process { name: "a", states: [0, 1] }, Process { name: "b", states: [0, 1] }], [])
