@@ -9,6 +9,7 @@ part proofs/conditions, proofs/reports, proofs/runs
 import ./budget { Budget }
 import ./conjunction { earliest }
 import ./fast { try_to_settle }
+import ./history { zeros }
 import ./search { explore, has_reached, outruns }
 
 // Decides whether the condition held in none, some or all of the orderings that are consistent with
@@ -71,6 +72,14 @@ pub fn Logs.check(self, condition: Condition<State>, budget: Size = default_budg
   // So a budget that could pay for every step from every snapshot, twice over, always decides.
   claim if succeeds and result is :undecided(_, _) {
     left < 0 or outruns(@history, size_of(condition), left / 2)
+  }
+
+  // Every ordering has the first and last snapshots, so however long the logs are, it only takes
+  // two looks at a condition that holds in either.
+  claim if succeeds and left / 2 >= 2 * size_of(condition) {
+    if @holds(condition, zeros(@processes.size)) or @holds(condition, @history.end) {
+      result is :unavoidable(_)
+    }
   }
 
   // A snapshot or an ordering that either method found is in the verdict, however the check ends.
