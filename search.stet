@@ -31,6 +31,9 @@ internal fn explore<State>(
   claim if fails and old found.avoiding is none { found.witness is none or found.avoiding is none }
 
   claim if fails { outruns(history, formula.price(), old budget.left) }
+  claim if fails and old budget.left >= 2 * formula.price() {
+    not formula.holds(zeros(history.end.size)) and not formula.holds(history.end)
+  }
 
   // Nothing that has been found is lost, even if the budget ends.
   claim if old found.witness is not none or Formula.is_met returned true {
@@ -43,9 +46,16 @@ internal fn explore<State>(
   var steps = List<Int>(), start = history.start()
   proof can_read_cuts(formula, history)
   proof start_is_paid_for(history, formula.price(), budget.left)
+
+  // Every ordering has the first and last snapshots, so there's no way round either to look for.
+  proof ends_are_unavoidable(history, formula)
   if formula.is_met(start, edit budget) {
-    proof first_snapshot_is_unavoidable(history, formula)
     found.witness = start
+    return
+  }
+
+  if formula.is_met(history.end, edit budget) {
+    if found.witness is none { found.witness = history.end }
     return
   }
 
@@ -287,7 +297,7 @@ spec fn quiet_price(history: History) -> Int {
 spec fn turn_price(history: History, formula_price: Int) -> Int {
   opaque
 
-  17 + history.links.size + 2 * history.end.size + formula_price + quiet_price(history)
+  17 + history.links.size + 2 * history.end.size + 2 * formula_price + quiet_price(history)
 }
 
 // Whether there are so many snapshots that the units couldn't pay for trying every step from each.

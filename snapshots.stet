@@ -9,7 +9,6 @@ part proofs/conditions, proofs/reports, proofs/runs
 import ./budget { Budget }
 import ./conjunction { earliest }
 import ./fast { try_to_settle }
-import ./history { zeros }
 import ./search { explore, has_reached, outruns }
 
 // Decides whether the condition held in none, some or all of the orderings that are consistent with
@@ -96,6 +95,7 @@ pub fn Logs.check(self, condition: Condition<State>, budget: Size = default_budg
   available = @pay_for_tests(condition, budget) else return :undecided(none, none)
   formula = @formula_for(condition, wanted: true)
   proof same_orderings_avoid(self, formula, condition)
+  proof ends_cannot_be_avoided(self, formula, condition)
 
   // The fast method leaves half of the rest alone, since a condition with very many alternatives
   // may still be easy to search.

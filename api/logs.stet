@@ -1,7 +1,7 @@
 // What the tester supplies: each process's states, and the messages that link them.
 part of snapshots
 
-import ../history { Event, History, Link, fits, includes }
+import ../history { Event, History, Link, fits, includes, zeros }
 import ../orderings {
   after, cycle_has_no_ordering, is_cycle, is_ordering, ordering_through, steps_add_up,
 }

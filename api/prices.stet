@@ -74,6 +74,8 @@ spec fn Logs.answers_in(self, condition: Condition<State>) -> Int {
 
 // One for each part of the condition, and for each name in a joint test.
 spec fn size_of<State>(condition: Condition<State>) -> Int {
+  claim result >= 1
+
   match condition {
     :local(_, _) => 1
     :joint(names, _) => 1 + names.size

@@ -36,3 +36,21 @@ proof fn same_orderings_avoid<State: Owned>(
     }
   }
 }
+
+proof fn ends_cannot_be_avoided<State: Owned>(
+  logs: Logs<State>,
+  formula: Formula<State>,
+  condition: Condition<State>,
+) {
+  spec start = zeros(logs.processes.size)
+
+  require logs.means(formula, condition, true)
+
+  claim formula.holds(start) == logs.holds(condition, start)
+  claim formula.holds(logs.history.end) == logs.holds(condition, logs.history.end)
+  claim if formula.holds(start) or formula.holds(logs.history.end) {
+    every steps: List<Int> {
+      if is_ordering(logs.history, steps) { not avoids(logs.history, steps, formula) }
+    }
+  }
+}

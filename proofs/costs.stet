@@ -15,14 +15,14 @@ spec fn is_on_budget(history: History, formula_price: Int, turns: Int, spent: In
 
 proof fn start_is_paid_for(history: History, formula_price: Int, units: Int) {
   require formula_price >= 0
-  claim units >= formula_price + quiet_price(history) or outruns(history, formula_price, units)
+  claim units >= 2 * formula_price + quiet_price(history) or outruns(history, formula_price, units)
   claim every spent: Int {
-    if spent <= formula_price + quiet_price(history) {
+    if spent <= 2 * formula_price + quiet_price(history) {
       is_on_budget(history, formula_price, 0, spent)
     }
   }
 
-  if units < formula_price + quiet_price(history) {
+  if units < 2 * formula_price + quiet_price(history) {
     has_outrun(history, formula_price, units, Set())
   }
 }

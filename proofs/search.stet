@@ -107,9 +107,10 @@ proof fn one_more_quiet_step(
   claim adds_quiet_steps(history, quiet, before, steps + [process])
 }
 
-proof fn first_snapshot_is_unavoidable<State>(history: History, formula: Formula<State>) {
-  require formula.holds(zeros(history.end.size))
-  claim is_unavoidable(history, formula)
+proof fn ends_are_unavoidable<State>(history: History, formula: Formula<State>) {
+  claim if formula.holds(zeros(history.end.size)) or formula.holds(history.end) {
+    is_unavoidable(history, formula)
+  }
 }
 
 proof fn quiet_steps_still_avoid<State>(

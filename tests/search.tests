@@ -51,7 +51,10 @@ test "when the budget ends, the answer is undecided, with what has been found" {
     == :undecided(none, none)
   expect logs_of([long, long]).check(:joint(["a", "b"], spell(_, "LL")), budget: 10_000)
     is :undecided(none, some(_))
-  expect logs_of([long + "L", long + "L"]).check(:joint(["a", "b"], spell(_, "LL")), budget: 10_000)
+
+  // b can't step down until a leads, but only a long search would show that there's no way round.
+  expect logs_of([long + "L", long + "L."], [message("a", 100, "b", 101)])
+      .check(:joint(["a", "b"], spell(_, "LL")), budget: 10_000)
     == :undecided([100, 100], none)
 }
 
