@@ -60,10 +60,12 @@ fn expect_verdict(
   start = Clock.monotonic()
   logs = Logs.new(run.processes, run.messages)
   loaded = Clock.monotonic()
-  got = "{logs.check(condition, budget)}"
+  verdict = logs.check(condition, budget)
   Console.print(
-    "{title}: {got}, loaded in {loaded - start}, checked in {Clock.monotonic() - loaded}"
+    "{title}: {verdict}, loaded in {loaded - start}, checked in {Clock.monotonic() - loaded}"
   )
+
+  got = logs.describe(verdict).lines()[0]
   if got != expected { fail WrongVerdict { title, got } }
 }
 
@@ -122,6 +124,11 @@ fn main() {
   })
 
   expect_verdict("one step receives 200,000 messages", batch, :all_of(leaders(2)), "impossible")
+
+  var gather = followers(100_000, 2)
+  gather.messages =
+    names(100_000)[1..].map(sender => Message { sender, sent: 1, receiver: "node 0", received: 1 })
+  expect_verdict("one step hears from 100,000 processes", gather, :all_of(leaders(2)), "impossible")
 
   var chain = followers(100_000)
   for number in reverse 1..100_000 { chain.send(number, number - 1) }
