@@ -1,9 +1,12 @@
 # Notes
 
 ## Open questions about the spec
-- **Is a synchronous exchange one step or two?** An ordering here moves one process at a time, so
-  two steps that each receive what the other sends are refused as a cycle. Such an exchange has to be
-  logged as a send followed by a receipt.
+- **Can a step send and then receive?** Here a step happens all at once, so what it sends comes after
+  all that it receives. A request and its reply in one step are refused as a cycle, as is a synchronous
+  exchange. Worse, if a process tells b to lead, then hears that c has stepped down, and logs no state
+  in between, "b and c both lead" is called impossible, though it may have happened. Nothing in the logs
+  shows the mistake, so README.md tells the tester to log that state. The alternative is to assume no
+  order within a step, which would raise false alarms about every process that passes a message on.
 - **What does the budget measure?** The spec doesn't say. It counts work and not time, so that a test
   gets the same answer on every machine. Running local tests counts as work, so that it limits their
   memory too. The price is that more than about 400 million answers need more than the default budget,

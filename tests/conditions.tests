@@ -31,3 +31,13 @@ test "a misspelled name is refused, even where it couldn't matter" {
       name: "z",
     }
 }
+
+test "a step receives before it sends, unless a state is logged in between" {
+  // a tells b to lead, and hears that c has stepped down.
+  both_lead: Condition<Char> = :all_of(on_each(["b", "c"], is_leader))
+  orders = message("a", 1, "b", 1)
+  expect logs_of(["..", ".L", "L."], [orders, message("c", 1, "a", 1)]).check(both_lead)
+    is :impossible(_)
+  expect logs_of(["...", ".L", "L."], [orders, message("c", 1, "a", 2)]).check(both_lead)
+    is :possible(_, _)
+}
