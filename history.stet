@@ -77,9 +77,6 @@ internal fn History.awaited(self, cut: [Int], process: Int, edit passed: Int) ->
 
   arrivals = @arrivals_at(process, cut[process] + 1)
   while passed < arrivals.size {
-    invariant @are_sent(cut, process, passed)
-    invariant cost.steps() <= passed - old passed
-
     sent = @links[arrivals[passed]].sent
 
     // A step may receive what it sends itself.

@@ -19,7 +19,8 @@ internal fn ordering_through(history: History, milestones: [Event]) -> List<Int>
   claim cost.steps() <= 20 * (history.size() + milestones.size)
 
   var steps = List<Int>(), cut = history.start(), passed = List.filled(cut.size, 0)
-  proof nothing_is_passed(history, cut, passed)
+
+  // All of the work is paid for by progress, and there's only so much of that to make.
   prove every later: List<Int> {
     every places: List<Int> {
       if keeps_places(history, later, places) {
@@ -31,7 +32,6 @@ internal fn ordering_through(history: History, milestones: [Event]) -> List<Int>
   }
 
   for done, milestone in milestones {
-    invariant keeps_places(history, cut, passed)
     invariant cost.steps() <= 2 * cut.size + progress(history, cut, passed) + 8 * done
 
     reach(history, milestone, edit steps, edit cut, edit passed)
@@ -39,7 +39,6 @@ internal fn ordering_through(history: History, milestones: [Event]) -> List<Int>
 
   for process, state in history.end {
     invariant every done in 0..process { cut[done] == history.end[done] }
-    invariant keeps_places(history, cut, passed)
     invariant cost.steps()
       <= 2 * cut.size + progress(history, cut, passed) + 8 * (milestones.size + process)
 

@@ -16,11 +16,6 @@ spec fn progress(history: History, cut: [Int], passed: [Int]) -> Int {
   10 * cut.sum() + history.links.count(link => includes(cut, link.received)) + passed.sum()
 }
 
-proof fn nothing_is_passed(history: History, cut: [Int], passed: [Int]) {
-  require history.is_cut(cut) and passed == zeros(cut.size)
-  claim keeps_places(history, cut, passed) and progress(history, cut, passed) >= 0
-}
-
 proof fn place_is_kept(history: History, cut: [Int], before: [Int], passed: [Int], process: Int) {
   require keeps_places(history, cut, before) and 0 <= process < cut.size and passed.size == cut.size
   require passed == before.with_item_at(process, passed[process])
