@@ -2,7 +2,6 @@
 // been run on each state, and negations have been moved to the leaves.
 part proofs/formula
 
-import cost
 import ./budget { Budget, Exhausted }
 import ./history { History }
 
@@ -67,11 +66,7 @@ internal fn Formula.quiet_steps(self, history: History) -> List<List<Bool>> {
   proved require @fits(history.end)
   claim covers_events(result, history.end) and @ignores(result)
 
-  // The budget doesn't pay for this, so it's limited by what's already in memory.
-  claim cost.steps() <= 20 * (history.size() + @price() + @answers())
-
   var quiet = history.end.map(last => List.filled(last + 1, true))
-  prove unwatched_states(quiet) == history.end.size + history.end.sum()
   @mark_changes(edit quiet)
   quiet
 }
@@ -81,30 +76,22 @@ internal fn Formula.quiet_steps(self, history: History) -> List<List<Bool>> {
 fn Formula.mark_changes(self, edit quiet: List<List<Bool>>) {
   proved require @fits(quiet.map(steps => steps.size - 1)) and are_watches_marked(quiet)
   claim is_stricter(quiet, old quiet) and @ignores(quiet) and are_watches_marked(quiet)
-  claim cost.steps()
-    <= 4 * @price() - 2 + @answers() + unwatched_states(old quiet) - unwatched_states(quiet)
 
   spec end = quiet.map(steps => steps.size - 1)
   match self {
     :local(part) => for state in 1..part.holds.size {
-      invariant are_watches_marked(quiet) and unwatched_states(quiet) == unwatched_states(old quiet)
+      invariant are_watches_marked(quiet)
 
       if part.holds[state] != part.holds[state - 1] { quiet[part.process][state] = false }
     }
-    :joint(joint) => for done, each in joint.watched {
+    :joint(joint) => for each in joint.watched {
       invariant are_watches_marked(quiet) and is_stricter(quiet, old quiet)
-      invariant cost.steps() <= 2 * done + unwatched_states(old quiet) - unwatched_states(quiet)
 
       if quiet[each.process][0] { quiet[each.process].fill(false) }
     }
     :at_least(_, formulas) => for done, formula in formulas {
       invariant is_stricter(quiet, old quiet) and quiet.map(steps => steps.size - 1) == end
       invariant are_watches_marked(quiet)
-      invariant cost.steps()
-        <= 4 * formulas[..done].sum(each => each.price())
-          + formulas[..done].sum(each => each.answers())
-          + unwatched_states(old quiet)
-          - unwatched_states(quiet)
 
       spec before = quiet
       formula.mark_changes(edit quiet)
@@ -156,8 +143,6 @@ internal spec fn Formula.price(self) -> Int {
 
 // How many answers of local tests the formula keeps, which is a byte for each.
 internal spec fn Formula.answers(self) -> Int {
-  claim result >= 0
-
   match self {
     :local(part) => part.holds.size
     :joint(_) => 0

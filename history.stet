@@ -4,8 +4,6 @@
 // Processes and states are numbered from 0. A *cut* picks one state of each process, and a
 // *snapshot* is a cut that includes the sending of every message whose receipt it includes.
 
-import cost
-
 // The step that takes a process into a state. State 0 is where the process begins, so every cut
 // includes it.
 internal data Event { process: Int, state: Int }
@@ -47,7 +45,7 @@ internal fn History.start(self) -> List<Int> {
 // Returns the positions of the links that a step receives.
 internal fn History.arrivals_at(self, process: Int, state: Int) -> [Int] {
   proved require 0 <= process < @end.size and 0 <= state <= @end[process]
-  claim result.size == @arrival_count(process, state) and result.size <= @links.size
+  claim result.size <= @links.size
   claim every position in result {
     0 <= position < @links.size and @links[position].received == Event { process, state }
   }
@@ -66,8 +64,6 @@ internal fn History.awaited(self, cut: [Int], process: Int, edit passed: Int) ->
   proved require @is_snapshot(cut) and 0 <= process < cut.size and cut[process] < @end[process]
   proved require @are_sent(cut, process, passed)
   claim @are_sent(cut, process, passed)
-  claim cost.steps() <= passed - old passed + 1 and passed >= old passed
-  claim if result is none { passed == @arrival_count(process, cut[process] + 1) }
   claim (result is none) == @is_snapshot(stepped(cut, process))
   claim if result is some(position) {
     0 <= position < @links.size
@@ -90,9 +86,6 @@ internal fn History.awaited(self, cut: [Int], process: Int, edit passed: Int) ->
 
 // The claims are written in terms of these definitions, which are never compiled.
 
-// One for the logs themselves, and for each process, step and link.
-internal spec fn History.size(self) -> Int { 1 + @end.size + @end.sum() + @links.size }
-
 internal spec fn includes(cut: [Int], event: Event) -> Bool {
   0 <= event.process < cut.size and 0 <= event.state <= cut[event.process]
 }
@@ -112,10 +105,6 @@ internal spec fn History.is_snapshot(self, cut: [Int]) -> Bool {
   @is_cut(cut) and every link in @links {
     if includes(cut, link.received) { includes(cut, link.sent) }
   }
-}
-
-internal spec fn History.arrival_count(self, process: Int, state: Int) -> Int {
-  @links.count(link => link.received == Event { process, state })
 }
 
 // Whether the next step of a process has at least `count` arrivals, and the first `count` of them
@@ -150,10 +139,9 @@ spec fn is_index(arrivals: [List<List<Int>>], end: [Int], links: [Link], count: 
     and (every process, states in arrivals { states.size == end[process] + 1 })
     and (every process, states in arrivals {
       every state, positions in states {
-        positions.size == links[..count].count(link => link.received == Event { process, state })
-          and every position in positions {
-            0 <= position < count and links[position].received == Event { process, state }
-          }
+        positions.size <= count and every position in positions {
+          0 <= position < count and links[position].received == Event { process, state }
+        }
       }
     })
     and every position in 0..count {

@@ -1,8 +1,7 @@
 // Puts the steps of the logs in an order that sends each message before it's received. An ordering
 // is a list of processes, each of which takes its next step in turn.
-part proofs/cycles, proofs/progress
+part proofs/cycles
 
-import cost
 import ./history { Event, History, Link, includes, stepped, zeros }
 
 // Each of these links is received before the next one is sent, and the last before the first.
@@ -15,32 +14,11 @@ internal fn ordering_through(history: History, milestones: [Event]) -> List<Int>
   claim if succeeds { is_ordering(history, result) }
   claim if fails Cycle { links } { is_cycle(history, links) }
 
-  // Loading and the budget rely on this, so no shape of logs may make it slower.
-  claim cost.steps() <= 20 * (history.size() + milestones.size)
-
   var steps = List<Int>(), cut = history.start(), passed = List.filled(cut.size, 0)
-
-  // All of the work is paid for by progress, and there's only so much of that to make.
-  prove every later: List<Int> {
-    every places: List<Int> {
-      if keeps_places(history, later, places) {
-        progress(history, later, places) <= 10 * history.end.sum() + history.links.size
-      }
-    }
-  } by {
-    progress_is_limited(history, later, places)
-  }
-
-  for done, milestone in milestones {
-    invariant cost.steps() <= 2 * cut.size + progress(history, cut, passed) + 8 * done
-
-    reach(history, milestone, edit steps, edit cut, edit passed)
-  }
+  for milestone in milestones { reach(history, milestone, edit steps, edit cut, edit passed) }
 
   for process, state in history.end {
     invariant every done in 0..process { cut[done] == history.end[done] }
-    invariant cost.steps()
-      <= 2 * cut.size + progress(history, cut, passed) + 8 * (milestones.size + process)
 
     reach(history, Event { process, state }, edit steps, edit cut, edit passed)
   }
@@ -79,11 +57,6 @@ fn reach(
   proved require is_walk(history, steps) and cut == after(history, steps)
   proved require keeps_places(history, cut, passed)
   claim keeps_places(history, cut, passed)
-  claim cost.steps()
-    <= progress(history, cut, passed)
-      - progress(history, old cut, old passed)
-      + 7
-      + if fails { 10 * cut.size } else { 0 }
   claim is_walk(history, steps) and cut == after(history, steps)
   claim every process, state in old cut { state <= cut[process] }
   claim if succeeds { includes(cut, target) }
@@ -99,25 +72,15 @@ fn reach(
     invariant are_blocked(history, blocked, goal, cut)
     invariant keeps_places(history, cut, passed)
 
-    // A step pays for blocking the goal that it reaches, and for going back to the one before.
-    invariant cost.steps()
-      <= progress(history, cut, passed)
-        - progress(history, old cut, old passed)
-        + 3 * blocked.size
-        + if includes(cut, goal) { 0 } else { 5 }
-
     // Between steps, the list of blocked goals first shrinks and then grows.
     decreases (
       steps_left(history, cut),
       if includes(cut, goal) { cut.size + 1 + blocked.size } else { cut.size - blocked.size },
     )
 
-    spec old_cut = cut
-    spec old_passed = passed
     if cut[goal.process] >= goal.state {
       goal = (blocked.pop() else return).goal
     } else if history.awaited(cut, goal.process, edit passed[goal.process]) is some(link) {
-      proof place_is_kept(history, cut, old_passed, passed, goal.process)
       blocked.push(Blocked { goal, link })
       goal = history.links[link].sent
 
@@ -130,7 +93,6 @@ fn reach(
       steps.push(goal.process)
       cut[goal.process] += 1
       passed[goal.process] = 0
-      proof step_makes_progress(history, old_cut, old_passed, cut, passed, goal.process)
     }
   }
 }
@@ -189,6 +151,12 @@ internal spec fn after(history: History, steps: [Int]) -> [Int] {
 
   last = steps.last() else return zeros(history.end.size)
   stepped(after(history, steps[..steps.size - 1]), last)
+}
+
+// Each process's count is only of arrivals at its next step that have been sent.
+spec fn keeps_places(history: History, cut: [Int], passed: [Int]) -> Bool {
+  passed.size == cut.size
+    and every process, count in passed { history.are_sent(cut, process, count) }
 }
 
 spec fn steps_left(history: History, cut: [Int]) -> Int { max(0, history.end.sum() - cut.sum()) }

@@ -7,8 +7,7 @@ spec fn holds_up(history: History, position: Int, goal: Event, cut: [Int]) -> Bo
     and 0 <= goal.process < cut.size
     and delays(history.links[position])
     and history.links[position].received.process == goal.process
-    and history.links[position].received.state == cut[goal.process] + 1
-    and not includes(cut, goal)
+    and history.links[position].received.state <= min(goal.state, cut[goal.process] + 1)
 }
 
 // Each goal after the first is the sending of the link that the one before it waits for.

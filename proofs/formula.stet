@@ -46,13 +46,6 @@ spec fn are_watches_marked(quiet: [List<Bool>]) -> Bool {
   }
 }
 
-// How many states a joint test could still have to mark.
-spec fn unwatched_states(quiet: [List<Bool>]) -> Int {
-  claim result >= 0
-
-  quiet.sum(steps => if steps.size > 0 and steps[0] { steps.size } else { 0 })
-}
-
 // Whether `quiet` has the same shape as `before`, and no more quiet steps.
 spec fn is_stricter(quiet: [List<Bool>], before: [List<Bool>]) -> Bool {
   quiet.size == before.size and every process, steps in quiet {

@@ -70,7 +70,7 @@ fn Question.condition(self, nodes: [Text], workers: [Text]) -> Condition<Char> {
   leaders = on_each(workers, is_leader)
   match self {
     :one_joint => :joint(nodes, any_leads)
-    :many_joints => :any_of(List.filled(workers.size, never_holds))
+    :many_joints => :any_of(List.filled(20_000, never_holds))
     :wide_joint => :joint(workers, spell(_, ""))
     :two => :at_least(2, on_each(nodes, is_leader))
     :many_ways => :any_of(leaders.map(leader => Condition.all_of([
