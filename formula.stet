@@ -80,8 +80,6 @@ fn Formula.mark_changes(self, edit quiet: List<List<Bool>>) {
   spec end = quiet.map(steps => steps.size - 1)
   match self {
     :local(part) => for state in 1..part.holds.size {
-      invariant are_watches_marked(quiet)
-
       if part.holds[state] != part.holds[state - 1] { quiet[part.process][state] = false }
     }
     :joint(joint) => for each in joint.watched {
@@ -91,7 +89,6 @@ fn Formula.mark_changes(self, edit quiet: List<List<Bool>>) {
     }
     :at_least(_, formulas) => for done, formula in formulas {
       invariant is_stricter(quiet, old quiet) and quiet.map(steps => steps.size - 1) == end
-      invariant are_watches_marked(quiet)
 
       spec before = quiet
       formula.mark_changes(edit quiet)
