@@ -1,24 +1,10 @@
 # Notes
 
 ## Open questions about the spec
-- **Can a step send and then receive?** Here a step happens all at once, so what it sends comes after
-  all that it receives. A request and its reply in one step are refused as a cycle, as is a synchronous
-  exchange. Worse, if a process tells b to lead, then hears that c has stepped down, and logs no state
-  in between, "b and c both lead" is called impossible, though it may have happened. Nothing in the logs
-  shows the mistake, so README.md tells the tester to log that state. The alternative is to assume no
-  order within a step, which would raise false alarms about every process that passes a message on.
-- **What does the budget measure?** The spec doesn't say. It counts work and not time, so that a test
-  gets the same answer on every machine. Running local tests counts as work, so that it limits their
-  memory too. The price is that more than about 400 million answers need more than the default budget,
-  even where the rest is easy.
-- **Should a larger budget always be safe to try?** The fast method lists alternatives until half of the
-  budget is gone, however short the logs. For "16 of 31 nodes lead", on logs of two states each, the
-  default budget fills 220 MB and ten times that fills 2.2 GB, for the same answer. A budget that's meant
-  as "no limit" would use up the memory. The alternative is a separate limit on the list, which would
-  leave undecided some large conditions that a large budget now settles.
-- **Should a very deep condition be refused?** One that's nested 300,000 deep panics, though 100,000
-  works. It takes a loop that wraps the condition once for each part, where one list would do. The
-  alternative is to fail past a fixed depth, which would refuse some conditions that work today.
+- **Must a program that takes a `Condition` apart still build?** The two new conditions are two new cases
+  of that type, so a `match` that lists all six old ones and has no `else` needs two more arms. Programs
+  that only make and check conditions aren't affected. The alternative is a second type of condition,
+  with its own `all_of`, `on_each` and `check`, which couldn't be mixed freely with the first.
 
 ## Rules that must always hold
 1. No snapshot that I'm shown includes a message's receipt without its sending, and the condition
@@ -36,6 +22,10 @@
    for. Loading takes time in proportion to my logs.
 9. Loading and checking end, and don't panic unless my own test does or my condition is nested too
    deeply for the stack.
+10. The messages that a condition counts, that my test is given or that I'm shown for a snapshot are
+    exactly those sent and not yet received there, among those picked.
+
+Rules 1 to 9 hold for conditions on messages as they do for the others.
 
 ## Other rules
 - The first and last snapshots count as moments, so a condition that holds in either is unavoidable.
@@ -43,9 +33,18 @@
 - One step may send and receive any number of messages, and may receive one that it sends itself.
 - A message whose `sent` is 0 was sent before the logs began. One whose `received` is 0 is refused
   unless its `sent` is 0 too, since the first states have to be a snapshot.
-- Messages may overtake one another, and one may be listed twice.
+- Messages may overtake one another. One that's listed twice counts twice.
+- A message that never arrived orders nothing, and is in flight from its sending to the end. Both its
+  names and its sending state have to be in the logs. Its `received` is ignored.
+- A pick whose kind is `""` takes only the messages that have no kind. A kind that no message has picks
+  nothing, and a count of 0 always holds.
+- A refusal names a message by its two ends, without its kind or value.
 - Every process needs a name of its own and at least one state. Logs with no processes are accepted.
 - `:all_of([])`, `:none_of([])` and `:at_least(0, …)` always hold, and `:any_of([])` never does.
 - A name that isn't in the logs fails the check, whatever the budget and the rest of the condition.
+  That includes the sender and receiver of a pick.
+- The budget counts work and not time, and that includes running local tests and picking messages. A
+  larger budget may take more memory, even for the same answer.
+- A condition isn't refused for being deeply nested.
 - The same logs, condition and budget always give the same verdict, with the same evidence.
-- `describe` and `states_in` may panic on a verdict or a snapshot from other logs.
+- `describe`, `states_in` and `in_flight` may panic on a verdict or a snapshot from other logs.
