@@ -10,9 +10,28 @@ import ../orderings {
 pub data Process<State: Owned> { name: Text, states: List<State> }
 
 // `sent` is the sender's first state after it sent the message, and `received` is the receiver's
-// first state after it received it. Leave out a message that never arrived, since it orders
-// nothing.
-pub data Message { sender: Text, sent: Int, receiver: Text, received: Int }
+// first state after it received it.
+pub data Message {
+  sender: Text,
+  sent: Int,
+  receiver: Text,
+  received: Int,
+  kind: Text = "",
+  value: Int = 0,
+  // If this is false, `received` is ignored.
+  has_arrived: Bool = true,
+}
+
+// A message that orders nothing, and is in flight from its sending to the end of the logs.
+pub fn Message.never_arrived(
+  sender: Str,
+  sent: Int,
+  receiver: Str,
+  kind: Str = "",
+  value: Int = 0,
+) -> Message {
+  Message { sender, sent, receiver, received: 0, kind, value, has_arrived: false }
+}
 
 pub data UnknownProcess { name: Text }
 
@@ -77,7 +96,9 @@ pub fn Logs.new(take processes: List<Process<State>>, messages: [Message]) -> Lo
   for position, message in messages {
     invariant links.size == position
     invariant every done, link in links {
-      fits(link, end) and stands_for(link, messages[done], processes)
+      fits(link, end)
+        and stands_for(link, messages[done], processes)
+        and has_both_ends(processes, messages[done])
     }
 
     links.push(link_for(message, numbers, end))
@@ -97,9 +118,14 @@ pub fn Logs.new(take processes: List<Process<State>>, messages: [Message]) -> Lo
 fn link_for(message: Message, numbers: Map<Text, Int>, end: [Int]) -> Link {
   sent = Event { process: number_of(message.sender, numbers), state: message.sent }
   received = Event { process: number_of(message.receiver, numbers), state: message.received }
-  if not (0 <= sent.state <= end[sent.process] and 0 <= received.state <= end[received.process]) {
-    fail InvalidLogs.no_such_state(message)
+  if not (0 <= sent.state <= end[sent.process]) { fail InvalidLogs.no_such_state(message) }
+
+  // A link between first states orders nothing, and keeps each link at its message's position.
+  if not message.has_arrived {
+    return Link { sent: Event { ..sent, state: 0 }, received: Event { ..received, state: 0 } }
   }
+
+  if not (0 <= received.state <= end[received.process]) { fail InvalidLogs.no_such_state(message) }
 
   // Every ordering begins with the first states, so they have to be a snapshot.
   if received.state == 0 and sent.state > 0 { fail InvalidLogs.received_before_start(message) }
@@ -119,7 +145,11 @@ pub fn Logs.names(self) -> List<Text> {
 }
 
 Message is Shown {
-  fn text(self) -> Text { "{@sender}[{@sent}] -> {@receiver}[{@received}]" }
+  fn text(self) -> Text { "{@sender}[{@sent}] -> {@receiver}[{@arrival_text()}]" }
+}
+
+fn Message.arrival_text(self) -> Text {
+  if @has_arrived { "{@received}" } else { "never" }
 }
 
 UnknownProcess is Shown {
@@ -161,7 +191,7 @@ spec fn stands_for<State: Owned>(
   processes: [Process<State>],
 ) -> Bool {
   processes.get(link.sent.process)?.name == message.sender
-    and link.sent.state == message.sent
+    and link.sent.state == (if message.has_arrived { message.sent } else { 0 })
     and processes.get(link.received.process)?.name == message.receiver
-    and link.received.state == message.received
+    and link.received.state == if message.has_arrived { message.received } else { 0 }
 }

@@ -36,7 +36,7 @@ pub spec fn is_sent_if_received<State: Owned>(
   cut.size == processes.size and every sender in 0..cut.size {
     every receiver in 0..cut.size {
       if processes[sender].name == message.sender and processes[receiver].name == message.receiver {
-        cut[receiver] < message.received or cut[sender] >= message.sent
+        not message.has_arrived or cut[receiver] < message.received or cut[sender] >= message.sent
       }
     }
   }
@@ -48,9 +48,14 @@ spec fn has_own_names<State: Owned>(processes: [Process<State>]) -> Bool {
   }
 }
 
+// A message that never arrived only needs its receiver to have a log.
 spec fn has_both_ends<State: Owned>(processes: [Process<State>], message: Message) -> Bool {
   is_logged(processes, message.sender, message.sent)
-    and is_logged(processes, message.receiver, message.received)
+    and is_logged(
+      processes,
+      message.receiver,
+      if message.has_arrived { message.received } else { 0 },
+    )
 }
 
 spec fn is_logged<State: Owned>(processes: [Process<State>], name: Str, state: Int) -> Bool {
@@ -72,7 +77,7 @@ pub spec fn has_fault<State: Owned>(
     }
     :no_such_state(message) => messages.has(message) and not has_both_ends(processes, message)
     :received_before_start(message) =>
-      messages.has(message) and message.received == 0 and message.sent > 0
+      messages.has(message) and message.has_arrived and message.received == 0 and message.sent > 0
     :cycle(listed) =>
       (every message in listed { messages.has(message) }) and is_message_cycle(listed)
   }
@@ -83,7 +88,8 @@ pub spec fn has_fault<State: Owned>(
 spec fn is_message_cycle(messages: [Message]) -> Bool {
   messages.size > 0 and every at, message in messages {
     next = messages[if at + 1 < messages.size { at + 1 } else { 0 }]
-    message.receiver == next.sender
+    message.has_arrived
+      and message.receiver == next.sender
       and 0 < message.received <= next.sent
       and (message.sender != message.receiver or message.sent > message.received)
   }

@@ -10,6 +10,7 @@ spec fn is_history_of<State: Owned>(
     and history.end.size == processes.size
     and (every number, process in processes { history.end[number] == process.states.size - 1 })
     and history.links.size == messages.size
+    and (every message in messages { has_both_ends(processes, message) })
     and every position, message in messages {
       stands_for(history.links[position], message, processes)
     }
@@ -117,13 +118,17 @@ proof fn messages_make_cycle<State: Owned>(
 proof fn faulty_logs_have_no_run<State: Owned>(processes: [Process<State>], messages: [Message]) {
   claim every steps: List<Int> {
     if is_run(processes, messages, steps) {
-      every message in messages { message.received > 0 or message.sent == 0 }
+      every message in messages {
+        not message.has_arrived or message.received > 0 or message.sent == 0
+      }
     }
   }
 
   prove every steps: List<Int> {
     if is_run(processes, messages, steps) {
-      every message in messages { message.received > 0 or message.sent == 0 }
+      every message in messages {
+        not message.has_arrived or message.received > 0 or message.sent == 0
+      }
     }
   } by {
     prove every message in messages {

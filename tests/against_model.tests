@@ -3,9 +3,11 @@ import snapshots { Logs }
 import ./model { random_run }
 
 test "logs are refused exactly when no ordering is consistent with them" {
+  has_cargo = each(false, true)
   var rng = random.new(1), refused = 0
   for _ in 0..2000 {
-    run = random_run(edit rng)
+    var run = random_run(edit rng)
+    if has_cargo { run.add_cargo(edit rng) }
     _ = Logs.new(run.processes, run.messages) catch _ {
       expect run.orderings().is_empty()
       refused += 1

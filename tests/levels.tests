@@ -37,7 +37,7 @@ pub fn played_run(edit rng: random.Rng, count: Int, steps: Int) -> Run {
 pub data Levels { run: Run, snapshots: List<Set<List<Int>>> }
 
 pub fn Levels.new(run: Run) -> Levels {
-  links = run.messages.map(message => {
+  links = run.messages.filter(message => message.has_arrived).map(message => {
     (run.number_of(message.sender), message.sent, run.number_of(message.receiver), message.received)
   })
 

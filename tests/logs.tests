@@ -52,3 +52,24 @@ test "two steps can't each receive what the other sends" {
   exchange = [message("a", 1, "b", 1), message("b", 1, "a", 1)]
   expect logs_of(["..", ".."], exchange) fails InvalidLogs.cycle(_)
 }
+
+test "a message that never arrived orders nothing" {
+  unanswered = [Message.never_arrived("a", 1, "b"), message("b", 1, "a", 1)]
+  expect refusal(["..", ".."], unanswered) == "accepted"
+  expect refusal(["..", "."], [Message.never_arrived("a", 1, "b", "token")]) == "accepted"
+}
+
+test "a message that never arrived needs both its names, and its sending state" {
+  sent = each(-1, 2)
+  expect refusal(["..", "."], [Message.never_arrived("a", sent, "b", "token")])
+    == "the message a[{sent}] -> b[never] names a state that isn't in the logs"
+
+  stray = each(Message.never_arrived("a", 1, "c"), Message.never_arrived("c", 1, "a"))
+  expect logs_of(["..", "."], [stray]) fails UnknownProcess { name: "c" }
+}
+
+test "a cycle is told apart from the messages that never arrived" {
+  stray = Message.never_arrived("a", 1, "b")
+  expect refusal(["..", ".."], [stray, message("a", 1, "b", 1), stray, message("b", 1, "a", 1)])
+    == "these messages would have to arrive before they were sent: a[1] -> b[1], b[1] -> a[1]"
+}

@@ -30,6 +30,28 @@ pub fn random_run(edit rng: random.Rng, max_steps: Int = 8) -> Run {
   Run { processes, messages }
 }
 
+// Gives each message a kind and a value, and lists a few more that never arrived. Those have any
+// `received`, since it's ignored.
+pub fn Run.add_cargo(edit self, edit rng: random.Rng) {
+  for _ in 0..rng.below(3) {
+    sender = @processes[rng.below(@processes.size)]
+    @messages.insert(rng.below(@messages.size + 1), Message {
+      sender: sender.name,
+      sent: rng.below(sender.states.size),
+      receiver: @processes[rng.below(@processes.size)].name,
+      received: rng.below(9) - 2,
+      has_arrived: false,
+    })
+  }
+
+  for edit message in @messages {
+    message.kind = random_kind(edit rng)
+    message.value = rng.below(4) - 1
+  }
+}
+
+fn random_kind(edit rng: random.Rng) -> Text { ["", "pay", "pay", "ping"][rng.below(4)] }
+
 fn is_among(state: Int, mask: Int) -> Bool { (mask >> state) & 1 == 1 }
 
 pub fn Run.random_part(self, edit rng: random.Rng) -> Condition<Int> {
@@ -99,7 +121,7 @@ pub fn Run.is_consistent(self, cut: [Int]) -> Bool {
   cut.size == @processes.size
     and every number in 0..cut.size { 0 <= cut[number] < @processes[number].states.size }
     and not @messages.any(message => {
-      is_received = @state_of(message.receiver, cut) >= message.received
+      is_received = message.has_arrived and @state_of(message.receiver, cut) >= message.received
       is_sent = @state_of(message.sender, cut) >= message.sent
       is_received and not is_sent
     })
