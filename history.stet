@@ -10,6 +10,14 @@ internal data Event { process: Int, state: Int }
 
 internal data Link { sent: Event, received: Event }
 
+// The steps that send and receive a message. One that never arrived is received beyond the end of
+// its receiver's log.
+internal data Flight { sent: Event, received: Event }
+
+internal fn Flight.is_under_way(self, cut: [Int]) -> Bool {
+  cut[@sent.process] >= @sent.state and cut[@received.process] < @received.state
+}
+
 internal type History {
   // The last state of each process.
   pub readonly end: List<Int>,
@@ -40,6 +48,11 @@ internal fn History.start(self) -> List<Int> {
   claim result == zeros(@end.size) and @is_snapshot(result)
 
   List.filled(@end.size, 0)
+}
+
+// A step after the last of a process, which no cut includes.
+internal fn History.beyond(self, process: Int) -> Event {
+  Event { process, state: @end[process] + 1 }
 }
 
 // Returns the positions of the links that a step receives.

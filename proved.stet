@@ -34,7 +34,11 @@ pub fn report(logs: Logs<Int>, condition: Condition<Int>, budget: Size) -> Text 
   claim never panics except ["deep recursion"]
 
   verdict = logs.check(condition, budget)
-  if verdict.witness() is some(snapshot) { _ = logs.states_in(snapshot) }
+  if verdict.witness() is some(snapshot) {
+    _ = logs.states_in(snapshot)
+    _ = logs.in_flight(snapshot)
+  }
+
   logs.describe(verdict)
 }
 

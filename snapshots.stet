@@ -3,7 +3,7 @@
 
 pub module
 
-part api/logs, api/runs, api/conditions, api/prices, api/verdicts, api/reports
+part api/logs, api/runs, api/flights, api/conditions, api/prices, api/verdicts, api/reports
 part proofs/conditions, proofs/reports, proofs/runs
 
 import ./budget { Budget }

@@ -46,6 +46,7 @@ pub type InvalidLogs =
 // Logs that some real run could have written.
 pub type Logs<State: Owned> {
   pub readonly processes: List<Process<State>>,
+  messages: List<Message>,
   numbers: Map<Text, Int>,
   history: History,
   // One ordering that's consistent with the logs, which shows that they have no cycle.
@@ -55,6 +56,7 @@ pub type Logs<State: Owned> {
   claim every number, process in @processes { @history.end[number] == process.states.size - 1 }
   claim is_numbering(@numbers, @processes, @processes.size)
   claim is_ordering(@history, @ordering)
+  claim is_history_of(@history, @processes, @messages)
 
 pub fn Logs.new(take processes: List<Process<State>>, messages: [Message]) -> Logs<State>
     fails InvalidLogs | UnknownProcess {
@@ -67,7 +69,10 @@ pub fn Logs.new(take processes: List<Process<State>>, messages: [Message]) -> Lo
       and every process in old processes { process.name != name }
   }
 
-  claim if succeeds { identical(result.processes, old processes) }
+  claim if succeeds {
+    identical(result.processes, old processes) and result.messages == messages
+  }
+
   claim if succeeds { result.history.links.size == messages.size }
   claim if succeeds {
     every position, message in messages {
@@ -112,7 +117,7 @@ pub fn Logs.new(take processes: List<Process<State>>, messages: [Message]) -> Lo
     fail InvalidLogs.cycle(cycle.links.map(position => messages[position]))
   }
 
-  Logs { processes, numbers, history, ordering }
+  Logs { processes, messages, numbers, history, ordering }
 }
 
 fn link_for(message: Message, numbers: Map<Text, Int>, end: [Int]) -> Link {

@@ -17,18 +17,19 @@ pub fn Logs.states_in(self, snapshot: [Int]) -> List<read State> {
 pub fn Logs.describe(self, verdict: Verdict) -> Text {
   claim result == match verdict {
     :impossible(_) => "impossible"
-    :possible(cut, steps) =>
-      "possible\n  holds at: {@snapshot_text(cut)}\n  avoided by: {@ordering_text(steps)}"
-    :unavoidable(cut) => "unavoidable\n  holds at: {@snapshot_text(cut)}"
+    :possible(cut, steps) => "possible\n  holds at: {@snapshot_text(cut)}{@flights_line(cut)}\n  avoided by: {@ordering_text(steps)}"
+    :unavoidable(cut) => "unavoidable\n  holds at: {@snapshot_text(cut)}{@flights_line(cut)}"
     :undecided(none, none) => "undecided"
-    :undecided(some(cut), none) => "undecided\n  holds at: {@snapshot_text(cut)}"
+    :undecided(some(cut), none) =>
+      "undecided\n  holds at: {@snapshot_text(cut)}{@flights_line(cut)}"
     :undecided(none, some(steps)) => "undecided\n  avoided by: {@ordering_text(steps)}"
-    :undecided(some(cut), some(steps)) =>
-      "undecided\n  holds at: {@snapshot_text(cut)}\n  avoided by: {@ordering_text(steps)}"
+    :undecided(some(cut), some(steps)) => "undecided\n  holds at: {@snapshot_text(cut)}{@flights_line(cut)}\n  avoided by: {@ordering_text(steps)}"
   }
 
   var lines = "{verdict}"
-  if verdict.witness() is some(snapshot) { lines.add("\n  holds at: {@snapshot_text(snapshot)}") }
+  if verdict.witness() is some(snapshot) {
+    lines.add("\n  holds at: {@snapshot_text(snapshot)}{@flights_line(snapshot)}")
+  }
 
   // Any ordering avoids what's impossible, so there's nothing to learn from one.
   if verdict is not :impossible(_) and verdict.avoiding() is some(ordering) {
@@ -57,6 +58,19 @@ fn Logs.snapshot_text(self, snapshot: [Int]) -> Text {
   List
     .filled_by(snapshot.size, number => "{@processes[number].name}[{snapshot[number]}]")
     .join(", ")
+}
+
+fn Logs.flights_line(self, snapshot: [Int]) -> Text {
+  messages = @in_flight(snapshot)
+  if messages.is_empty() { return "" }
+  "\n  in flight: {messages.map(message => message.flight_text()).join(", ")}"
+}
+
+fn Message.flight_text(self) -> Text {
+  var text = "{@sender}[{@sent}] to {@receiver}[{@arrival_text()}]"
+  if not @kind.is_empty() { text.add(" {@kind}") }
+  if @value != 0 { text.add(" {@value}") }
+  text
 }
 
 fn Logs.ordering_text(self, ordering: [Int]) -> Text {

@@ -11,8 +11,10 @@ test "the demo shows each kind of verdict" {
     "  avoided by: east to [2], west to [2]",
     "Two leaders, if east steps down on hearing from west: unavoidable",
     "  holds at: east[0], west[1]",
+    "  in flight: west[1] to east[2]",
     "The books are short during a transfer: unavoidable",
     "  holds at: payer[1], payee[0]",
+    "  in flight: payer[1] to payee[1]",
     "  balances there: [400, 100]",
   ]
 }

@@ -53,6 +53,18 @@ test "a stray message is refused exactly when it leaves no ordering, with a cycl
   expect sizes.size == 4 and sizes.all((_, count) => count > 5)
 }
 
+test "the messages in flight in every snapshot agree with the model" {
+  var rng = random.new(10)
+  for _ in 0..100 {
+    var run = played_run(edit rng, 1 + rng.below(4), rng.below(20))
+    run.add_cargo(edit rng)
+    logs = Logs.new(run.processes, run.messages)
+    for level in Levels.new(run).snapshots {
+      for cut in level { expect logs.in_flight(cut) == run.in_flight(cut) }
+    }
+  }
+}
+
 type Shape = conjunction | threshold | nested | joint
 
 // Long logs pass through most conditions, so this one needs several things at once. Most of them

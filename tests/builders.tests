@@ -1,7 +1,14 @@
 import snapshots { Logs, Message, Process }
 
-pub fn message(sender: Str, sent: Int, receiver: Str, received: Int) -> Message {
-  Message { sender, sent, receiver, received }
+pub fn message(
+  sender: Str,
+  sent: Int,
+  receiver: Str,
+  received: Int,
+  kind: Str = "",
+  value: Int = 0,
+) -> Message {
+  Message { sender, sent, receiver, received, kind, value }
 }
 
 // Each log is a word, with a letter for each state. The processes are named a, b, c and so on.

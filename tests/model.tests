@@ -127,6 +127,16 @@ pub fn Run.is_consistent(self, cut: [Int]) -> Bool {
     })
 }
 
+pub fn Run.in_flight(self, cut: [Int]) -> List<read Message> {
+  var found = List<read Message>()
+  for message in @messages {
+    is_received = message.has_arrived and @state_of(message.receiver, cut) >= message.received
+    if @state_of(message.sender, cut) >= message.sent and not is_received { found.push(message) }
+  }
+
+  found
+}
+
 // Each is the list of the cuts that an ordering passes through.
 pub fn Run.orderings(self) -> List<List<List<Int>>> {
   var paths: List<List<List<Int>>> = [[List.filled(@processes.size, 0)]]
