@@ -23,7 +23,7 @@ internal fn alternatives<State>(
   budget.spend(1)
   match formula {
     :local(part) => [[part]]
-    :joint(_) => none
+    :joint(_) | :joint_in_flight(_) => none
     :at_least(needed, formulas) => {
       if needed <= 0 { return [[]] }
       if needed > formulas.size { return [] }

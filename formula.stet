@@ -3,7 +3,9 @@
 part proofs/formula
 
 import ./budget { Budget, Exhausted }
-import ./history { History }
+import ./flights { Flight, messages_in_flight, under_way }
+import ./history { Event, History }
+import ./snapshots { Message }
 
 // A condition on one process, with an entry for each of its states.
 internal data Part { process: Int, holds: List<Bool> }
@@ -17,9 +19,18 @@ internal data Joint<State> {
   wanted: Bool,
 }
 
+// The same, with a test that's also given those of some messages that are in flight.
+internal data JointInFlight<State> {
+  watched: List<Watched<State>>,
+  flights: List<Flight>,
+  test: fn([read State], [read Message]) -> Bool,
+  wanted: Bool,
+}
+
 internal type Formula<State> =
   | local(Part)
   | joint(Joint<State>)
+  | joint_in_flight(JointInFlight<State>)
   | at_least(Int, List<Formula<State>>)
 
 internal fn Formula.is_met(self, cut: [Int], edit budget: Budget) -> Bool fails Exhausted {
@@ -45,6 +56,11 @@ fn Formula.evaluate(self, cut: [Int], edit budget: Budget) -> Bool fails Exhaust
       budget.spend(joint.watched.size)
       states: List<read State> = joint.watched.map(each => each.states[cut[each.process]])
       joint.test(states) == joint.wanted
+    }
+    :joint_in_flight(joint) => {
+      budget.spend(joint.watched.size + joint.flights.size)
+      states: List<read State> = joint.watched.map(each => each.states[cut[each.process]])
+      joint.test(states, messages_in_flight(joint.flights, cut)) == joint.wanted
     }
     :at_least(needed, formulas) => {
       var met = 0
@@ -82,10 +98,13 @@ fn Formula.mark_changes(self, edit quiet: List<List<Bool>>) {
     :local(part) => for state in 1..part.holds.size {
       if part.holds[state] != part.holds[state - 1] { quiet[part.process][state] = false }
     }
-    :joint(joint) => for each in joint.watched {
-      invariant are_watches_marked(quiet) and is_stricter(quiet, old quiet)
-
-      if quiet[each.process][0] { quiet[each.process].fill(false) }
+    :joint(joint) => mark_logs(joint.watched, edit quiet)
+    :joint_in_flight(joint) => {
+      mark_logs(joint.watched, edit quiet)
+      for flight in joint.flights {
+        mark_step(flight.sent, edit quiet)
+        mark_step(flight.received, edit quiet)
+      }
     }
     :at_least(_, formulas) => for done, formula in formulas {
       invariant is_stricter(quiet, old quiet) and quiet.map(steps => steps.size - 1) == end
@@ -97,6 +116,28 @@ fn Formula.mark_changes(self, edit quiet: List<List<Bool>>) {
       }
     }
   }
+}
+
+fn mark_logs<State>(watched: [Watched<State>], edit quiet: List<List<Bool>>) {
+  proved require are_watches_marked(quiet)
+    and every each in watched { 0 <= each.process < quiet.size }
+  claim is_stricter(quiet, old quiet) and are_watches_marked(quiet)
+  claim every each in watched { is_never_quiet(quiet, each.process) }
+
+  for each in watched {
+    invariant are_watches_marked(quiet) and is_stricter(quiet, old quiet)
+
+    if quiet[each.process][0] { quiet[each.process].fill(false) }
+  }
+}
+
+// A message may be sent before the logs begin or never be received, and neither is a step.
+fn mark_step(event: Event, edit quiet: List<List<Bool>>) {
+  proved require are_watches_marked(quiet) and 0 <= event.process < quiet.size
+  claim is_stricter(quiet, old quiet) and are_watches_marked(quiet)
+  claim not is_quiet(quiet, event.process, event.state)
+
+  if 1 <= event.state < quiet[event.process].size { quiet[event.process][event.state] = false }
 }
 
 // The claims are written in terms of these definitions, which are never compiled.
@@ -114,6 +155,11 @@ internal spec fn Formula.holds(self, cut: [Int]) -> Bool {
     :local(part) => part.is_true(cut)
     :joint(joint) => (every each in joint.watched { each.has_state(cut) })
       and joint.test(joint.watched.map(each => each.states[cut[each.process]])) == joint.wanted
+    :joint_in_flight(joint) => (every each in joint.watched { each.has_state(cut) })
+      and joint.test(
+        joint.watched.map(each => each.states[cut[each.process]]),
+        under_way(joint.flights, cut),
+      ) == joint.wanted
     :at_least(needed, formulas) => formulas.count(formula => formula.holds(cut)) >= needed
   }
 }
@@ -123,6 +169,8 @@ internal spec fn Formula.can_read(self, cut: [Int]) -> Bool {
   match self {
     :local(part) => 0 <= part.process < cut.size and 0 <= cut[part.process] < part.holds.size
     :joint(joint) => every each in joint.watched { each.has_state(cut) }
+    :joint_in_flight(joint) => (every each in joint.watched { each.has_state(cut) })
+      and every flight in joint.flights { flight.can_read(cut) }
     :at_least(_, formulas) => every formula in formulas { formula.can_read(cut) }
   }
 }
@@ -134,6 +182,7 @@ internal spec fn Formula.price(self) -> Int {
   match self {
     :local(_) => 1
     :joint(joint) => 1 + joint.watched.size
+    :joint_in_flight(joint) => 1 + joint.watched.size + joint.flights.size
     :at_least(_, formulas) => 1 + formulas.sum(formula => formula.price())
   }
 }
@@ -142,7 +191,7 @@ internal spec fn Formula.price(self) -> Int {
 internal spec fn Formula.answers(self) -> Int {
   match self {
     :local(part) => part.holds.size
-    :joint(_) => 0
+    :joint(_) | :joint_in_flight(_) => 0
     :at_least(_, formulas) => formulas.sum(formula => formula.answers())
   }
 }
@@ -151,13 +200,17 @@ internal spec fn Part.fits(self, end: [Int]) -> Bool {
   0 <= @process < end.size and @holds.size == end[@process] + 1
 }
 
+spec fn Watched.fits(self, end: [Int]) -> Bool {
+  0 <= @process < end.size and @states.size == end[@process] + 1
+}
+
 // Whether the formula was made for logs that end in these states.
 internal spec fn Formula.fits(self, end: [Int]) -> Bool {
   match self {
     :local(part) => part.fits(end)
-    :joint(joint) => every each in joint.watched {
-      0 <= each.process < end.size and each.states.size == end[each.process] + 1
-    }
+    :joint(joint) => every each in joint.watched { each.fits(end) }
+    :joint_in_flight(joint) => (every each in joint.watched { each.fits(end) })
+      and every flight in joint.flights { flight.can_read(end) }
     :at_least(_, formulas) => every formula in formulas { formula.fits(end) }
   }
 }
@@ -185,6 +238,11 @@ internal spec fn Formula.ignores(self, quiet: [List<Bool>]) -> Bool {
       if is_quiet(quiet, part.process, state) { part.holds[state] == part.holds[state - 1] }
     }
     :joint(joint) => every each in joint.watched { is_never_quiet(quiet, each.process) }
+    :joint_in_flight(joint) => (every each in joint.watched { is_never_quiet(quiet, each.process) })
+      and every flight in joint.flights {
+        not is_quiet(quiet, flight.sent.process, flight.sent.state)
+          and not is_quiet(quiet, flight.received.process, flight.received.state)
+      }
     :at_least(_, formulas) => every formula in formulas { formula.ignores(quiet) }
   }
 }

@@ -10,14 +10,6 @@ internal data Event { process: Int, state: Int }
 
 internal data Link { sent: Event, received: Event }
 
-// The steps that send and receive a message. One that never arrived is received beyond the end of
-// its receiver's log.
-internal data Flight { sent: Event, received: Event }
-
-internal fn Flight.is_under_way(self, cut: [Int]) -> Bool {
-  cut[@sent.process] >= @sent.state and cut[@received.process] < @received.state
-}
-
 internal type History {
   // The last state of each process.
   pub readonly end: List<Int>,

@@ -1,6 +1,7 @@
 // This file is only here for its proofs, and the package's users can't import it.
 import ./snapshots {
-  Condition, Logs, Message, Process, Verdict, is_run, is_sent_if_received, on_each, states_after,
+  Condition, Logs, Message, Pick, Process, Verdict, is_run, is_sent_if_received, on_each,
+  states_after,
 }
 
 // A generic function is proved for the types and the stored functions that the package gives it.
@@ -11,12 +12,33 @@ fn are_listed(states: [read Int], passing: [List<Int>]) -> Bool {
   passing.any(row => row.size == states.size and every i in 0..row.size { row[i] == states[i] })
 }
 
+fn are_listed_with(
+  states: [read Int],
+  messages: [read Message],
+  passing: [(List<Int>, List<Message>)],
+) -> Bool {
+  passing.any(((row, listed)) => {
+    row.size == states.size
+      and (every i in 0..row.size { row[i] == states[i] })
+      and listed.size == messages.size
+      and every i in 0..listed.size { listed[i] == messages[i] }
+  })
+}
+
 pub fn any_local(name: Str, passing: [Int]) -> Condition<Int> {
   :local(name, is_listed(_, passing))
 }
 
 pub fn any_joint(names: [Text], passing: [List<Int>]) -> Condition<Int> {
   :joint(names, are_listed(_, passing))
+}
+
+pub fn any_joint_in_flight(
+  names: [Text],
+  pick: Pick,
+  passing: [(List<Int>, List<Message>)],
+) -> Condition<Int> {
+  :joint_in_flight(names, pick, are_listed_with(_, _, passing))
 }
 
 pub fn load(take processes: List<Process<Int>>, messages: [Message]) -> Logs<Int> {

@@ -6,7 +6,7 @@ pub module
 part api/logs, api/runs, api/flights, api/conditions, api/prices, api/verdicts, api/reports
 part proofs/conditions, proofs/reports, proofs/runs
 
-import ./budget { Budget }
+import ./budget { Budget, Exhausted }
 import ./conjunction { earliest }
 import ./fast { try_to_settle }
 import ./search { explore, has_reached, outruns }
@@ -47,9 +47,10 @@ pub fn Logs.check(self, condition: Condition<State>, budget: Size = default_budg
     }
   }
 
-  // No local test is run, and no answer kept, unless the budget covers them all.
+  // No local test is run, and no answer or picked message kept, unless the budget covers them all.
   claim before Logs.formula_for {
     @answers_in(condition) <= @state_count() + answers_per_unit * budget
+      and @price_of_picks(condition) <= budget
   }
 
   // Otherwise it only gives up when there's too little left in the budget for the search's next
@@ -70,12 +71,12 @@ pub fn Logs.check(self, condition: Condition<State>, budget: Size = default_budg
 
   // So a budget that could pay for every step from every snapshot, twice over, always decides.
   claim if succeeds and result is :undecided(_, _) {
-    left < 0 or outruns(@history, size_of(condition), left / 2)
+    left < 0 or outruns(@history, @size_of(condition), left / 2)
   }
 
   // Every ordering has the first and last snapshots, so however long the logs are, it only takes
   // two looks at a condition that holds in either.
-  claim if succeeds and left / 2 >= 2 * size_of(condition) {
+  claim if succeeds and left / 2 >= 2 * @size_of(condition) {
     if @holds(condition, zeros(@processes.size)) or @holds(condition, @history.end) {
       result is :unavoidable(_)
     }

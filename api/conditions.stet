@@ -2,7 +2,7 @@
 // have them.
 part of snapshots
 
-import ../formula { Formula, Joint, Part, Watched }
+import ../formula { Formula, Joint, JointInFlight, Part, Watched }
 
 pub type Condition<State> =
   // The named process is in a state that passes the test.
@@ -10,6 +10,9 @@ pub type Condition<State> =
   // The named processes' states, in that order, pass the test together. A condition that has one of
   // these is searched, and the work can grow with the product of the lengths of their logs.
   | joint(List<Text>, fn([read State]) -> Bool)
+  // The same, but the test is also given the picked messages that are in flight, in the order that
+  // they were listed.
+  | joint_in_flight(List<Text>, Pick, fn([read State], [read Message]) -> Bool)
   | all_of(List<Condition<State>>)
   | any_of(List<Condition<State>>)
   | none_of(List<Condition<State>>)
@@ -31,7 +34,7 @@ fn Logs.formula_for(self, condition: Condition<State>, wanted: Bool) -> Formula<
   claim succeeds == @has_names(condition)
   claim if succeeds { @means(result, condition, wanted) }
   claim if succeeds { result.answers() == @answers_in(condition) }
-  claim if succeeds { result.price() == size_of(condition) }
+  claim if succeeds { result.price() == @size_of(condition) }
 
   match condition {
     :local(name, test) => {
@@ -41,19 +44,28 @@ fn Logs.formula_for(self, condition: Condition<State>, wanted: Bool) -> Formula<
         holds: @processes[process].states.map(state => test(state) == wanted),
       })
     }
-    :joint(names, test) => {
-      watched = names.map(name => {
-        process = number_of(name, @numbers)
-        Watched { process, states: @processes[process].states }
+    :joint(names, test) => :joint(Joint { watched: @watch(names), test, wanted })
+    :joint_in_flight(names, pick, test) => {
+      @check_ends(pick)
+      :joint_in_flight(JointInFlight {
+        watched: @watch(names),
+        flights: @flights(pick),
+        test,
+        wanted,
       })
-
-      :joint(Joint { watched, test, wanted })
     }
     :all_of(conditions) => @threshold(conditions.size, conditions, wanted)
     :any_of(conditions) => @threshold(1, conditions, wanted)
     :none_of(conditions) => @threshold(1, conditions, not wanted)
     :at_least(needed, conditions) => @threshold(needed, conditions, wanted)
   }
+}
+
+fn Logs.watch(self, names: [Text]) -> List<Watched<State>> fails UnknownProcess {
+  names.map(name => {
+    process = number_of(name, @numbers)
+    Watched { process, states: @processes[process].states }
+  })
 }
 
 fn Logs.threshold(
@@ -64,7 +76,7 @@ fn Logs.threshold(
 ) -> Formula<State> fails UnknownProcess {
   claim succeeds == every each in conditions { @has_names(each) }
   claim if succeeds { result.fits(@history.end) }
-  claim if succeeds { result.price() == 1 + conditions.sum(each => size_of(each)) }
+  claim if succeeds { result.price() == 1 + conditions.sum(each => @size_of(each)) }
   claim if succeeds {
     result.answers() == conditions.sum(each => @answers_in(each))
   }
@@ -101,6 +113,8 @@ pub spec fn Logs.holds(self, condition: Condition<State>, cut: [Int]) -> Bool {
     :local(name, test) => @has_state(name, cut) and test(@state_in(name, cut))
     :joint(names, test) => (every name in names { @has_state(name, cut) })
       and test(names.map(name => @state_in(name, cut)))
+    :joint_in_flight(names, pick, test) => (every name in names { @has_state(name, cut) })
+      and test(names.map(name => @state_in(name, cut)), @picked_in_flight(pick, cut))
     :all_of(conditions) => conditions.count(each => @holds(each, cut)) == conditions.size
     :any_of(conditions) => conditions.count(each => @holds(each, cut)) > 0
     :none_of(conditions) => conditions.count(each => @holds(each, cut)) == 0
@@ -125,6 +139,8 @@ pub spec fn Logs.has_names(self, condition: Condition<State>) -> Bool {
   match condition {
     :local(name, _) => @numbers.has(name)
     :joint(names, _) => every name in names { @numbers.has(name) }
+    :joint_in_flight(names, pick, _) => @has_ends(pick)
+      and every name in names { @numbers.has(name) }
     :all_of(conditions) | :any_of(conditions) | :none_of(conditions) | :at_least(_, conditions) => {
       every each in conditions { @has_names(each) }
     }

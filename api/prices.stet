@@ -1,12 +1,17 @@
 // What it costs to run a condition's local tests. Each is run on every state of its process and its
 // answers are kept, so many tests on long logs can fill far more memory than either takes alone.
+// The same goes for many picks on many messages.
 part of snapshots
 
 // An answer takes a byte, and this many take about the time and memory of any other unit of work.
 const answers_per_unit = 4
 
-// Returns what's left of the budget once the local tests are paid for, or none if it's too small.
-// There's one free answer for each state in the logs, which covers one test on every process.
+// A pick looks at every message, for a unit each, and then keeps those that it picks.
+const units_per_picked = 12
+
+// Returns what's left of the budget once the local tests and the picks are paid for, or none if
+// it's too small. There's one free answer for each state in the logs, which covers one test on
+// every process.
 fn Logs.pay_for_tests(self, condition: Condition<State>, budget: Size) -> Size?
     fails UnknownProcess {
   claim succeeds == @has_names(condition)
@@ -14,12 +19,33 @@ fn Logs.pay_for_tests(self, condition: Condition<State>, budget: Size) -> Size?
   claim if succeeds and result is some(left) {
     left == budget - @price_of_tests(condition)
       and @answers_in(condition) <= @state_count() + answers_per_unit * budget
+      and @price_of_picks(condition) <= budget
   }
 
   proof steps_add_up(@history, @ordering)
   states = @ordering.size + @processes.size
   prove states == @state_count()
-  Size.of(budget - max(0, @count_answers(condition) - states).ceil_div(answers_per_unit))
+  price = max(0, @count_answers(condition) - states).ceil_div(answers_per_unit)
+  var rest = Budget.new(try Size.of(budget - price))
+  @pay_for_picks(condition, edit rest) catch _ { return none }
+  rest.left
+}
+
+fn Logs.pay_for_picks(self, condition: Condition<State>, edit budget: Budget) fails Exhausted {
+  proved require @has_names(condition)
+  claim fails == (@price_of_picks(condition) > old budget.left)
+  claim if succeeds { budget.left == old budget.left - @price_of_picks(condition) }
+
+  match condition {
+    :local(_, _) | :joint(_, _) => {}
+    :joint_in_flight(_, pick, _) => {
+      budget.spend(@messages.size)
+      budget.spend(units_per_picked * @flights(pick).size)
+    }
+    :all_of(conditions) | :any_of(conditions) | :none_of(conditions) | :at_least(_, conditions) => {
+      for inner in conditions { @pay_for_picks(inner, edit budget) }
+    }
+  }
 }
 
 // It stops counting at the largest Int, which is more than any budget covers.
@@ -31,6 +57,11 @@ fn Logs.count_answers(self, condition: Condition<State>) -> Int fails UnknownPro
     :local(name, _) => @processes[number_of(name, @numbers)].states.size
     :joint(names, _) => {
       for name in names { _ = number_of(name, @numbers) }
+      0
+    }
+    :joint_in_flight(names, pick, _) => {
+      for name in names { _ = number_of(name, @numbers) }
+      @check_ends(pick)
       0
     }
     :all_of(conditions) | :any_of(conditions) | :none_of(conditions) | :at_least(_, conditions) => {
@@ -52,6 +83,19 @@ spec fn Logs.price_of_tests(self, condition: Condition<State>) -> Int {
   opaque
 
   max(0, @answers_in(condition) - @state_count()).ceil_div(answers_per_unit)
+    + @price_of_picks(condition)
+}
+
+spec fn Logs.price_of_picks(self, condition: Condition<State>) -> Int {
+  claim result >= 0
+
+  match condition {
+    :local(_, _) | :joint(_, _) => 0
+    :joint_in_flight(_, pick, _) => @messages.size + units_per_picked * @count_picked(pick)
+    :all_of(conditions) | :any_of(conditions) | :none_of(conditions) | :at_least(_, conditions) => {
+      conditions.sum(each => @price_of_picks(each))
+    }
+  }
 }
 
 spec fn Logs.state_count(self) -> Int { @processes.sum(process => process.states.size) }
@@ -65,22 +109,23 @@ spec fn Logs.answers_in(self, condition: Condition<State>) -> Int {
     } else {
       0
     }
-    :joint(_, _) => 0
+    :joint(_, _) | :joint_in_flight(_, _, _) => 0
     :all_of(conditions) | :any_of(conditions) | :none_of(conditions) | :at_least(_, conditions) => {
       conditions.sum(each => @answers_in(each))
     }
   }
 }
 
-// One for each part of the condition, and for each name in a joint test.
-spec fn size_of<State>(condition: Condition<State>) -> Int {
+// One for each part of the condition, and for each name and picked message in a joint test.
+spec fn Logs.size_of(self, condition: Condition<State>) -> Int {
   claim result >= 1
 
   match condition {
     :local(_, _) => 1
     :joint(names, _) => 1 + names.size
+    :joint_in_flight(names, pick, _) => 1 + names.size + @count_picked(pick)
     :all_of(conditions) | :any_of(conditions) | :none_of(conditions) | :at_least(_, conditions) => {
-      1 + conditions.sum(each => size_of(each))
+      1 + conditions.sum(each => @size_of(each))
     }
   }
 }

@@ -60,7 +60,9 @@ test "the messages in flight in every snapshot agree with the model" {
     run.add_cargo(edit rng)
     logs = Logs.new(run.processes, run.messages)
     for level in Levels.new(run).snapshots {
-      for cut in level { expect logs.in_flight(cut) == run.in_flight(cut) }
+      for cut in level {
+        expect logs.in_flight(cut) == run.in_flight(cut).map(message => copy message)
+      }
     }
   }
 }

@@ -23,15 +23,17 @@ test "logs are refused exactly when no ordering is consistent with them" {
 test "a condition agrees with the model, whatever its budget" {
   set_time_limit(120s)
   has_joints = each(false, true)
+  has_cargo = each(false, true)
   var rng = random.new(2), kinds = Map<Text, Int>()
   for _ in 0..10_000 {
-    run = random_run(edit rng)
+    var run = random_run(edit rng)
+    if has_cargo { run.add_cargo(edit rng) }
     logs = Logs.new(run.processes, run.messages) catch _ { continue }
     condition = run.hard_condition(edit rng, has_joints)
-    for budget in [rng.below(100), 100_000] {
+    for budget in [rng.below(if has_cargo { 1000 } else { 100 }), 100_000] {
       verdict = logs.check(condition, budget)
       run.expect_true(verdict, condition)
-      expect budget < 100 or verdict is not :undecided(_, _)
+      expect budget < 100_000 or verdict is not :undecided(_, _)
       kinds.increment("{verdict}")
     }
   }

@@ -1,10 +1,11 @@
 // A slow, plain reading of the spec, which calls nothing of the package's. It lists every way to
 // interleave the steps, and keeps those that never receive a message before it's sent.
 import random
-import snapshots { Condition, Message, Process, Verdict }
+import snapshots { Condition, Message, Pick, Process, Verdict }
 import ./builders { add_up_to }
 
-pub data Run { processes: List<Process<Int>>, messages: List<Message> }
+// If it has cargo, its random conditions look at the messages too.
+pub data Run { processes: List<Process<Int>>, messages: List<Message>, has_cargo: Bool = false }
 
 // Makes logs of a few steps, whose states are from 0 to 2. Its messages may form a cycle.
 pub fn random_run(edit rng: random.Rng, max_steps: Int = 8) -> Run {
@@ -33,6 +34,7 @@ pub fn random_run(edit rng: random.Rng, max_steps: Int = 8) -> Run {
 // Gives each message a kind and a value, and lists a few more that never arrived. Those have any
 // `received`, since it's ignored.
 pub fn Run.add_cargo(edit self, edit rng: random.Rng) {
+  @has_cargo = true
   for _ in 0..rng.below(3) {
     sender = @processes[rng.below(@processes.size)]
     @messages.insert(rng.below(@messages.size + 1), Message {
@@ -58,6 +60,31 @@ pub fn Run.random_part(self, edit rng: random.Rng) -> Condition<Int> {
   :local(@processes[rng.below(@processes.size)].name, is_among(_, rng.below(8)))
 }
 
+// Most picks are made to fit one of the messages, so that they pick something.
+fn Run.random_pick(self, edit rng: random.Rng) -> Pick {
+  var pick = Pick {
+    sender: @processes[rng.below(@processes.size)].name,
+    receiver: @processes[rng.below(@processes.size)].name,
+    kind: random_kind(edit rng),
+  }
+
+  if rng.below(4) > 0 and rng.choice(@messages) is some(message) {
+    pick = Pick { sender: message.sender, receiver: message.receiver, kind: message.kind }
+  }
+
+  if rng.below(2) == 0 { pick.sender = none }
+  if rng.below(2) == 0 { pick.receiver = none }
+  if rng.below(2) == 0 { pick.kind = none }
+  pick
+}
+
+// The answer depends on the order of the messages, as well as on which they are.
+fn has_checksum(states: [read Int], messages: [read Message], wanted: Int) -> Bool {
+  var checksum = states.sum(state => state)
+  for at, message in messages { checksum += (at + 1) * (message.value + message.sent + 2) }
+  checksum % 3 == wanted
+}
+
 pub fn Run.random_condition(
   self,
   edit rng: random.Rng,
@@ -67,6 +94,10 @@ pub fn Run.random_condition(
   if depth == 0 or rng.below(4) == 0 {
     if not has_joints or rng.below(2) == 0 { return @random_part(edit rng) }
     names = List.filled_by(rng.below(4), _ => @processes[rng.below(@processes.size)].name)
+    if @has_cargo and rng.below(4) > 0 {
+      return :joint_in_flight(names, @random_pick(edit rng), has_checksum(_, _, rng.below(3)))
+    }
+
     return :joint(names, add_up_to(_, rng.below(names.size * 2 + 1)))
   }
 
@@ -99,6 +130,8 @@ pub fn Run.holds(self, condition: Condition<Int>, cut: [Int]) -> Bool {
   match condition {
     :local(name, test) => test(@value_of(name, cut))
     :joint(names, test) => test(names.map(name => @value_of(name, cut)))
+    :joint_in_flight(names, pick, test) =>
+      test(names.map(name => @value_of(name, cut)), @in_flight(cut, pick))
     :all_of(inner) => inner.all(each => @holds(each, cut))
     :any_of(inner) => inner.any(each => @holds(each, cut))
     :none_of(inner) => not inner.any(each => @holds(each, cut))
@@ -127,9 +160,12 @@ pub fn Run.is_consistent(self, cut: [Int]) -> Bool {
     })
 }
 
-pub fn Run.in_flight(self, cut: [Int]) -> List<read Message> {
+pub fn Run.in_flight(self, cut: [Int], pick: Pick = Pick {}) -> List<read Message> {
   var found = List<read Message>()
   for message in @messages {
+    if pick.sender is some(name) and message.sender != name { continue }
+    if pick.receiver is some(name) and message.receiver != name { continue }
+    if pick.kind is some(kind) and message.kind != kind { continue }
     is_received = message.has_arrived and @state_of(message.receiver, cut) >= message.received
     if @state_of(message.sender, cut) >= message.sent and not is_received { found.push(message) }
   }
