@@ -1,6 +1,6 @@
 // Asks whether two nodes could both have believed that they were in charge, in three versions of
 // one failover, and then whether money could have gone missing between two accounts.
-import snapshots { Condition, Logs, Message, Process, on_each }
+import snapshots { Condition, Logs, Message, Pick, Process, on_each }
 
 type Role = follower | leader
 
@@ -25,6 +25,10 @@ fn total_is_below(accounts: [read Account], cents: Int) -> Bool {
   accounts.sum(account => account.cents) < cents
 }
 
+fn books_are_off(accounts: [read Account], payments: [read Message], cents: Int) -> Bool {
+  accounts.sum(account => account.cents) + payments.sum(payment => payment.value) != cents
+}
+
 // No part of this condition can be judged from one log, so it's a joint test.
 fn check_transfer() {
   logs = Logs.new(
@@ -32,7 +36,7 @@ fn check_transfer() {
       Process { name: "payer", states: [Account { cents: 900 }, Account { cents: 400 }] },
       Process { name: "payee", states: [Account { cents: 100 }, Account { cents: 600 }] },
     ],
-    [Message { sender: "payer", sent: 1, receiver: "payee", received: 1 }],
+    [Message { sender: "payer", sent: 1, receiver: "payee", received: 1, kind: "pay", value: 500 }],
   )
 
   verdict = logs.check(:joint(["payer", "payee"], total_is_below(_, 1000)))
@@ -40,6 +44,12 @@ fn check_transfer() {
   if verdict.witness() is some(snapshot) {
     Console.print("  balances there: {logs.states_in(snapshot).map(account => account.cents)}")
   }
+
+  // That's a false alarm, since the rest of the money is on its way.
+  audit = logs.check(
+    :joint_in_flight(["payer", "payee"], Pick { kind: "pay" }, books_are_off(_, _, 1000))
+  )
+  Console.print("The books are off, counting the money in flight: {logs.describe(audit)}")
 }
 
 fn main() {

@@ -14,7 +14,8 @@ test "the demo shows each kind of verdict" {
     "  in flight: west[1] to east[2]",
     "The books are short during a transfer: unavoidable",
     "  holds at: payer[1], payee[0]",
-    "  in flight: payer[1] to payee[1]",
+    "  in flight: payer[1] to payee[1] pay 500",
     "  balances there: [400, 100]",
+    "The books are off, counting the money in flight: impossible",
   ]
 }
