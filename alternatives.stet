@@ -22,8 +22,8 @@ internal fn alternatives<State>(
 
   budget.spend(1)
   match formula {
-    :local(part) => [[part]]
-    :joint(_) | :joint_in_flight(_) => none
+    :term(:local(part)) => [[part]]
+    :term(:count(_)) | :joint(_) | :joint_in_flight(_) => none
     :at_least(needed, formulas) => {
       if needed <= 0 { return [[]] }
       if needed > formulas.size { return [] }

@@ -25,7 +25,7 @@ fn random_part(edit rng: random.Rng, history: History) -> Formula<Int> {
   process = rng.below(history.end.size)
   last = history.end[process]
   holds = List.filled_by(last + 1, state => rng.below(8) < if 0 < state < last { 5 } else { 1 })
-  :local(Part { process, holds })
+  :term(:local(Part { process, holds }))
 }
 
 // The proofs show that the fast method is never wrong, and this that it never needs the search.

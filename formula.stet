@@ -3,6 +3,7 @@
 part proofs/formula
 
 import ./budget { Budget, Exhausted }
+import ./counts { Count, Tally, units_per_search }
 import ./flights { Flight, messages_in_flight, under_way }
 import ./history { Event, History }
 import ./snapshots { Message }
@@ -27,8 +28,11 @@ internal data JointInFlight<State> {
   wanted: Bool,
 }
 
+// A condition that needs none of the tester's code to judge it.
+internal type Term = local(Part) | count(Count)
+
 internal type Formula<State> =
-  | local(Part)
+  | term(Term)
   | joint(Joint<State>)
   | joint_in_flight(JointInFlight<State>)
   | at_least(Int, List<Formula<State>>)
@@ -51,7 +55,11 @@ fn Formula.evaluate(self, cut: [Int], edit budget: Budget) -> Bool fails Exhaust
 
   budget.spend(1)
   match self {
-    :local(part) => part.holds[cut[part.process]]
+    :term(:local(part)) => part.holds[cut[part.process]]
+    :term(:count(count)) => {
+      budget.spend(units_per_search * count.channels.size)
+      count.is_met(cut)
+    }
     :joint(joint) => {
       budget.spend(joint.watched.size)
       states: List<read State> = joint.watched.map(each => each.states[cut[each.process]])
@@ -95,8 +103,12 @@ fn Formula.mark_changes(self, edit quiet: List<List<Bool>>) {
 
   spec end = quiet.map(steps => steps.size - 1)
   match self {
-    :local(part) => for state in 1..part.holds.size {
+    :term(:local(part)) => for state in 1..part.holds.size {
       if part.holds[state] != part.holds[state - 1] { quiet[part.process][state] = false }
+    }
+    :term(:count(count)) => for channel in count.channels {
+      mark_tally(channel.sent, edit quiet)
+      mark_tally(channel.received, edit quiet)
     }
     :joint(joint) => mark_logs(joint.watched, edit quiet)
     :joint_in_flight(joint) => {
@@ -131,6 +143,15 @@ fn mark_logs<State>(watched: [Watched<State>], edit quiet: List<List<Bool>>) {
   }
 }
 
+fn mark_tally(tally: Tally, edit quiet: List<List<Bool>>) {
+  proved require are_watches_marked(quiet) and 0 <= tally.process < quiet.size
+  claim is_stricter(quiet, old quiet) and are_watches_marked(quiet) and is_marked(tally, quiet)
+
+  for state in tally.states {
+    mark_step(Event { process: tally.process, state }, edit quiet)
+  }
+}
+
 // A message may be sent before the logs begin or never be received, and neither is a step.
 fn mark_step(event: Event, edit quiet: List<List<Bool>>) {
   proved require are_watches_marked(quiet) and 0 <= event.process < quiet.size
@@ -146,13 +167,20 @@ internal spec fn Part.is_true(self, cut: [Int]) -> Bool {
   0 <= @process < cut.size and 0 <= cut[@process] < @holds.size and @holds[cut[@process]]
 }
 
+internal spec fn Term.holds(self, cut: [Int]) -> Bool {
+  match self {
+    :local(part) => part.is_true(cut)
+    :count(count) => count.holds(cut)
+  }
+}
+
 internal spec fn Watched.has_state(self, cut: [Int]) -> Bool {
   0 <= @process < cut.size and 0 <= cut[@process] < @states.size
 }
 
 internal spec fn Formula.holds(self, cut: [Int]) -> Bool {
   match self {
-    :local(part) => part.is_true(cut)
+    :term(term) => term.holds(cut)
     :joint(joint) => (every each in joint.watched { each.has_state(cut) })
       and joint.test(joint.watched.map(each => each.states[cut[each.process]])) == joint.wanted
     :joint_in_flight(joint) => (every each in joint.watched { each.has_state(cut) })
@@ -167,7 +195,8 @@ internal spec fn Formula.holds(self, cut: [Int]) -> Bool {
 // Whether the cut has a state for each leaf of the formula to look at.
 internal spec fn Formula.can_read(self, cut: [Int]) -> Bool {
   match self {
-    :local(part) => 0 <= part.process < cut.size and 0 <= cut[part.process] < part.holds.size
+    :term(:local(part)) => 0 <= part.process < cut.size and 0 <= cut[part.process] < part.holds.size
+    :term(:count(count)) => count.can_read(cut)
     :joint(joint) => every each in joint.watched { each.has_state(cut) }
     :joint_in_flight(joint) => (every each in joint.watched { each.has_state(cut) })
       and every flight in joint.flights { flight.can_read(cut) }
@@ -180,7 +209,8 @@ internal spec fn Formula.price(self) -> Int {
   claim result >= 1
 
   match self {
-    :local(_) => 1
+    :term(:local(_)) => 1
+    :term(:count(count)) => 1 + units_per_search * count.channels.size
     :joint(joint) => 1 + joint.watched.size
     :joint_in_flight(joint) => 1 + joint.watched.size + joint.flights.size
     :at_least(_, formulas) => 1 + formulas.sum(formula => formula.price())
@@ -190,14 +220,21 @@ internal spec fn Formula.price(self) -> Int {
 // How many answers of local tests the formula keeps, which is a byte for each.
 internal spec fn Formula.answers(self) -> Int {
   match self {
-    :local(part) => part.holds.size
-    :joint(_) | :joint_in_flight(_) => 0
+    :term(:local(part)) => part.holds.size
+    :term(:count(_)) | :joint(_) | :joint_in_flight(_) => 0
     :at_least(_, formulas) => formulas.sum(formula => formula.answers())
   }
 }
 
 internal spec fn Part.fits(self, end: [Int]) -> Bool {
   0 <= @process < end.size and @holds.size == end[@process] + 1
+}
+
+internal spec fn Term.fits(self, end: [Int]) -> Bool {
+  match self {
+    :local(part) => part.fits(end)
+    :count(count) => count.can_read(end)
+  }
 }
 
 spec fn Watched.fits(self, end: [Int]) -> Bool {
@@ -207,7 +244,7 @@ spec fn Watched.fits(self, end: [Int]) -> Bool {
 // Whether the formula was made for logs that end in these states.
 internal spec fn Formula.fits(self, end: [Int]) -> Bool {
   match self {
-    :local(part) => part.fits(end)
+    :term(term) => term.fits(end)
     :joint(joint) => every each in joint.watched { each.fits(end) }
     :joint_in_flight(joint) => (every each in joint.watched { each.fits(end) })
       and every flight in joint.flights { flight.can_read(end) }
@@ -234,8 +271,11 @@ internal spec fn is_ahead(quiet: [List<Bool>], later: [Int], cut: [Int]) -> Bool
 // Whether no quiet step changes what a leaf of the formula sees.
 internal spec fn Formula.ignores(self, quiet: [List<Bool>]) -> Bool {
   match self {
-    :local(part) => every state in 1..part.holds.size {
+    :term(:local(part)) => every state in 1..part.holds.size {
       if is_quiet(quiet, part.process, state) { part.holds[state] == part.holds[state - 1] }
+    }
+    :term(:count(count)) => every channel in count.channels {
+      is_marked(channel.sent, quiet) and is_marked(channel.received, quiet)
     }
     :joint(joint) => every each in joint.watched { is_never_quiet(quiet, each.process) }
     :joint_in_flight(joint) => (every each in joint.watched { is_never_quiet(quiet, each.process) })
@@ -245,4 +285,8 @@ internal spec fn Formula.ignores(self, quiet: [List<Bool>]) -> Bool {
       }
     :at_least(_, formulas) => every formula in formulas { formula.ignores(quiet) }
   }
+}
+
+spec fn is_marked(tally: Tally, quiet: [List<Bool>]) -> Bool {
+  every state in tally.states { not is_quiet(quiet, tally.process, state) }
 }

@@ -2,6 +2,7 @@
 // have them.
 part of snapshots
 
+import ../counts { Count, channels_of, units_per_search }
 import ../formula { Formula, Joint, JointInFlight, Part, Watched }
 
 pub type Condition<State> =
@@ -13,6 +14,8 @@ pub type Condition<State> =
   // The same, but the test is also given the picked messages that are in flight, in the order that
   // they were listed.
   | joint_in_flight(List<Text>, Pick, fn([read State], [read Message]) -> Bool)
+  // At least that many of the picked messages are in flight.
+  | in_flight(Size, Pick)
   | all_of(List<Condition<State>>)
   | any_of(List<Condition<State>>)
   | none_of(List<Condition<State>>)
@@ -34,15 +37,15 @@ fn Logs.formula_for(self, condition: Condition<State>, wanted: Bool) -> Formula<
   claim succeeds == @has_names(condition)
   claim if succeeds { @means(result, condition, wanted) }
   claim if succeeds { result.answers() == @answers_in(condition) }
-  claim if succeeds { result.price() == @size_of(condition) }
+  claim if succeeds { result.price() <= @size_of(condition) }
 
   match condition {
     :local(name, test) => {
       process = number_of(name, @numbers)
-      :local(Part {
+      :term(:local(Part {
         process,
         holds: @processes[process].states.map(state => test(state) == wanted),
-      })
+      }))
     }
     :joint(names, test) => :joint(Joint { watched: @watch(names), test, wanted })
     :joint_in_flight(names, pick, test) => {
@@ -53,6 +56,10 @@ fn Logs.formula_for(self, condition: Condition<State>, wanted: Bool) -> Formula<
         test,
         wanted,
       })
+    }
+    :in_flight(needed, pick) => {
+      @check_ends(pick)
+      :term(:count(Count { channels: channels_of(@flights(pick)), needed, wanted }))
     }
     :all_of(conditions) => @threshold(conditions.size, conditions, wanted)
     :any_of(conditions) => @threshold(1, conditions, wanted)
@@ -76,14 +83,14 @@ fn Logs.threshold(
 ) -> Formula<State> fails UnknownProcess {
   claim succeeds == every each in conditions { @has_names(each) }
   claim if succeeds { result.fits(@history.end) }
-  claim if succeeds { result.price() == 1 + conditions.sum(each => @size_of(each)) }
+  claim if succeeds { result.price() <= 1 + conditions.sum(each => @size_of(each)) }
   claim if succeeds {
     result.answers() == conditions.sum(each => @answers_in(each))
   }
 
   claim if succeeds {
     every cut: List<Int> {
-      if @history.is_cut(cut) {
+      if @history.is_snapshot(cut) {
         result.holds(cut) == ((conditions.count(each => @holds(each, cut)) >= needed) == wanted)
       }
     }
@@ -97,7 +104,7 @@ fn Logs.threshold(
   }
 
   prove every cut: List<Int> {
-    if @history.is_cut(cut) {
+    if @history.is_snapshot(cut) {
       met = conditions.count(each => @holds(each, cut))
       formulas.count(each => each.holds(cut)) == if wanted { met } else { conditions.size - met }
     }
@@ -115,6 +122,7 @@ pub spec fn Logs.holds(self, condition: Condition<State>, cut: [Int]) -> Bool {
       and test(names.map(name => @state_in(name, cut)))
     :joint_in_flight(names, pick, test) => (every name in names { @has_state(name, cut) })
       and test(names.map(name => @state_in(name, cut)), @picked_in_flight(pick, cut))
+    :in_flight(needed, pick) => @picked_in_flight(pick, cut).size >= needed
     :all_of(conditions) => conditions.count(each => @holds(each, cut)) == conditions.size
     :any_of(conditions) => conditions.count(each => @holds(each, cut)) > 0
     :none_of(conditions) => conditions.count(each => @holds(each, cut)) == 0
@@ -141,6 +149,7 @@ pub spec fn Logs.has_names(self, condition: Condition<State>) -> Bool {
     :joint(names, _) => every name in names { @numbers.has(name) }
     :joint_in_flight(names, pick, _) => @has_ends(pick)
       and every name in names { @numbers.has(name) }
+    :in_flight(_, pick) => @has_ends(pick)
     :all_of(conditions) | :any_of(conditions) | :none_of(conditions) | :at_least(_, conditions) => {
       every each in conditions { @has_names(each) }
     }

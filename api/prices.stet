@@ -9,6 +9,9 @@ const answers_per_unit = 4
 // A pick looks at every message, for a unit each, and then keeps those that it picks.
 const units_per_picked = 12
 
+// A count also keeps two lists for each sender and receiver that its messages could have.
+const units_per_channel = 32
+
 // Returns what's left of the budget once the local tests and the picks are paid for, or none if
 // it's too small. There's one free answer for each state in the logs, which covers one test on
 // every process.
@@ -42,6 +45,14 @@ fn Logs.pay_for_picks(self, condition: Condition<State>, edit budget: Budget) fa
       budget.spend(@messages.size)
       budget.spend(units_per_picked * @flights(pick).size)
     }
+    :in_flight(_, pick) => {
+      budget.spend(@messages.size)
+      picked = @flights(pick).size
+      budget.spend(
+        units_per_picked * picked
+          + units_per_channel * min(picked, @processes.size * @processes.size)
+      )
+    }
     :all_of(conditions) | :any_of(conditions) | :none_of(conditions) | :at_least(_, conditions) => {
       for inner in conditions { @pay_for_picks(inner, edit budget) }
     }
@@ -61,6 +72,10 @@ fn Logs.count_answers(self, condition: Condition<State>) -> Int fails UnknownPro
     }
     :joint_in_flight(names, pick, _) => {
       for name in names { _ = number_of(name, @numbers) }
+      @check_ends(pick)
+      0
+    }
+    :in_flight(_, pick) => {
       @check_ends(pick)
       0
     }
@@ -92,6 +107,9 @@ spec fn Logs.price_of_picks(self, condition: Condition<State>) -> Int {
   match condition {
     :local(_, _) | :joint(_, _) => 0
     :joint_in_flight(_, pick, _) => @messages.size + units_per_picked * @count_picked(pick)
+    :in_flight(_, pick) => @messages.size
+      + units_per_picked * @count_picked(pick)
+      + units_per_channel * min(@count_picked(pick), @processes.size * @processes.size)
     :all_of(conditions) | :any_of(conditions) | :none_of(conditions) | :at_least(_, conditions) => {
       conditions.sum(each => @price_of_picks(each))
     }
@@ -109,14 +127,15 @@ spec fn Logs.answers_in(self, condition: Condition<State>) -> Int {
     } else {
       0
     }
-    :joint(_, _) | :joint_in_flight(_, _, _) => 0
+    :joint(_, _) | :joint_in_flight(_, _, _) | :in_flight(_, _) => 0
     :all_of(conditions) | :any_of(conditions) | :none_of(conditions) | :at_least(_, conditions) => {
       conditions.sum(each => @answers_in(each))
     }
   }
 }
 
-// One for each part of the condition, and for each name and picked message in a joint test.
+// One for each part of the condition, and for each name and picked message in a joint test. A count
+// may search a channel for each message that it picks.
 spec fn Logs.size_of(self, condition: Condition<State>) -> Int {
   claim result >= 1
 
@@ -124,6 +143,7 @@ spec fn Logs.size_of(self, condition: Condition<State>) -> Int {
     :local(_, _) => 1
     :joint(names, _) => 1 + names.size
     :joint_in_flight(names, pick, _) => 1 + names.size + @count_picked(pick)
+    :in_flight(_, pick) => 1 + (1 + units_per_search) * @count_picked(pick)
     :all_of(conditions) | :any_of(conditions) | :none_of(conditions) | :at_least(_, conditions) => {
       1 + conditions.sum(each => @size_of(each))
     }

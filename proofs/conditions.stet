@@ -8,7 +8,7 @@ spec fn Logs.means(
   wanted: Bool,
 ) -> Bool {
   formula.fits(@history.end) and every cut: List<Int> {
-    if @history.is_cut(cut) { formula.holds(cut) == (@holds(condition, cut) == wanted) }
+    if @history.is_snapshot(cut) { formula.holds(cut) == (@holds(condition, cut) == wanted) }
   }
 }
 

@@ -93,9 +93,11 @@ fn rare_condition(levels: Levels, shape: Shape, edit rng: random.Rng) -> Conditi
 test "a condition on logs of up to 100 steps agrees with the model, whatever its budget" {
   set_time_limit(120s)
   shape = each(Shape.all)
+  (has_cargo, max_steps) = each((false, 100), (true, 50))
   var rng = random.new(5 + u64(Int(shape))), kinds = Map<Text, Int>()
   for _ in 0..150 {
-    run = played_run(edit rng, 2 + rng.below(5), 9 + rng.below(92))
+    var run = played_run(edit rng, 2 + rng.below(5), 9 + rng.below(max_steps - 8))
+    if has_cargo { run.add_cargo(edit rng) }
     logs = Logs.new(run.processes, run.messages)
     levels = Levels.new(run)
     for _ in 0..5 {

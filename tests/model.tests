@@ -57,6 +57,12 @@ fn random_kind(edit rng: random.Rng) -> Text { ["", "pay", "pay", "ping"][rng.be
 fn is_among(state: Int, mask: Int) -> Bool { (mask >> state) & 1 == 1 }
 
 pub fn Run.random_part(self, edit rng: random.Rng) -> Condition<Int> {
+  if @has_cargo and rng.below(2) == 0 {
+    count: Condition<Int> =
+      :in_flight([0, 1, 1, 1, 1, 2, 2, 3][rng.below(8)], @random_pick(edit rng))
+    return if rng.below(2) == 0 { count } else { :none_of([count]) }
+  }
+
   :local(@processes[rng.below(@processes.size)].name, is_among(_, rng.below(8)))
 }
 
@@ -132,6 +138,7 @@ pub fn Run.holds(self, condition: Condition<Int>, cut: [Int]) -> Bool {
     :joint(names, test) => test(names.map(name => @value_of(name, cut)))
     :joint_in_flight(names, pick, test) =>
       test(names.map(name => @value_of(name, cut)), @in_flight(cut, pick))
+    :in_flight(needed, pick) => @in_flight(cut, pick).size >= needed
     :all_of(inner) => inner.all(each => @holds(each, cut))
     :any_of(inner) => inner.any(each => @holds(each, cut))
     :none_of(inner) => not inner.any(each => @holds(each, cut))

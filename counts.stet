@@ -1,0 +1,87 @@
+// Counts the messages in flight without looking at each. A snapshot has the sending of every
+// message that it has received, so it's enough to take the number received from the number sent.
+import ./flights { Flight, has_happened }
+
+// The states in which one process has sent, or received, each of some messages.
+internal type Tally { pub readonly process: Int, pub readonly states: List<Int> }
+  claim @states.is_sorted()
+
+// Some messages that have the same sender and the same receiver.
+internal data Channel { sent: Tally, received: Tally }
+
+// Holds when it's `wanted` whether at least `needed` of the channels' messages are in flight.
+internal data Count { channels: List<Channel>, needed: Size, wanted: Bool }
+
+// Counting one channel takes two binary searches.
+internal const units_per_search = 8
+
+internal fn channels_of(flights: [Flight]) -> List<Channel> {
+  claim result.size <= flights.size
+  claim every end: List<Int> {
+    if every flight in flights { flight.can_read(end) } {
+      every channel in result { channel.can_read(end) }
+    }
+  }
+
+  claim every cut: List<Int> {
+    if are_sent_first(flights, cut) {
+      result.sum(channel => channel.load(cut)) == flights.count(flight => flight.is_under_way(cut))
+    }
+  }
+
+  groups = flights.group_by(flight => (flight.sent.process, flight.received.process))
+  groups.map((ends, group) => Channel {
+    sent: Tally.new(ends.0, group.map(flight => flight.sent.state)),
+    received: Tally.new(ends.1, group.map(flight => flight.received.state)),
+  })
+}
+
+fn Tally.new(process: Int, take states: List<Int>) -> Tally {
+  states.sort()
+  Tally { process, states }
+}
+
+internal fn Count.is_met(self, cut: [Int]) -> Bool {
+  proved require @can_read(cut)
+  claim result == @holds(cut)
+
+  // The difference is only negative in a cut that isn't a snapshot.
+  in_flight =
+    @channels.sum(channel => max(0, channel.sent.look_up(cut) - channel.received.look_up(cut)))
+  (in_flight >= @needed) == @wanted
+}
+
+fn Tally.look_up(self, cut: [Int]) -> Int {
+  proved require 0 <= @process < cut.size
+  claim result == @total(cut)
+
+  @states.partition_point(state => state <= cut[@process])
+}
+
+// The claims are written in terms of these definitions, which are never compiled.
+
+internal spec fn Tally.total(self, cut: [Int]) -> Int {
+  if 0 <= @process < cut.size { @states.count(state => state <= cut[@process]) } else { 0 }
+}
+
+internal spec fn Channel.load(self, cut: [Int]) -> Int {
+  max(0, @sent.total(cut) - @received.total(cut))
+}
+
+internal spec fn Count.holds(self, cut: [Int]) -> Bool {
+  (@channels.sum(channel => channel.load(cut)) >= @needed) == @wanted
+}
+
+internal spec fn Channel.can_read(self, cut: [Int]) -> Bool {
+  0 <= @sent.process < cut.size and 0 <= @received.process < cut.size
+}
+
+internal spec fn Count.can_read(self, cut: [Int]) -> Bool {
+  every channel in @channels { channel.can_read(cut) }
+}
+
+internal spec fn are_sent_first(flights: [Flight], cut: [Int]) -> Bool {
+  every flight in flights {
+    if has_happened(flight.received, cut) { has_happened(flight.sent, cut) }
+  }
+}
