@@ -1,14 +1,13 @@
-// Rewrites a formula as a list of alternatives, each a list of parts that must all hold. "Two of a,
+// Rewrites a formula as a list of alternatives, each a list of terms that must all hold. "Two of a,
 // b and c" becomes "a and b, a and c, or b and c". The list can be huge, so each item is paid for.
 import ./budget { Budget, Exhausted }
-import ./conjunction { all_hold }
-import ./formula { Formula, Part }
+import ./formula { Formula, Term }
 
-// Returns none if the formula depends on a joint test.
+// Returns none if the formula depends on a joint test, or on a count that isn't simple.
 internal fn alternatives<State>(
   formula: Formula<State>,
   edit budget: Budget,
-) -> List<List<read Part>>? fails Exhausted {
+) -> List<List<read Term>>? fails Exhausted {
   claim budget.left <= old budget.left
   claim if succeeds and result is some(ways) {
     every cut: List<Int> { any_holds(ways, cut) == formula.holds(cut) }
@@ -22,15 +21,15 @@ internal fn alternatives<State>(
 
   budget.spend(1)
   match formula {
-    :term(:local(part)) => [[part]]
-    :term(:count(_)) | :joint(_) | :joint_in_flight(_) => none
+    :term(term) => if term.is_simple() { [[term]] } else { none }
+    :joint(_) | :joint_in_flight(_) => none
     :at_least(needed, formulas) => {
       if needed <= 0 { return [[]] }
       if needed > formulas.size { return [] }
 
       // For each count, the ways in which at least that many of the formulas so far can hold. A
       // count is left behind once the formulas that remain couldn't bring it up to `needed`.
-      var ways = List.filled(needed + 1, List<List<read Part>>())
+      var ways = List.filled(needed + 1, List<List<read Term>>())
       ways[0].push([])
       for done, inner in formulas {
         spec lowest = max(0, needed - (formulas.size - done))
@@ -64,10 +63,10 @@ internal fn alternatives<State>(
 
 // Joins each alternative of one list to each of another.
 fn product(
-  firsts: [List<read Part>],
-  seconds: [List<read Part>],
+  firsts: [List<read Term>],
+  seconds: [List<read Term>],
   edit budget: Budget,
-) -> List<List<read Part>> fails Exhausted {
+) -> List<List<read Term>> fails Exhausted {
   claim budget.left <= old budget.left
   claim if succeeds {
     every cut: List<Int> {
@@ -82,7 +81,7 @@ fn product(
   }
 
   budget.spend(1 + firsts.size)
-  var joined = List<List<read Part>>()
+  var joined = List<List<read Term>>()
   for done, first in firsts {
     // What has been joined stands for the alternatives so far and the whole of the other list.
     invariant every cut: List<Int> {
@@ -93,14 +92,13 @@ fn product(
     for paired, second in seconds {
       invariant every cut: List<Int> {
         any_holds(joined, cut)
-          == (any_holds(before, cut)
-            or (all_hold(first, cut) and any_holds(seconds[..paired], cut)))
+          == (any_holds(before, cut) or (are_met(first, cut) and any_holds(seconds[..paired], cut)))
       }
 
       budget.spend_on_list(first.size + second.size)
 
       // `first + second` could leave twice the room that was paid for.
-      var both = List<read Part>()
+      var both = List<read Term>()
       both.reserve(first.size + second.size)
       both.extend(first)
       both.extend(second)
@@ -113,17 +111,21 @@ fn product(
 
 // The claims are written in terms of these definitions, which are never compiled.
 
-internal spec fn any_holds(ways: [List<read Part>], cut: [Int]) -> Bool {
-  ways.count(parts => all_hold(parts, cut)) > 0
+internal spec fn any_holds(ways: [List<read Term>], cut: [Int]) -> Bool {
+  ways.count(terms => are_met(terms, cut)) > 0
 }
 
-internal spec fn all_fit(ways: [List<read Part>], end: [Int]) -> Bool {
-  every parts in ways {
-    every part in parts { part.fits(end) }
+internal spec fn are_met(terms: [read Term], cut: [Int]) -> Bool {
+  every term in terms { term.holds(cut) }
+}
+
+internal spec fn all_fit(ways: [List<read Term>], end: [Int]) -> Bool {
+  every terms in ways {
+    every term in terms { term.fits(end) and term.is_simple() }
   }
 }
 
-spec fn are_ways<State>(ways: [List<read Part>], formulas: [Formula<State>], count: Int) -> Bool {
+spec fn are_ways<State>(ways: [List<read Term>], formulas: [Formula<State>], count: Int) -> Bool {
   every cut: List<Int> {
     any_holds(ways, cut) == (formulas.count(each => each.holds(cut)) >= count)
   }
@@ -133,10 +135,10 @@ proof fn one_more_formula<State>(
   formulas: [Formula<State>],
   done: Int,
   count: Int,
-  without: [List<read Part>],
-  one_short: [List<read Part>],
-  own: [List<read Part>],
-  more: [List<read Part>],
+  without: [List<read Term>],
+  one_short: [List<read Term>],
+  own: [List<read Term>],
+  more: [List<read Term>],
 ) {
   require 0 <= done < formulas.size
   require are_ways(without, formulas[..done], count)

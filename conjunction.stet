@@ -3,32 +3,53 @@
 import ./budget { Budget, Exhausted }
 import ./formula { Part }
 import ./history { Event, History, includes }
+import ./ties { Ties, units_per_lookup }
 
-// Returns the earliest snapshot in which every part holds. A part that's false in the current
-// snapshot is false in any answer until its next true state, so the snapshot can skip to there.
-internal fn earliest(history: History, parts: [read Part], edit budget: Budget) -> List<Int>?
-    fails Exhausted {
-  proved require every part in parts { part.fits(history.end) }
+// Returns the earliest snapshot that the ties allow, and in which every part holds. A part that's
+// false in the current snapshot is false in any answer until its next true state, so the snapshot
+// can skip to there.
+internal fn earliest(
+  history: History,
+  parts: [read Part],
+  ties: Ties,
+  edit budget: Budget,
+) -> List<Int>? fails Exhausted {
+  proved require ties.fit(history) and every part in parts { part.fits(history.end) }
   claim budget.left <= old budget.left
-  claim if succeeds and result is some(cut) { history.is_snapshot(cut) and all_hold(parts, cut) }
+  claim if succeeds and result is some(cut) {
+    history.is_snapshot(cut) and ties.allow(cut) and all_hold(parts, cut)
+  }
+
   claim if succeeds and result is none {
     every cut: List<Int> {
-      if history.is_snapshot(cut) { not all_hold(parts, cut) }
+      if history.is_snapshot(cut) and ties.allow(cut) { not all_hold(parts, cut) }
     }
   }
 
   budget.spend(history.end.size)
   var cut = history.start()
+  for done, event in ties.first {
+    invariant history.is_snapshot(cut)
+      and ties.are_followed(cut)
+      and precedes_answers(history, ties, parts, cut)
+    invariant every at in 0..done { includes(cut, ties.first[at]) }
+
+    if not advance(history, ties, edit cut, event, edit budget) { return none }
+  }
+
   loop {
-    invariant history.is_snapshot(cut) and precedes_answers(history, parts, cut)
+    invariant history.is_snapshot(cut)
+      and ties.allow(cut)
+      and precedes_answers(history, ties, parts, cut)
     decreases budget.left
 
     budget.spend(parts.size)
     if parts.all(part => part.holds[cut[part.process]]) { return cut }
     for part in parts {
       state = next_state(part, cut[part.process], true, edit budget)
-      if state == part.holds.size { return none }
-      advance(history, edit cut, Event { process: part.process, state }, edit budget)
+      if not advance(history, ties, edit cut, Event { process: part.process, state }, edit budget) {
+        return none
+      }
     }
   }
 }
@@ -49,23 +70,56 @@ internal fn next_state(part: Part, start: Int, wanted: Bool, edit budget: Budget
   start + skipped
 }
 
-// Moves a snapshot forward as little as it can, so that it includes the target.
-internal fn advance(history: History, edit cut: List<Int>, target: Event, edit budget: Budget)
-    fails Exhausted {
-  proved require history.is_snapshot(cut) and includes(history.end, target)
-  claim if succeeds { history.is_snapshot(cut) and includes(cut, target) }
-  claim if succeeds { is_forced(history, old cut, target, cut, []) }
+// Moves a snapshot forward as little as it can, so that it includes the target and follows the
+// ties. Returns false if that would take a step beyond the end of a log.
+internal fn advance(
+  history: History,
+  ties: Ties,
+  edit cut: List<Int>,
+  target: Event,
+  edit budget: Budget,
+) -> Bool fails Exhausted {
+  proved require history.is_snapshot(cut) and history.has_process_of(target)
+  proved require ties.fit(history) and ties.are_followed(cut)
+  claim if succeeds and result {
+    history.is_snapshot(cut)
+      and ties.are_followed(cut)
+      and includes(cut, target)
+      and is_within(old cut, cut)
+  }
+
+  claim if succeeds and result { is_forced(history, ties, old cut, target, cut, []) }
+  claim if succeeds and not result {
+    every later: List<Int> {
+      if history.is_snapshot(later) and ties.are_followed(later) and is_within(old cut, later) {
+        not includes(later, target)
+      }
+    }
+  }
+
+  claim if succeeds and ties.later.is_empty() and includes(history.end, target) { result }
   claim budget.left <= old budget.left
 
   var needed: List<Event> = [target]
   while needed.last() is some(event) {
-    invariant history.is_cut(cut) and every each in needed { includes(history.end, each) }
+    invariant history.is_cut(cut) and every each in needed { history.has_process_of(each) }
+    invariant is_within(old cut, cut)
+    invariant if ties.later.is_empty() and includes(history.end, target) {
+      every each in needed { includes(history.end, each) }
+    }
+
     invariant includes(cut, target) or needed.has(target)
     invariant every link in history.links {
       if includes(cut, link.received) { includes(cut, link.sent) or needed.has(link.sent) }
     }
 
-    invariant is_forced(history, old cut, target, cut, needed)
+    invariant every step, events in ties.later {
+      if includes(cut, step) {
+        every each in events { includes(cut, each) or needed.has(each) }
+      }
+    }
+
+    invariant is_forced(history, ties, old cut, target, cut, needed)
     decreases (budget.left, needed.size)
 
     if cut[event.process] >= event.state {
@@ -73,6 +127,7 @@ internal fn advance(history: History, edit cut: List<Int>, target: Event, edit b
       continue
     }
 
+    if event.state > history.end[event.process] { return false }
     cut[event.process] += 1
     arrivals = history.arrivals_at(event.process, cut[event.process])
     budget.spend(1 + arrivals.size)
@@ -82,7 +137,15 @@ internal fn advance(history: History, edit cut: List<Int>, target: Event, edit b
 
       needed.push(history.links[position].sent)
     }
+
+    if ties.later.is_empty() { continue }
+    budget.spend(units_per_lookup)
+    if ties.later.get(Event { process: event.process, state: cut[event.process] }) is some(tied) {
+      needed.extend(tied)
+    }
   }
+
+  true
 }
 
 // The claims are written in terms of these definitions, which are never compiled.
@@ -95,22 +158,29 @@ internal spec fn is_within(cut: [Int], later: [Int]) -> Bool {
   cut.size == later.size and every process, state in cut { state <= later[process] }
 }
 
-spec fn precedes_answers(history: History, parts: [read Part], cut: [Int]) -> Bool {
+spec fn precedes_answers(history: History, ties: Ties, parts: [read Part], cut: [Int]) -> Bool {
   every answer: List<Int> {
-    if history.is_snapshot(answer) and all_hold(parts, answer) { is_within(cut, answer) }
+    if history.is_snapshot(answer) and ties.allow(answer) and all_hold(parts, answer) {
+      is_within(cut, answer)
+    }
   }
 }
 
-// Every snapshot from `start` on that includes the target also includes the cut and the events.
+// Every snapshot from `start` on that follows the ties and includes the target also includes the
+// cut and the events.
 internal spec fn is_forced(
   history: History,
+  ties: Ties,
   start: [Int],
   target: Event,
   cut: [Int],
   events: [Event],
 ) -> Bool {
   every later: List<Int> {
-    if history.is_snapshot(later) and is_within(start, later) and includes(later, target) {
+    if history.is_snapshot(later)
+        and ties.are_followed(later)
+        and is_within(start, later)
+        and includes(later, target) {
       is_within(cut, later) and every event in events { includes(later, event) }
     }
   }

@@ -1,4 +1,5 @@
 import ./links { link }
+import ./ties { no_ties }
 
 // Each word is a process, with an L for each state in which its part holds.
 fn parts_of(words: [Str]) -> List<Part> {
@@ -14,6 +15,7 @@ fn earliest_in(words: [Str], links: [history.Link]) -> List<Int>? {
   earliest(
     History.new(words.map(word => word.size - 1), links),
     parts.map(part => part),
+    no_ties,
     edit budget,
   )
 }

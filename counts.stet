@@ -1,10 +1,11 @@
 // Counts the messages in flight without looking at each. A snapshot has the sending of every
 // message that it has received, so it's enough to take the number received from the number sent.
 import ./flights { Flight, has_happened }
+import ./history { Event, History, includes }
 
 // The states in which one process has sent, or received, each of some messages.
 internal type Tally { pub readonly process: Int, pub readonly states: List<Int> }
-  claim @states.is_sorted()
+  claim @states.is_sorted() and every state in @states { state >= 0 }
 
 // Some messages that have the same sender and the same receiver.
 internal data Channel { sent: Tally, received: Tally }
@@ -16,6 +17,7 @@ internal data Count { channels: List<Channel>, needed: Size, wanted: Bool }
 internal const units_per_search = 8
 
 internal fn channels_of(flights: [Flight]) -> List<Channel> {
+  proved require every flight in flights { flight.sent.state >= 0 and flight.received.state >= 0 }
   claim result.size <= flights.size
   claim every end: List<Int> {
     if every flight in flights { flight.can_read(end) } {
@@ -37,6 +39,8 @@ internal fn channels_of(flights: [Flight]) -> List<Channel> {
 }
 
 fn Tally.new(process: Int, take states: List<Int>) -> Tally {
+  proved require every state in states { state >= 0 }
+
   states.sort()
   Tally { process, states }
 }
@@ -49,6 +53,23 @@ internal fn Count.is_met(self, cut: [Int]) -> Bool {
   in_flight =
     @channels.sum(channel => max(0, channel.sent.look_up(cut) - channel.received.look_up(cut)))
   (in_flight >= @needed) == @wanted
+}
+
+// Whether the count is the same as a limit on each of its channels, so that it needs no search.
+internal fn Count.is_simple(self) -> Bool {
+  @needed > 0 and if @wanted { @channels.size == 1 } else { @channels.size <= 1 or @needed == 1 }
+}
+
+// The step that brings the tally up to a total.
+internal fn Tally.step_to(self, total: Int, history: History) -> Event {
+  proved require 0 <= @process < history.end.size
+  claim history.has_process_of(result)
+  claim every cut: List<Int> {
+    if history.is_cut(cut) { includes(cut, result) == (@total(cut) >= total) }
+  }
+
+  if total > @states.size { return history.beyond(@process) }
+  Event { process: @process, state: if total <= 0 { 0 } else { @states[total - 1] } }
 }
 
 fn Tally.look_up(self, cut: [Int]) -> Int {

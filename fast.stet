@@ -1,15 +1,17 @@
-// The fast method, for a formula that's made of local parts. It takes the formula's alternatives
-// one at a time.
-import ./alternatives { alternatives, any_holds }
+// The fast method, for a formula that's made of local parts and simple counts. It takes the
+// formula's alternatives one at a time.
+import ./alternatives { alternatives, any_holds, are_met }
 import ./budget { Budget, Exhausted }
 import ./conjunction { all_hold, earliest }
+import ./counts { Count }
 import ./findings { Findings, avoids, is_unavoidable }
-import ./formula { Formula, Part, can_read_cuts, is_ahead, quiet_steps_change_nothing }
+import ./formula { Formula, Part, Term, can_read_cuts, is_ahead, quiet_steps_change_nothing }
 import ./history { History }
 import ./orderings {
   after, cycle_has_no_ordering, is_ordering, is_walk, ordering_through, step_count, step_taken,
 }
 import ./overlap { escape, meets }
+import ./ties { ties_for }
 
 // Returns whether the question is settled.
 internal fn try_to_settle<State>(
@@ -29,17 +31,24 @@ internal fn try_to_settle<State>(
 
   ways = alternatives(formula, edit budget) else return false
   quiet = formula.quiet_steps(history)
-  for done, parts in ways {
+  for done, terms in ways {
     invariant if found.witness is none {
       every cut: List<Int> {
         if history.is_snapshot(cut) { not any_holds(ways[..done], cut) }
       }
     }
 
-    cut = earliest(history, parts, edit budget) else continue
+    // Only the search can tell whether a count can be avoided, so all that it can give here is a
+    // witness.
+    (parts, counts) = sort_out(terms)
+    if not counts.is_empty() and found.witness is not none { continue }
+    ties = ties_for(history, counts, edit budget)
+    cut = earliest(history, parts, ties, edit budget) else continue
     if found.witness is none { found.witness = cut }
+    if not counts.is_empty() { continue }
+
     exits = escape(history, parts, edit budget) else {
-      proof one_alternative_is_enough(history, formula, ways, done)
+      proof one_alternative_is_enough(history, formula, ways, done, parts)
       return true
     }
 
@@ -57,6 +66,18 @@ internal fn try_to_settle<State>(
   }
 
   found.witness is none
+}
+
+fn sort_out(terms: [read Term]) -> (List<read Part>, List<read Count>) {
+  var parts = List<read Part>(), counts = List<read Count>()
+  for term in terms {
+    match term {
+      :local(part) => parts.push(part)
+      :count(count) => counts.push(count)
+    }
+  }
+
+  (parts, counts)
 }
 
 fn is_avoiding<State>(
@@ -93,13 +114,15 @@ fn is_avoiding<State>(
 proof fn one_alternative_is_enough<State>(
   history: History,
   formula: Formula<State>,
-  ways: [List<read Part>],
+  ways: [List<read Term>],
   at: Int,
+  parts: [read Part],
 ) {
   require 0 <= at < ways.size
     and every cut: List<Int> { any_holds(ways, cut) == formula.holds(cut) }
+  require every cut: List<Int> { are_met(ways[at], cut) == all_hold(parts, cut) }
   require every steps: List<Int> {
-    if is_ordering(history, steps) { meets(history, ways[at], steps) }
+    if is_ordering(history, steps) { meets(history, parts, steps) }
   }
 
   claim is_unavoidable(history, formula)

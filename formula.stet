@@ -37,6 +37,13 @@ internal type Formula<State> =
   | joint_in_flight(JointInFlight<State>)
   | at_least(Int, List<Formula<State>>)
 
+internal fn Term.is_simple(self) -> Bool {
+  match self {
+    :local(_) => true
+    :count(count) => count.is_simple()
+  }
+}
+
 internal fn Formula.is_met(self, cut: [Int], edit budget: Budget) -> Bool fails Exhausted {
   proved require @can_read(cut)
   claim if succeeds { result == @holds(cut) }

@@ -102,6 +102,11 @@ internal spec fn fits(link: Link, end: [Int]) -> Bool {
     and (link.received.state > 0 or link.sent.state == 0)
 }
 
+// The event may be beyond the end of that process's log.
+internal spec fn History.has_process_of(self, event: Event) -> Bool {
+  0 <= event.process < @end.size and event.state >= 0
+}
+
 internal spec fn History.is_cut(self, cut: [Int]) -> Bool {
   cut.size == @end.size and every process, state in cut { 0 <= state <= @end[process] }
 }

@@ -10,6 +10,7 @@ import ./conjunction { advance, all_hold, is_within, next_state }
 import ./formula { Part }
 import ./history { Event, History, includes, stepped }
 import ./orderings { after, is_ordering, is_walk, step_taken }
+import ./ties { no_ties }
 
 data Span {
   first: Int,
@@ -118,7 +119,13 @@ fn Span.move_on(edit self, history: History, part: Part, edit budget: Budget) ->
   if @first == part.holds.size { return false }
   @exit = next_state(part, @first, false, edit budget)
   if @exit < part.holds.size {
-    advance(history, edit @past, Event { process: part.process, state: @exit }, edit budget)
+    _ = advance(
+      history,
+      no_ties,
+      edit @past,
+      Event { process: part.process, state: @exit },
+      edit budget,
+    )
   }
 
   true

@@ -2,7 +2,7 @@
 // have them.
 part of snapshots
 
-import ../counts { Count, channels_of, units_per_search }
+import ../counts { Channel, Count, channels_of, units_per_search }
 import ../formula { Formula, Joint, JointInFlight, Part, Watched }
 
 pub type Condition<State> =
@@ -59,7 +59,7 @@ fn Logs.formula_for(self, condition: Condition<State>, wanted: Bool) -> Formula<
     }
     :in_flight(needed, pick) => {
       @check_ends(pick)
-      :term(:count(Count { channels: channels_of(@flights(pick)), needed, wanted }))
+      count_formula<State>(channels_of(@flights(pick)), needed, wanted)
     }
     :all_of(conditions) => @threshold(conditions.size, conditions, wanted)
     :any_of(conditions) => @threshold(1, conditions, wanted)
@@ -73,6 +73,28 @@ fn Logs.watch(self, names: [Text]) -> List<Watched<State>> fails UnknownProcess 
     process = number_of(name, @numbers)
     Watched { process, states: @processes[process].states }
   })
+}
+
+// Makes the count of simple ones where it can, since those need no search.
+fn count_formula<State>(
+  take channels: List<Channel>,
+  needed: Size,
+  wanted: Bool,
+) -> Formula<State> {
+  if needed == 0 {
+    return :at_least(if wanted { 0 } else { 1 }, [])
+  }
+
+  if not wanted or (needed > 1 and channels.size > 1) {
+    return :term(:count(Count { channels, needed, wanted }))
+  }
+
+  var formulas = List<Formula<State>>()
+  for channel in take channels {
+    formulas.push(:term(:count(Count { channels: [channel], needed, wanted })))
+  }
+
+  :at_least(1, formulas)
 }
 
 fn Logs.threshold(

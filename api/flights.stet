@@ -23,7 +23,10 @@ fn Logs.flights(self, pick: Pick) -> List<Flight> {
 
   proved require @has_ends(pick)
   claim result.size == @count_picked(pick)
-  claim every flight in result { flight.can_read(@history.end) }
+  claim every flight in result {
+    @history.has_process_of(flight.sent) and @history.has_process_of(flight.received)
+  }
+
   claim every cut: List<Int> {
     if @history.is_cut(cut) { under_way(result, cut) == @picked_in_flight(pick, cut) }
   }

@@ -1,5 +1,5 @@
 import random
-import snapshots { Condition, InvalidLogs, Logs, Message }
+import snapshots { Condition, InvalidLogs, Logs, Message, Process, on_each }
 import ./levels { Levels, played_run }
 import ./model { Run }
 
@@ -113,4 +113,45 @@ test "a condition on logs of up to 100 steps agrees with the model, whatever its
   }
 
   expect kinds.size == 4 and kinds.all((_, count) => count > 50)
+}
+
+fn is_odd(state: Int) -> Bool { state % 2 == 1 }
+
+// Whether README.md promises that the part needs no search.
+fn is_simple(condition: Condition<Int>) -> Bool {
+  match condition {
+    :in_flight(needed, pick) | :none_of([:in_flight(needed, pick)]) =>
+      needed <= 1 or (pick.sender is not none and pick.receiver is not none)
+    else => true
+  }
+}
+
+test "local tests and simple counts are found impossible, or given a witness, with no search" {
+  set_time_limit(120s)
+
+  // No search could get through the 10^13 snapshots that these add.
+  busy = List.filled_by(10, number => Process {
+    name: "busy{number}",
+    states: List.filled_by(21, at => at),
+  })
+
+  all_odd = on_each(busy.map(process => process.name), is_odd)
+  var rng = random.new(11), impossible = 0
+  for _ in 0..400 {
+    var run = played_run(edit rng, 1 + rng.below(4), rng.below(25))
+    run.add_cargo(edit rng)
+    parts = List.filled_by(1 + rng.below(4), _ => run.random_part(edit rng)).filter(is_simple)
+    verdict = Logs.new(run.processes + busy, run.messages).check(:all_of(parts + all_odd), 100_000)
+    if Levels.new(run).answer(:all_of(parts)) == "impossible" {
+      expect verdict is :impossible(_)
+      impossible += 1
+    } else {
+      expect verdict.witness() is some(cut)
+        and cut[run.processes.size..].all(is_odd)
+        and run.is_consistent(cut[..run.processes.size])
+        and run.holds(:all_of(parts), cut)
+    }
+  }
+
+  expect 100 < impossible < 300
 }
