@@ -19,6 +19,49 @@ internal fn alternatives<State>(
     }
   }
 
+  // Expanding an "all of" costs the square of its parts. A formula with no count still pays that,
+  // so that no budget gives it a different verdict than it did before there were counts.
+  if not formula.has_count() { return expand(formula, edit budget) }
+
+  var conjuncts = List<read Formula<State>>()
+  add_conjuncts(formula, edit conjuncts)
+  budget.spend_on_list(conjuncts.size)
+  var ways: List<List<read Term>> = [[]], shared_terms = List<read Term>()
+  for conjunct in conjuncts {
+    if conjunct is :term(term) and term.is_simple() {
+      shared_terms.push(term)
+    } else {
+      ways = product(ways, try expand(conjunct, edit budget), edit budget)
+    }
+  }
+
+  product(ways, [shared_terms], edit budget)
+}
+
+// Takes an "all of" apart, along with any that are inside it.
+fn add_conjuncts<State>(formula: Formula<State>, edit conjuncts: List<read Formula<State>>) {
+  from formula
+
+  if formula is :at_least(needed, formulas) and needed == formulas.size {
+    for inner in formulas { add_conjuncts(inner, edit conjuncts) }
+  } else {
+    conjuncts.push(formula)
+  }
+}
+
+fn expand<State>(formula: Formula<State>, edit budget: Budget) -> List<List<read Term>>?
+    fails Exhausted {
+  claim budget.left <= old budget.left
+  claim if succeeds and result is some(ways) {
+    every cut: List<Int> { any_holds(ways, cut) == formula.holds(cut) }
+  }
+
+  claim if succeeds and result is some(ways) {
+    every end: List<Int> {
+      if formula.fits(end) { all_fit(ways, end) }
+    }
+  }
+
   budget.spend(1)
   match formula {
     :term(term) => if term.is_simple() { [[term]] } else { none }
@@ -41,7 +84,7 @@ internal fn alternatives<State>(
           }
         }
 
-        own = try alternatives(inner, edit budget)
+        own = try expand(inner, edit budget)
         remaining = formulas.size - done - 1
         for count in reverse max(1, needed - remaining)..min(needed, done + 1) + 1 {
           invariant every each in count..=needed {

@@ -55,9 +55,9 @@ internal fn Count.is_met(self, cut: [Int]) -> Bool {
   (in_flight >= @needed) == @wanted
 }
 
-// Whether the count is the same as a limit on each of its channels, so that it needs no search.
+// Whether the count is a constant, or a limit on each of its channels, and so needs no search.
 internal fn Count.is_simple(self) -> Bool {
-  @needed > 0 and if @wanted { @channels.size == 1 } else { @channels.size <= 1 or @needed == 1 }
+  @channels.is_empty() or (@channels.size == 1 and @needed > 0) or (@needed == 1 and not @wanted)
 }
 
 // The step that brings the tally up to a total.

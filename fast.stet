@@ -42,7 +42,7 @@ internal fn try_to_settle<State>(
     // witness.
     (parts, counts) = sort_out(terms)
     if not counts.is_empty() and found.witness is not none { continue }
-    ties = ties_for(history, counts, edit budget)
+    ties = ties_for(history, counts, edit budget) else continue
     cut = earliest(history, parts, ties, edit budget) else continue
     if found.witness is none { found.witness = cut }
     if not counts.is_empty() { continue }

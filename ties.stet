@@ -20,21 +20,23 @@ internal const no_ties = Ties {}
 const units_per_tie = 8
 internal const units_per_lookup = 4
 
-internal fn ties_for(history: History, counts: [read Count], edit budget: Budget) -> Ties
+// Returns none if one of the counts is always false.
+internal fn ties_for(history: History, counts: [read Count], edit budget: Budget) -> Ties?
     fails Exhausted {
   proved require every count in counts { count.can_read(history.end) and count.is_simple() }
   claim budget.left <= old budget.left
-  claim if succeeds { result.fit(history) }
+  claim if succeeds and result is some(ties) { ties.fit(history) }
   claim if succeeds {
     every cut: List<Int> {
       if history.is_cut(cut) {
-        result.allow(cut) == every count in counts { count.holds(cut) }
+        (result is some(ties) and ties.allow(cut)) == every count in counts { count.holds(cut) }
       }
     }
   }
 
   var ties = Ties {}
   for count in counts {
+    if count.channels.is_empty() and (count.needed == 0) != count.wanted { return none }
     for channel in count.channels {
       budget.spend(units_per_tie * (1 + channel.sent.states.size))
       if count.wanted {

@@ -75,17 +75,14 @@ fn Logs.watch(self, names: [Text]) -> List<Watched<State>> fails UnknownProcess 
   })
 }
 
-// Makes the count of simple ones where it can, since those need no search.
+// Makes the count out of simple ones where it can, since those need no search.
 fn count_formula<State>(
   take channels: List<Channel>,
   needed: Size,
   wanted: Bool,
 ) -> Formula<State> {
-  if needed == 0 {
-    return :at_least(if wanted { 0 } else { 1 }, [])
-  }
-
-  if not wanted or (needed > 1 and channels.size > 1) {
+  if needed == 0 { channels.clear() }
+  if not (wanted and needed == 1 and channels.size > 1) {
     return :term(:count(Count { channels, needed, wanted }))
   }
 

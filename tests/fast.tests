@@ -1,4 +1,4 @@
-import snapshots { Condition, Message, on_each }
+import snapshots { Condition, Message, Pick, on_each }
 import ./builders { is_leader, logs_of, message, spell }
 
 test "a handover between busy processes is found safe without listing their combinations" {
@@ -57,4 +57,13 @@ test "a snapshot that the fast method found outlasts the budget" {
   logs = logs_of([long, long, ".".repeat(5000)])
   expect logs.check(:all_of(on_each(["a", "b"], is_leader)), budget: 1000)
     == :undecided([50, 50, 0], none)
+}
+
+test "thousands of parts beside a count don't cost the square of their number" {
+  busy = ".L".repeat(5) + "."
+  logs = logs_of(List.filled(10, busy[..]), [message("a", 10, "b", 1)])
+  leaders: Condition<Char> = :all_of(on_each(logs.names(), is_leader))
+  count: Condition<Char> = :in_flight(each(0, 1), Pick { sender: "a", receiver: "b" })
+  expect logs.check(:all_of(List.filled(1000, leaders) + [count]), budget: 500_000)
+    is :impossible(_)
 }
