@@ -9,7 +9,7 @@ cd "$app"
 stet new . tool empty --name host
 stet add "$package" lab/snapshots
 cat > src/main.stet <<'END'
-import lab/snapshots { Logs, Process }
+import lab/snapshots { Logs, Message, Pick, Process }
 
 data Node { load: F64, queues: Map<Text, Int> }
 
@@ -17,13 +17,18 @@ fn has_mail(node: Node) -> Bool { node.queues["mail"] > 0 }
 
 fn are_overloaded(nodes: [read Node]) -> Bool { nodes[0].load + nodes[1].load > 1.5 }
 
+fn is_large(_nodes: [read Node], mail: [read Message]) -> Bool { mail.any(each => each.value * 2 > 9) }
+
 fn main() {
   idle = Node { load: 0.1, queues: Map.of_pairs([("mail", 0)]) }
   busy = Node { load: 0.9, queues: Map.of_pairs([("mail", 3)]) }
   states: List<Node> = [idle, busy, idle]
   logs = Logs.new([Process { name: "a", states }, Process { name: "b", states }], [])
+  mailed = Logs.new(logs.processes, [Message.never_arrived("a", 1, "b", "mail", 5)])
+  Console.print("{mailed.check(:all_of([:in_flight(1, Pick {}), :joint_in_flight([], Pick {}, is_large)]))}")
   Console.print("{logs.check(:local("a", has_mail))} {logs.check(:joint(["a", "b"], are_overloaded))}")
 }
 END
 stet release
-test "$(out/main)" = "unavoidable possible"
+test "$(out/main)" = "unavoidable
+unavoidable possible"

@@ -1,5 +1,5 @@
 // Runs the built package on large logs, prints how long each takes, and fails on a wrong verdict.
-import snapshots { Condition, Logs, Message, Process, Verdict, default_budget, on_each }
+import snapshots { Condition, Logs, Message, Pick, Process, Verdict, default_budget, on_each }
 
 data WrongVerdict { title: Text, got: Text }
 
@@ -73,7 +73,69 @@ fn names(count: Int) -> List<Text> { List.filled_by(count, number => "node {numb
 
 fn leaders(count: Int) -> List<Condition<Bool>> { on_each(names(count), is_leader) }
 
+// Ten pairs each pass the lead back and forth, and the last few of their messages are left out.
+fn rallies(length: Int, left_out: Int = 0) -> Run {
+  var run = followers(20)
+  for number, edit process in run.processes {
+    process.states = List.filled_by(length + 1, at => (at + number) % 2 == 0)
+  }
+
+  for first in 0..20 by 2 {
+    for at in 0..length - left_out {
+      run.messages.push(Message {
+        sender: "node {first + at % 2}",
+        sent: at + 1,
+        receiver: "node {first + 1 - at % 2}",
+        received: at + 1,
+        kind: "token",
+      })
+    }
+  }
+
+  run
+}
+
+fn has_no_token(states: [read Bool], tokens: [read Message]) -> Bool {
+  tokens.is_empty() and not states.any(leads => leads)
+}
+
+fn check_messages() {
+  token: Condition<Bool> = :in_flight(1, Pick { kind: "token" })
+  lost: Condition<Bool> = :none_of(leaders(20) + [token])
+  expect_verdict("ten tokens are lost, in 100,000 messages", rallies(10_000), lost, "impossible")
+  expect_verdict("the same without the last ones", rallies(10_000, left_out: 1), lost, "possible")
+  expect_verdict("the same in a million messages", rallies(100_000), lost, "impossible")
+  expect_verdict("11 of them are in flight", rallies(10_000), :in_flight(11, Pick {}), "undecided")
+  expect_verdict(
+    "a joint test that's given the tokens",
+    rallies(10_000),
+    :joint_in_flight(names(20), Pick { kind: "token" }, has_no_token),
+    "undecided",
+  )
+
+  // Their channels would fill 1.6 GB.
+  expect_verdict(
+    "1,000 counts of them",
+    rallies(10_000),
+    :any_of(List.filled(1000, token)),
+    "undecided",
+  )
+
+  some_in_flight: Condition<Bool> = :in_flight(1, Pick {})
+  var chain = followers(100_000)
+  for number in reverse 1..100_000 { chain.send(number, number - 1) }
+  expect_verdict("two in flight on a chain of 100,000", chain, :in_flight(2, Pick {}), "undecided")
+  expect_verdict("some in flight on it", chain, some_in_flight, "unavoidable")
+  expect_verdict(
+    "some and none",
+    chain,
+    :all_of([some_in_flight, :none_of([some_in_flight])]),
+    "undecided",
+  )
+}
+
 fn main() {
+  check_messages()
   safe = rotation(5, 10_000)
   expect_verdict("two of 5 lead, in a million states", safe, :at_least(2, leaders(5)), "impossible")
   expect_verdict("none of them leads", safe, :none_of(leaders(5)), "unavoidable")

@@ -1,5 +1,5 @@
-import snapshots { Condition, UnknownProcess, on_each }
-import ./builders { is_leader, logs_of, spell }
+import snapshots { Condition, Message, Pick, UnknownProcess, on_each }
+import ./builders { is_leader, logs_of, message, spell }
 
 fn must_not_run(_state: Char) -> Bool { panic("this test wasn't paid for") }
 
@@ -32,4 +32,23 @@ test "a misspelled name is refused, even if the tests can't be paid for" {
   stray = each(Condition<Char>.local("z", must_not_run), :joint(["a", "z"], spell(_, "")))
   tests = on_each(List.filled(10, "a"), must_not_run) + [stray]
   expect logs_of(["...."]).check(:any_of(tests), budget: 0) fails UnknownProcess { name: "z" }
+}
+
+fn always_passes(_states: [read Char], _messages: [read Message]) -> Bool { true }
+
+test "a pick costs 1 for each message and 12 for each that it picks, and a count 32 for each channel" {
+  logs = logs_of(
+    ["..", ".."],
+    List.filled(7, message("a", 1, "b", 1, "pay")) + [message("b", 0, "a", 1)],
+  )
+  (picking, price) = each<(Condition<Char>, Int)>(
+    (:joint_in_flight([], Pick { kind: "vote" }, always_passes), 8),
+    (:joint_in_flight([], Pick { kind: "pay" }, always_passes), 8 + 12 * 7),
+    (:in_flight(1, Pick { sender: "b" }), 8 + 12 + 32),
+    // Two processes have four channels at most.
+    (:in_flight(1, Pick {}), 8 + 12 * 8 + 32 * 4),
+  )
+
+  expect logs.check(settled_before([picking]), budget: price + 1) == :undecided(none, none)
+  expect logs.check(settled_before([picking]), budget: price + 3) == :unavoidable([0, 0])
 }

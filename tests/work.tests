@@ -1,5 +1,5 @@
 // A test counts CPU time in steps, so these limits give the same result on every machine.
-import snapshots { Condition, Logs, Message, Process, on_each }
+import snapshots { Condition, Logs, Message, Pick, Process, on_each }
 import tasks
 import ./builders { is_leader, message, spell }
 
@@ -37,6 +37,23 @@ test "processes that have finished don't make a search outlast its budget" {
     is :undecided(some(_), none)
 }
 
+test "none in flight is one part, however many senders and receivers it picks" {
+  // Each worker leads once it has heard from its neighbor, and passes the message on.
+  workers = processes_of("worker", 3000, ".L")
+  crowd = each(Crowd.chain, :backward_chain)
+  logs = Logs.new(workers, crowd.messages(workers))
+  (first, last) = if crowd == :chain {
+    ("worker0", "worker2999")
+  } else {
+    ("worker2999", "worker0")
+  }
+
+  stalled: Condition<Char> =
+    :all_of([:local(first, is_leader), :none_of([:local(last, is_leader), :in_flight(1, Pick {})])])
+  expect tasks.isolated(at_most(6_000_000), f: () => logs.check(stalled, budget: 400_000))
+    is :impossible(_)
+}
+
 // How a large number of workers talk to one another.
 type Crowd = idle | silent | gather | broadcast | chain | backward_chain | batch
 
@@ -64,10 +81,18 @@ type Question =
   | majority
   | everyone
   | anyone
+  | none_in_flight
+  | some_in_flight
+  | two_in_flight
+  | many_counts
+  | many_audits
+
+fn never_passes(_states: [read Char], _messages: [read Message]) -> Bool { false }
 
 fn Question.condition(self, nodes: [Text], workers: [Text]) -> Condition<Char> {
   never_holds: Condition<Char> = :joint(nodes, spell(_, ""))
   leaders = on_each(workers, is_leader)
+  some_in_flight: Condition<Char> = :in_flight(1, Pick {})
   match self {
     :one_joint => :joint(nodes, any_leads)
     :many_joints => :any_of(List.filled(20_000, never_holds))
@@ -80,6 +105,12 @@ fn Question.condition(self, nodes: [Text], workers: [Text]) -> Condition<Char> {
     :majority => :at_least(workers.size / 2 + 1, leaders)
     :everyone => :all_of(leaders)
     :anyone => :any_of(leaders)
+    :none_in_flight => :all_of(leaders + List.filled(8, Condition<Char>.none_of([some_in_flight])))
+    :some_in_flight => :all_of([some_in_flight, :none_of([some_in_flight])])
+    :two_in_flight => :all_of([:in_flight(2, Pick {}), :joint(nodes, any_leads)])
+    :many_counts => :at_least(2, List.filled(2000, some_in_flight))
+    :many_audits =>
+      :any_of(List.filled(30, Condition<Char>.joint_in_flight(nodes, Pick {}, never_passes)))
   }
 }
 
