@@ -25,9 +25,17 @@ internal fn alternatives<State>(
 
   var conjuncts = List<read Formula<State>>()
   add_conjuncts(formula, edit conjuncts)
-  budget.spend_on_list(conjuncts.size)
+  budget.spend(conjuncts.size)
   var ways: List<List<read Term>> = [[]], shared_terms = List<read Term>()
-  for conjunct in conjuncts {
+  for done, conjunct in conjuncts {
+    invariant every cut: List<Int> {
+      (any_holds(ways, cut) and are_met(shared_terms, cut)) == all_are_true(conjuncts[..done], cut)
+    }
+
+    invariant every end: List<Int> {
+      if formula.fits(end) { all_fit(ways, end) and all_fit([shared_terms], end) }
+    }
+
     if conjunct is :term(term) and term.is_simple() {
       shared_terms.push(term)
     } else {
@@ -41,9 +49,26 @@ internal fn alternatives<State>(
 // Takes an "all of" apart, along with any that are inside it.
 fn add_conjuncts<State>(formula: Formula<State>, edit conjuncts: List<read Formula<State>>) {
   from formula
+  claim every cut: List<Int> {
+    all_are_true(conjuncts, cut) == (all_are_true(old conjuncts, cut) and formula.holds(cut))
+  }
+
+  claim every end: List<Int> {
+    if formula.fits(end) and every each in old conjuncts { each.fits(end) } {
+      every each in conjuncts { each.fits(end) }
+    }
+  }
 
   if formula is :at_least(needed, formulas) and needed == formulas.size {
-    for inner in formulas { add_conjuncts(inner, edit conjuncts) }
+    for done, inner in formulas {
+      invariant every cut: List<Int> {
+        all_are_true(conjuncts, cut)
+          == (all_are_true(old conjuncts, cut)
+            and formulas[..done].count(each => each.holds(cut)) == done)
+      }
+
+      add_conjuncts(inner, edit conjuncts)
+    }
   } else {
     conjuncts.push(formula)
   }
@@ -166,6 +191,10 @@ internal spec fn all_fit(ways: [List<read Term>], end: [Int]) -> Bool {
   every terms in ways {
     every term in terms { term.fits(end) and term.is_simple() }
   }
+}
+
+spec fn all_are_true<State>(formulas: [read Formula<State>], cut: [Int]) -> Bool {
+  every formula in formulas { formula.holds(cut) }
 }
 
 spec fn are_ways<State>(ways: [List<read Term>], formulas: [Formula<State>], count: Int) -> Bool {

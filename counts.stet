@@ -1,5 +1,7 @@
 // Counts the messages in flight without looking at each. A snapshot has the sending of every
 // message that it has received, so it's enough to take the number received from the number sent.
+part proofs/counts
+
 import ./flights { Flight, has_happened }
 import ./history { Event, History, includes }
 
@@ -27,19 +29,75 @@ internal fn channels_of(flights: [Flight]) -> List<Channel> {
 
   claim every cut: List<Int> {
     if are_sent_first(flights, cut) {
-      result.sum(channel => channel.load(cut)) == flights.count(flight => flight.is_under_way(cut))
+      result.sum(channel => channel.load(cut)) == count_under_way(flights, cut)
     }
   }
 
-  groups = flights.group_by(flight => (flight.sent.process, flight.received.process))
-  groups.map((ends, group) => Channel {
-    sent: Tally.new(ends.0, group.map(flight => flight.sent.state)),
-    received: Tally.new(ends.1, group.map(flight => flight.received.state)),
-  })
+  groups = flights.group_by(flight => flight.ends())
+  var channels = List<Channel>()
+  for ends, group in groups {
+    spec done = groups.entry_list()[..channels.size]
+
+    invariant channels.size <= groups.size
+      and identical(_rest.entry_list(), groups.entry_list()[channels.size..])
+    invariant every cut: List<Int> {
+      if are_sent_first(flights, cut) {
+        channels.sum(channel => channel.load(cut))
+          == done.sum(entry => count_under_way(entry.value, cut))
+      }
+    }
+
+    channels.push(Channel.new(ends, group))
+  }
+
+  prove every cut: List<Int> {
+    groups.entry_list().sum(entry => count_under_way(entry.value, cut))
+      == count_under_way(flights, cut)
+  } by {
+    groups_add_up(flights, groups, cut)
+  }
+
+  proof sum_by_groups(flights, flight => flight.ends(), groups, _ => 1)
+  channels
+}
+
+fn Channel.new(ends: (Int, Int), flights: [Flight]) -> Channel {
+  proved require every flight in flights {
+    flight.ends() == ends and flight.sent.state >= 0 and flight.received.state >= 0
+  }
+
+  claim (result.sent.process, result.received.process) == ends
+  claim every cut: List<Int> {
+    if are_sent_first(flights, cut) { result.load(cut) == count_under_way(flights, cut) }
+  }
+
+  sent = Tally.new(ends.0, flights.map(flight => flight.sent.state))
+  received = Tally.new(ends.1, flights.map(flight => flight.received.state))
+  prove every cut: List<Int> {
+    sent.total(cut) == flights.count(flight => has_happened(flight.sent, cut))
+  }
+
+  prove every cut: List<Int> {
+    received.total(cut) == flights.count(flight => has_happened(flight.received, cut))
+  }
+
+  prove every cut: List<Int> {
+    if are_sent_first(flights, cut) {
+      sent.total(cut) - received.total(cut) == count_under_way(flights, cut)
+    }
+  } by {
+    load_is_difference(flights, cut)
+  }
+
+  Channel { sent, received }
 }
 
 fn Tally.new(process: Int, take states: List<Int>) -> Tally {
   proved require every state in states { state >= 0 }
+  claim result.process == process
+  claim every limit: Int {
+    result.states.count(state => state <= limit) == (old states).count(state => state <= limit)
+  }
 
   states.sort()
   Tally { process, states }
@@ -49,9 +107,16 @@ internal fn Count.is_met(self, cut: [Int]) -> Bool {
   proved require @can_read(cut)
   claim result == @holds(cut)
 
-  // The difference is only negative in a cut that isn't a snapshot.
-  in_flight =
-    @channels.sum(channel => max(0, channel.sent.look_up(cut) - channel.received.look_up(cut)))
+  var in_flight = 0
+  for done, channel in @channels {
+    invariant in_flight == @channels[..done].sum(each => each.load(cut))
+
+    if in_flight >= @needed { return @wanted }
+
+    // The difference is only negative in a cut that isn't a snapshot.
+    in_flight += max(0, channel.sent.look_up(cut) - channel.received.look_up(cut))
+  }
+
   (in_flight >= @needed) == @wanted
 }
 
@@ -69,6 +134,14 @@ internal fn Tally.step_to(self, total: Int, history: History) -> Event {
   }
 
   if total > @states.size { return history.beyond(@process) }
+  prove every cut: List<Int> {
+    if history.is_cut(cut) and total > 0 {
+      (@total(cut) >= total) == (@states[total - 1] <= cut[@process])
+    }
+  } by {
+    sorted_total(@states, cut[@process], total)
+  }
+
   Event { process: @process, state: if total <= 0 { 0 } else { @states[total - 1] } }
 }
 
@@ -82,6 +155,8 @@ fn Tally.look_up(self, cut: [Int]) -> Int {
 // The claims are written in terms of these definitions, which are never compiled.
 
 internal spec fn Tally.total(self, cut: [Int]) -> Int {
+  claim 0 <= result <= @states.size
+
   if 0 <= @process < cut.size { @states.count(state => state <= cut[@process]) } else { 0 }
 }
 
@@ -99,6 +174,10 @@ internal spec fn Channel.can_read(self, cut: [Int]) -> Bool {
 
 internal spec fn Count.can_read(self, cut: [Int]) -> Bool {
   every channel in @channels { channel.can_read(cut) }
+}
+
+internal spec fn count_under_way(flights: [Flight], cut: [Int]) -> Int {
+  flights.count(flight => flight.is_under_way(cut))
 }
 
 internal spec fn are_sent_first(flights: [Flight], cut: [Int]) -> Bool {

@@ -69,6 +69,18 @@ internal fn try_to_settle<State>(
 }
 
 fn sort_out(terms: [read Term]) -> (List<read Part>, List<read Count>) {
+  claim every cut: List<Int> {
+    are_met(terms, cut)
+      == (all_hold(result.0, cut) and every count in result.1 { count.holds(cut) })
+  }
+
+  claim every end: List<Int> {
+    if every term in terms { term.fits(end) and term.is_simple() } {
+      (every part in result.0 { part.fits(end) })
+        and every count in result.1 { count.can_read(end) and count.is_simple() }
+    }
+  }
+
   var parts = List<read Part>(), counts = List<read Count>()
   for term in terms {
     match term {

@@ -6,6 +6,8 @@ import ./snapshots { Message }
 // end of its receiver's log.
 internal data Flight { message: read Message, sent: Event, received: Event }
 
+internal fn Flight.ends(self) -> (Int, Int) { (@sent.process, @received.process) }
+
 // Returns the messages that are in flight in a cut, in the order of the list.
 internal fn messages_in_flight(flights: [Flight], cut: [Int]) -> List<read Message> {
   from flights

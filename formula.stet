@@ -4,7 +4,7 @@ part proofs/formula
 
 import ./budget { Budget, Exhausted }
 import ./counts { Count, Tally, units_per_search }
-import ./flights { Flight, messages_in_flight, under_way }
+import ./flights { Flight, has_happened, messages_in_flight, under_way }
 import ./history { Event, History }
 import ./snapshots { Message }
 

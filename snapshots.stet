@@ -4,7 +4,7 @@
 pub module
 
 part api/logs, api/runs, api/flights, api/conditions, api/prices, api/verdicts, api/reports
-part proofs/conditions, proofs/reports, proofs/runs
+part proofs/conditions, proofs/flights, proofs/reports, proofs/runs
 
 import ./budget { Budget, Exhausted }
 import ./conjunction { earliest }

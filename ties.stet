@@ -2,7 +2,7 @@
 // another. "None in flight" ties each sending to a receipt, and "at least 2 in flight" ties the
 // fifth receipt to the seventh sending. The fast method follows a tie as it does a message.
 import ./budget { Budget, Exhausted }
-import ./counts { Count, Tally }
+import ./counts { Channel, Count, Tally }
 import ./history { Event, History, includes }
 
 // A step that's needed may be beyond the end of its log, and then no snapshot has it.
@@ -35,15 +35,38 @@ internal fn ties_for(history: History, counts: [read Count], edit budget: Budget
   }
 
   var ties = Ties {}
-  for count in counts {
+  for done, count in counts {
+    invariant ties.fit(history)
+    invariant every cut: List<Int> {
+      if history.is_cut(cut) {
+        ties.allow(cut) == every at in 0..done { counts[at].holds(cut) }
+      }
+    }
+
+    spec before = ties
     if count.channels.is_empty() and (count.needed == 0) != count.wanted { return none }
-    for channel in count.channels {
+    for tied, channel in count.channels {
+      invariant ties.fit(history)
+      invariant every cut: List<Int> {
+        if history.is_cut(cut) {
+          ties.allow(cut)
+            == (before.allow(cut)
+              and every at in 0..tied { is_within_limit(count, count.channels[at], cut) })
+        }
+      }
+
       budget.spend(units_per_tie * (1 + channel.sent.states.size))
       if count.wanted {
         ties.keep_ahead(history, channel.sent, channel.received, count.needed)
       } else {
         ties.keep_ahead(history, channel.received, channel.sent, 1 - count.needed)
       }
+    }
+
+    prove every cut: List<Int> {
+      count.holds(cut) == every channel in count.channels { is_within_limit(count, channel, cut) }
+    } by {
+      limits_each_channel(count, cut)
     }
   }
 
@@ -52,12 +75,41 @@ internal fn ties_for(history: History, counts: [read Count], edit budget: Budget
 
 // Adds the ties that keep one tally at least `lead` ahead of another. The lead may be negative.
 fn Ties.keep_ahead(edit self, history: History, ahead: Tally, behind: Tally, lead: Int) {
+  proved require 0 <= ahead.process < history.end.size and 0 <= behind.process < history.end.size
+  proved require @fit(history) and -(1 << 56) <= lead <= 1 << 56
+  claim @fit(history)
+  claim every cut: List<Int> {
+    if history.is_cut(cut) {
+      @allow(cut) == ((old self).allow(cut) and ahead.total(cut) >= behind.total(cut) + lead)
+    }
+  }
+
   for total in 0..behind.states.size + 1 {
+    invariant @fit(history)
+    invariant every cut: List<Int> {
+      if history.is_cut(cut) {
+        @allow(cut)
+          == ((old self).allow(cut)
+            and (total == 0 or ahead.total(cut) >= min(total - 1, behind.total(cut)) + lead))
+      }
+    }
+
     @add(behind.step_to(total, history), ahead.step_to(total + lead, history))
   }
 }
 
 fn Ties.add(edit self, step: Event, needed: Event) {
+  proved require step.state >= 0
+  claim every cut: List<Int> {
+    if includes(cut, Event { process: step.process, state: 0 }) {
+      @allow(cut) == ((old self).allow(cut) and (not includes(cut, step) or includes(cut, needed)))
+    }
+  }
+
+  claim every history: History {
+    if (old self).fit(history) and history.has_process_of(needed) { @fit(history) }
+  }
+
   if step.state == 0 { @first.push(needed) } else { @later.get_or_insert(step, []).push(needed) }
 }
 
@@ -79,4 +131,13 @@ internal spec fn Ties.fit(self, history: History) -> Bool {
   (every needed in @first { history.has_process_of(needed) }) and every _, events in @later {
     every needed in events { history.has_process_of(needed) }
   }
+}
+
+spec fn is_within_limit(count: Count, channel: Channel, cut: [Int]) -> Bool {
+  (channel.load(cut) >= count.needed) == count.wanted
+}
+
+proof fn limits_each_channel(count: Count, cut: [Int]) {
+  require count.is_simple() and (count.channels.size > 0 or (count.needed == 0) == count.wanted)
+  claim count.holds(cut) == every channel in count.channels { is_within_limit(count, channel, cut) }
 }

@@ -81,6 +81,16 @@ fn count_formula<State>(
   needed: Size,
   wanted: Bool,
 ) -> Formula<State> {
+  claim result.answers() == 0
+  claim result.price() <= 1 + (1 + units_per_search) * old channels.size
+  claim every end: List<Int> {
+    if every channel in old channels { channel.can_read(end) } { result.fits(end) }
+  }
+
+  claim every cut: List<Int> {
+    result.holds(cut) == (((old channels).sum(channel => channel.load(cut)) >= needed) == wanted)
+  }
+
   if needed == 0 { channels.clear() }
   if not (wanted and needed == 1 and channels.size > 1) {
     return :term(:count(Count { channels, needed, wanted }))

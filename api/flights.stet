@@ -1,7 +1,8 @@
 // Which messages have been sent and not yet received in a snapshot.
 part of snapshots
 
-import ../flights { Flight, messages_in_flight, under_way }
+import ../counts { are_sent_first }
+import ../flights { Flight, has_happened, messages_in_flight, under_way }
 
 // Picks the messages that match all of the fields that are given, so `Pick {}` picks every one.
 pub data Pick { sender: Text? = none, receiver: Text? = none, kind: Text? = none }
@@ -31,10 +32,19 @@ fn Logs.flights(self, pick: Pick) -> List<Flight> {
     if @history.is_cut(cut) { under_way(result, cut) == @picked_in_flight(pick, cut) }
   }
 
+  claim every cut: List<Int> {
+    if @history.is_snapshot(cut) { are_sent_first(result, cut) }
+  }
+
   sender = pick.sender.map(name => @numbers[name])
   receiver = pick.receiver.map(name => @numbers[name])
   var flights = List<Flight>()
   for position, link in @history.links {
+    spec picked = @messages[..position].filter(message => pick.has(message))
+
+    invariant flights.size == picked.size
+    invariant every at, flight in flights { flight.message == picked[at] and @is_flight(flight) }
+
     message = @messages[position]
     if (sender is none or sender == link.sent.process)
         and (receiver is none or receiver == link.received.process)
@@ -49,6 +59,12 @@ fn Logs.flights(self, pick: Pick) -> List<Flight> {
         },
       })
     }
+  }
+
+  prove every cut: List<Int> {
+    if @history.is_cut(cut) { under_way(flights, cut) == @picked_in_flight(pick, cut) }
+  } by {
+    flights_stand_for_messages(self, pick, flights, cut)
   }
 
   flights

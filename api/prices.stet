@@ -48,10 +48,8 @@ fn Logs.pay_for_picks(self, condition: Condition<State>, edit budget: Budget) fa
     :in_flight(_, pick) => {
       budget.spend(@messages.size)
       picked = @flights(pick).size
-      budget.spend(
-        units_per_picked * picked
-          + units_per_channel * min(picked, @processes.size * @processes.size)
-      )
+      channels = min(picked, @processes.size.saturating_mul(@processes.size))
+      budget.spend(units_per_picked * picked + units_per_channel * channels)
     }
     :all_of(conditions) | :any_of(conditions) | :none_of(conditions) | :at_least(_, conditions) => {
       for inner in conditions { @pay_for_picks(inner, edit budget) }

@@ -12,11 +12,34 @@ internal proof fn quiet_steps_change_nothing<State>(
   require history.is_cut(cut) and history.is_cut(later) and is_ahead(quiet, later, cut)
   claim formula.holds(later) == formula.holds(cut)
 
-  if formula is :at_least(_, formulas) {
-    prove every inner in formulas { inner.holds(later) == inner.holds(cut) } by {
-      quiet_steps_change_nothing(inner, history, quiet, later, cut)
+  match formula {
+    :term(:local(_)) | :joint(_) => {}
+    :term(:count(count)) => {
+      prove every channel in count.channels { channel.load(later) == channel.load(cut) } by {
+        tally_is_unchanged(channel.sent, quiet, later, cut)
+        tally_is_unchanged(channel.received, quiet, later, cut)
+      }
+    }
+    :joint_in_flight(joint) => {
+      prove every each in joint.watched { later[each.process] == cut[each.process] }
+      prove every flight in joint.flights {
+        has_happened(flight.sent, later) == has_happened(flight.sent, cut)
+          and has_happened(flight.received, later) == has_happened(flight.received, cut)
+      }
+
+      prove under_way(joint.flights, later) == under_way(joint.flights, cut)
+    }
+    :at_least(_, formulas) => {
+      prove every inner in formulas { inner.holds(later) == inner.holds(cut) } by {
+        quiet_steps_change_nothing(inner, history, quiet, later, cut)
+      }
     }
   }
+}
+
+proof fn tally_is_unchanged(tally: Tally, quiet: [List<Bool>], later: [Int], cut: [Int]) {
+  require is_marked(tally, quiet) and is_ahead(quiet, later, cut)
+  claim tally.total(later) == tally.total(cut)
 }
 
 internal proof fn can_read_cuts<State>(formula: Formula<State>, history: History) {
