@@ -120,3 +120,95 @@ pub fn ask(
 
   logs.check(:at_least(needed, conditions), budget)
 }
+
+spec fn has_passed(processes: [Process<Int>], name: Str, state: Int, cut: [Int]) -> Bool {
+  any number in 0..min(processes.size, cut.size) {
+    processes[number].name == name and cut[number] >= state
+  }
+}
+
+spec fn is_on_its_way(processes: [Process<Int>], message: Message, cut: [Int]) -> Bool {
+  has_passed(processes, message.sender, message.sent, cut)
+    and not (message.has_arrived and has_passed(processes, message.receiver, message.received, cut))
+}
+
+spec fn count_picked(
+  processes: [Process<Int>],
+  messages: [Message],
+  pick: Pick,
+  cut: [Int],
+) -> Int {
+  messages.count(message => pick.has(message) and is_on_its_way(processes, message, cut))
+}
+
+spec fn reaches_count(
+  processes: [Process<Int>],
+  messages: [Message],
+  pick: Pick,
+  needed: Int,
+  steps: [Int],
+) -> Bool {
+  any taken in 0..=steps.size {
+    count_picked(processes, messages, pick, states_after(processes.size, steps[..taken])) >= needed
+  }
+}
+
+proof fn count_is_size(processes: [Process<Int>], messages: [Message], pick: Pick, cut: [Int]) {
+  claim count_picked(processes, messages, pick, cut)
+    == messages.filter(message => pick.has(message) and is_on_its_way(processes, message, cut)).size
+}
+
+// A count from end to end in the same way, with the messages that are shown for its witness.
+pub fn ask_count(
+  processes: List<Process<Int>>,
+  messages: [Message],
+  pick: Pick,
+  needed: Size,
+  budget: Size,
+) -> (Verdict, List<Message>) {
+  claim if succeeds and result.0.witness() is some(cut) {
+    count_picked(processes, messages, pick, cut) >= needed
+      and result.1 == messages.filter(message => is_on_its_way(processes, message, cut))
+  }
+
+  claim if succeeds and result.0.avoiding() is some(steps) {
+    is_run(processes, messages, steps)
+      and not reaches_count(processes, messages, pick, needed, steps)
+  }
+
+  claim if succeeds and result.0 is :unavoidable(_) | :impossible(_) {
+    every steps: List<Int> {
+      if is_run(processes, messages, steps) {
+        reaches_count(processes, messages, pick, needed, steps) == (result.0 is :unavoidable(_))
+      }
+    }
+  }
+
+  logs = Logs.new(processes, messages)
+  condition: Condition<Int> = :in_flight(needed, pick)
+  prove every cut: List<Int> {
+    every message in messages {
+      logs.is_in_flight(message, cut) == is_on_its_way(processes, message, cut)
+    }
+  }
+
+  prove every cut: List<Int> {
+    logs.holds(condition, cut) == (count_picked(processes, messages, pick, cut) >= needed)
+  } by {
+    prove logs.picked_in_flight(pick, cut)
+      == messages.filter(message => pick.has(message) and is_on_its_way(processes, message, cut))
+    count_is_size(processes, messages, pick, cut)
+  }
+
+  prove every steps: List<Int> {
+    logs.passes_through(steps, condition) == reaches_count(processes, messages, pick, needed, steps)
+  } by {
+    prove every taken in 0..=steps.size {
+      cut = states_after(processes.size, steps[..taken])
+      logs.holds(condition, cut) == (count_picked(processes, messages, pick, cut) >= needed)
+    }
+  }
+
+  verdict = logs.check(condition, budget)
+  (verdict, if verdict.witness() is some(cut) { logs.in_flight(cut) } else { [] })
+}

@@ -79,7 +79,7 @@ fn Logs.check_ends(self, pick: Pick) fails UnknownProcess {
 
 // The claims are written in terms of these definitions, which are never compiled.
 
-spec fn Logs.picked_in_flight(self, pick: Pick, cut: [Int]) -> [Message] {
+pub spec fn Logs.picked_in_flight(self, pick: Pick, cut: [Int]) -> [Message] {
   @messages.filter(message => pick.has(message) and @is_in_flight(message, cut))
 }
 

@@ -30,6 +30,9 @@ pub fn Message.never_arrived(
   kind: Str = "",
   value: Int = 0,
 ) -> Message {
+  claim not result.has_arrived and result.kind == kind and result.value == value
+  claim result.sender == sender and result.sent == sent and result.receiver == receiver
+
   Message { sender, sent, receiver, received: 0, kind, value, has_arrived: false }
 }
 

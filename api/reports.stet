@@ -61,12 +61,22 @@ fn Logs.snapshot_text(self, snapshot: [Int]) -> Text {
 }
 
 fn Logs.flights_line(self, snapshot: [Int]) -> Text {
+  spec shown = @in_flight(snapshot)
+
+  claim if shown.size == 0 {
+    result == ""
+  } else {
+    result.bytes == "\n  in flight: " + shown.map(message => message.flight_label()).join(", ")
+  }
+
   messages = @in_flight(snapshot)
   if messages.is_empty() { return "" }
   "\n  in flight: {messages.map(message => message.flight_text()).join(", ")}"
 }
 
 fn Message.flight_text(self) -> Text {
+  claim result.bytes == @flight_label()
+
   var text = "{@sender}[{@sent}] to {@receiver}[{@arrival_text()}]"
   if not @kind.is_empty() { text.add(" {@kind}") }
   if @value != 0 { text.add(" {@value}") }
@@ -129,6 +139,19 @@ spec fn Logs.label(self, number: Int, opening: [u8], state: Int) -> [u8] {
   } else {
     []
   }
+}
+
+spec fn Message.flight_label(self) -> [u8] {
+  @sender.bytes
+    + "["
+    + signed_decimal(@sent)
+    + "] to "
+    + @receiver.bytes
+    + "["
+    + (if @has_arrived { signed_decimal(@received) } else { "never".bytes })
+    + "]"
+    + (if @kind.size > 0 { " ".bytes + @kind.bytes } else { [] })
+    + if @value != 0 { " ".bytes + signed_decimal(@value) } else { [] }
 }
 
 // The steps that a reader takes by running each process in turn up to the state that's given.
