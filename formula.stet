@@ -252,7 +252,7 @@ internal spec fn Term.fits(self, end: [Int]) -> Bool {
   }
 }
 
-spec fn Watched.fits(self, end: [Int]) -> Bool {
+internal spec fn Watched.fits(self, end: [Int]) -> Bool {
   0 <= @process < end.size and @states.size == end[@process] + 1
 }
 

@@ -118,7 +118,15 @@ pub fn ask(
     }
   }
 
-  logs.check(:at_least(needed, conditions), budget)
+  spec parts = conditions
+  verdict = logs.check(:at_least(needed, conditions), budget)
+
+  // The same goes for a witness.
+  prove if verdict.witness() is some(cut) {
+    parts.count(each => logs.holds(each, cut)) == count_passing(processes, passing, cut)
+  }
+
+  verdict
 }
 
 spec fn has_passed(processes: [Process<Int>], name: Str, state: Int, cut: [Int]) -> Bool {

@@ -2,7 +2,7 @@
 // have them.
 part of snapshots
 
-import ../counts { Channel, Count, channels_of, units_per_search }
+import ../counts { Channel, Count, channels_of, count_under_way, units_per_search }
 import ../formula { Formula, Joint, JointInFlight, Part, Watched }
 
 pub type Condition<State> =
@@ -59,7 +59,7 @@ fn Logs.formula_for(self, condition: Condition<State>, wanted: Bool) -> Formula<
     }
     :in_flight(needed, pick) => {
       @check_ends(pick)
-      count_formula<State>(channels_of(@flights(pick)), needed, wanted)
+      @count_for(needed, pick, wanted)
     }
     :all_of(conditions) => @threshold(conditions.size, conditions, wanted)
     :any_of(conditions) => @threshold(1, conditions, wanted)
@@ -69,10 +69,48 @@ fn Logs.formula_for(self, condition: Condition<State>, wanted: Bool) -> Formula<
 }
 
 fn Logs.watch(self, names: [Text]) -> List<Watched<State>> fails UnknownProcess {
+  claim succeeds == every name in names { @numbers.has(name) }
+  claim if succeeds {
+    result.size == names.size and every each in result { each.fits(@history.end) }
+  }
+
+  claim if succeeds {
+    every cut: List<Int> {
+      if @history.is_cut(cut) {
+        (every name in names { @has_state(name, cut) })
+          and (every each in result { each.has_state(cut) })
+          and identical(
+            result.map(each => each.states[cut[each.process]]),
+            names.map(name => @state_in(name, cut)),
+          )
+      }
+    }
+  }
+
   names.map(name => {
     process = number_of(name, @numbers)
     Watched { process, states: @processes[process].states }
   })
+}
+
+fn Logs.count_for(self, needed: Size, pick: Pick, wanted: Bool) -> Formula<State> {
+  proved require @has_ends(pick)
+  claim result.fits(@history.end) and result.answers() == 0
+  claim result.price() <= 1 + (1 + units_per_search) * @count_picked(pick)
+  claim every cut: List<Int> {
+    if @history.is_snapshot(cut) {
+      result.holds(cut) == ((@picked_in_flight(pick, cut).size >= needed) == wanted)
+    }
+  }
+
+  flights = @flights(pick)
+
+  // A count is the size of the list that a joint test would be given.
+  prove every cut: List<Int> {
+    count_under_way(flights, cut) == under_way(flights, cut).size
+  }
+
+  count_formula<State>(channels_of(flights), needed, wanted)
 }
 
 // Makes the count out of simple ones where it can, since those need no search.

@@ -94,6 +94,9 @@ pub fn Logs.new(take processes: List<Process<State>>, messages: [Message]) -> Lo
   for number, process in processes {
     invariant is_numbering(numbers, processes, number) and end.size == number
 
+    // Each log so far ends in its last state.
+    invariant every done, last in end { last == processes[done].states.size - 1 and last >= 0 }
+
     if numbers.has(process.name) { fail InvalidLogs.duplicate_name(process.name) }
     if process.states.is_empty() { fail InvalidLogs.no_states(process.name) }
     numbers[process.name] = number
@@ -104,10 +107,11 @@ pub fn Logs.new(take processes: List<Process<State>>, messages: [Message]) -> Lo
   for position, message in messages {
     invariant links.size == position
     invariant every done, link in links {
-      fits(link, end)
-        and stands_for(link, messages[done], processes)
-        and has_both_ends(processes, messages[done])
+      fits(link, end) and stands_for(link, messages[done], processes)
     }
+
+    // A link doesn't show this of a message that never arrived.
+    invariant every done in 0..position { has_both_ends(processes, messages[done]) }
 
     links.push(link_for(message, numbers, end))
   }

@@ -7,6 +7,8 @@ spec fn Logs.means(
   condition: Condition<State>,
   wanted: Bool,
 ) -> Bool {
+  opaque
+
   formula.fits(@history.end) and every cut: List<Int> {
     if @history.is_snapshot(cut) { formula.holds(cut) == (@holds(condition, cut) == wanted) }
   }
