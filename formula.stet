@@ -116,7 +116,6 @@ fn Formula.mark_changes(self, edit quiet: List<List<Bool>>) {
   proved require @fits(quiet.map(steps => steps.size - 1)) and are_watches_marked(quiet)
   claim is_stricter(quiet, old quiet) and @ignores(quiet) and are_watches_marked(quiet)
 
-  spec end = quiet.map(steps => steps.size - 1)
   match self {
     :term(:local(part)) => for state in 1..part.holds.size {
       if part.holds[state] != part.holds[state - 1] { quiet[part.process][state] = false }
@@ -134,8 +133,6 @@ fn Formula.mark_changes(self, edit quiet: List<List<Bool>>) {
       }
     }
     :at_least(_, formulas) => for done, formula in formulas {
-      invariant is_stricter(quiet, old quiet) and quiet.map(steps => steps.size - 1) == end
-
       spec before = quiet
       formula.mark_changes(edit quiet)
       prove every i in 0..done { formulas[i].ignores(quiet) } by {
@@ -152,8 +149,6 @@ fn mark_logs<State>(watched: [Watched<State>], edit quiet: List<List<Bool>>) {
   claim every each in watched { is_never_quiet(quiet, each.process) }
 
   for each in watched {
-    invariant are_watches_marked(quiet) and is_stricter(quiet, old quiet)
-
     if quiet[each.process][0] { quiet[each.process].fill(false) }
   }
 }

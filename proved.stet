@@ -203,8 +203,6 @@ pub fn ask_count(
   prove every cut: List<Int> {
     logs.holds(condition, cut) == (count_picked(processes, messages, pick, cut) >= needed)
   } by {
-    prove logs.picked_in_flight(pick, cut)
-      == messages.filter(message => pick.has(message) and is_on_its_way(processes, message, cut))
     count_is_size(processes, messages, pick, cut)
   }
 

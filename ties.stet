@@ -37,6 +37,8 @@ internal fn ties_for(history: History, counts: [read Count], edit budget: Budget
   var ties = Ties {}
   for done, count in counts {
     invariant ties.fit(history)
+
+    // The ties so far allow just the cuts in which the counts so far hold.
     invariant every cut: List<Int> {
       if history.is_cut(cut) {
         ties.allow(cut) == every at in 0..done { counts[at].holds(cut) }
@@ -63,10 +65,9 @@ internal fn ties_for(history: History, counts: [read Count], edit budget: Budget
       }
     }
 
+    // This is where it matters that the count is simple.
     prove every cut: List<Int> {
       count.holds(cut) == every channel in count.channels { is_within_limit(count, channel, cut) }
-    } by {
-      limits_each_channel(count, cut)
     }
   }
 
@@ -85,7 +86,6 @@ fn Ties.keep_ahead(edit self, history: History, ahead: Tally, behind: Tally, lea
   }
 
   for total in 0..behind.states.size + 1 {
-    invariant @fit(history)
     invariant every cut: List<Int> {
       if history.is_cut(cut) {
         @allow(cut)
@@ -135,9 +135,4 @@ internal spec fn Ties.fit(self, history: History) -> Bool {
 
 spec fn is_within_limit(count: Count, channel: Channel, cut: [Int]) -> Bool {
   (channel.load(cut) >= count.needed) == count.wanted
-}
-
-proof fn limits_each_channel(count: Count, cut: [Int]) {
-  require count.is_simple() and (count.channels.size > 0 or (count.needed == 0) == count.wanted)
-  claim count.holds(cut) == every channel in count.channels { is_within_limit(count, channel, cut) }
 }

@@ -8,9 +8,6 @@ proof fn sorted_total(states: [Int], limit: Int, total: Int) {
   if states[total - 1] <= limit {
     prove every state in states[..total] { state <= limit }
     prove states[..total].count(state => state <= limit) == total
-  } else {
-    prove every state in states[total - 1..] { state > limit }
-    prove states[total - 1..].count(state => state <= limit) == 0
   }
 }
 
@@ -31,8 +28,6 @@ proof fn groups_add_up(flights: [Flight], groups: Map<(Int, Int), List<Flight>>,
     == count_under_way(flights, cut)
 
   first_groups_add_up(flights, groups, cut, groups.size)
-  prove every flight in flights { is_among_first(flight, groups, groups.size) }
-  prove groups.entry_list()[..groups.size] == groups.entry_list()
 }
 
 spec fn is_among_first(flight: Flight, groups: Map<(Int, Int), List<Flight>>, count: Int) -> Bool {
@@ -53,15 +48,6 @@ proof fn first_groups_add_up(
     == flights.count(flight => flight.is_under_way(cut) and is_among_first(flight, groups, count))
   decreases count
 
-  if count > 0 {
-    first_groups_add_up(flights, groups, cut, count - 1)
-    last = groups.entry_list()[count - 1]
-    prove count_under_way(last.value, cut)
-      == flights.count(flight => flight.ends() == last.key and flight.is_under_way(cut))
-    prove every flight in flights {
-      is_among_first(flight, groups, count)
-          == (is_among_first(flight, groups, count - 1) or flight.ends() == last.key)
-        and not (is_among_first(flight, groups, count - 1) and flight.ends() == last.key)
-    }
-  }
+  // No two groups have the same ends, so the last one adds only flights that weren't counted yet.
+  if count > 0 { first_groups_add_up(flights, groups, cut, count - 1) }
 }

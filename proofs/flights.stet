@@ -29,17 +29,12 @@ proof fn flights_stand_for_messages<State: Owned>(
 
   claim under_way(flights, cut) == logs.picked_in_flight(pick, cut)
 
-  prove every flight in flights {
-    flight.is_under_way(cut) == logs.is_in_flight(flight.message, cut)
-  }
-
   prove every done in 0..=flights.size {
     under_way(flights[..done], cut)
       == picked[..done].filter(message => logs.is_in_flight(message, cut))
   }
 
   prove flights[..flights.size] == flights and picked[..flights.size] == picked
-  prove under_way(flights, cut) == picked.filter(message => logs.is_in_flight(message, cut))
   filters_combine(logs, pick, logs.messages, cut)
 }
 

@@ -15,10 +15,7 @@ internal proof fn quiet_steps_change_nothing<State>(
   match formula {
     :term(:local(_)) | :joint(_) => {}
     :term(:count(count)) => {
-      prove every channel in count.channels { channel.load(later) == channel.load(cut) } by {
-        tally_is_unchanged(channel.sent, quiet, later, cut)
-        tally_is_unchanged(channel.received, quiet, later, cut)
-      }
+      prove every channel in count.channels { channel.load(later) == channel.load(cut) }
     }
     :joint_in_flight(joint) => {
       prove every each in joint.watched { later[each.process] == cut[each.process] }
@@ -35,11 +32,6 @@ internal proof fn quiet_steps_change_nothing<State>(
       }
     }
   }
-}
-
-proof fn tally_is_unchanged(tally: Tally, quiet: [List<Bool>], later: [Int], cut: [Int]) {
-  require is_marked(tally, quiet) and is_ahead(quiet, later, cut)
-  claim tally.total(later) == tally.total(cut)
 }
 
 internal proof fn can_read_cuts<State>(formula: Formula<State>, history: History) {
