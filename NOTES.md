@@ -1,10 +1,14 @@
 # Notes
 
 ## Open questions about the spec
-- **Must a program that takes a `Condition` apart still build?** The two new conditions are two new cases
-  of that type, so a `match` that lists all six old ones and has no `else` needs two more arms. Programs
-  that only make and check conditions aren't affected. The alternative is a second type of condition,
-  with its own `all_of`, `on_each` and `check`, which couldn't be mixed freely with the first.
+- **Must a program that takes a `Condition` or a `Message` apart still build?** The ticket says that
+  today's programs do, and all do but two kinds. A `match` that lists the six old cases of `Condition`, with
+  no `else`, needs two more arms. A pattern that lists the four old fields of `Message` needs a `..`. Stet
+  refuses both once a type grows. The alternative is a second type of each, with its own `Logs.new`,
+  `all_of`, `on_each` and `check`, which couldn't be mixed freely with the first.
+- **May an old `undecided` become an answer?** An `all_of` costs the square of its parts to set up, unless
+  it has a count. The cheaper way would work for all, but is kept from conditions with no count, so that
+  every budget gives them the same verdict as before.
 
 ## Rules that must always hold
 1. No snapshot that I'm shown includes a message's receipt without its sending, and the condition
@@ -37,7 +41,7 @@ Rules 1 to 9 hold for conditions on messages as they do for the others.
 - A message that never arrived orders nothing, and is in flight from its sending to the end. Both its
   names and its sending state have to be in the logs. Its `received` is ignored.
 - A pick whose kind is `""` takes only the messages that have no kind. A kind that no message has picks
-  nothing, and a count of 0 always holds.
+  nothing, and a count of 0 always holds. Its pick is still paid for.
 - A refusal names a message by its two ends, without its kind or value.
 - Every process needs a name of its own and at least one state. Logs with no processes are accepted.
 - `:all_of([])`, `:none_of([])` and `:at_least(0, …)` always hold, and `:any_of([])` never does.
