@@ -1,14 +1,12 @@
 # Notes
 
 ## Open questions about the spec
-- **Must a program that takes a `Condition` or a `Message` apart still build?** The ticket says that
-  today's programs do, and all do but two kinds. A `match` that lists the six old cases of `Condition`, with
-  no `else`, needs two more arms. A pattern that lists the four old fields of `Message` needs a `..`. Stet
-  refuses both once a type grows. The alternative is a second type of each, with its own `Logs.new`,
-  `all_of`, `on_each` and `check`, which couldn't be mixed freely with the first.
-- **May an old `undecided` become an answer?** An `all_of` costs the square of its parts to set up, unless
-  it has a count. The cheaper way would work for all, but is kept from conditions with no count, so that
-  every budget gives them the same verdict as before.
+- **May a total take a search when some of its values are negative?** A value is any Int, so a refund can
+  be -500. The ticket says that totals with both a sender and a receiver need no search, however many an
+  `all_of` has. That's so if no picked value is negative, and also if just one of the totals picks negative
+  values. With two or more such totals, the check may search, and so may be undecided. No fast method is
+  known there, since enough of them can state any Boolean satisfiability problem. The alternative is to
+  refuse negative values, which logs may have today.
 
 ## Rules that must always hold
 1. No snapshot that I'm shown includes a message's receipt without its sending, and the condition
@@ -28,6 +26,10 @@
    deeply for the stack.
 10. The messages that a condition counts, that my test is given or that I'm shown for a snapshot are
     exactly those sent and not yet received there, among those picked.
+11. A total adds the value of each picked message that's in flight, once for each time that I listed it,
+    and nothing else.
+12. Where every picked message has the value 1, a total of N and a count of N get the same verdict, unless
+    one is undecided.
 
 Rules 1 to 9 hold for conditions on messages as they do for the others.
 
@@ -42,6 +44,8 @@ Rules 1 to 9 hold for conditions on messages as they do for the others.
   names and its sending state have to be in the logs. Its `received` is ignored.
 - A pick whose kind is `""` takes only the messages that have no kind. A kind that no message has picks
   nothing, and a count of 0 always holds. Its pick is still paid for.
+- A total's N and its values may be any Ints, and the sum is exact even if it doesn't fit in one. So a total
+  of 0 fails to hold where the values in flight add up to less than 0.
 - A refusal names a message by its two ends, without its kind or value.
 - Every process needs a name of its own and at least one state. Logs with no processes are accepted.
 - `:all_of([])`, `:none_of([])` and `:at_least(0, …)` always hold, and `:any_of([])` never does.
@@ -50,5 +54,8 @@ Rules 1 to 9 hold for conditions on messages as they do for the others.
 - The budget counts work and not time, and that includes running local tests and picking messages. A
   larger budget may take more memory, even for the same answer.
 - A condition isn't refused for being deeply nested.
-- The same logs, condition and budget always give the same verdict, with the same evidence.
+- The same logs, condition and budget always give the same verdict, with the same evidence. The exact
+  budget at which a check is decided may change from one version to the next.
+- A program that takes a `Condition` or a `Message` apart may need changing when either grows. Other
+  programs still build.
 - `describe`, `states_in` and `in_flight` may panic on a verdict or a snapshot from other logs.
