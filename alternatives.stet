@@ -19,9 +19,63 @@ internal fn alternatives<State>(
     }
   }
 
-  // Expanding an "all of" costs the square of its parts. A formula with no count still pays that,
-  // so that no budget gives it a different verdict than it did before there were counts.
-  if not formula.has_count() { return expand(formula, edit budget) }
+  budget.spend(1)
+  match formula {
+    :term(term) => if term.is_simple() { [[term]] } else { none }
+    :joint(_) | :joint_in_flight(_) => none
+    :at_least(needed, formulas) => {
+      if needed <= 0 { return [[]] }
+      if needed > formulas.size { return [] }
+      if needed == formulas.size { return join_conjuncts(formula, edit budget) }
+
+      // For each count, the ways in which at least that many of the formulas so far can hold. A
+      // count is left behind once the formulas that remain couldn't bring it up to `needed`.
+      var ways = List.filled(needed + 1, List<List<read Term>>())
+      ways[0].push([])
+      for done, inner in formulas {
+        spec lowest = max(0, needed - (formulas.size - done))
+
+        invariant every count in lowest..=needed { are_ways(ways[count], formulas[..done], count) }
+        invariant every end: List<Int> {
+          if formula.fits(end) {
+            every each in ways { all_fit(each, end) }
+          }
+        }
+
+        own = try alternatives(inner, edit budget)
+        remaining = formulas.size - done - 1
+        for count in reverse max(1, needed - remaining)..min(needed, done + 1) + 1 {
+          invariant every each in count..=needed {
+            are_ways(ways[each], formulas[..done + 1], each)
+          }
+
+          more = product(ways[count - 1], own, edit budget)
+
+          // Either enough of the earlier formulas hold, or one fewer do and this one does too.
+          proof one_more_formula(formulas, done, count, ways[count], ways[count - 1], own, more)
+          ways[count].append(more)
+        }
+      }
+
+      ways.swap_remove(needed)
+    }
+  }
+}
+
+// Returns the alternatives of an "all of". Its terms are set aside and added to each alternative at
+// the end, since joining them one at a time would cost the square of their number.
+fn join_conjuncts<State>(formula: Formula<State>, edit budget: Budget) -> List<List<read Term>>?
+    fails Exhausted {
+  claim budget.left <= old budget.left
+  claim if succeeds and result is some(ways) {
+    every cut: List<Int> { any_holds(ways, cut) == formula.holds(cut) }
+  }
+
+  claim if succeeds and result is some(ways) {
+    every end: List<Int> {
+      if formula.fits(end) { all_fit(ways, end) }
+    }
+  }
 
   var conjuncts = List<read Formula<State>>()
   add_conjuncts(formula, edit conjuncts)
@@ -39,11 +93,11 @@ internal fn alternatives<State>(
     if conjunct is :term(term) and term.is_simple() {
       shared_terms.push(term)
     } else {
-      ways = product(ways, try expand(conjunct, edit budget), edit budget)
+      ways = product(ways, try alternatives(conjunct, edit budget), edit budget)
     }
   }
 
-  product(ways, [shared_terms], edit budget)
+  if shared_terms.is_empty() { ways } else { product(ways, [shared_terms], edit budget) }
 }
 
 // Takes an "all of" apart, along with any that are inside it.
@@ -71,61 +125,6 @@ fn add_conjuncts<State>(formula: Formula<State>, edit conjuncts: List<read Formu
     }
   } else {
     conjuncts.push(formula)
-  }
-}
-
-fn expand<State>(formula: Formula<State>, edit budget: Budget) -> List<List<read Term>>?
-    fails Exhausted {
-  claim budget.left <= old budget.left
-  claim if succeeds and result is some(ways) {
-    every cut: List<Int> { any_holds(ways, cut) == formula.holds(cut) }
-  }
-
-  claim if succeeds and result is some(ways) {
-    every end: List<Int> {
-      if formula.fits(end) { all_fit(ways, end) }
-    }
-  }
-
-  budget.spend(1)
-  match formula {
-    :term(term) => if term.is_simple() { [[term]] } else { none }
-    :joint(_) | :joint_in_flight(_) => none
-    :at_least(needed, formulas) => {
-      if needed <= 0 { return [[]] }
-      if needed > formulas.size { return [] }
-
-      // For each count, the ways in which at least that many of the formulas so far can hold. A
-      // count is left behind once the formulas that remain couldn't bring it up to `needed`.
-      var ways = List.filled(needed + 1, List<List<read Term>>())
-      ways[0].push([])
-      for done, inner in formulas {
-        spec lowest = max(0, needed - (formulas.size - done))
-
-        invariant every count in lowest..=needed { are_ways(ways[count], formulas[..done], count) }
-        invariant every end: List<Int> {
-          if formula.fits(end) {
-            every each in ways { all_fit(each, end) }
-          }
-        }
-
-        own = try expand(inner, edit budget)
-        remaining = formulas.size - done - 1
-        for count in reverse max(1, needed - remaining)..min(needed, done + 1) + 1 {
-          invariant every each in count..=needed {
-            are_ways(ways[each], formulas[..done + 1], each)
-          }
-
-          more = product(ways[count - 1], own, edit budget)
-
-          // Either enough of the earlier formulas hold, or one fewer do and this one does too.
-          proof one_more_formula(formulas, done, count, ways[count], ways[count - 1], own, more)
-          ways[count].append(more)
-        }
-      }
-
-      ways.swap_remove(needed)
-    }
   }
 }
 

@@ -44,14 +44,6 @@ internal fn Term.is_simple(self) -> Bool {
   }
 }
 
-internal fn Formula.has_count(self) -> Bool {
-  match self {
-    :term(term) => term is :count(_)
-    :joint(_) | :joint_in_flight(_) => false
-    :at_least(_, formulas) => formulas.any(formula => formula.has_count())
-  }
-}
-
 internal fn Formula.is_met(self, cut: [Int], edit budget: Budget) -> Bool fails Exhausted {
   proved require @can_read(cut)
   claim if succeeds { result == @holds(cut) }

@@ -1,4 +1,4 @@
-import snapshots { Condition, Message, Pick, on_each }
+import snapshots { Condition, Logs, Message, Pick, Process, on_each }
 import ./builders { is_leader, logs_of, message, spell }
 
 test "a handover between busy processes is found safe without listing their combinations" {
@@ -66,4 +66,20 @@ test "thousands of parts beside a count don't cost the square of their number" {
   count: Condition<Char> = :in_flight(each(0, 1), Pick { sender: "a", receiver: "b" })
   expect logs.check(:all_of(List.filled(1000, leaders) + [count]), budget: 500_000)
     is :impossible(_)
+}
+
+fn is_down(state: Text) -> Bool { state == "down" }
+
+test "nor do 20,000 parts with no count, even inside another condition" {
+  set_time_limit(120s)
+  processes = List.filled_by(20_000, number => Process<Text> {
+    name: "node{number}",
+    states: ["up", "down", "up"],
+  })
+
+  logs = Logs.new(processes, [])
+  all_down: Condition<Text> = :all_of(on_each(logs.names(), is_down))
+  expect logs.check(all_down).witness() == List.filled(20_000, 1)
+  expect logs.check(:any_of([:any_of([]), all_down]), budget: 1_000_000).witness()
+    == List.filled(20_000, 1)
 }
