@@ -1,26 +1,73 @@
-// Counts the messages in flight without looking at each. A snapshot has the sending of every
-// message that it has received, so it's enough to take the number received from the number sent.
+// Adds up the messages in flight without looking at each. A snapshot has the sending of every
+// message that it has received, so it's enough to take the amount received from the amount sent.
+// A total is a count in which each message weighs its value, and not 1.
 part proofs/counts
 
 import ./flights { Flight, has_happened }
 import ./history { Event, History, includes }
+import ./snapshots { Message }
+
+// What a message weighs.
+internal type Measure = one | value
+
+// The state in which a message was sent, or received.
+data Mark { state: Int, weight: Int }
 
 // The states in which one process has sent, or received, each of some messages.
-internal type Tally { pub readonly process: Int, pub readonly states: List<Int> }
+internal type Tally {
+  pub readonly process: Int,
+  pub readonly states: List<Int>,
+  // What the first none, one, two and so on of them weigh, which needn't fit in an Int.
+  pub readonly totals: List<i128>,
+}
   claim @states.is_sorted() and every state in @states { state >= 0 }
+  claim @totals.size == @states.size + 1 and are_in_range(@totals)
 
 // Some messages that have the same sender and the same receiver.
 internal data Channel { sent: Tally, received: Tally }
 
-// Holds when it's `wanted` whether at least `needed` of the channels' messages are in flight.
-internal data Count { channels: List<Channel>, needed: Size, wanted: Bool }
+// Holds when it's `wanted` whether the channels' messages in flight weigh at least `needed`.
+internal type Count {
+  pub readonly channels: List<Channel>,
+  pub readonly needed: Int,
+  pub readonly wanted: Bool,
+  // Whether a message weighs less than nothing, so that sending it lowers the total.
+  pub readonly has_negative: Bool,
+}
+  claim @has_negative or every channel in @channels { channel.only_rises() }
+  claim @channels.sum(channel => channel.size()) <= 1 << 49
 
 // Counting one channel takes two binary searches.
 internal const units_per_search = 8
 
-internal fn channels_of(flights: [Flight]) -> List<Channel> {
+internal fn Measure.of(self, message: Message) -> Int {
+  if self == :value { message.value } else { 1 }
+}
+
+internal fn Count.new(flights: [Flight], measure: Measure, needed: Int, wanted: Bool) -> Count {
   proved require every flight in flights { flight.sent.state >= 0 and flight.received.state >= 0 }
-  claim result.size <= flights.size
+  claim result.channels.size <= flights.size
+  claim every end: List<Int> {
+    if every flight in flights { flight.can_read(end) } { result.can_read(end) }
+  }
+
+  claim every cut: List<Int> {
+    if are_sent_first(flights, cut) {
+      result.holds(cut) == ((weight_under_way(flights, measure, cut) >= needed) == wanted)
+    }
+  }
+
+  has_negative = flights.any(flight => measure.of(flight.message) < 0)
+  if needed <= 0 and not has_negative {
+    return Count { channels: [], needed, wanted, has_negative }
+  }
+
+  Count { channels: channels_of(flights, measure), needed, wanted, has_negative }
+}
+
+fn channels_of(flights: [Flight], measure: Measure) -> List<Channel> {
+  proved require every flight in flights { flight.sent.state >= 0 and flight.received.state >= 0 }
+  claim result.size <= flights.size and result.sum(channel => channel.size()) == 2 * flights.size
   claim every end: List<Int> {
     if every flight in flights { flight.can_read(end) } {
       every channel in result { channel.can_read(end) }
@@ -29,7 +76,15 @@ internal fn channels_of(flights: [Flight]) -> List<Channel> {
 
   claim every cut: List<Int> {
     if are_sent_first(flights, cut) {
-      result.sum(channel => channel.load(cut)) == count_under_way(flights, cut)
+      result.sum(channel => channel.balance(cut)) == weight_under_way(flights, measure, cut)
+    }
+  }
+
+  claim if has_no_negative(flights, measure) {
+    every channel in result {
+      channel.only_rises() and every cut: List<Int> {
+        if are_sent_first(flights, cut) { channel.balance(cut) >= 0 }
+      }
     }
   }
 
@@ -42,79 +97,88 @@ internal fn channels_of(flights: [Flight]) -> List<Channel> {
       and identical(_rest.entry_list(), groups.entry_list()[channels.size..])
     invariant every cut: List<Int> {
       if are_sent_first(flights, cut) {
-        channels.sum(channel => channel.load(cut))
-          == done.sum(entry => count_under_way(entry.value, cut))
+        channels.sum(channel => channel.balance(cut))
+          == done.sum(entry => weight_under_way(entry.value, measure, cut))
       }
     }
 
-    channels.push(Channel.new(ends, group))
+    channels.push(Channel.new(ends, group, measure))
   }
 
   prove every cut: List<Int> {
-    groups.entry_list().sum(entry => count_under_way(entry.value, cut))
-      == count_under_way(flights, cut)
+    groups.entry_list().sum(entry => weight_under_way(entry.value, measure, cut))
+      == weight_under_way(flights, measure, cut)
   } by {
-    groups_add_up(flights, groups, cut)
+    sum_by_groups(
+      flights,
+      flight => flight.ends(),
+      groups,
+      flight => weight_at(flight, measure, cut),
+    )
   }
 
   proof sum_by_groups(flights, flight => flight.ends(), groups, _ => 1)
   channels
 }
 
-fn Channel.new(ends: (Int, Int), flights: [Flight]) -> Channel {
+fn Channel.new(ends: (Int, Int), flights: [Flight], measure: Measure) -> Channel {
   proved require every flight in flights {
     flight.ends() == ends and flight.sent.state >= 0 and flight.received.state >= 0
   }
 
   claim (result.sent.process, result.received.process) == ends
+  claim result.size() == 2 * flights.size
+  claim if has_no_negative(flights, measure) { result.only_rises() }
   claim every cut: List<Int> {
-    if are_sent_first(flights, cut) { result.load(cut) == count_under_way(flights, cut) }
-  }
-
-  sent = Tally.new(ends.0, flights.map(flight => flight.sent.state))
-  received = Tally.new(ends.1, flights.map(flight => flight.received.state))
-  prove every cut: List<Int> {
-    sent.total(cut) == flights.count(flight => has_happened(flight.sent, cut))
-  }
-
-  prove every cut: List<Int> {
-    received.total(cut) == flights.count(flight => has_happened(flight.received, cut))
-  }
-
-  prove every cut: List<Int> {
     if are_sent_first(flights, cut) {
-      sent.total(cut) - received.total(cut) == count_under_way(flights, cut)
+      result.balance(cut) == weight_under_way(flights, measure, cut)
     }
-  } by {
-    load_is_difference(flights, cut)
   }
+
+  sent = Tally.new(ends.0, flights.map(flight => {
+    Mark { state: flight.sent.state, weight: measure.of(flight.message) }
+  }))
+
+  received = Tally.new(ends.1, flights.map(flight => {
+    Mark { state: flight.received.state, weight: measure.of(flight.message) }
+  }))
 
   Channel { sent, received }
 }
 
-fn Tally.new(process: Int, take states: List<Int>) -> Tally {
-  proved require every state in states { state >= 0 }
-  claim result.process == process
-  claim every limit: Int {
-    result.states.count(state => state <= limit) == (old states).count(state => state <= limit)
+fn Tally.new(process: Int, take marks: List<Mark>) -> Tally {
+  proved require every mark in marks { mark.state >= 0 }
+  claim result.process == process and result.states.size == old marks.size
+  claim if every mark in old marks { mark.weight >= 0 } { result.only_rises() }
+  claim every cut: List<Int> { result.total(cut) == weight_passed(old marks, process, cut) }
+
+  marks.sort_by(mark => mark.state)
+  var totals = List<i128>()
+  totals.reserve(marks.size + 1)
+  totals.push(0)
+  for done, mark in marks {
+    invariant totals.size == done + 1 and are_in_range(totals)
+    invariant every count, total in totals { total == marks[..count].sum(each => each.weight) }
+
+    totals.push(totals[done] + mark.weight)
   }
 
-  states.sort()
-  Tally { process, states }
+  Tally { process, states: marks.map(mark => mark.state), totals }
 }
 
 internal fn Count.is_met(self, cut: [Int]) -> Bool {
   proved require @can_read(cut)
   claim result == @holds(cut)
 
-  var in_flight = 0
+  var in_flight: i128 = 0
   for done, channel in @channels {
-    invariant in_flight == @channels[..done].sum(each => each.load(cut))
+    invariant in_flight == @channels[..done].sum(each => @load(each, cut))
 
-    if in_flight >= @needed { return @wanted }
+    if in_flight >= @needed and not @has_negative { return @wanted }
 
-    // The difference is only negative in a cut that isn't a snapshot.
-    in_flight += max(0, channel.sent.look_up(cut) - channel.received.look_up(cut))
+    // With no negative weights, the balance is only negative in a cut that isn't a snapshot.
+    balance = channel.sent.look_up(cut) - channel.received.look_up(cut)
+    if balance > 0 or @has_negative { in_flight += balance }
   }
 
   (in_flight >= @needed) == @wanted
@@ -122,50 +186,94 @@ internal fn Count.is_met(self, cut: [Int]) -> Bool {
 
 // Whether the count is a constant, or a limit on each of its channels, and so needs no search.
 internal fn Count.is_simple(self) -> Bool {
-  @channels.is_empty() or (@channels.size == 1 and @needed > 0) or (@needed == 1 and not @wanted)
+  not @has_negative
+    and (@channels.is_empty()
+      or (@channels.size == 1 and @needed > 0)
+      or (@needed == 1 and not @wanted))
 }
 
-// The step that brings the tally up to a total.
-internal fn Tally.step_to(self, total: Int, history: History) -> Event {
+// Whether it holds just when one of its channels would be enough alone.
+internal fn Count.can_split(self) -> Bool {
+  @wanted and @needed == 1 and @channels.size > 1 and not @has_negative
+}
+
+// Returns the same count for each channel.
+internal fn Count.split(take self) -> List<Count> {
+  proved require @can_split()
+  claim result.size == old @channels.size and every count in result { count.channels.size == 1 }
+  claim every end: List<Int> {
+    if (old self).can_read(end) {
+      every count in result { count.can_read(end) }
+    }
+  }
+
+  claim every cut: List<Int> {
+    (old self).holds(cut) == result.any(count => count.holds(cut))
+  }
+
+  Count { channels, needed, wanted, has_negative } = take self
+  var counts = List<Count>()
+  for channel in take channels {
+    counts.push(Count { channels: [channel], needed, wanted, has_negative })
+  }
+
+  counts
+}
+
+// The step by which that many of the tally's messages have been passed.
+internal fn Tally.step_to(self, count: Int, history: History) -> Event {
   proved require 0 <= @process < history.end.size
   claim history.has_process_of(result)
   claim every cut: List<Int> {
-    if history.is_cut(cut) { includes(cut, result) == (@total(cut) >= total) }
+    if history.is_cut(cut) { includes(cut, result) == (@passed(cut) >= count) }
   }
 
-  if total > @states.size { return history.beyond(@process) }
+  if count > @states.size { return history.beyond(@process) }
   prove every cut: List<Int> {
-    if history.is_cut(cut) and total > 0 {
-      (@total(cut) >= total) == (@states[total - 1] <= cut[@process])
+    if history.is_cut(cut) and count > 0 {
+      (@passed(cut) >= count) == (@states[count - 1] <= cut[@process])
     }
   } by {
-    sorted_total(@states, cut[@process], total)
+    sorted_count(@states, cut[@process], count)
   }
 
-  Event { process: @process, state: if total <= 0 { 0 } else { @states[total - 1] } }
+  Event { process: @process, state: if count <= 0 { 0 } else { @states[count - 1] } }
 }
 
-fn Tally.look_up(self, cut: [Int]) -> Int {
+fn Tally.look_up(self, cut: [Int]) -> i128 {
   proved require 0 <= @process < cut.size
   claim result == @total(cut)
 
-  @states.partition_point(state => state <= cut[@process])
+  @totals[@states.partition_point(state => state <= cut[@process])]
 }
 
 // The claims are written in terms of these definitions, which are never compiled.
 
-internal spec fn Tally.total(self, cut: [Int]) -> Int {
+// How many of the tally's messages the cut has.
+internal spec fn Tally.passed(self, cut: [Int]) -> Int {
   claim 0 <= result <= @states.size
 
   if 0 <= @process < cut.size { @states.count(state => state <= cut[@process]) } else { 0 }
 }
 
-internal spec fn Channel.load(self, cut: [Int]) -> Int {
-  max(0, @sent.total(cut) - @received.total(cut))
+internal spec fn Tally.total(self, cut: [Int]) -> Int { @totals[@passed(cut)] }
+
+internal spec fn Tally.only_rises(self) -> Bool { @totals.is_sorted() }
+
+internal spec fn Channel.only_rises(self) -> Bool { @sent.only_rises() and @received.only_rises() }
+
+spec fn Channel.size(self) -> Int { @sent.states.size + @received.states.size }
+
+internal spec fn Channel.balance(self, cut: [Int]) -> Int {
+  @sent.total(cut) - @received.total(cut)
+}
+
+internal spec fn Count.load(self, channel: Channel, cut: [Int]) -> Int {
+  if @has_negative { channel.balance(cut) } else { max(0, channel.balance(cut)) }
 }
 
 internal spec fn Count.holds(self, cut: [Int]) -> Bool {
-  (@channels.sum(channel => channel.load(cut)) >= @needed) == @wanted
+  (@channels.sum(channel => @load(channel, cut)) >= @needed) == @wanted
 }
 
 internal spec fn Channel.can_read(self, cut: [Int]) -> Bool {
@@ -176,8 +284,29 @@ internal spec fn Count.can_read(self, cut: [Int]) -> Bool {
   every channel in @channels { channel.can_read(cut) }
 }
 
-internal spec fn count_under_way(flights: [Flight], cut: [Int]) -> Int {
-  flights.count(flight => flight.is_under_way(cut))
+internal spec fn weight_under_way(flights: [Flight], measure: Measure, cut: [Int]) -> Int {
+  flights.sum(flight => weight_at(flight, measure, cut))
+}
+
+spec fn weight_at(flight: Flight, measure: Measure, cut: [Int]) -> Int {
+  if flight.is_under_way(cut) { measure.of(flight.message) } else { 0 }
+}
+
+spec fn weight_passed(marks: [Mark], process: Int, cut: [Int]) -> Int {
+  marks.sum(mark => if 0 <= process < cut.size and mark.state <= cut[process] {
+    mark.weight
+  } else {
+    0
+  })
+}
+
+spec fn has_no_negative(flights: [Flight], measure: Measure) -> Bool {
+  every flight in flights { measure.of(flight.message) >= 0 }
+}
+
+// Each could be the sum of as many Ints as there are totals before it.
+spec fn are_in_range(totals: [i128]) -> Bool {
+  every count, total in totals { Int.min_value() * count <= total <= Int.max_value() * count }
 }
 
 internal spec fn are_sent_first(flights: [Flight], cut: [Int]) -> Bool {

@@ -1,6 +1,7 @@
 // Rewrites simple counts as *ties*, each of which says that a snapshot with one step must also have
 // another. "None in flight" ties each sending to a receipt, and "at least 2 in flight" ties the
-// fifth receipt to the seventh sending. The fast method follows a tie as it does a message.
+// fifth receipt to the seventh sending. "At least 200 bytes" ties each receipt to the first sending
+// by which 200 more have been sent. The fast method follows a tie as it does a message.
 import ./budget { Budget, Exhausted }
 import ./counts { Channel, Count, Tally }
 import ./history { Event, History, includes }
@@ -46,7 +47,7 @@ internal fn ties_for(history: History, counts: [read Count], edit budget: Budget
     }
 
     spec before = ties
-    if count.channels.is_empty() and (count.needed == 0) != count.wanted { return none }
+    if count.channels.is_empty() and (count.needed <= 0) != count.wanted { return none }
     for tied, channel in count.channels {
       invariant ties.fit(history)
       invariant every cut: List<Int> {
@@ -61,7 +62,7 @@ internal fn ties_for(history: History, counts: [read Count], edit budget: Budget
       if count.wanted {
         ties.keep_ahead(history, channel.sent, channel.received, count.needed)
       } else {
-        ties.keep_ahead(history, channel.received, channel.sent, 1 - count.needed)
+        ties.keep_ahead(history, channel.received, channel.sent, 1 - i128(count.needed))
       }
     }
 
@@ -75,9 +76,10 @@ internal fn ties_for(history: History, counts: [read Count], edit budget: Budget
 }
 
 // Adds the ties that keep one tally at least `lead` ahead of another. The lead may be negative.
-fn Ties.keep_ahead(edit self, history: History, ahead: Tally, behind: Tally, lead: Int) {
+fn Ties.keep_ahead(edit self, history: History, ahead: Tally, behind: Tally, lead: i128) {
   proved require 0 <= ahead.process < history.end.size and 0 <= behind.process < history.end.size
-  proved require @fit(history) and -(1 << 56) <= lead <= 1 << 56
+  proved require @fit(history) and -(1 << 64) <= lead <= 1 << 64
+  proved require ahead.only_rises() and behind.only_rises()
   claim @fit(history)
   claim every cut: List<Int> {
     if history.is_cut(cut) {
@@ -85,16 +87,21 @@ fn Ties.keep_ahead(edit self, history: History, ahead: Tally, behind: Tally, lea
     }
   }
 
-  for total in 0..behind.states.size + 1 {
+  // How many messages `ahead` needs for its lead, or one more than it has if they aren't enough.
+  var enough = 0
+  for passed, total in behind.totals {
+    invariant 0 <= enough <= ahead.totals.size
     invariant every cut: List<Int> {
       if history.is_cut(cut) {
         @allow(cut)
           == ((old self).allow(cut)
-            and (total == 0 or ahead.total(cut) >= min(total - 1, behind.total(cut)) + lead))
+            and (passed == 0
+              or ahead.total(cut) >= behind.totals[min(passed - 1, behind.passed(cut))] + lead))
       }
     }
 
-    @add(behind.step_to(total, history), ahead.step_to(total + lead, history))
+    while enough < ahead.totals.size and ahead.totals[enough] < total + lead { enough += 1 }
+    @add(behind.step_to(passed, history), ahead.step_to(enough, history))
   }
 }
 
@@ -134,5 +141,5 @@ internal spec fn Ties.fit(self, history: History) -> Bool {
 }
 
 spec fn is_within_limit(count: Count, channel: Channel, cut: [Int]) -> Bool {
-  (channel.load(cut) >= count.needed) == count.wanted
+  (count.load(channel, cut) >= count.needed) == count.wanted
 }

@@ -2,7 +2,7 @@
 // have them.
 part of snapshots
 
-import ../counts { Channel, Count, channels_of, count_under_way, units_per_search }
+import ../counts { Count, Measure, units_per_search, weight_under_way }
 import ../formula { Formula, Joint, JointInFlight, Part, Watched }
 
 pub type Condition<State> =
@@ -16,6 +16,8 @@ pub type Condition<State> =
   | joint_in_flight(List<Text>, Pick, fn([read State], [read Message]) -> Bool)
   // At least that many of the picked messages are in flight.
   | in_flight(Size, Pick)
+  // The values of the picked messages that are in flight add up to at least that much.
+  | total_in_flight(Int, Pick)
   | all_of(List<Condition<State>>)
   | any_of(List<Condition<State>>)
   | none_of(List<Condition<State>>)
@@ -59,7 +61,11 @@ fn Logs.formula_for(self, condition: Condition<State>, wanted: Bool) -> Formula<
     }
     :in_flight(needed, pick) => {
       @check_ends(pick)
-      @count_for(needed, pick, wanted)
+      @count_for(needed, pick, :one, wanted)
+    }
+    :total_in_flight(needed, pick) => {
+      @check_ends(pick)
+      @count_for(needed, pick, :value, wanted)
     }
     :all_of(conditions) => @threshold(conditions.size, conditions, wanted)
     :any_of(conditions) => @threshold(1, conditions, wanted)
@@ -93,52 +99,42 @@ fn Logs.watch(self, names: [Text]) -> List<Watched<State>> fails UnknownProcess 
   })
 }
 
-fn Logs.count_for(self, needed: Size, pick: Pick, wanted: Bool) -> Formula<State> {
+fn Logs.count_for(self, needed: Int, pick: Pick, measure: Measure, wanted: Bool) -> Formula<State> {
   proved require @has_ends(pick)
   claim result.fits(@history.end) and result.answers() == 0
   claim result.price() <= 1 + (1 + units_per_search) * @count_picked(pick)
   claim every cut: List<Int> {
     if @history.is_snapshot(cut) {
-      result.holds(cut) == ((@picked_in_flight(pick, cut).size >= needed) == wanted)
+      picked = @picked_in_flight(pick, cut)
+      amount = if measure == :one { picked.size } else { picked.sum(message => message.value) }
+      result.holds(cut) == ((amount >= needed) == wanted)
     }
   }
 
   flights = @flights(pick)
 
-  // A count is the size of the list that a joint test would be given.
+  // A count weighs the list that a joint test would be given.
   prove every cut: List<Int> {
-    count_under_way(flights, cut) == under_way(flights, cut).size
+    weight_under_way(flights, measure, cut)
+      == under_way(flights, cut).sum(message => measure.of(message))
   }
 
-  count_formula<State>(channels_of(flights), needed, wanted)
+  count_formula<State>(Count.new(flights, measure, needed, wanted))
 }
 
 // Makes the count out of simple ones where it can, since those need no search.
-fn count_formula<State>(
-  take channels: List<Channel>,
-  needed: Size,
-  wanted: Bool,
-) -> Formula<State> {
+fn count_formula<State>(take count: Count) -> Formula<State> {
   claim result.answers() == 0
-  claim result.price() <= 1 + (1 + units_per_search) * old channels.size
+  claim result.price() <= 1 + (1 + units_per_search) * old count.channels.size
   claim every end: List<Int> {
-    if every channel in old channels { channel.can_read(end) } { result.fits(end) }
+    if (old count).can_read(end) { result.fits(end) }
   }
 
-  claim every cut: List<Int> {
-    result.holds(cut) == (((old channels).sum(channel => channel.load(cut)) >= needed) == wanted)
-  }
+  claim every cut: List<Int> { result.holds(cut) == (old count).holds(cut) }
 
-  if needed == 0 { channels.clear() }
-  if not (wanted and needed == 1 and channels.size > 1) {
-    return :term(:count(Count { channels, needed, wanted }))
-  }
-
+  if not count.can_split() { return :term(:count(count)) }
   var formulas = List<Formula<State>>()
-  for channel in take channels {
-    formulas.push(:term(:count(Count { channels: [channel], needed, wanted })))
-  }
-
+  for each in take count.split() { formulas.push(:term(:count(each))) }
   :at_least(1, formulas)
 }
 
@@ -190,6 +186,8 @@ pub spec fn Logs.holds(self, condition: Condition<State>, cut: [Int]) -> Bool {
     :joint_in_flight(names, pick, test) => (every name in names { @has_state(name, cut) })
       and test(names.map(name => @state_in(name, cut)), @picked_in_flight(pick, cut))
     :in_flight(needed, pick) => @picked_in_flight(pick, cut).size >= needed
+    :total_in_flight(needed, pick) =>
+      @picked_in_flight(pick, cut).sum(message => message.value) >= needed
     :all_of(conditions) => conditions.count(each => @holds(each, cut)) == conditions.size
     :any_of(conditions) => conditions.count(each => @holds(each, cut)) > 0
     :none_of(conditions) => conditions.count(each => @holds(each, cut)) == 0
@@ -216,7 +214,7 @@ pub spec fn Logs.has_names(self, condition: Condition<State>) -> Bool {
     :joint(names, _) => every name in names { @numbers.has(name) }
     :joint_in_flight(names, pick, _) => @has_ends(pick)
       and every name in names { @numbers.has(name) }
-    :in_flight(_, pick) => @has_ends(pick)
+    :in_flight(_, pick) | :total_in_flight(_, pick) => @has_ends(pick)
     :all_of(conditions) | :any_of(conditions) | :none_of(conditions) | :at_least(_, conditions) => {
       every each in conditions { @has_names(each) }
     }

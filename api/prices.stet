@@ -9,7 +9,8 @@ const answers_per_unit = 4
 // A pick looks at every message, for a unit each, and then keeps those that it picks.
 const units_per_picked = 12
 
-// A count also keeps two lists for each sender and receiver that its messages could have.
+// A count or a total also keeps four lists for each sender and receiver that its messages could
+// have.
 const units_per_channel = 32
 
 // Returns what's left of the budget once the local tests and the picks are paid for, or none if
@@ -45,7 +46,7 @@ fn Logs.pay_for_picks(self, condition: Condition<State>, edit budget: Budget) fa
       budget.spend(@messages.size)
       budget.spend(units_per_picked * @flights(pick).size)
     }
-    :in_flight(_, pick) => {
+    :in_flight(_, pick) | :total_in_flight(_, pick) => {
       budget.spend(@messages.size)
       picked = @flights(pick).size
       channels = min(picked, @processes.size.saturating_mul(@processes.size))
@@ -73,7 +74,7 @@ fn Logs.count_answers(self, condition: Condition<State>) -> Int fails UnknownPro
       @check_ends(pick)
       0
     }
-    :in_flight(_, pick) => {
+    :in_flight(_, pick) | :total_in_flight(_, pick) => {
       @check_ends(pick)
       0
     }
@@ -105,7 +106,7 @@ spec fn Logs.price_of_picks(self, condition: Condition<State>) -> Int {
   match condition {
     :local(_, _) | :joint(_, _) => 0
     :joint_in_flight(_, pick, _) => @messages.size + units_per_picked * @count_picked(pick)
-    :in_flight(_, pick) => @messages.size
+    :in_flight(_, pick) | :total_in_flight(_, pick) => @messages.size
       + units_per_picked * @count_picked(pick)
       + units_per_channel * min(@count_picked(pick), @processes.size * @processes.size)
     :all_of(conditions) | :any_of(conditions) | :none_of(conditions) | :at_least(_, conditions) => {
@@ -125,7 +126,7 @@ spec fn Logs.answers_in(self, condition: Condition<State>) -> Int {
     } else {
       0
     }
-    :joint(_, _) | :joint_in_flight(_, _, _) | :in_flight(_, _) => 0
+    :joint(_, _) | :joint_in_flight(_, _, _) | :in_flight(_, _) | :total_in_flight(_, _) => 0
     :all_of(conditions) | :any_of(conditions) | :none_of(conditions) | :at_least(_, conditions) => {
       conditions.sum(each => @answers_in(each))
     }
@@ -133,7 +134,7 @@ spec fn Logs.answers_in(self, condition: Condition<State>) -> Int {
 }
 
 // One for each part of the condition, and for each name and picked message in a joint test. A count
-// may search a channel for each message that it picks.
+// or a total may search a channel for each message that it picks.
 spec fn Logs.size_of(self, condition: Condition<State>) -> Int {
   claim result >= 1
 
@@ -141,7 +142,8 @@ spec fn Logs.size_of(self, condition: Condition<State>) -> Int {
     :local(_, _) => 1
     :joint(names, _) => 1 + names.size
     :joint_in_flight(names, pick, _) => 1 + names.size + @count_picked(pick)
-    :in_flight(_, pick) => 1 + (1 + units_per_search) * @count_picked(pick)
+    :in_flight(_, pick) | :total_in_flight(_, pick) =>
+      1 + (1 + units_per_search) * @count_picked(pick)
     :all_of(conditions) | :any_of(conditions) | :none_of(conditions) | :at_least(_, conditions) => {
       1 + conditions.sum(each => @size_of(each))
     }

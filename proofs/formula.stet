@@ -15,7 +15,9 @@ internal proof fn quiet_steps_change_nothing<State>(
   match formula {
     :term(:local(_)) | :joint(_) => {}
     :term(:count(count)) => {
-      prove every channel in count.channels { channel.load(later) == channel.load(cut) }
+      prove every channel in count.channels {
+        count.load(channel, later) == count.load(channel, cut)
+      }
     }
     :joint_in_flight(joint) => {
       prove every each in joint.watched { later[each.process] == cut[each.process] }

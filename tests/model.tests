@@ -139,6 +139,8 @@ pub fn Run.holds(self, condition: Condition<Int>, cut: [Int]) -> Bool {
     :joint_in_flight(names, pick, test) =>
       test(names.map(name => @value_of(name, cut)), @in_flight(cut, pick))
     :in_flight(needed, pick) => @in_flight(cut, pick).size >= needed
+    :total_in_flight(needed, pick) =>
+      @in_flight(cut, pick).sum(message => i128(message.value)) >= needed
     :all_of(inner) => inner.all(each => @holds(each, cut))
     :any_of(inner) => inner.any(each => @holds(each, cut))
     :none_of(inner) => not inner.any(each => @holds(each, cut))

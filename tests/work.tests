@@ -116,7 +116,7 @@ fn Question.condition(self, nodes: [Text], workers: [Text]) -> Condition<Char> {
 
 fn part_count(condition: Condition<Char>) -> Int {
   1 + match condition {
-    :local(_, _) | :in_flight(_, _) => 0
+    :local(_, _) | :in_flight(_, _) | :total_in_flight(_, _) => 0
     :joint(names, _) | :joint_in_flight(names, _, _) => names.size
     :all_of(inner) | :any_of(inner) | :none_of(inner) | :at_least(_, inner) => inner.sum(part_count)
   }
