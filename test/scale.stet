@@ -134,8 +134,59 @@ fn check_messages() {
   )
 }
 
+// Node 0 sends 1,000 and 500 bytes in turn, and waits for an ack before it gets more than a window
+// of messages ahead.
+fn stream(length: Int, window: Int) -> Run {
+  var run = followers(2, length + 1)
+  for at in 1..=length {
+    value = if at % 2 == 1 { 1000 } else { 500 }
+    run.messages.push(Message {
+      sender: "node 0",
+      sent: at,
+      receiver: "node 1",
+      received: at,
+      value,
+    })
+
+    if at + window <= length {
+      run.messages.push(Message {
+        sender: "node 1",
+        sent: at,
+        receiver: "node 0",
+        received: at + window,
+      })
+    }
+  }
+
+  run
+}
+
+fn check_totals() {
+  sent = Pick { sender: "node 0", receiver: "node 1" }
+  for length in [100_000, 1_000_000] {
+    run = stream(length, window: 8)
+    expect_verdict("9 of {length} are outstanding", run, :in_flight(9, sent), "impossible")
+    expect_verdict("6,001 bytes of them", run, :total_in_flight(6001, sent), "impossible")
+  }
+
+  full: Condition<Bool> = :total_in_flight(6000, sent)
+  expect_verdict("6,000 bytes of 100,000", stream(100_000, window: 8), full, "possible")
+
+  unacked = stream(5000, window: 5000)
+  expect_verdict("more than all of 5,000", unacked, :total_in_flight(3_750_001, sent), "impossible")
+
+  // Their tallies would fill 4.8 GB.
+  expect_verdict(
+    "1,000 totals of 100,000",
+    stream(100_000, window: 8),
+    :any_of(List.filled(1000, Condition<Bool>.total_in_flight(6001, sent))),
+    "undecided",
+  )
+}
+
 fn main() {
   check_messages()
+  check_totals()
   safe = rotation(5, 10_000)
   expect_verdict("two of 5 lead, in a million states", safe, :at_least(2, leaders(5)), "impossible")
   expect_verdict("none of them leads", safe, :none_of(leaders(5)), "unavoidable")
@@ -164,6 +215,11 @@ fn main() {
   expect_verdict("half of them", flickering, :at_least(500, leaders(1000)), "undecided")
   expect_verdict("all but one of them", flickering, :at_least(999, leaders(1000)), "undecided")
 
+  var brief = followers(20_000)
+  for edit process in brief.processes { process.states = [false, true, false] }
+
+  // It has a witness, but the budget ends before an ordering that avoids it is found.
+  expect_verdict("all of 20,000 lead briefly", brief, :all_of(leaders(20_000)), "undecided")
   expect_verdict("all of 3,000 idle", followers(3000), :none_of(leaders(3000)), "unavoidable")
 
   // Their answers would fill 676 MB.

@@ -93,11 +93,12 @@ fn rare_condition(levels: Levels, shape: Shape, edit rng: random.Rng) -> Conditi
 test "a condition on logs of up to 100 steps agrees with the model, whatever its budget" {
   set_time_limit(120s)
   shape = each(Shape.all)
-  (has_cargo, max_steps) = each((false, 100), (true, 50))
+  (has_cargo, has_amounts, max_steps) =
+    each((false, false, 100), (true, false, 50), (true, true, 40))
   var rng = random.new(5 + u64(Int(shape))), kinds = Map<Text, Int>()
   for _ in 0..150 {
     var run = played_run(edit rng, 2 + rng.below(5), 9 + rng.below(max_steps - 8))
-    if has_cargo { run.add_cargo(edit rng) }
+    if has_amounts { run.add_amounts(edit rng) } else if has_cargo { run.add_cargo(edit rng) }
     logs = Logs.new(run.processes, run.messages)
     levels = Levels.new(run)
     for _ in 0..5 {
@@ -122,11 +123,13 @@ fn is_simple(condition: Condition<Int>) -> Bool {
   match condition {
     :in_flight(needed, pick) | :none_of([:in_flight(needed, pick)]) =>
       needed <= 1 or (pick.sender is not none and pick.receiver is not none)
+    :total_in_flight(_, pick) | :none_of([:total_in_flight(_, pick)]) =>
+      pick.sender is not none and pick.receiver is not none
     else => true
   }
 }
 
-test "local tests and simple counts are found impossible, or given a witness, with no search" {
+test "local tests, simple counts and totals are found impossible, or given a witness, with no search" {
   set_time_limit(120s)
 
   // No search could get through the 10^13 snapshots that these add.
@@ -136,10 +139,17 @@ test "local tests and simple counts are found impossible, or given a witness, wi
   })
 
   all_odd = on_each(busy.map(process => process.name), is_odd)
+  has_amounts = each(false, true)
   var rng = random.new(11), impossible = 0
   for _ in 0..400 {
     var run = played_run(edit rng, 1 + rng.below(4), rng.below(25))
-    run.add_cargo(edit rng)
+    if has_amounts {
+      run.add_amounts(edit rng)
+      for edit message in run.messages { message.value = message.value.abs() }
+    } else {
+      run.add_cargo(edit rng)
+    }
+
     parts = List.filled_by(1 + rng.below(4), _ => run.random_part(edit rng)).filter(is_simple)
     verdict = Logs.new(run.processes + busy, run.messages).check(:all_of(parts + all_odd), 100_000)
     if Levels.new(run).answer(:all_of(parts)) == "impossible" {
@@ -154,4 +164,24 @@ test "local tests and simple counts are found impossible, or given a witness, wi
   }
 
   expect 100 < impossible < 300
+}
+
+test "a total of messages whose values are 1 gets the verdict of a count" {
+  var rng = random.new(12), kinds = Set<Text>()
+  for _ in 0..1000 {
+    var run = played_run(edit rng, 1 + rng.below(4), rng.below(25))
+    run.add_cargo(edit rng)
+    pick = run.random_pick(edit rng)
+    for edit message in run.messages {
+      if pick.kind is none or pick.kind == message.kind { message.value = 1 }
+    }
+
+    logs = Logs.new(run.processes, run.messages)
+    (needed, budget) = (rng.below(5), rng.below(3000))
+    verdict = logs.check(:total_in_flight(needed, pick), budget)
+    expect verdict == logs.check(:in_flight(needed, pick), budget)
+    kinds.add("{verdict}")
+  }
+
+  expect kinds.size == 4
 }

@@ -23,11 +23,11 @@ test "logs are refused exactly when no ordering is consistent with them" {
 test "a condition agrees with the model, whatever its budget" {
   set_time_limit(120s)
   has_joints = each(false, true)
-  has_cargo = each(false, true)
+  (has_cargo, has_amounts) = each((false, false), (true, false), (true, true))
   var rng = random.new(2), kinds = Map<Text, Int>()
   for _ in 0..10_000 {
     var run = random_run(edit rng)
-    if has_cargo { run.add_cargo(edit rng) }
+    if has_amounts { run.add_amounts(edit rng) } else if has_cargo { run.add_cargo(edit rng) }
     logs = Logs.new(run.processes, run.messages) catch _ { continue }
     condition = run.hard_condition(edit rng, has_joints)
     for budget in [rng.below(if has_cargo { 1000 } else { 100 }), 100_000] {

@@ -4,8 +4,14 @@ import random
 import snapshots { Condition, Message, Pick, Process, Verdict }
 import ./builders { add_up_to }
 
-// If it has cargo, its random conditions look at the messages too.
-pub data Run { processes: List<Process<Int>>, messages: List<Message>, has_cargo: Bool = false }
+// If it has cargo, its random conditions look at the messages too, and with amounts they total
+// them.
+pub data Run {
+  processes: List<Process<Int>>,
+  messages: List<Message>,
+  has_cargo: Bool = false,
+  has_amounts: Bool = false,
+}
 
 // Makes logs of a few steps, whose states are from 0 to 2. Its messages may form a cycle.
 pub fn random_run(edit rng: random.Rng, max_steps: Int = 8) -> Run {
@@ -52,11 +58,24 @@ pub fn Run.add_cargo(edit self, edit rng: random.Rng) {
   }
 }
 
+// Adds cargo whose values are further apart. In half of the runs, some may be negative.
+pub fn Run.add_amounts(edit self, edit rng: random.Rng) {
+  @add_cargo(edit rng)
+  @has_amounts = true
+  lowest = if rng.below(2) == 0 { 0 } else { -4 }
+  for edit message in @messages { message.value = lowest + rng.below(10) }
+}
+
 fn random_kind(edit rng: random.Rng) -> Text { ["", "pay", "pay", "ping"][rng.below(4)] }
 
 fn is_among(state: Int, mask: Int) -> Bool { (mask >> state) & 1 == 1 }
 
 pub fn Run.random_part(self, edit rng: random.Rng) -> Condition<Int> {
+  if @has_amounts and rng.below(2) == 0 {
+    total: Condition<Int> = :total_in_flight(rng.below(16) - 3, @random_pick(edit rng))
+    return if rng.below(2) == 0 { total } else { :none_of([total]) }
+  }
+
   if @has_cargo and rng.below(2) == 0 {
     count: Condition<Int> =
       :in_flight([0, 1, 1, 1, 1, 2, 2, 3][rng.below(8)], @random_pick(edit rng))
@@ -67,7 +86,7 @@ pub fn Run.random_part(self, edit rng: random.Rng) -> Condition<Int> {
 }
 
 // Most picks are made to fit one of the messages, so that they pick something.
-fn Run.random_pick(self, edit rng: random.Rng) -> Pick {
+pub fn Run.random_pick(self, edit rng: random.Rng) -> Pick {
   var pick = Pick {
     sender: @processes[rng.below(@processes.size)].name,
     receiver: @processes[rng.below(@processes.size)].name,

@@ -47,6 +47,8 @@ test "a pick costs 1 for each message and 12 for each that it picks, and a count
     (:in_flight(1, Pick { sender: "b" }), 8 + 12 + 32),
     // Two processes have four channels at most.
     (:in_flight(1, Pick {}), 8 + 12 * 8 + 32 * 4),
+    (:total_in_flight(1, Pick { sender: "b" }), 8 + 12 + 32),
+    (:total_in_flight(1, Pick {}), 8 + 12 * 8 + 32 * 4),
   )
 
   expect logs.check(settled_before([picking]), budget: price + 1) == :undecided(none, none)

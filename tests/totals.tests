@@ -1,4 +1,4 @@
-import snapshots { Condition, Message, Pick, UnknownProcess }
+import snapshots { Condition, Logs, Message, Pick, UnknownProcess }
 import ./builders { is_leader, logs_of, message }
 
 fn total(needed: Int, pick: Pick = Pick { sender: "a", receiver: "b" }) -> Condition<Char> {
@@ -97,4 +97,29 @@ test "values add up exactly, even beyond the range of an Int" {
   mixed = logs_of(["..", ".."], huge.in_flight([1, 0]) + owing)
   expect mixed.check(:none_of([total(-3, pick)])) == :unavoidable([1, 0])
   expect mixed.check(:none_of([total(-4, pick)])) is :impossible(_)
+}
+
+// The sender waits for an ack before it gets more than eight messages ahead.
+fn windowed(lost_ack: Int? = none) -> Logs<Char> {
+  var messages = List<Message>()
+  for at in 1..=100_000 {
+    messages.push(message("a", at, "b", at, "data", if at % 2 == 1 { 1000 } else { 500 }))
+    if at <= 99_992 and lost_ack != at { messages.push(message("b", at, "a", at + 8, "ack")) }
+  }
+
+  logs_of(List.filled(2, ".".repeat(100_001)[..]), messages)
+}
+
+test "a sender keeps within its window of bytes, over 100,000 messages" {
+  set_time_limit(120s)
+  logs = windowed()
+  expect logs.check(total(6001)) is :impossible(_)
+  expect logs.check(total(6000)).witness() == [8, 0]
+}
+
+test "it may overrun the window if one ack is left out" {
+  set_time_limit(120s)
+  logs = windowed(lost_ack: 50_000)
+  expect logs.check(total(6001)).witness() == [50_008, 49_999]
+  expect logs.check(total(6501)) is :impossible(_)
 }

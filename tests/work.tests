@@ -86,6 +86,8 @@ type Question =
   | two_in_flight
   | many_counts
   | many_audits
+  | one_total
+  | many_totals
 
 fn never_passes(_states: [read Char], _messages: [read Message]) -> Bool { false }
 
@@ -111,6 +113,9 @@ fn Question.condition(self, nodes: [Text], workers: [Text]) -> Condition<Char> {
     :many_counts => :at_least(2, List.filled(2000, some_in_flight))
     :many_audits =>
       :any_of(List.filled(30, Condition<Char>.joint_in_flight(nodes, Pick {}, never_passes)))
+    :one_total =>
+      :all_of(leaders + [:total_in_flight(7, Pick { sender: workers[1], receiver: workers[0] })])
+    :many_totals => :at_least(2, List.filled(2000, Condition<Char>.total_in_flight(7, Pick {})))
   }
 }
 
@@ -128,7 +133,8 @@ test "no shape of logs or condition takes more time or memory than its size and 
   workers = processes_of("worker", 1000, if crowd == :idle { "." } else { ".L." })
   nodes = processes_of("node", 3, ".".repeat(each(20, 2000)) + "L.")
   processes = each(workers + nodes, nodes + workers)
-  messages = crowd.messages(workers)
+  var messages = crowd.messages(workers)
+  for at, edit message in messages { message.value = at % 5 }
   size = processes.sum(process => process.states.size) + messages.size
   logs = tasks.isolated(at_most(300 * size), f: () => Logs.new(processes, messages))
 
