@@ -17,11 +17,12 @@ data Mark { state: Int, weight: Int }
 internal type Tally {
   pub readonly process: Int,
   pub readonly states: List<Int>,
-  // What the first none, one, two and so on of them weigh, which needn't fit in an Int.
-  pub readonly totals: List<i128>,
+  // What the first none, one, two and so on of them weigh, which needn't fit in an Int. It's empty
+  // if each weighs 1, which saves a count time and memory.
+  totals: List<i128>,
 }
   claim @states.is_sorted() and every state in @states { state >= 0 }
-  claim @totals.size == @states.size + 1 and are_in_range(@totals)
+  claim (@totals.is_empty() or @totals.size == @states.size + 1) and are_in_range(@totals)
 
 // Some messages that have the same sender and the same receiver.
 internal data Channel { sent: Tally, received: Tally }
@@ -153,6 +154,9 @@ fn Tally.new(process: Int, take marks: List<Mark>) -> Tally {
   claim every cut: List<Int> { result.total(cut) == weight_passed(old marks, process, cut) }
 
   marks.sort_by(mark => mark.state)
+  states = marks.map(mark => mark.state)
+  if marks.all(mark => mark.weight == 1) { return Tally { process, states, totals: [] } }
+
   var totals = List<i128>()
   totals.reserve(marks.size + 1)
   totals.push(0)
@@ -163,7 +167,7 @@ fn Tally.new(process: Int, take marks: List<Mark>) -> Tally {
     totals.push(totals[done] + mark.weight)
   }
 
-  Tally { process, states: marks.map(mark => mark.state), totals }
+  Tally { process, states, totals }
 }
 
 internal fn Count.is_met(self, cut: [Int]) -> Bool {
@@ -244,7 +248,13 @@ fn Tally.look_up(self, cut: [Int]) -> i128 {
   proved require 0 <= @process < cut.size
   claim result == @total(cut)
 
-  @totals[@states.partition_point(state => state <= cut[@process])]
+  @weight_of_first(@states.partition_point(state => state <= cut[@process]))
+}
+
+internal fn Tally.weight_of_first(self, count: Int) -> i128 {
+  proved require 0 <= count <= @states.size
+
+  if @totals.is_empty() { count } else { @totals[count] }
 }
 
 // The claims are written in terms of these definitions, which are never compiled.
@@ -256,7 +266,7 @@ internal spec fn Tally.passed(self, cut: [Int]) -> Int {
   if 0 <= @process < cut.size { @states.count(state => state <= cut[@process]) } else { 0 }
 }
 
-internal spec fn Tally.total(self, cut: [Int]) -> Int { @totals[@passed(cut)] }
+internal spec fn Tally.total(self, cut: [Int]) -> Int { @weight_of_first(@passed(cut)) }
 
 internal spec fn Tally.only_rises(self) -> Bool { @totals.is_sorted() }
 

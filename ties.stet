@@ -89,18 +89,20 @@ fn Ties.keep_ahead(edit self, history: History, ahead: Tally, behind: Tally, lea
 
   // How many messages `ahead` needs for its lead, or one more than it has if they aren't enough.
   var enough = 0
-  for passed, total in behind.totals {
-    invariant 0 <= enough <= ahead.totals.size
+  for passed in 0..behind.states.size + 1 {
+    invariant 0 <= enough <= ahead.states.size + 1
     invariant every cut: List<Int> {
       if history.is_cut(cut) {
         @allow(cut)
           == ((old self).allow(cut)
             and (passed == 0
-              or ahead.total(cut) >= behind.totals[min(passed - 1, behind.passed(cut))] + lead))
+              or ahead.total(cut)
+                >= behind.weight_of_first(min(passed - 1, behind.passed(cut))) + lead))
       }
     }
 
-    while enough < ahead.totals.size and ahead.totals[enough] < total + lead { enough += 1 }
+    needed = behind.weight_of_first(passed) + lead
+    while enough <= ahead.states.size and ahead.weight_of_first(enough) < needed { enough += 1 }
     @add(behind.step_to(passed, history), ahead.step_to(enough, history))
   }
 }

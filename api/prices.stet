@@ -9,7 +9,7 @@ const answers_per_unit = 4
 // A pick looks at every message, for a unit each, and then keeps those that it picks.
 const units_per_picked = 12
 
-// A count or a total also keeps four lists for each sender and receiver that its messages could
+// A count or a total also keeps some lists for each sender and receiver that its messages could
 // have.
 const units_per_channel = 32
 
