@@ -8,6 +8,7 @@ internal fn alternatives<State>(
   formula: Formula<State>,
   edit budget: Budget,
 ) -> List<List<read Term>>? fails Exhausted {
+  claim terminates
   claim budget.left <= old budget.left
   claim if succeeds and result is some(ways) {
     every cut: List<Int> { any_holds(ways, cut) == formula.holds(cut) }

@@ -5,9 +5,7 @@ import ./formula { Part }
 import ./history { Event, History, includes }
 import ./ties { Ties, units_per_lookup }
 
-// Returns the earliest snapshot that the ties allow, and in which every part holds. A part that's
-// false in the current snapshot is false in any answer until its next true state, so the snapshot
-// can skip to there.
+// Returns the earliest snapshot that the ties allow, and in which every part holds.
 internal fn earliest(
   history: History,
   parts: [read Part],
@@ -28,27 +26,52 @@ internal fn earliest(
 
   budget.spend(history.end.size)
   var cut = history.start()
-  for done, event in ties.first {
-    invariant history.is_snapshot(cut)
-      and ties.are_followed(cut)
-      and precedes_answers(history, ties, parts, cut)
-    invariant every at in 0..done { includes(cut, ties.first[at]) }
+  if move_on(history, parts, ties, edit cut, ties.first, edit budget) { cut } else { none }
+}
 
-    if not advance(history, ties, edit cut, event, edit budget) { return none }
+// Moves a snapshot forward as little as it can, so that it includes the targets, follows the ties
+// and has every part hold. A part that's false in the current snapshot is false in any answer until
+// its next true state, so the snapshot can skip to there. Returns false if there's no such
+// snapshot.
+internal fn move_on(
+  history: History,
+  parts: [read Part],
+  ties: Ties,
+  edit cut: List<Int>,
+  targets: [Event],
+  edit budget: Budget,
+) -> Bool fails Exhausted {
+  proved require ties.fit(history) and every part in parts { part.fits(history.end) }
+  proved require history.is_snapshot(cut) and ties.are_followed(cut)
+  proved require every target in targets { history.has_process_of(target) }
+  claim budget.left <= old budget.left
+  claim if succeeds and result { is_goal(history, parts, ties, old cut, targets, cut) }
+  claim if succeeds {
+    every goal: List<Int> {
+      if is_goal(history, parts, ties, old cut, targets, goal) { result and is_within(cut, goal) }
+    }
+  }
+
+  for done, target in targets {
+    invariant history.is_snapshot(cut) and ties.are_followed(cut) and is_within(old cut, cut)
+    invariant precedes_goals(history, parts, ties, old cut, targets, cut)
+    invariant every at in 0..done { includes(cut, targets[at]) }
+
+    if not advance(history, ties, edit cut, target, edit budget) { return false }
   }
 
   loop {
-    invariant history.is_snapshot(cut)
-      and ties.allow(cut)
-      and precedes_answers(history, ties, parts, cut)
+    invariant history.is_snapshot(cut) and ties.are_followed(cut) and is_within(old cut, cut)
+    invariant precedes_goals(history, parts, ties, old cut, targets, cut)
+    invariant every target in targets { includes(cut, target) }
     decreases budget.left
 
     budget.spend(parts.size)
-    if parts.all(part => part.holds[cut[part.process]]) { return cut }
+    if parts.all(part => part.holds[cut[part.process]]) { return true }
     for part in parts {
       state = next_state(part, cut[part.process], true, edit budget)
       if not advance(history, ties, edit cut, Event { process: part.process, state }, edit budget) {
-        return none
+        return false
       }
     }
   }
@@ -158,11 +181,36 @@ internal spec fn is_within(cut: [Int], later: [Int]) -> Bool {
   cut.size == later.size and every process, state in cut { state <= later[process] }
 }
 
-spec fn precedes_answers(history: History, ties: Ties, parts: [read Part], cut: [Int]) -> Bool {
-  every answer: List<Int> {
-    if history.is_snapshot(answer) and ties.allow(answer) and all_hold(parts, answer) {
-      is_within(cut, answer)
-    }
+internal spec fn is_answer(history: History, parts: [read Part], ties: Ties, cut: [Int]) -> Bool {
+  history.is_snapshot(cut) and ties.allow(cut) and all_hold(parts, cut)
+}
+
+// Whether a move from `start` to the targets could end at this cut.
+spec fn is_goal(
+  history: History,
+  parts: [read Part],
+  ties: Ties,
+  start: [Int],
+  targets: [Event],
+  cut: [Int],
+) -> Bool {
+  history.is_snapshot(cut)
+    and ties.are_followed(cut)
+    and all_hold(parts, cut)
+    and is_within(start, cut)
+    and every target in targets { includes(cut, target) }
+}
+
+spec fn precedes_goals(
+  history: History,
+  parts: [read Part],
+  ties: Ties,
+  start: [Int],
+  targets: [Event],
+  cut: [Int],
+) -> Bool {
+  every goal: List<Int> {
+    if is_goal(history, parts, ties, start, targets, goal) { is_within(cut, goal) }
   }
 }
 

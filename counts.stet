@@ -190,10 +190,20 @@ internal fn Count.is_met(self, cut: [Int]) -> Bool {
 
 // Whether the count is a constant, or a limit on each of its channels, and so needs no search.
 internal fn Count.is_simple(self) -> Bool {
-  not @has_negative
-    and (@channels.is_empty()
-      or (@channels.size == 1 and @needed > 0)
-      or (@needed == 1 and not @wanted))
+  if @has_negative { return @channels.size == 1 }
+  @channels.is_empty() or (@channels.size == 1 and @needed > 0) or (@needed == 1 and not @wanted)
+}
+
+// Restates the limit on a channel as one of its tallies being at least some lead ahead of the
+// other.
+internal fn Count.as_lead(self, channel: Channel) -> (read Tally, read Tally, i128) {
+  from channel
+
+  if @wanted {
+    (channel.sent, channel.received, @needed)
+  } else {
+    (channel.received, channel.sent, 1 - i128(@needed))
+  }
 }
 
 // Whether it holds just when one of its channels would be enough alone.
@@ -244,7 +254,7 @@ internal fn Tally.step_to(self, count: Int, history: History) -> Event {
   Event { process: @process, state: if count <= 0 { 0 } else { @states[count - 1] } }
 }
 
-fn Tally.look_up(self, cut: [Int]) -> i128 {
+internal fn Tally.look_up(self, cut: [Int]) -> i128 {
   proved require 0 <= @process < cut.size
   claim result == @total(cut)
 

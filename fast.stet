@@ -11,6 +11,7 @@ import ./orderings {
   after, cycle_has_no_ordering, is_ordering, is_walk, ordering_through, step_count, step_taken,
 }
 import ./overlap { escape, meets }
+import ./sweep { propose }
 import ./ties { ties_for }
 
 // Returns whether the question is settled.
@@ -40,9 +41,19 @@ internal fn try_to_settle<State>(
 
     // Only the search can tell whether a count can be avoided, so all that it can give here is a
     // witness.
-    (parts, counts) = sort_out(terms)
-    if not counts.is_empty() and found.witness is not none { continue }
+    (parts, counts, signed) = sort_out(terms)
+    if not (counts.is_empty() and signed.is_empty()) and found.witness is not none { continue }
     ties = ties_for(history, counts, edit budget) else continue
+    if signed.first() is some(total) {
+      proposed = propose(history, parts, ties, total, edit budget) else continue
+
+      // It's left to the search if a second total with negative values doesn't hold there.
+      proof can_read_cuts(formula, history)
+      if not formula.is_met(proposed, edit budget) { return false }
+      found.witness = proposed
+      continue
+    }
+
     cut = earliest(history, parts, ties, edit budget) else continue
     if found.witness is none { found.witness = cut }
     if not counts.is_empty() { continue }
@@ -68,28 +79,36 @@ internal fn try_to_settle<State>(
   found.witness is none
 }
 
-fn sort_out(terms: [read Term]) -> (List<read Part>, List<read Count>) {
+// Returns the local parts, the counts that have no negative weights, and those that have some.
+fn sort_out(terms: [read Term]) -> (List<read Part>, List<read Count>, List<read Count>) {
   claim every cut: List<Int> {
     are_met(terms, cut)
-      == (all_hold(result.0, cut) and every count in result.1 { count.holds(cut) })
+      == (all_hold(result.0, cut)
+        and (every count in result.1 { count.holds(cut) })
+        and every count in result.2 { count.holds(cut) })
   }
 
   claim every end: List<Int> {
     if every term in terms { term.fits(end) and term.is_simple() } {
       (every part in result.0 { part.fits(end) })
-        and every count in result.1 { count.can_read(end) and count.is_simple() }
+        and (every count in result.1 {
+          count.can_read(end) and count.is_simple() and not count.has_negative
+        })
+        and every count in result.2 {
+          count.can_read(end) and count.is_simple() and count.has_negative
+        }
     }
   }
 
-  var parts = List<read Part>(), counts = List<read Count>()
+  var parts = List<read Part>(), counts = List<read Count>(), signed = List<read Count>()
   for term in terms {
     match term {
       :local(part) => parts.push(part)
-      :count(count) => counts.push(count)
+      :count(count) => if count.has_negative { signed.push(count) } else { counts.push(count) }
     }
   }
 
-  (parts, counts)
+  (parts, counts, signed)
 }
 
 fn is_avoiding<State>(

@@ -24,7 +24,10 @@ internal const units_per_lookup = 4
 // Returns none if one of the counts is always false.
 internal fn ties_for(history: History, counts: [read Count], edit budget: Budget) -> Ties?
     fails Exhausted {
-  proved require every count in counts { count.can_read(history.end) and count.is_simple() }
+  proved require every count in counts {
+    count.can_read(history.end) and count.is_simple() and not count.has_negative
+  }
+
   claim budget.left <= old budget.left
   claim if succeeds and result is some(ties) { ties.fit(history) }
   claim if succeeds {
@@ -59,11 +62,8 @@ internal fn ties_for(history: History, counts: [read Count], edit budget: Budget
       }
 
       budget.spend(units_per_tie * (1 + channel.sent.states.size))
-      if count.wanted {
-        ties.keep_ahead(history, channel.sent, channel.received, count.needed)
-      } else {
-        ties.keep_ahead(history, channel.received, channel.sent, 1 - i128(count.needed))
-      }
+      (ahead, behind, lead) = count.as_lead(channel)
+      ties.keep_ahead(history, ahead, behind, lead)
     }
 
     // This is where it matters that the count is simple.

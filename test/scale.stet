@@ -175,6 +175,11 @@ fn check_totals() {
   unacked = stream(5000, window: 5000)
   expect_verdict("more than all of 5,000", unacked, :total_in_flight(3_750_001, sent), "impossible")
 
+  var refunded = stream(500_000, window: 500_000)
+  refunded.messages[250_000].value = -1000
+  too_much: Condition<Bool> = :total_in_flight(374_998_001, sent)
+  expect_verdict("more than all of 500,000, with a refund", refunded, too_much, "impossible")
+
   // Their tallies would fill 4.8 GB.
   expect_verdict(
     "1,000 totals of 100,000",

@@ -1,7 +1,7 @@
 import random
-import snapshots { Condition, InvalidLogs, Logs, Message, Process, on_each }
+import snapshots { Condition, InvalidLogs, Logs, Message, Pick, Process, on_each }
 import ./levels { Levels, played_run }
-import ./model { Run }
+import ./model { Run, is_picked }
 
 test "the two models agree on short logs" {
   var rng = random.new(4)
@@ -118,6 +118,28 @@ test "a condition on logs of up to 100 steps agrees with the model, whatever its
 
 fn is_odd(state: Int) -> Bool { state % 2 == 1 }
 
+// No search could get through the 10^13 snapshots that the busy processes add. Returns whether the
+// parts are impossible.
+fn expect_no_search(run: Run, parts: [Condition<Int>]) -> Bool {
+  busy = List.filled_by(10, number => Process {
+    name: "busy{number}",
+    states: List.filled_by(21, at => at),
+  })
+
+  all_odd = on_each(busy.map(process => process.name), is_odd)
+  verdict = Logs.new(run.processes + busy, run.messages).check(:all_of(parts + all_odd), 100_000)
+  if Levels.new(run).answer(:all_of(parts)) == "impossible" {
+    expect verdict is :impossible(_)
+    return true
+  }
+
+  expect verdict.witness() is some(cut)
+    and cut[run.processes.size..].all(is_odd)
+    and run.is_consistent(cut[..run.processes.size])
+    and run.holds(:all_of(parts), cut)
+  false
+}
+
 // Whether README.md promises that the part needs no search.
 fn is_simple(condition: Condition<Int>) -> Bool {
   match condition {
@@ -129,41 +151,57 @@ fn is_simple(condition: Condition<Int>) -> Bool {
   }
 }
 
+fn has_negative(run: Run, condition: Condition<Int>) -> Bool {
+  match condition {
+    :total_in_flight(_, pick) | :none_of([:total_in_flight(_, pick)]) =>
+      run.messages.any(message => is_picked(message, pick) and message.value < 0)
+    else => false
+  }
+}
+
 test "local tests, simple counts and totals are found impossible, or given a witness, with no search" {
   set_time_limit(120s)
-
-  // No search could get through the 10^13 snapshots that these add.
-  busy = List.filled_by(10, number => Process {
-    name: "busy{number}",
-    states: List.filled_by(21, at => at),
-  })
-
-  all_odd = on_each(busy.map(process => process.name), is_odd)
   has_amounts = each(false, true)
   var rng = random.new(11), impossible = 0
   for _ in 0..400 {
     var run = played_run(edit rng, 1 + rng.below(4), rng.below(25))
-    if has_amounts {
-      run.add_amounts(edit rng)
-      for edit message in run.messages { message.value = message.value.abs() }
-    } else {
-      run.add_cargo(edit rng)
-    }
+    if has_amounts { run.add_amounts(edit rng) } else { run.add_cargo(edit rng) }
+    drawn = List.filled_by(1 + rng.below(4), _ => run.random_part(edit rng)).filter(is_simple)
 
-    parts = List.filled_by(1 + rng.below(4), _ => run.random_part(edit rng)).filter(is_simple)
-    verdict = Logs.new(run.processes + busy, run.messages).check(:all_of(parts + all_odd), 100_000)
-    if Levels.new(run).answer(:all_of(parts)) == "impossible" {
-      expect verdict is :impossible(_)
-      impossible += 1
-    } else {
-      expect verdict.witness() is some(cut)
-        and cut[run.processes.size..].all(is_odd)
-        and run.is_consistent(cut[..run.processes.size])
-        and run.holds(:all_of(parts), cut)
-    }
+    // Only one of the totals may pick negative values.
+    parts = drawn.filter(part => not has_negative(run, part))
+      + drawn.filter(part => has_negative(run, part)).first_items(1)
+    if expect_no_search(run, parts) { impossible += 1 }
   }
 
   expect 100 < impossible < 300
+}
+
+test "the highest and lowest totals with negative values are found exactly, with no search" {
+  set_time_limit(120s)
+  var rng = random.new(13), tried = 0
+  for _ in 0..300 {
+    var run = played_run(edit rng, 2 + rng.below(2), 10 + rng.below(30))
+    run.add_cargo(edit rng)
+    parts = List.filled_by(rng.below(3), _ => run.random_part(edit rng)).filter(is_simple)
+    for edit message in run.messages { message.value = rng.below(41) - 20 }
+    pick = Pick { sender: "p0", receiver: "p{rng.below(2)}" }
+    cuts = Levels.new(run).snapshots.flat_map(level => level.keys())
+    totals = cuts
+      .filter(cut => run.holds(:all_of(parts), cut))
+      .map(cut => run.in_flight(cut, pick).sum(message => message.value))
+    (lowest, highest) = (totals.min() else continue, totals.max() else continue)
+    for beyond in 0..=1 {
+      high: Condition<Int> = :total_in_flight(highest + beyond, pick)
+      low: Condition<Int> = :none_of([:total_in_flight(lowest + 1 - beyond, pick)])
+      expect expect_no_search(run, parts + [high]) == (beyond == 1)
+      expect expect_no_search(run, parts + [low]) == (beyond == 1)
+    }
+
+    if lowest < 0 < highest { tried += 1 }
+  }
+
+  expect tried > 50
 }
 
 test "a total of messages whose values are 1 gets the verdict of a count" {

@@ -188,12 +188,17 @@ pub fn Run.is_consistent(self, cut: [Int]) -> Bool {
     })
 }
 
+pub fn is_picked(message: Message, pick: Pick) -> Bool {
+  if pick.sender is some(name) and message.sender != name { return false }
+  if pick.receiver is some(name) and message.receiver != name { return false }
+  if pick.kind is some(kind) and message.kind != kind { return false }
+  true
+}
+
 pub fn Run.in_flight(self, cut: [Int], pick: Pick = Pick {}) -> List<read Message> {
   var found = List<read Message>()
   for message in @messages {
-    if pick.sender is some(name) and message.sender != name { continue }
-    if pick.receiver is some(name) and message.receiver != name { continue }
-    if pick.kind is some(kind) and message.kind != kind { continue }
+    if not is_picked(message, pick) { continue }
     is_received = message.has_arrived and @state_of(message.receiver, cut) >= message.received
     if @state_of(message.sender, cut) >= message.sent and not is_received { found.push(message) }
   }

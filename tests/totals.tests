@@ -123,3 +123,27 @@ test "it may overrun the window if one ack is left out" {
   expect logs.check(total(6001)).witness() == [50_008, 49_999]
   expect logs.check(total(6501)) is :impossible(_)
 }
+
+test "refunds among 5,000 payments don't call for a search" {
+  set_time_limit(120s)
+  messages = List.filled_by(5000, at => {
+    message("a", at + 1, "b", at + 1, value: if at % 100 == 0 { -30 } else { 10 })
+  })
+
+  logs = logs_of(List.filled(2, ".".repeat(5001)[..]), messages)
+  expect logs.check(total(48_031), budget: 1_000_000) is :impossible(_)
+  expect logs.check(total(48_030), budget: 1_000_000).witness() == [5000, 1]
+  expect logs.check(:none_of([total(-30)]), budget: 1_000_000) is :impossible(_)
+}
+
+test "two totals with negative values have to hold together" {
+  // The totals in a's four states are 0, 5, -4 and 2.
+  values = [5, -9, 6]
+  logs = logs_of(
+    ["....", "."],
+    List.filled_by(3, at => Message.never_arrived("a", at + 1, "b", value: values[at])),
+  )
+
+  expect logs.check(:all_of([total(2), :none_of([total(3)])])) == :unavoidable([3, 0])
+  expect logs.check(:all_of([total(3), :none_of([total(5)])])) is :impossible(_)
+}

@@ -88,6 +88,7 @@ type Question =
   | many_audits
   | one_total
   | many_totals
+  | many_sweeps
 
 fn never_passes(_states: [read Char], _messages: [read Message]) -> Bool { false }
 
@@ -115,6 +116,10 @@ fn Question.condition(self, nodes: [Text], workers: [Text]) -> Condition<Char> {
       :any_of(List.filled(30, Condition<Char>.joint_in_flight(nodes, Pick {}, never_passes)))
     :one_total =>
       :all_of(leaders + [:total_in_flight(7, Pick { sender: workers[1], receiver: workers[0] })])
+    :many_sweeps => :any_of(List.filled(20, Condition<Char>.total_in_flight(5000, Pick {
+      sender: workers[1],
+      receiver: workers[0],
+    })))
     :many_totals => :at_least(2, List.filled(2000, Condition<Char>.total_in_flight(7, Pick {})))
   }
 }
@@ -133,13 +138,14 @@ test "no shape of logs or condition takes more time or memory than its size and 
   workers = processes_of("worker", 1000, if crowd == :idle { "." } else { ".L." })
   nodes = processes_of("node", 3, ".".repeat(each(20, 2000)) + "L.")
   processes = each(workers + nodes, nodes + workers)
+  question = each(Question.all)
+  lowest_value = if question == :many_sweeps { -1 } else { 0 }
   var messages = crowd.messages(workers)
-  for at, edit message in messages { message.value = at % 5 }
+  for at, edit message in messages { message.value = at % 5 + lowest_value }
   size = processes.sum(process => process.states.size) + messages.size
   logs = tasks.isolated(at_most(300 * size), f: () => Logs.new(processes, messages))
 
   budget = each(0, 500_000)
-  question = each(Question.all)
   condition = question.condition(nodes.map(node => node.name), workers.map(worker => worker.name))
   base = 200 * (size + part_count(condition))
   limits = tasks.Limits { ..at_most(base + 60 * budget), memory: base + 8 * budget }
