@@ -8,6 +8,7 @@ internal fn alternatives<State>(
   formula: Formula<State>,
   edit budget: Budget,
 ) -> List<List<read Term>>? fails Exhausted {
+  decreases (budget.left, 0)
   claim terminates
   claim budget.left <= old budget.left
   claim if succeeds and result is some(ways) {
@@ -27,6 +28,8 @@ internal fn alternatives<State>(
     :at_least(needed, formulas) => {
       if needed <= 0 { return [[]] }
       if needed > formulas.size { return [] }
+
+      // allow(deep-input): it goes no deeper than the condition is nested
       if needed == formulas.size { return join_conjuncts(formula, edit budget) }
 
       // For each count, the ways in which at least that many of the formulas so far can hold. A
@@ -67,6 +70,7 @@ internal fn alternatives<State>(
 // the end, since joining them one at a time would cost the square of their number.
 fn join_conjuncts<State>(formula: Formula<State>, edit budget: Budget) -> List<List<read Term>>?
     fails Exhausted {
+  decreases (budget.left, 1)
   claim budget.left <= old budget.left
   claim if succeeds and result is some(ways) {
     every cut: List<Int> { any_holds(ways, cut) == formula.holds(cut) }

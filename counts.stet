@@ -10,6 +10,9 @@ import ./snapshots { Message }
 // What a message weighs.
 internal type Measure = one | value
 
+// What some messages weigh together. There's room in an i128 to add two of these.
+internal type Weight = i128 where -(1 << 112) <= it <= 1 << 112
+
 // The state in which a message was sent, or received.
 data Mark { state: Int, weight: Int }
 
@@ -82,11 +85,7 @@ fn channels_of(flights: [Flight], measure: Measure) -> List<Channel> {
   }
 
   claim if has_no_negative(flights, measure) {
-    every channel in result {
-      channel.only_rises() and every cut: List<Int> {
-        if are_sent_first(flights, cut) { channel.balance(cut) >= 0 }
-      }
-    }
+    every channel in result { is_never_negative(channel, flights) }
   }
 
   groups = flights.group_by(flight => flight.ends())
@@ -103,6 +102,12 @@ fn channels_of(flights: [Flight], measure: Measure) -> List<Channel> {
       }
     }
 
+    invariant channels.sum(channel => channel.size()) == 2 * done.sum(entry => entry.value.size)
+    invariant if has_no_negative(flights, measure) {
+      every channel in channels { is_never_negative(channel, flights) }
+    }
+
+    prove every flight in group { flights.has(flight) }
     channels.push(Channel.new(ends, group, measure))
   }
 
@@ -110,15 +115,10 @@ fn channels_of(flights: [Flight], measure: Measure) -> List<Channel> {
     groups.entry_list().sum(entry => weight_under_way(entry.value, measure, cut))
       == weight_under_way(flights, measure, cut)
   } by {
-    sum_by_groups(
-      flights,
-      flight => flight.ends(),
-      groups,
-      flight => weight_at(flight, measure, cut),
-    )
+    groups_add_up(flights, groups, measure, cut)
   }
 
-  proof sum_by_groups(flights, flight => flight.ends(), groups, _ => 1)
+  proof sizes_add_up(flights, groups)
   channels
 }
 
@@ -129,7 +129,7 @@ fn Channel.new(ends: (Int, Int), flights: [Flight], measure: Measure) -> Channel
 
   claim (result.sent.process, result.received.process) == ends
   claim result.size() == 2 * flights.size
-  claim if has_no_negative(flights, measure) { result.only_rises() }
+  claim if has_no_negative(flights, measure) { is_never_negative(result, flights) }
   claim every cut: List<Int> {
     if are_sent_first(flights, cut) {
       result.balance(cut) == weight_under_way(flights, measure, cut)
@@ -155,6 +155,19 @@ fn Tally.new(process: Int, take marks: List<Mark>) -> Tally {
 
   marks.sort_by(mark => mark.state)
   states = marks.map(mark => mark.state)
+  prove every cut: List<Int> {
+    weight_passed(old marks, process, cut) == weight_passed(marks, process, cut)
+  }
+
+  prove every cut: List<Int> {
+    if 0 <= process < cut.size {
+      weight_passed(marks, process, cut)
+        == marks[..states.count(state => state <= cut[process])].sum(mark => mark.weight)
+    }
+  } by {
+    passed_come_first(marks, states, cut[process])
+  }
+
   if marks.all(mark => mark.weight == 1) { return Tally { process, states, totals: [] } }
 
   var totals = List<i128>()
@@ -176,7 +189,12 @@ internal fn Count.is_met(self, cut: [Int]) -> Bool {
 
   var in_flight: i128 = 0
   for done, channel in @channels {
+    spec messages = @channels[..done].sum(each => each.size())
+
     invariant in_flight == @channels[..done].sum(each => @load(each, cut))
+    invariant -(1 << 63) * messages <= in_flight <= (1 << 63) * messages
+
+    prove messages + channel.size() <= 1 << 49
 
     if in_flight >= @needed and not @has_negative { return @wanted }
 
@@ -254,7 +272,7 @@ internal fn Tally.step_to(self, count: Int, history: History) -> Event {
   Event { process: @process, state: if count <= 0 { 0 } else { @states[count - 1] } }
 }
 
-internal fn Tally.look_up(self, cut: [Int]) -> i128 {
+internal fn Tally.look_up(self, cut: [Int]) -> Weight {
   proved require 0 <= @process < cut.size
   claim result == @total(cut)
 
@@ -318,6 +336,12 @@ spec fn weight_passed(marks: [Mark], process: Int, cut: [Int]) -> Int {
   } else {
     0
   })
+}
+
+spec fn is_never_negative(channel: Channel, flights: [Flight]) -> Bool {
+  channel.only_rises() and every cut: List<Int> {
+    if are_sent_first(flights, cut) { channel.balance(cut) >= 0 }
+  }
 }
 
 spec fn has_no_negative(flights: [Flight], measure: Measure) -> Bool {

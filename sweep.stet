@@ -3,14 +3,14 @@
 // its log, to find how far the other has to be at each state, and the two lists are then compared.
 import ./budget { Budget, Exhausted }
 import ./conjunction { is_answer, is_within, move_on }
-import ./counts { Count, Tally }
+import ./counts { Count, Tally, Weight }
 import ./formula { Part }
 import ./history { Event, History }
 import ./ties { Ties }
 
 // A state that a process has in some answer, with its tally there and the earliest state that the
 // other process has in such an answer.
-data Stop { state: Int, total: i128, other: Int }
+data Stop { state: Int, total: Weight, other: Int }
 
 // A stop is kept in two lists, and takes a binary search.
 const units_per_stop = 24
@@ -68,7 +68,10 @@ fn sweep(
   proved require is_answer(history, parts, ties, cut)
   proved require 0 <= tally.process < history.end.size and 0 <= other < history.end.size
   claim budget.left <= old budget.left
-  claim if succeeds { are_in_order(result) }
+  claim if succeeds {
+    are_in_order(result) and every stop in result { stop.state >= 0 }
+  }
+
   claim if succeeds {
     every answer: List<Int> {
       if is_answer(history, parts, ties, answer) and is_within(old cut, answer) {
@@ -114,9 +117,28 @@ fn find_lead(highs: [Stop], lows: [Stop], lead: i128) -> (Stop, Stop)? {
   // has those whose totals are less than all that follow them in the range, so the least comes
   // first.
   var window = List<Stop>(), first = 0, next = 0
-  for high in highs {
+  for done, high in highs {
+    invariant 0 <= next <= lows.size and is_window(window, first, lows[..next])
+    invariant every at in 0..done {
+      every low in lows { not has_lead(highs[at], low, lead) }
+    }
+
+    invariant every at in done..highs.size {
+      (every low in lows[..next] { low.other <= highs[at].state })
+        and covers(window, first, lows[..next], highs[at].other)
+    }
+
     while next < lows.size and lows[next].other <= high.state {
+      invariant 0 <= next <= lows.size and is_window(window, first, lows[..next])
+      invariant every low in lows[..next] { low.other <= high.state }
+      invariant covers(window, first, lows[..next], high.other)
+
       while window.size > first and window[window.size - 1].total >= lows[next].total {
+        invariant is_window(window, first, lows[..next])
+        invariant every low in lows[..next] {
+          low.state < high.other or low.total >= lows[next].total or is_covered(low, window, first)
+        }
+
         window.pop()
       }
 
@@ -124,7 +146,18 @@ fn find_lead(highs: [Stop], lows: [Stop], lead: i128) -> (Stop, Stop)? {
       next += 1
     }
 
-    while first < window.size and window[first].state < high.other { first += 1 }
+    while first < window.size and window[first].state < high.other {
+      invariant is_window(window, first, lows[..next])
+        and covers(window, first, lows[..next], high.other)
+
+      first += 1
+    }
+
+    prove every at in next..lows.size { lows[at].other > high.state }
+    prove every low in lows[..next] {
+      low.state < high.other or (first < window.size and window[first].total <= low.total)
+    }
+
     if first < window.size and high.total >= window[first].total + lead {
       return (high, window[first])
     }
@@ -153,4 +186,24 @@ spec fn has_stop(stops: [Stop], tally: Tally, other: Int, answer: [Int]) -> Bool
 
 spec fn has_lead(high: Stop, low: Stop, lead: Int) -> Bool {
   high.other <= low.state and low.other <= high.state and high.total >= low.total + lead
+}
+
+spec fn is_window(window: [Stop], first: Int, lows: [Stop]) -> Bool {
+  0 <= first <= window.size
+    and (every stop in window { lows.has(stop) })
+    and every i in first..window.size {
+      every j in i..window.size {
+        window[i].total <= window[j].total and window[i].state <= window[j].state
+      }
+    }
+}
+
+spec fn covers(window: [Stop], first: Int, lows: [Stop], state: Int) -> Bool {
+  every low in lows { low.state < state or is_covered(low, window, first) }
+}
+
+spec fn is_covered(low: Stop, window: [Stop], first: Int) -> Bool {
+  any at in max(first, 0)..window.size {
+    window[at].state >= low.state and window[at].total <= low.total
+  }
 }

@@ -91,6 +91,9 @@ fn Ties.keep_ahead(edit self, history: History, ahead: Tally, behind: Tally, lea
   var enough = 0
   for passed in 0..behind.states.size + 1 {
     invariant 0 <= enough <= ahead.states.size + 1
+    invariant enough == 0
+      or (passed > 0
+        and ahead.weight_of_first(enough - 1) < behind.weight_of_first(passed - 1) + lead)
     invariant every cut: List<Int> {
       if history.is_cut(cut) {
         @allow(cut)
