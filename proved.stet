@@ -218,3 +218,125 @@ pub fn ask_count(
   verdict = logs.check(condition, budget)
   (verdict, if verdict.witness() is some(cut) { logs.in_flight(cut) } else { [] })
 }
+
+// Each listed message adds its value if it's picked and on its way, and otherwise nothing.
+spec fn total_picked(
+  processes: [Process<Int>],
+  messages: [Message],
+  pick: Pick,
+  cut: [Int],
+) -> Int {
+  messages.sum(message => {
+    if pick.has(message) and is_on_its_way(processes, message, cut) { message.value } else { 0 }
+  })
+}
+
+spec fn reaches_total(
+  processes: [Process<Int>],
+  messages: [Message],
+  pick: Pick,
+  needed: Int,
+  steps: [Int],
+) -> Bool {
+  any taken in 0..=steps.size {
+    total_picked(processes, messages, pick, states_after(processes.size, steps[..taken])) >= needed
+  }
+}
+
+proof fn total_is_sum(processes: [Process<Int>], messages: [Message], pick: Pick, cut: [Int]) {
+  claim total_picked(processes, messages, pick, cut)
+    == messages
+      .filter(message => pick.has(message) and is_on_its_way(processes, message, cut))
+      .sum(message => message.value)
+}
+
+// A total from end to end. So a limit that's called safe is never reached in any run.
+pub fn ask_total(
+  processes: List<Process<Int>>,
+  messages: [Message],
+  pick: Pick,
+  needed: Int,
+  budget: Size,
+) -> Verdict {
+  claim if succeeds and result.witness() is some(cut) {
+    (every message in messages { is_sent_if_received(processes, message, cut) })
+      and total_picked(processes, messages, pick, cut) >= needed
+  }
+
+  claim if succeeds and result.avoiding() is some(steps) {
+    is_run(processes, messages, steps)
+      and not reaches_total(processes, messages, pick, needed, steps)
+  }
+
+  claim if succeeds and result is :unavoidable(_) | :impossible(_) {
+    every steps: List<Int> {
+      if is_run(processes, messages, steps) {
+        reaches_total(processes, messages, pick, needed, steps) == (result is :unavoidable(_))
+      }
+    }
+  }
+
+  logs = Logs.new(processes, messages)
+  condition: Condition<Int> = :total_in_flight(needed, pick)
+  prove every cut: List<Int> {
+    every message in messages {
+      logs.is_in_flight(message, cut) == is_on_its_way(processes, message, cut)
+    }
+  }
+
+  prove every cut: List<Int> {
+    logs.holds(condition, cut) == (total_picked(processes, messages, pick, cut) >= needed)
+  } by {
+    total_is_sum(processes, messages, pick, cut)
+  }
+
+  prove every steps: List<Int> {
+    logs.passes_through(steps, condition) == reaches_total(processes, messages, pick, needed, steps)
+  } by {
+    prove every taken in 0..=steps.size {
+      cut = states_after(processes.size, steps[..taken])
+      logs.holds(condition, cut) == (total_picked(processes, messages, pick, cut) >= needed)
+    }
+  }
+
+  logs.check(condition, budget)
+}
+
+spec fn are_alike(first: Verdict, second: Verdict) -> Bool {
+  (first is :impossible(_)) == (second is :impossible(_))
+    and (first is :possible(_, _)) == (second is :possible(_, _))
+    and (first is :unavoidable(_)) == (second is :unavoidable(_))
+}
+
+// Where every picked message has the value 1, a total and a count get the same verdict on any two
+// budgets, unless one is undecided.
+pub fn ask_both(
+  processes: List<Process<Int>>,
+  messages: [Message],
+  pick: Pick,
+  needed: Size,
+  budgets: (Size, Size),
+) -> (Verdict, Verdict) {
+  spec are_ones = every message in messages {
+    if pick.has(message) { message.value == 1 }
+  }
+
+  claim if succeeds and are_ones {
+    result.0 is :undecided(_, _) or result.1 is :undecided(_, _) or are_alike(result.0, result.1)
+  }
+
+  logs = Logs.new(processes, messages)
+  total: Condition<Int> = :total_in_flight(needed, pick)
+  count: Condition<Int> = :in_flight(needed, pick)
+  prove if are_ones {
+    every cut: List<Int> { logs.holds(total, cut) == logs.holds(count, cut) }
+  }
+
+  prove if are_ones {
+    every steps: List<Int> {
+      logs.passes_through(steps, total) == logs.passes_through(steps, count)
+    }
+  }
+
+  (logs.check(total, budgets.0), logs.check(count, budgets.1))
+}
