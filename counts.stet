@@ -90,6 +90,7 @@ fn channels_of(flights: [Flight], measure: Measure) -> List<Channel> {
 
   groups = flights.group_by(flight => flight.ends())
   var channels = List<Channel>()
+  channels.reserve(groups.size)
   for ends, group in groups {
     spec done = groups.entry_list()[..channels.size]
 
@@ -170,14 +171,12 @@ fn Tally.new(process: Int, take marks: List<Mark>) -> Tally {
 
   if marks.all(mark => mark.weight == 1) { return Tally { process, states, totals: [] } }
 
-  var totals = List<i128>()
-  totals.reserve(marks.size + 1)
-  totals.push(0)
+  var totals = List.filled(marks.size + 1, i128(0))
   for done, mark in marks {
-    invariant totals.size == done + 1 and are_in_range(totals)
-    invariant every count, total in totals { total == marks[..count].sum(each => each.weight) }
+    invariant totals.size == marks.size + 1 and are_in_range(totals)
+    invariant every count in 0..=done { totals[count] == marks[..count].sum(each => each.weight) }
 
-    totals.push(totals[done] + mark.weight)
+    totals[done + 1] = totals[done] + mark.weight
   }
 
   Tally { process, states, totals }

@@ -134,6 +134,7 @@ fn count_formula<State>(take count: Count) -> Formula<State> {
 
   if not count.can_split() { return :term(:count(count)) }
   var formulas = List<Formula<State>>()
+  formulas.reserve(count.channels.size)
   for each in take count.split() { formulas.push(:term(:count(each))) }
   :at_least(1, formulas)
 }

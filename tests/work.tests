@@ -151,3 +151,20 @@ test "no shape of logs or condition takes more time or memory than its size and 
   limits = tasks.Limits { ..at_most(base + 60 * budget), memory: base + 8 * budget }
   expect tasks.isolated(limits, f: () => logs.check(condition, budget)) succeeds
 }
+
+test "totals on thousands of senders and receivers keep to the memory that they pay for" {
+  set_time_limit(120s)
+  workers = processes_of("worker", 1100, ".L.")
+  var messages = Crowd.chain.messages(workers)
+  for edit message in messages { message.value = 5 }
+  logs = Logs.new(workers, messages)
+
+  // The budget only just pays for the picks.
+  total: Condition<Char> = :total_in_flight(each(1, 2), Pick {})
+  budget = 40 * 45 * messages.size
+  limits = tasks.Limits { memory: 200 * 5 * workers.size + 7 * budget }
+  expect tasks.isolated(
+    limits,
+    f: () => logs.check(:any_of(List.filled(40, total)), budget),
+  ) succeeds
+}
