@@ -1,5 +1,5 @@
-// The fast method, for a formula that's made of local parts and simple counts. It takes the
-// formula's alternatives one at a time.
+// The fast method, for a formula that's made of local parts and simple counts or totals. It takes
+// the formula's alternatives one at a time.
 import ./alternatives { alternatives, any_holds, are_met }
 import ./budget { Budget, Exhausted }
 import ./conjunction { all_hold, earliest }

@@ -1,5 +1,6 @@
 // Asks whether two nodes could both have believed that they were in charge, in three versions of
-// one failover, and then whether money could have gone missing between two accounts.
+// one failover, whether money could have gone missing between two accounts, and whether a sender
+// keeps within a window of bytes.
 import snapshots { Condition, Logs, Message, Pick, Process, on_each }
 
 type Role = follower | leader
@@ -52,6 +53,25 @@ fn check_transfer() {
   Console.print("The books are off, counting the money in flight: {logs.describe(audit)}")
 }
 
+// The client sends three packets, and waits for the first to be acked before it sends the third.
+fn check_window(window: Int) {
+  logs = Logs<Int>.new(
+    [
+      Process { name: "client", states: [0, 1, 2, 3] },
+      Process { name: "server", states: [0, 1, 2, 3] },
+    ],
+    [
+      Message { sender: "client", sent: 1, receiver: "server", received: 1, value: 1000 },
+      Message { sender: "client", sent: 2, receiver: "server", received: 2, value: 500 },
+      Message { sender: "server", sent: 1, receiver: "client", received: 3, kind: "ack" },
+      Message { sender: "client", sent: 3, receiver: "server", received: 3, value: 800 },
+    ],
+  )
+
+  verdict = logs.check(:total_in_flight(window + 1, Pick { sender: "client", receiver: "server" }))
+  Console.print("More than {window} bytes are outstanding: {logs.describe(verdict)}")
+}
+
 fn main() {
   check_failover("Two leaders, if east hands over as it steps down", [
     Message { sender: "east", sent: 2, receiver: "west", received: 1 },
@@ -63,4 +83,6 @@ fn main() {
   ])
 
   check_transfer()
+  check_window(1500)
+  check_window(1400)
 }

@@ -17,5 +17,10 @@ test "the demo shows each kind of verdict" {
     "  in flight: payer[1] to payee[1] pay 500",
     "  balances there: [400, 100]",
     "The books are off, counting the money in flight: impossible",
+    "More than 1500 bytes are outstanding: impossible",
+    "More than 1400 bytes are outstanding: possible",
+    "  holds at: client[2], server[0]",
+    "  in flight: client[1] to server[1] 1000, client[2] to server[2] 500",
+    "  avoided by: client to [1], server to [1], client to [3], server to [3]",
   ]
 }

@@ -25,7 +25,7 @@ fn main() {
   states: List<Node> = [idle, busy, idle]
   logs = Logs.new([Process { name: "a", states }, Process { name: "b", states }], [])
   mailed = Logs.new(logs.processes, [Message.never_arrived("a", 1, "b", "mail", 5)])
-  Console.print("{mailed.check(:all_of([:in_flight(1, Pick {}), :joint_in_flight([], Pick {}, is_large)]))}")
+  Console.print("{mailed.check(:all_of([:in_flight(1, Pick {}), :total_in_flight(5, Pick {}), :joint_in_flight([], Pick {}, is_large)]))}")
   Console.print("{logs.check(:local("a", has_mail))} {logs.check(:joint(["a", "b"], are_overloaded))}")
 }
 END
