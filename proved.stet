@@ -243,13 +243,6 @@ spec fn reaches_total(
   }
 }
 
-proof fn total_is_sum(processes: [Process<Int>], messages: [Message], pick: Pick, cut: [Int]) {
-  claim total_picked(processes, messages, pick, cut)
-    == messages
-      .filter(message => pick.has(message) and is_on_its_way(processes, message, cut))
-      .sum(message => message.value)
-}
-
 // A total from end to end. So a limit that's called safe is never reached in any run.
 pub fn ask_total(
   processes: List<Process<Int>>,
@@ -286,8 +279,6 @@ pub fn ask_total(
 
   prove every cut: List<Int> {
     logs.holds(condition, cut) == (total_picked(processes, messages, pick, cut) >= needed)
-  } by {
-    total_is_sum(processes, messages, pick, cut)
   }
 
   prove every steps: List<Int> {

@@ -82,7 +82,6 @@ fn sweep(
 
   var stops = List<Stop>()
   loop {
-    invariant is_answer(history, parts, ties, cut) and are_in_order(stops)
     invariant every stop in stops {
       stop.state <= cut[tally.process] and stop.other <= cut[other]
     }
@@ -119,6 +118,8 @@ fn find_lead(highs: [Stop], lows: [Stop], lead: i128) -> (Stop, Stop)? {
   var window = List<Stop>(), first = 0, next = 0
   for done, high in highs {
     invariant 0 <= next <= lows.size and is_window(window, first, lows[..next])
+
+    // No high so far has the lead, and no low has been dropped that a later high could need.
     invariant every at in 0..done {
       every low in lows { not has_lead(highs[at], low, lead) }
     }
@@ -129,12 +130,13 @@ fn find_lead(highs: [Stop], lows: [Stop], lead: i128) -> (Stop, Stop)? {
     }
 
     while next < lows.size and lows[next].other <= high.state {
-      invariant 0 <= next <= lows.size and is_window(window, first, lows[..next])
       invariant every low in lows[..next] { low.other <= high.state }
       invariant covers(window, first, lows[..next], high.other)
 
       while window.size > first and window[window.size - 1].total >= lows[next].total {
         invariant is_window(window, first, lows[..next])
+
+        // The new low stands in for any that's dropped, since it's later and no larger.
         invariant every low in lows[..next] {
           low.state < high.other or low.total >= lows[next].total or is_covered(low, window, first)
         }
@@ -146,17 +148,7 @@ fn find_lead(highs: [Stop], lows: [Stop], lead: i128) -> (Stop, Stop)? {
       next += 1
     }
 
-    while first < window.size and window[first].state < high.other {
-      invariant is_window(window, first, lows[..next])
-        and covers(window, first, lows[..next], high.other)
-
-      first += 1
-    }
-
-    prove every at in next..lows.size { lows[at].other > high.state }
-    prove every low in lows[..next] {
-      low.state < high.other or (first < window.size and window[first].total <= low.total)
-    }
+    while first < window.size and window[first].state < high.other { first += 1 }
 
     if first < window.size and high.total >= window[first].total + lead {
       return (high, window[first])
@@ -198,6 +190,7 @@ spec fn is_window(window: [Stop], first: Int, lows: [Stop]) -> Bool {
     }
 }
 
+// For each low from that state on, the window has one that's as late and no larger.
 spec fn covers(window: [Stop], first: Int, lows: [Stop], state: Int) -> Bool {
   every low in lows { low.state < state or is_covered(low, window, first) }
 }

@@ -52,7 +52,6 @@ internal fn ties_for(history: History, counts: [read Count], edit budget: Budget
     spec before = ties
     if count.channels.is_empty() and (count.needed <= 0) != count.wanted { return none }
     for tied, channel in count.channels {
-      invariant ties.fit(history)
       invariant every cut: List<Int> {
         if history.is_cut(cut) {
           ties.allow(cut)
@@ -90,7 +89,6 @@ fn Ties.keep_ahead(edit self, history: History, ahead: Tally, behind: Tally, lea
   // How many messages `ahead` needs for its lead, or one more than it has if they aren't enough.
   var enough = 0
   for passed in 0..behind.states.size + 1 {
-    invariant 0 <= enough <= ahead.states.size + 1
     invariant enough == 0
       or (passed > 0
         and ahead.weight_of_first(enough - 1) < behind.weight_of_first(passed - 1) + lead)

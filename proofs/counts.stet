@@ -4,11 +4,6 @@ part of counts
 proof fn sorted_count(states: [Int], limit: Int, count: Int) {
   require 1 <= count <= states.size and every i in 1..states.size { states[i - 1] <= states[i] }
   claim (states.count(state => state <= limit) >= count) == (states[count - 1] <= limit)
-
-  if states[count - 1] <= limit {
-    prove every state in states[..count] { state <= limit }
-    prove states[..count].count(state => state <= limit) == count
-  }
 }
 
 proof fn passed_come_first(marks: [Mark], states: [Int], limit: Int) {
@@ -22,11 +17,6 @@ proof fn passed_come_first(marks: [Mark], states: [Int], limit: Int) {
 
   prove every at in 0..marks.size { (marks[at].state <= limit) == (at < passed) } by {
     sorted_count(states, limit, at + 1)
-  }
-
-  prove every done in 0..=marks.size {
-    marks[..done].sum(mark => if mark.state <= limit { mark.weight } else { 0 })
-      == marks[..min(done, passed)].sum(mark => mark.weight)
   }
 }
 
