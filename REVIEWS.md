@@ -1,5 +1,44 @@
 # Reviews
 
+## 2027-01-09, of 2967706 (a second look, at the same code)
+No new bug. The one in the review below is still open.
+
+### For the owner to decide
+The first two follow from rules in NOTES.md, and nothing rules out the rest, so I don't count them as bugs.
+- **Listing a lost token or payment hides the loss.** East has the token and then doesn't, and west never
+  has it. README.md's `lost` is `unavoidable` if the token's message is left out, but `impossible` if it's
+  listed by `Message.never_arrived`, since it's then in flight to the end. So is `unbalanced`, with a payment
+  of 500 that never arrived. A window needs the opposite (see below), so neither choice is safe for all
+  three of README.md's examples. A `Pick` can't leave out what never arrived.
+- **A process that crashed stays in its last state.** East's log is `[leader]`, and west's is
+  `[follower, leader]`. "Two lead" is `unavoidable`, even if east died long before. README.md doesn't say to
+  end such a log with a state for being down.
+- **A larger budget can lose an answer.** In the ticket's case 1, a total of 300 is `unavoidable` on a budget
+  of 125 to 139, and `undecided` with no witness on 140 to 149. In case 5, "a total of 1 holds and b is at
+  2,000" is `unavoidable` on 2.6 and 3 million, `undecided` on 3.2 million, and `unavoidable` on 3.4 million.
+- **`on_each` copies a test's filled-in arguments for every name.** With 10,000 processes of 3 states, and a
+  Set of their names, `on_each(logs.names(), knows(_, members))` took 3.8 s and 7.7 GB before the check began.
+  With `Frozen.of(members)`, building and checking it for 20,000 took 0.09 s. README.md doesn't warn of this.
+- **The default budget can last over 3 s,** where README.md says about one. "Two of 100 nodes lead" in a
+  million states took 0.4 s with heartbeats like those in test/scale.stet, and 2.1 s with messages between
+  random nodes. With 5 million states, and those messages shuffled, it took 3.3 s.
+- **In a web page, a condition nested 4,000 deep overflows the stack,** and 2,000 fits. README.md says 10,000.
+- **A report can be megabytes long.** For the overrun in the ticket's case 5, the line "avoided by" has 2.8 MB,
+  and README.md's window would print it.
+
+### What else I tried
+All of it ran in separate programs that added the package, and found nothing more.
+- The fast method alone, in a copy whose search had no budget, on 400,000 random logs of up to 8 processes and
+  300 steps. It settled every `:all_of` of up to 10 local tests. With simple counts and totals, one of them
+  with negative values, it always found `impossible` or a witness.
+- A server, a web page with a total above 2^53, and the demo from before totals were added. All built and gave
+  the right verdicts. Nesting 10,000 deep fits in a server's handler and in a task.
+- States that are unique, empty, recursive, optional, frozen or NaN, and 8 checks of the same logs at once.
+- Each refusal's wording, with odd names and the least and greatest Int, and chains and cycles of a million
+  processes, which took at most 0.3 s to load or refuse.
+- Peak memory on 18 wide thresholds, joint tests and picks. All kept within 700 MB, except for a condition of
+  1.5 million parts, which took 790 MB with the condition itself.
+
 ## 2027-01-09, of 0b03ab3 (totals)
 One bug: a total can be undecided where a count answers at once. I saw no wrong verdict and no panic.
 
