@@ -5,7 +5,13 @@ import ../counts { are_sent_first }
 import ../flights { Flight, has_happened, messages_in_flight, under_way }
 
 // Picks the messages that match all of the fields that are given, so `Pick {}` picks every one.
-pub data Pick { sender: Text? = none, receiver: Text? = none, kind: Text? = none }
+pub data Pick {
+  sender: Text? = none,
+  receiver: Text? = none,
+  kind: Text? = none,
+  // True takes only the messages that arrived by the end of the logs, and false only the others.
+  has_arrived: Bool? = none,
+}
 
 // The messages that are in flight in a snapshot of these logs, in the order that they were given.
 pub fn Logs.in_flight(self, snapshot: [Int]) -> List<Message> {
@@ -88,7 +94,8 @@ spec fn Logs.count_picked(self, pick: Pick) -> Int { @messages.count(message => 
 pub spec fn Pick.has(self, message: Message) -> Bool {
   (if @sender is some(name) { message.sender == name })
     and (if @receiver is some(name) { message.receiver == name })
-    and if @kind is some(kind) { message.kind == kind }
+    and (if @kind is some(kind) { message.kind == kind })
+    and if @has_arrived is some(wanted) { message.has_arrived == wanted }
 }
 
 pub spec fn Logs.is_in_flight(self, message: Message, cut: [Int]) -> Bool {

@@ -91,15 +91,22 @@ pub fn Run.random_pick(self, edit rng: random.Rng) -> Pick {
     sender: @processes[rng.below(@processes.size)].name,
     receiver: @processes[rng.below(@processes.size)].name,
     kind: random_kind(edit rng),
+    has_arrived: rng.below(2) == 0,
   }
 
   if rng.below(4) > 0 and rng.choice(@messages) is some(message) {
-    pick = Pick { sender: message.sender, receiver: message.receiver, kind: message.kind }
+    pick = Pick {
+      sender: message.sender,
+      receiver: message.receiver,
+      kind: message.kind,
+      has_arrived: message.has_arrived,
+    }
   }
 
   if rng.below(2) == 0 { pick.sender = none }
   if rng.below(2) == 0 { pick.receiver = none }
   if rng.below(2) == 0 { pick.kind = none }
+  if rng.below(2) == 0 { pick.has_arrived = none }
   pick
 }
 
@@ -192,6 +199,8 @@ pub fn is_picked(message: Message, pick: Pick) -> Bool {
   if pick.sender is some(name) and message.sender != name { return false }
   if pick.receiver is some(name) and message.receiver != name { return false }
   if pick.kind is some(kind) and message.kind != kind { return false }
+  if pick.has_arrived == true and not message.has_arrived { return false }
+  if pick.has_arrived == false and message.has_arrived { return false }
   true
 }
 
