@@ -30,6 +30,7 @@
     and nothing else.
 12. Where every picked message has the value 1, a total of N and a count of N get the same verdict, unless
     one is undecided.
+13. A pick takes exactly the messages that match all that it asks for, including whether they arrived.
 
 Rules 1 to 9 hold for conditions on messages as they do for the others.
 
@@ -56,6 +57,6 @@ Rules 1 to 9 hold for conditions on messages as they do for the others.
 - A condition isn't refused for being deeply nested.
 - The same logs, condition and budget always give the same verdict, with the same evidence. The exact
   budget at which a check is decided may change from one version to the next.
-- A program that takes a `Condition` or a `Message` apart may need changing when either grows. Other
+- A program that takes a `Condition`, a `Message` or a `Pick` apart may need changing when it grows. Other
   programs still build.
 - `describe`, `states_in` and `in_flight` may panic on a verdict or a snapshot from other logs.

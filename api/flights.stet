@@ -54,7 +54,8 @@ fn Logs.flights(self, pick: Pick) -> List<Flight> {
     message = @messages[position]
     if (sender is none or sender == link.sent.process)
         and (receiver is none or receiver == link.received.process)
-        and (pick.kind is none or pick.kind == message.kind) {
+        and (pick.kind is none or pick.kind == message.kind)
+        and (pick.has_arrived is none or pick.has_arrived == message.has_arrived) {
       flights.push(Flight {
         message,
         sent: Event { ..link.sent, state: message.sent },

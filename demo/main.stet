@@ -46,10 +46,10 @@ fn check_transfer() {
     Console.print("  balances there: {logs.states_in(snapshot).map(account => account.cents)}")
   }
 
-  // That's a false alarm, since the rest of the money is on its way.
-  audit = logs.check(
-    :joint_in_flight(["payer", "payee"], Pick { kind: "pay" }, books_are_off(_, _, 1000))
-  )
+  // That's a false alarm, since the rest of the money is on its way. Money that never arrived
+  // would be missing, so it isn't picked.
+  payments = Pick { kind: "pay", has_arrived: true }
+  audit = logs.check(:joint_in_flight(["payer", "payee"], payments, books_are_off(_, _, 1000)))
   Console.print("The books are off, counting the money in flight: {logs.describe(audit)}")
 }
 

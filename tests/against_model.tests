@@ -25,7 +25,7 @@ test "a condition agrees with the model, whatever its budget" {
   has_joints = each(false, true)
   (has_cargo, has_amounts) = each((false, false), (true, false), (true, true))
   var rng = random.new(2), kinds = Map<Text, Int>()
-  for _ in 0..10_000 {
+  for _ in 0..12_000 {
     var run = random_run(edit rng)
     if has_amounts { run.add_amounts(edit rng) } else if has_cargo { run.add_cargo(edit rng) }
     logs = Logs.new(run.processes, run.messages) catch _ { continue }

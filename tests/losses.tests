@@ -16,10 +16,17 @@ fn lost(pick: Pick) -> Condition<Char> {
   :none_of(on_each(["east", "west"], is_leader) + [:in_flight(1, pick)])
 }
 
-test "a token that never arrived is lost" {
+test "a token that never arrived is lost, unless the pick takes it too" {
   logs = handover(".", Message.never_arrived("east", 1, "west", "token"))
-  expect logs.describe(logs.check(lost(Pick { kind: "token" }))).lines()
+  expect logs.describe(logs.check(lost(Pick { kind: "token", has_arrived: true }))).lines()
     == ["unavoidable", "  holds at: east[1], west[0]", "  in flight: east[1] to west[never] token"]
+  expect logs.check(lost(Pick { kind: "token" })) is :impossible(_)
+}
+
+test "a token that arrived isn't lost" {
+  logs = handover(".L", message("east", 1, "west", 1, "token"))
+  pick = each(Pick { kind: "token", has_arrived: true }, Pick { kind: "token" })
+  expect logs.check(lost(pick)) is :impossible(_)
 }
 
 fn is_off(balances: [read Int], payments: [read Message]) -> Bool {
@@ -28,7 +35,7 @@ fn is_off(balances: [read Int], payments: [read Message]) -> Bool {
 
 fn unbalanced(pick: Pick) -> Condition<Int> { :joint_in_flight(["payer", "payee"], pick, is_off) }
 
-test "a payment that never arrived leaves the books short" {
+test "a payment that never arrived leaves the books short, unless the pick takes it too" {
   logs = Logs.new(
     [
       Process { name: "payer", states: [1000, 800, 300] },
@@ -40,16 +47,21 @@ test "a payment that never arrived leaves the books short" {
     ],
   )
 
-  expect logs.check(unbalanced(Pick { kind: "pay" })) is :unavoidable([2, _])
+  expect logs.check(unbalanced(Pick { kind: "pay", has_arrived: true })) is :unavoidable([2, _])
+  expect logs.check(unbalanced(Pick { kind: "pay" })) is :impossible(_)
 }
 
-test "a packet that never arrived fills the window" {
+test "a packet that never arrived fills the window, and can be picked apart from the others" {
   logs = logs_of(
     ["..", ".."],
     [message("a", 1, "b", 1, value: 4000), Message.never_arrived("a", 1, "b", value: 3000)],
   )
 
-  sent = Pick { sender: "a", receiver: "b" }
-  expect logs.check(:total_in_flight(7000, sent)) is :unavoidable(_)
-  expect logs.check(:total_in_flight(7001, sent)) is :impossible(_)
+  (has_arrived, most, count) =
+    each<(Bool?, Int, Size)>((none, 7000, 2), (true, 4000, 1), (false, 3000, 1))
+  sent = Pick { sender: "a", receiver: "b", has_arrived }
+  expect logs.check(:total_in_flight(most, sent)) is :unavoidable(_)
+  expect logs.check(:total_in_flight(most + 1, sent)) is :impossible(_)
+  expect logs.check(:in_flight(count, sent)) is :unavoidable(_)
+  expect logs.check(:in_flight(count + 1, sent)) is :impossible(_)
 }
