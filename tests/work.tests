@@ -168,3 +168,39 @@ test "totals on thousands of senders and receivers keep to the memory that they 
     f: () => logs.check(:any_of(List.filled(40, total)), budget),
   ) succeeds
 }
+
+// A test that's as large as its filled-in list.
+fn is_listed(state: Char, listed: [Char]) -> Bool { listed.has(state) }
+
+fn any_is_listed(states: [read Char], _messages: [read Message], listed: [Char]) -> Bool {
+  states.any(state => listed.has(state))
+}
+
+fn first_is_listed(states: [read Char], listed: [Char]) -> Bool { listed.has(states[0]) }
+
+type Sharing = all_of | any_of | two | joint | joint_in_flight
+
+fn Sharing.condition(self, names: [Text], listed: [Char]) -> Condition<Char> {
+  match self {
+    :all_of => :all_of(on_each(names, is_listed(_, listed)))
+    :any_of => :any_of(on_each(names, is_listed(_, listed)))
+    :two => :at_least(2, on_each(names, is_listed(_, listed)))
+    :joint => :joint(names, first_is_listed(_, listed))
+    :joint_in_flight => :joint_in_flight(names, Pick {}, any_is_listed(_, _, listed))
+  }
+}
+
+test "building and checking a condition takes memory for its names plus its test, not their product" {
+  set_time_limit(120s)
+  logs = Logs.new(processes_of("node", each(2, 16, 17, 30, 1000), "L."), [])
+  listed = List.filled(each(1, 100_000), 'L')
+  sharing = each(Sharing.all)
+  budget = 50_000
+
+  // A Char takes 4 bytes, so there's room for 20 copies of the test, however many names there are.
+  limits = tasks.Limits { memory: 2000 * logs.processes.size + 80 * listed.size + 8 * budget }
+  expect tasks.isolated(
+    limits,
+    f: () => logs.check(sharing.condition(logs.names(), listed), budget),
+  ) is :unavoidable(_)
+}
