@@ -1,6 +1,11 @@
 # Notes
 
 ## Open questions about the spec
+- **May a `const` be refused if `on_each` made it from over 16 names and a test with arguments filled in?**
+  Programs that built before have to build, and `on_each` mustn't copy a large test for every name. But Stet
+  can only share a value through a `Frozen`, which a constant can't hold, and a package can't measure a test.
+  So that one kind of constant no longer builds, and has to become a function. Raising the 16 (`most_copies`)
+  would let more of them build, at the price of that many copies of a test.
 - **May a total take a search when some of its values are negative?** A value is any Int, so a refund can
   be -500. The ticket says that totals with both a sender and a receiver need no search, however many an
   `all_of` has. That's so if no picked value is negative, and also if just one of the totals picks negative
@@ -21,7 +26,8 @@
    the fault that a refusal names is really in my logs.
 7. A snapshot or an ordering that was found is shown to me, even if the budget then ends.
 8. A check doesn't take more time or memory than my logs, my condition, my tests and my budget account
-   for. Loading takes time in proportion to my logs.
+   for. Loading takes time in proportion to my logs, and `on_each` memory in proportion to the names plus
+   the test.
 9. Loading and checking end, and don't panic unless my own test does or my condition is nested too
    deeply for the stack.
 10. The messages that a condition counts, that my test is given or that I'm shown for a snapshot are
@@ -50,6 +56,8 @@ Rules 1 to 9 hold for conditions on messages as they do for the others.
 - A refusal names a message by its two ends, without its kind or value.
 - Every process needs a name of its own and at least one state. Logs with no processes are accepted.
 - `:all_of([])`, `:none_of([])` and `:at_least(0, …)` always hold, and `:any_of([])` never does.
+- Where `on_each` shares a test, its conditions answer as `:local(name, test)` would, but don't equal that
+  or print as it does.
 - A name that isn't in the logs fails the check, whatever the budget and the rest of the condition.
   That includes the sender and receiver of a pick.
 - The budget counts work and not time, and that includes running local tests and picking messages. A

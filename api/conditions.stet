@@ -23,15 +23,32 @@ pub type Condition<State> =
   | none_of(List<Condition<State>>)
   | at_least(Size, List<Condition<State>>)
 
+// Beyond this many names, on_each has them share one copy of a test's filled-in arguments.
+const most_copies = 16
+
 // Returns a local condition for each name, as in `:at_least(2, on_each(logs.names(), is_leader))`.
 pub fn on_each<State>(names: [Text], take test: fn(State) -> Bool) -> List<Condition<State>> {
   claim result.size == names.size
   claim every at, condition in result {
-    condition is :local(name, own_test) and name == names[at] and identical(own_test, old test)
+    condition is :local(name, own_test)
+      and name == names[at]
+      and every state: State { own_test(state) == (old test)(state) }
   }
 
-  names.map(name => :local(name, test))
+  // A copy of the test has its own copy of each argument that's filled in, and a test is shown with
+  // a … for each of those. Sharing is kept for where it matters, since a constant can't hold a
+  // Frozen.
+  if names.size <= most_copies or not "{test}".contains("…") {
+    return names.map(name => :local(name, test))
+  }
+
+  one_copy = Frozen.of(SharedTest { test })
+  names.map(name => :local(name, passes(_, one_copy)))
 }
+
+data SharedTest<State> { test: fn(State) -> Bool }
+
+fn passes<State>(state: State, one_copy: Frozen<SharedTest<State>>) -> Bool { one_copy.test(state) }
 
 // Returns a formula that holds where the condition's truth is `wanted`.
 fn Logs.formula_for(self, condition: Condition<State>, wanted: Bool) -> Formula<State>
