@@ -189,7 +189,35 @@ fn check_totals() {
   )
 }
 
+// Raises the budget in steps, and fails if a verdict or a witness is lost on the way.
+fn check_budgets() {
+  var run = stream(100_000, window: 8)
+  run.processes[1].states[2000] = true
+  logs = Logs.new(run.processes, run.messages)
+  condition: Condition<Bool> = :all_of([
+    :total_in_flight(1, Pick { sender: "node 0", receiver: "node 1" }),
+    :local("node 1", is_leader),
+  ])
+
+  var smaller: Verdict = :undecided(none, none)
+  for budget in 0..=8_000_000 by 50_000 {
+    larger = logs.check(condition, budget)
+    is_lost = (smaller is :unavoidable(_) and larger is not :unavoidable(_))
+      or (smaller.witness() is not none and larger.witness() is none)
+    if is_lost {
+      fail WrongVerdict { title: "a budget of {budget}", got: "{larger}" }
+    }
+
+    smaller = larger
+  }
+
+  if smaller is not :unavoidable(_) {
+    fail WrongVerdict { title: "the largest budget", got: "{smaller}" }
+  }
+}
+
 fn main() {
+  check_budgets()
   check_messages()
   check_totals()
   safe = rotation(5, 10_000)
