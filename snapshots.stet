@@ -59,14 +59,14 @@ pub fn Logs.check(self, condition: Condition<State>, budget: Size = default_budg
     (result is :undecided(_, _)) == (@price_of_tests(condition) > budget or explore failed _)
   }
 
-  // The fast method gets half of what the tests leave, and the search all that it doesn't spend.
+  // The fast method gets half of what the tests leave, and the search the other half. The search
+  // only gets more if the fast method finished, which costs the same on every budget. What's left
+  // when it runs out can fall as the budget rises, and the search's share must never do that.
   spec left = budget - @price_of_tests(condition)
   claim before try_to_settle(budget: given) { given.left == left / 2 }
   claim before explore(budget: given) {
     (any try_to_settle(budget: unspent) returned _ { given.left == left - left / 2 + unspent.left })
-      or any try_to_settle(budget: unspent) failed _ {
-        given.left == left - left / 2 + unspent.left
-      }
+      or (try_to_settle failed _ and given.left == left - left / 2)
   }
 
   // So a budget that could pay for every step from every snapshot, twice over, always decides.

@@ -1,5 +1,7 @@
+import random
 import snapshots { Condition, Logs, Pick, Verdict }
 import ./builders { logs_of, message }
+import ./levels { played_run }
 
 // Expects that each budget tells all that the one before it did, and returns the last verdict.
 fn expect_no_loss<State: Owned>(
@@ -32,4 +34,24 @@ test "no budget up to 1,000 loses the answer for a total of two messages" {
   )
 
   expect expect_no_loss(logs, :total_in_flight(300, a_to_b), budgets_up_to(1000)) is :unavoidable(_)
+}
+
+test "no larger budget loses a verdict, a witness or an ordering, for any kind of condition" {
+  set_time_limit(120s)
+  has_joints = each(false, true)
+  (has_cargo, has_amounts) = each((false, false), (true, false), (true, true))
+  var rng = random.new(14), kinds = Set<Text>()
+  for _ in 0..60 {
+    var run = played_run(edit rng, 1 + rng.below(3), 2 + rng.below(12))
+    if has_amounts { run.add_amounts(edit rng) } else if has_cargo { run.add_cargo(edit rng) }
+    logs = Logs.new(run.processes, run.messages)
+    condition = run.hard_condition(edit rng, has_joints)
+
+    // Every budget is tried, until well after one that decides.
+    var enough: Size = 50
+    while logs.check(condition, enough) is :undecided(_, _) { enough += 50 }
+    kinds.add("{expect_no_loss(logs, condition, budgets_up_to(enough + 200))}")
+  }
+
+  expect kinds.size == 3
 }
