@@ -37,6 +37,8 @@
 12. Where every picked message has the value 1, a total of N and a count of N get the same verdict, unless
     one is undecided.
 13. A pick takes exactly the messages that match all that it asks for, including whether they arrived.
+14. On the same logs and condition, a larger budget never turns a verdict into undecided, and still shows a
+    witness or an avoiding ordering if a smaller one did.
 
 Rules 1 to 9 hold for conditions on messages as they do for the others.
 

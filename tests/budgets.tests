@@ -40,18 +40,23 @@ test "no larger budget loses a verdict, a witness or an ordering, for any kind o
   set_time_limit(120s)
   has_joints = each(false, true)
   (has_cargo, has_amounts) = each((false, false), (true, false), (true, true))
-  var rng = random.new(14), kinds = Set<Text>()
-  for _ in 0..60 {
-    var run = played_run(edit rng, 1 + rng.below(3), 2 + rng.below(12))
+  var rng = random.new(14), kinds = Map<Text, Int>()
+  for _ in 0..2000 {
+    var run = played_run(edit rng, 2 + rng.below(3), 4 + rng.below(10))
     if has_amounts { run.add_amounts(edit rng) } else if has_cargo { run.add_cargo(edit rng) }
     logs = Logs.new(run.processes, run.messages)
     condition = run.hard_condition(edit rng, has_joints)
 
+    // Few conditions are possible, so this keeps as many of those as of the others.
+    edit tried = kinds.get_or_insert("{logs.check(condition)}", 0)
+    if tried == 20 { continue }
+    tried += 1
+
     // Every budget is tried, until well after one that decides.
     var enough: Size = 50
     while logs.check(condition, enough) is :undecided(_, _) { enough += 50 }
-    kinds.add("{expect_no_loss(logs, condition, budgets_up_to(enough + 200))}")
+    _ = expect_no_loss(logs, condition, budgets_up_to(enough + 200))
   }
 
-  expect kinds.size == 3
+  expect kinds.values() == [20, 20, 20]
 }
