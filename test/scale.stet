@@ -135,25 +135,25 @@ fn check_messages() {
 }
 
 // Node 0 sends 1,000 and 500 bytes in turn, and waits for an ack before it gets more than a window
-// of messages ahead.
-fn stream(length: Int, window: Int) -> Run {
-  var run = followers(2, length + 1)
+// of messages ahead. `spacing` is the number of steps from one message to the next.
+fn stream(length: Int, window: Int, spacing: Int = 1, refund_at: Int? = none) -> Run {
+  var run = followers(2, length * spacing + 1)
   for at in 1..=length {
-    value = if at % 2 == 1 { 1000 } else { 500 }
+    value = if at == refund_at { -1 } else if at % 2 == 1 { 1000 } else { 500 }
     run.messages.push(Message {
       sender: "node 0",
-      sent: at,
+      sent: at * spacing,
       receiver: "node 1",
-      received: at,
+      received: at * spacing,
       value,
     })
 
     if at + window <= length {
       run.messages.push(Message {
         sender: "node 1",
-        sent: at,
+        sent: at * spacing,
         receiver: "node 0",
-        received: at + window,
+        received: (at + window) * spacing,
       })
     }
   }
@@ -189,6 +189,34 @@ fn check_totals() {
   )
 }
 
+fn check_refunds() {
+  sent = Pick { sender: "node 0", receiver: "node 1" }
+  sparse = stream(5000, window: 5000, spacing: 200, refund_at: 7)
+  for amount in [3_750_001, 3_749_000] {
+    too_much: Condition<Bool> = :total_in_flight(amount, sent)
+    expect_verdict(
+      "{amount} of 5,000 in a million states, with a refund",
+      sparse,
+      too_much,
+      "impossible",
+      1_000_000,
+    )
+  }
+
+  verdict = Logs.new(sparse.processes, sparse.messages).check(:total_in_flight(3_748_999, sent))
+  if verdict is not :possible([1_000_000, 0], _) {
+    fail WrongVerdict { title: "all of those", got: "{verdict}" }
+  }
+
+  windowed = stream(1_000_000, window: 8, refund_at: 7)
+  expect_verdict(
+    "6,001 bytes of a million, with a refund",
+    windowed,
+    :total_in_flight(6001, sent),
+    "impossible",
+  )
+}
+
 // Raises the budget in steps, and fails if a verdict or a witness is lost on the way.
 fn check_budgets() {
   var run = stream(100_000, window: 8)
@@ -217,9 +245,10 @@ fn check_budgets() {
 }
 
 fn main() {
-  check_budgets()
   check_messages()
   check_totals()
+  check_refunds()
+  check_budgets()
   safe = rotation(5, 10_000)
   expect_verdict("two of 5 lead, in a million states", safe, :at_least(2, leaders(5)), "impossible")
   expect_verdict("none of them leads", safe, :none_of(leaders(5)), "unavoidable")
