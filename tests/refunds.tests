@@ -1,0 +1,65 @@
+// What a total costs when some of its values are negative.
+import random
+import snapshots { Condition, Logs, Message, Pick, Process }
+import ./levels { played_run }
+import ./model { Run, is_picked }
+
+// The same run, with each state logged that many times.
+fn stretched(run: Run, times: Int) -> Logs<Int> {
+  Logs.new(
+    run.processes.map(process => Process {
+      name: process.name,
+      states: process.states.flat_map(state => List.filled(times, state)),
+    }),
+    run.messages.map(message => Message {
+      ..message,
+      sent: message.sent * times,
+      received: message.received * times,
+    }),
+  )
+}
+
+fn is_answered(logs: Logs<Int>, condition: Condition<Int>, budget: Size) -> Bool {
+  logs.check(condition, budget) is not :undecided(none, _)
+}
+
+// The least budget on which the condition is found impossible, or given a witness.
+fn price_of(logs: Logs<Int>, condition: Condition<Int>) -> Size {
+  1_000_000.partition_point(budget => not is_answered(logs, condition, Size(budget)))
+}
+
+fn is_not(state: Int, other: Int) -> Bool { state != other }
+
+type Company = alone | local_test | count
+
+test "a total with negative values needs at most 4 times the budget of any count of its messages" {
+  set_time_limit(120s)
+  times = each(1, 500)
+  company = each(Company.all)
+  var rng = random.new(15), tried = 0
+  for _ in 0..100 {
+    var run = played_run(edit rng, 2 + rng.below(2), 20 + rng.below(30))
+    for edit message in run.messages { message.value = rng.below(12) - 3 }
+    pick = Pick { sender: "p0", receiver: "p{rng.below(2)}" }
+    picked = run.messages.filter(message => is_picked(message, pick))
+    if not picked.any(message => message.value < 0) { continue }
+    tried += 1
+
+    logs = stretched(run, times)
+    others: List<Condition<Int>> = match company {
+      :alone => []
+      :local_test => [:local("p{rng.below(2)}", is_not(_, rng.below(3)))]
+      :count => [:none_of([:in_flight(1 + rng.below(3), Pick { sender: "p1", receiver: "p0" })])]
+    }
+
+    // A count of more than there are is the cheapest, since it takes no step.
+    price = price_of(logs, :all_of(others + [:in_flight(picked.size + 1, pick)]))
+    for amount in -6..30 by 3 {
+      total: Condition<Int> = :total_in_flight(amount, pick)
+      expect is_answered(logs, :all_of(others + [total]), 4 * price)
+      expect is_answered(logs, :all_of(others + [:none_of([total])]), 4 * price)
+    }
+  }
+
+  expect tried > 50
+}
