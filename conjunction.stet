@@ -151,7 +151,12 @@ internal fn advance(
     }
 
     if event.state > history.end[event.process] { return false }
-    cut[event.process] += 1
+
+    // A step that receives nothing and has no ties needs no other, so a run of those is passed
+    // over.
+    state = cut[event.process]
+    limit = min(event.state, history.next_receipt(event.process, state))
+    cut[event.process] = ties.next_tied(event.process, state, limit)
     arrivals = history.arrivals_at(event.process, cut[event.process])
     budget.spend(1 + arrivals.size)
     spec waiting = needed

@@ -16,10 +16,15 @@ internal type History {
   pub readonly links: List<Link>,
   // For each process and state, the positions of the links that are received there.
   arrivals: List<List<List<Int>>>,
+  // For each process and state, the next state in which a link is received, or else the number of
+  // states.
+  receipts: List<List<Int>>,
 }
   claim every last in @end { last >= 0 }
   claim every link in @links { fits(link, @end) }
   claim is_index(@arrivals, @end, @links, @links.size)
+  claim @receipts.size == @arrivals.size
+  claim every process, states in @arrivals { are_next_receipts(@receipts[process], states) }
 
 internal fn History.new(take end: List<Int>, take links: List<Link>) -> History {
   proved require every last in end { 0 <= last < Int.max_value() }
@@ -32,7 +37,20 @@ internal fn History.new(take end: List<Int>, take links: List<Link>) -> History 
     arrivals[link.received.process][link.received.state].push(position)
   }
 
-  History { end, links, arrivals }
+  receipts = arrivals.map(states => next_receipts(states))
+  History { end, links, arrivals, receipts }
+}
+
+fn next_receipts(arrivals: [List<Int>]) -> List<Int> {
+  claim are_next_receipts(result, arrivals)
+
+  var receipts = List.filled(arrivals.size, arrivals.size), next = arrivals.size
+  for state in reverse 0..arrivals.size {
+    receipts[state] = next
+    if not arrivals[state].is_empty() { next = state }
+  }
+
+  receipts
 }
 
 // The snapshot in which no process has taken a step.
@@ -60,6 +78,17 @@ internal fn History.arrivals_at(self, process: Int, state: Int) -> [Int] {
   }
 
   @arrivals[process][state]
+}
+
+// Returns a later state, such that the process receives nothing between the two.
+internal fn History.next_receipt(self, process: Int, state: Int) -> Int {
+  proved require 0 <= process < @end.size and 0 <= state <= @end[process]
+  claim result > state
+  claim every link in @links {
+    if link.received.process == process { not (state < link.received.state < result) }
+  }
+
+  @receipts[process][state]
 }
 
 // Returns the position of a link that the next step of a process receives, and that hasn't been
@@ -158,4 +187,11 @@ spec fn is_index(arrivals: [List<List<Int>>], end: [Int], links: [Link], count: 
       at = links[position].received
       includes(end, at) and arrivals[at.process][at.state].has(position)
     }
+}
+
+spec fn are_next_receipts(receipts: [Int], arrivals: [List<Int>]) -> Bool {
+  receipts.size == arrivals.size and every state, next in receipts {
+    state < next <= arrivals.size
+      and every between in state + 1..next { arrivals[between].size == 0 }
+  }
 }

@@ -12,6 +12,8 @@ internal type Ties {
   pub readonly first: List<Event> = [],
   // The steps that each other step needs.
   pub readonly later: Map<Event, List<Event>> = Map(),
+  // The keys of `later`, in order of process and state. It's filled in once they're all there.
+  steps: List<Event> = [],
 }
   claim every step, _ in @later { step.state > 0 }
 
@@ -40,7 +42,7 @@ internal fn ties_for(history: History, counts: [read Count], edit budget: Budget
 
   var ties = Ties {}
   for done, count in counts {
-    invariant ties.fit(history)
+    invariant ties.need_steps_of(history)
 
     // The ties so far allow just the cuts in which the counts so far hold.
     invariant every cut: List<Int> {
@@ -71,15 +73,34 @@ internal fn ties_for(history: History, counts: [read Count], edit budget: Budget
     }
   }
 
+  ties.steps = ties.later.keys()
+  ties.steps.sort_by(step => (step.process, step.state))
   ties
+}
+
+// Returns the next state of the process whose step needs another, or the limit if that comes first.
+internal fn Ties.next_tied(self, process: Int, state: Int, limit: Int) -> Int {
+  proved require @are_listed() and state < limit
+  claim state < result <= limit
+  claim every step, _ in @later {
+    if step.process == process { not (state < step.state < result) }
+  }
+
+  if limit - 1 == state { return limit }
+  passed = @steps.partition_point(step => (step.process, step.state) <= (process, state))
+  if @steps.get(passed) is some(step) and step.process == process {
+    min(step.state, limit)
+  } else {
+    limit
+  }
 }
 
 // Adds the ties that keep one tally at least `lead` ahead of another. The lead may be negative.
 fn Ties.keep_ahead(edit self, history: History, ahead: Tally, behind: Tally, lead: i128) {
   proved require 0 <= ahead.process < history.end.size and 0 <= behind.process < history.end.size
-  proved require @fit(history) and -(1 << 64) <= lead <= 1 << 64
+  proved require @need_steps_of(history) and -(1 << 64) <= lead <= 1 << 64
   proved require ahead.only_rises() and behind.only_rises()
-  claim @fit(history)
+  claim @need_steps_of(history)
   claim every cut: List<Int> {
     if history.is_cut(cut) {
       @allow(cut) == ((old self).allow(cut) and ahead.total(cut) >= behind.total(cut) + lead)
@@ -117,7 +138,9 @@ fn Ties.add(edit self, step: Event, needed: Event) {
   }
 
   claim every history: History {
-    if (old self).fit(history) and history.has_process_of(needed) { @fit(history) }
+    if (old self).need_steps_of(history) and history.has_process_of(needed) {
+      @need_steps_of(history)
+    }
   }
 
   if step.state == 0 { @first.push(needed) } else { @later.get_or_insert(step, []).push(needed) }
@@ -138,6 +161,15 @@ internal spec fn Ties.are_followed(self, cut: [Int]) -> Bool {
 }
 
 internal spec fn Ties.fit(self, history: History) -> Bool {
+  @need_steps_of(history) and @are_listed()
+}
+
+spec fn Ties.are_listed(self) -> Bool {
+  (every step, _ in @later { @steps.has(step) })
+    and @steps.is_sorted_by(step => (step.process, step.state))
+}
+
+spec fn Ties.need_steps_of(self, history: History) -> Bool {
   (every needed in @first { history.has_process_of(needed) }) and every _, events in @later {
     every needed in events { history.has_process_of(needed) }
   }

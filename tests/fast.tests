@@ -83,3 +83,19 @@ test "nor do 20,000 parts with no count, even inside another condition" {
   expect logs.check(:any_of([:any_of([]), all_down]), budget: 1_000_000).witness()
     == List.filled(20_000, 1)
 }
+
+test "steps that receive nothing cost the fast method nothing, even beside a count" {
+  idle = ".".repeat(20_000)
+  logs = logs_of(
+    [idle + idle, idle + idle],
+    [message("a", 20_000, "b", 30_000), message("a", 39_999, "b", 39_999)],
+  )
+  sent = Pick { sender: "a", receiver: "b" }
+  expect logs.check(:in_flight(2, sent), budget: 300).witness() == [39_999, 0]
+
+  acked = logs_of(
+    [idle + idle, idle + idle],
+    logs.in_flight([39_999, 0]) + [message("b", 30_000, "a", 35_000)],
+  )
+  expect acked.check(:in_flight(2, sent), budget: 300) is :impossible(_)
+}
