@@ -11,7 +11,7 @@ import ./snapshots { Message }
 internal type Measure = one | value
 
 // What some messages weigh together. There's room in an i128 to add two of these.
-internal type Weight = i128 where -(1 << 112) <= it <= 1 << 112
+type Weight = i128 where -(1 << 112) <= it <= 1 << 112
 
 // The state in which a message was sent, or received.
 data Mark { state: Int, weight: Int }
@@ -271,11 +271,31 @@ internal fn Tally.step_to(self, count: Int, history: History) -> Event {
   Event { process: @process, state: if count <= 0 { 0 } else { @states[count - 1] } }
 }
 
-internal fn Tally.look_up(self, cut: [Int]) -> Weight {
+fn Tally.look_up(self, cut: [Int]) -> Weight {
   proved require 0 <= @process < cut.size
   claim result == @total(cut)
 
-  @weight_of_first(@states.partition_point(state => state <= cut[@process]))
+  @weight_of_first(@count_passed(cut))
+}
+
+internal fn Tally.count_passed(self, cut: [Int]) -> Int {
+  proved require 0 <= @process < cut.size
+  claim result == @passed(cut)
+
+  @states.partition_point(state => state <= cut[@process])
+}
+
+// The most that the tally ever comes to.
+internal fn Tally.highest(self) -> Weight {
+  claim every cut: List<Int> { @total(cut) <= result }
+
+  @totals.max() else @states.size
+}
+
+internal fn Tally.lowest(self) -> Weight {
+  claim every cut: List<Int> { result <= @total(cut) }
+
+  @totals.min() else 0
 }
 
 internal fn Tally.weight_of_first(self, count: Int) -> i128 {

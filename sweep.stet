@@ -1,19 +1,18 @@
 // The fast method for a total whose values may be negative. That can't be made into ties, since
 // either process may have to move on to bring it about. Instead each of the two is swept through
-// its log, to find how far the other has to be at each state, and the two lists are then compared.
+// its messages, to find how far the other has to be at each, and the two sweeps are compared.
+//
+// An *answer* is a snapshot that the ties allow and in which the parts hold. A sweep *stops* at the
+// earliest answer that has passed more of its messages, so the states between them cost nothing.
 import ./budget { Budget, Exhausted }
 import ./conjunction { is_answer, is_within, move_on }
-import ./counts { Count, Tally, Weight }
+import ./counts { Count, Tally }
 import ./formula { Part }
-import ./history { Event, History }
+import ./history { History, includes }
 import ./ties { Ties }
 
-// A state that a process has in some answer, with its tally there and the earliest state that the
-// other process has in such an answer.
-data Stop { state: Int, total: Weight, other: Int }
-
-// A stop is kept in two lists, and takes a binary search.
-const units_per_stop = 24
+// A stop takes a binary search or two, and may be kept in a window.
+const units_per_stop = 4
 
 // Proposes a snapshot that the ties allow, and in which the parts and the count hold. Returns none
 // only if there's no such snapshot.
@@ -34,169 +33,92 @@ internal fn propose(
     }
   }
 
-  budget.spend(history.end.size)
+  // A lead that's out of reach takes no step, just like a count of more messages than there are.
+  (ahead, behind, lead) = count.as_lead(count.channels[0])
+  budget.spend(history.end.size + ahead.states.size)
+  if ahead.highest() < behind.lowest() + lead { return none }
+
   var cut = history.start()
   if not move_on(history, parts, ties, edit cut, ties.first, edit budget) { return none }
-
-  (ahead, behind, lead) = count.as_lead(count.channels[0])
-  highs = sweep(history, parts, ties, cut, ahead, behind.process, edit budget)
-  lows = sweep(history, parts, ties, cut, behind, ahead.process, edit budget)
-  (high, low) = try find_lead(highs, lows, lead)
-
-  // Two answers make a third, with the later state of each process, so this comes to both stops.
-  // That isn't proved, and the caller checks what's proposed.
-  targets = [
-    Event { process: ahead.process, state: high.state },
-    Event { process: behind.process, state: low.state },
-  ]
-
-  var joined = copy cut
-  if move_on(history, parts, ties, edit joined, targets, edit budget) { joined } else { cut }
+  find_lead(history, parts, ties, cut, ahead, behind, lead, edit budget)
 }
 
-// Returns the stops of the tally's process, starting from the earliest answer.
-fn sweep(
+// Sweeps on from the earliest answer, until it comes to one with one tally `lead` ahead of another.
+fn find_lead(
   history: History,
   parts: [read Part],
   ties: Ties,
-  take cut: List<Int>,
-  tally: Tally,
-  other: Int,
+  start: [Int],
+  ahead: Tally,
+  behind: Tally,
+  lead: i128,
   edit budget: Budget,
-) -> List<Stop> fails Exhausted {
+) -> List<Int>? fails Exhausted {
   proved require ties.fit(history) and every part in parts { part.fits(history.end) }
-  proved require is_answer(history, parts, ties, cut)
-  proved require 0 <= tally.process < history.end.size and 0 <= other < history.end.size
+  proved require is_answer(history, parts, ties, start) and -(1 << 64) <= lead <= 1 << 64
+  proved require 0 <= ahead.process < history.end.size and 0 <= behind.process < history.end.size
   claim budget.left <= old budget.left
-  claim if succeeds {
-    are_in_order(result) and every stop in result { stop.state >= 0 }
-  }
-
-  claim if succeeds {
+  claim if succeeds and result is some(cut) { history.is_snapshot(cut) }
+  claim if succeeds and result is none {
     every answer: List<Int> {
-      if is_answer(history, parts, ties, answer) and is_within(old cut, answer) {
-        has_stop(result, tally, other, answer)
+      if is_answer(history, parts, ties, answer) and is_within(start, answer) {
+        ahead.total(answer) < behind.total(answer) + lead
       }
     }
   }
 
-  var stops = List<Stop>()
+  // `high` sweeps the tally that's to be ahead, and `low` the other. The stops of `low` that can be
+  // in one answer with `high` are a range, which only moves forward.
+  var high = copy start, low = copy start, has_low = true, window = Window {}
   loop {
-    invariant every stop in stops {
-      stop.state <= cut[tally.process] and stop.other <= cut[other]
-    }
-
-    invariant every answer: List<Int> {
-      if is_answer(history, parts, ties, answer) and is_within(old cut, answer) {
-        has_stop(stops, tally, other, answer) or is_within(cut, answer)
-      }
-    }
-
     decreases budget.left
 
     budget.spend(units_per_stop)
-    stops.push(Stop { state: cut[tally.process], total: tally.look_up(cut), other: cut[other] })
-    next = Event { process: tally.process, state: cut[tally.process] + 1 }
-    if not move_on(history, parts, ties, edit cut, [next], edit budget) { return stops }
-  }
-}
+    high_passed = ahead.count_passed(high)
+    next_high = ahead.step_to(high_passed + 1, history)
+    while has_low and low[ahead.process] < next_high.state {
+      decreases budget.left
 
-// Returns a stop from each list, such that they can be in one answer and the first is at least
-// `lead` ahead.
-fn find_lead(highs: [Stop], lows: [Stop], lead: i128) -> (Stop, Stop)? {
-  proved require are_in_order(highs) and are_in_order(lows) and -(1 << 64) <= lead <= 1 << 64
-  claim if result is some((high, low)) { highs.has(high) and lows.has(low) }
-  claim if result is none {
-    every high in highs {
-      every low in lows { not has_lead(high, low, lead) }
-    }
-  }
-
-  // The lows that go with a high are a range, which only moves forward. From `first` on, the window
-  // has those whose totals are less than all that follow them in the range, so the least comes
-  // first.
-  var window = List<Stop>(), first = 0, next = 0
-  for done, high in highs {
-    invariant 0 <= next <= lows.size and is_window(window, first, lows[..next])
-
-    // No high so far has the lead, and no low has been dropped that a later high could need.
-    invariant every at in 0..done {
-      every low in lows { not has_lead(highs[at], low, lead) }
+      budget.spend(units_per_stop)
+      low_passed = behind.count_passed(low)
+      window.add(behind, low_passed)
+      next_low = behind.step_to(low_passed + 1, history)
+      has_low = move_on(history, parts, ties, edit low, [next_low], edit budget)
     }
 
-    invariant every at in done..highs.size {
-      (every low in lows[..next] { low.other <= highs[at].state })
-        and covers(window, first, lows[..next], highs[at].other)
-    }
-
-    while next < lows.size and lows[next].other <= high.state {
-      invariant every low in lows[..next] { low.other <= high.state }
-      invariant covers(window, first, lows[..next], high.other)
-
-      while window.size > first and window[window.size - 1].total >= lows[next].total {
-        invariant is_window(window, first, lows[..next])
-
-        // The new low stands in for any that's dropped, since it's later and no larger.
-        invariant every low in lows[..next] {
-          low.state < high.other or low.total >= lows[next].total or is_covered(low, window, first)
-        }
-
-        window.pop()
-      }
-
-      window.push(lows[next])
-      next += 1
-    }
-
-    while first < window.size and window[first].state < high.other { first += 1 }
-
-    if first < window.size and high.total >= window[first].total + lead {
-      return (high, window[first])
-    }
-  }
-
-  none
-}
-
-// The claims are written in terms of these definitions, which are never compiled.
-
-spec fn are_in_order(stops: [Stop]) -> Bool {
-  every i in 0..stops.size {
-    every j in i..stops.size {
-      stops[i].state <= stops[j].state and stops[i].other <= stops[j].other
-    }
-  }
-}
-
-spec fn has_stop(stops: [Stop], tally: Tally, other: Int, answer: [Int]) -> Bool {
-  0 <= tally.process < answer.size and 0 <= other < answer.size and any stop in stops {
-    stop.state == answer[tally.process]
-      and stop.total == tally.total(answer)
-      and stop.other <= answer[other]
-  }
-}
-
-spec fn has_lead(high: Stop, low: Stop, lead: Int) -> Bool {
-  high.other <= low.state and low.other <= high.state and high.total >= low.total + lead
-}
-
-spec fn is_window(window: [Stop], first: Int, lows: [Stop]) -> Bool {
-  0 <= first <= window.size
-    and (every stop in window { lows.has(stop) })
-    and every i in first..window.size {
-      every j in i..window.size {
-        window[i].total <= window[j].total and window[i].state <= window[j].state
+    if window.least_from(behind.count_passed(high)) is some(least)
+        and ahead.weight_of_first(high_passed) >= behind.weight_of_first(least) + lead {
+      // Two answers make a third, with the later state of each process, so this comes to both
+      // stops. That isn't proved, and the caller checks what's proposed.
+      var joined = copy high
+      target = behind.step_to(least, history)
+      return if move_on(history, parts, ties, edit joined, [target], edit budget) {
+        joined
+      } else {
+        high
       }
     }
-}
 
-// For each low from that state on, the window has one that's as late and no larger.
-spec fn covers(window: [Stop], first: Int, lows: [Stop], state: Int) -> Bool {
-  every low in lows { low.state < state or is_covered(low, window, first) }
-}
-
-spec fn is_covered(low: Stop, window: [Stop], first: Int) -> Bool {
-  any at in max(first, 0)..window.size {
-    window[at].state >= low.state and window[at].total <= low.total
+    if not move_on(history, parts, ties, edit high, [next_high], edit budget) { return none }
   }
+}
+
+// A range of stops, each given by how many of a tally's messages it has passed. From `first` on, it
+// has those whose totals are less than all that follow them in the range, so the least comes first.
+data Window { stops: List<Int> = [], first: Size = 0 }
+
+fn Window.add(edit self, tally: Tally, stop: Int) {
+  // The new stop stands in for any that's dropped, since it's later and no larger.
+  while @stops.size > @first
+      and tally.weight_of_first(@stops[@stops.size - 1]) >= tally.weight_of_first(stop) {
+    @stops.pop()
+  }
+
+  @stops.push(stop)
+}
+
+// Drops the stops that come before that one, and returns the one with the least total.
+fn Window.least_from(edit self, earliest: Int) -> Int? {
+  while @first < @stops.size and @stops[@first] < earliest { @first += 1 }
+  @stops.get(@first)
 }
