@@ -5,6 +5,9 @@ import ./formula { Part }
 import ./history { Event, History, includes }
 import ./ties { Ties, units_per_lookup }
 
+// A part keeps a byte for each state, and this many are scanned in about the time of a unit.
+const states_per_unit = 256
+
 // Returns the earliest snapshot that the ties allow, and in which every part holds.
 internal fn earliest(
   history: History,
@@ -89,7 +92,7 @@ internal fn next_state(part: Part, start: Int, wanted: Bool, edit budget: Budget
   }
 
   skipped = part.holds[start..].find(wanted) else { part.holds.size - start }
-  budget.spend(1 + skipped)
+  budget.spend(1 + skipped / states_per_unit)
   start + skipped
 }
 
