@@ -147,3 +147,17 @@ test "two totals with negative values have to hold together" {
   expect logs.check(:all_of([total(2), :none_of([total(3)])])) == :unavoidable([3, 0])
   expect logs.check(:all_of([total(3), :none_of([total(5)])])) is :impossible(_)
 }
+
+test "the order of two totals with a refund doesn't decide whether there's an answer" {
+  set_time_limit(120s)
+  messages = List.filled_by(2000, at => {
+    value = if at == 6 { -1 } else if at % 2 == 0 { 1000 } else { 500 }
+    message("a", at + 1, "b", at + 1, value: value)
+  })
+
+  logs = logs_of(List.filled(2, ".".repeat(2001)[..]), messages)
+  (first, second) = each((1_499_000, 1), (1, 1_499_000))
+  expect logs.check(:all_of([total(first), total(second)])) is :impossible(_)
+  expect logs.check(:all_of([total(min(first, 1_498_999)), total(min(second, 1_498_999))]))
+    is :possible([2000, 0], _)
+}
