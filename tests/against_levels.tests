@@ -1,5 +1,6 @@
 import random
-import snapshots { Condition, InvalidLogs, Logs, Message, Pick, Process, on_each }
+import snapshots { Condition, InvalidLogs, Logs, Message, Pick, Process, Verdict, on_each }
+import ./builders { add_up_to }
 import ./levels { Levels, played_run }
 import ./model { Run, is_picked }
 
@@ -118,16 +119,20 @@ test "a condition on logs of up to 100 steps agrees with the model, whatever its
 
 fn is_odd(state: Int) -> Bool { state % 2 == 1 }
 
-// No search could get through the 10^13 snapshots that the busy processes add. Returns whether the
-// parts are impossible.
-fn expect_no_search(run: Run, parts: [Condition<Int>]) -> Bool {
+// No search could get through the 10^13 snapshots that the busy processes add.
+fn check_with_no_search(run: Run, parts: [Condition<Int>]) -> Verdict {
   busy = List.filled_by(10, number => Process {
     name: "busy{number}",
     states: List.filled_by(21, at => at),
   })
 
   all_odd = on_each(busy.map(process => process.name), is_odd)
-  verdict = Logs.new(run.processes + busy, run.messages).check(:all_of(parts + all_odd), 100_000)
+  Logs.new(run.processes + busy, run.messages).check(:all_of(parts + all_odd), 100_000)
+}
+
+// Returns whether the parts are impossible.
+fn expect_no_search(run: Run, parts: [Condition<Int>]) -> Bool {
+  verdict = check_with_no_search(run, parts)
   if Levels.new(run).answer(:all_of(parts)) == "impossible" {
     expect verdict is :impossible(_)
     return true
@@ -175,6 +180,53 @@ test "local tests, simple counts and totals are found impossible, or given a wit
   }
 
   expect 100 < impossible < 300
+}
+
+// What else an "all of" may have, besides more totals.
+type Company = nothing | joint | any_count | alternatives | too_many_alternatives
+
+fn Company.parts(self, run: Run, edit rng: random.Rng) -> List<Condition<Int>> {
+  match self {
+    :nothing => []
+    :joint => [:joint(["p0", "p1"], add_up_to(_, rng.below(5)))]
+    :any_count => [:in_flight(1 + rng.below(2), Pick {})]
+    :alternatives => [:any_of(List.filled_by(3, _ => run.random_part(edit rng)))]
+    :too_many_alternatives => [:at_least(15, on_each(List.filled(30, "p0"), is_odd))]
+  }
+}
+
+test "a total that's impossible with no search makes any \"all of\" so, in any order" {
+  set_time_limit(120s)
+  company = each(Company.all)
+  var rng = random.new(16), tried = 0
+  for _ in 0..600 {
+    var run = played_run(edit rng, 2 + rng.below(2), 10 + rng.below(20))
+    run.add_cargo(edit rng)
+    beside = List
+      .filled_by(rng.below(3), _ => run.random_part(edit rng))
+      .filter(part => is_simple(part) and part is not :in_flight(1, _))
+    run.add_amounts(edit rng)
+    totals = List.filled_by(3, _ => {
+      var pick = run.random_pick(edit rng)
+      if rng.below(3) > 0 { pick = Pick { sender: "p0", receiver: "p{rng.below(2)}" } }
+      total: Condition<Int> = :total_in_flight([1, rng.below(30) - 5][rng.below(2)], pick)
+      if rng.below(3) > 0 { total } else { :none_of([total]) }
+    })
+
+    if not totals.any(total => check_with_no_search(run, beside + [total]) is :impossible(_)) {
+      continue
+    }
+
+    tried += 1
+    var parts = beside + totals + company.parts(run, edit rng)
+    for _ in 0..3 {
+      rng.shuffle(edit parts)
+      expect check_with_no_search(run, parts) is :impossible(_)
+      expect check_with_no_search(run, [:all_of(parts[..2]), :all_of(parts[2..])]) is :impossible(_)
+    }
+  }
+
+  expect tried > 200
 }
 
 test "the highest and lowest totals with negative values are found exactly, with no search" {
