@@ -2,7 +2,7 @@
 // the formula's alternatives one at a time.
 import ./alternatives { alternatives, any_holds, are_met }
 import ./budget { Budget, Exhausted }
-import ./conjunction { all_hold, earliest }
+import ./conjunction { all_hold, earliest, is_answer }
 import ./counts { Count }
 import ./findings { Findings, avoids, is_unavoidable }
 import ./formula { Formula, Part, Term, can_read_cuts, is_ahead, quiet_steps_change_nothing }
@@ -12,7 +12,7 @@ import ./orderings {
 }
 import ./overlap { escape, meets }
 import ./sweep { propose }
-import ./ties { ties_for }
+import ./ties { Ties, ties_for }
 
 // Returns whether the question is settled.
 internal fn try_to_settle<State>(
@@ -44,14 +44,9 @@ internal fn try_to_settle<State>(
     (parts, counts, signed) = sort_out(terms)
     if not (counts.is_empty() and signed.is_empty()) and found.witness is not none { continue }
     ties = ties_for(history, counts, edit budget) else continue
-    if signed.first() is some(total) {
-      proposed = propose(history, parts, ties, total, edit budget) else continue
-
-      // It's left to the search if a second total with negative values doesn't hold there.
-      proof can_read_cuts(formula, history)
-      if not formula.is_met(proposed, edit budget) { return false }
-      found.witness = proposed
-      continue
+    if not signed.is_empty() {
+      if sweep_each(history, formula, parts, ties, signed, edit found, edit budget) { continue }
+      return false
     }
 
     cut = earliest(history, parts, ties, edit budget) else continue
@@ -77,6 +72,45 @@ internal fn try_to_settle<State>(
   }
 
   found.witness is none
+}
+
+// Takes each total with negative values by itself, with the parts and ties. Returns true once one
+// is impossible or gives the formula a witness, and false if it's left to the search to make them
+// hold together.
+fn sweep_each<State>(
+  history: History,
+  formula: Formula<State>,
+  parts: [read Part],
+  ties: Ties,
+  totals: [read Count],
+  edit found: Findings,
+  edit budget: Budget,
+) -> Bool fails Exhausted {
+  proved require formula.fits(history.end) and found.are_true(history, formula)
+  proved require ties.fit(history) and every part in parts { part.fits(history.end) }
+  proved require every total in totals {
+    total.can_read(history.end) and total.has_negative and total.is_simple()
+  }
+
+  claim found.are_true(history, formula) and found.avoiding == old found.avoiding
+  claim budget.left <= old budget.left
+  claim if old found.witness is not none or Formula.is_met returned true { found.witness is not none }
+  claim if succeeds and result and found.witness is none {
+    every cut: List<Int> {
+      if is_answer(history, parts, ties, cut) { any total in totals { not total.holds(cut) } }
+    }
+  }
+
+  proof can_read_cuts(formula, history)
+  for total in totals {
+    proposed = propose(history, parts, ties, total, edit budget) else return true
+    if formula.is_met(proposed, edit budget) {
+      found.witness = proposed
+      return true
+    }
+  }
+
+  false
 }
 
 // Returns the local parts, the counts that have no negative weights, and those that have some.
