@@ -6,12 +6,6 @@
   can only share a value through a `Frozen`, which a constant can't hold, and a package can't measure a test.
   So that one kind of constant no longer builds, and has to become a function. Raising the 16 (`most_copies`)
   would let more of them build, at the price of that many copies of a test.
-- **May a total take a search when some of its values are negative?** A value is any Int, so a refund can
-  be -500. The ticket says that totals with both a sender and a receiver need no search, however many an
-  `all_of` has. That's so if no picked value is negative, and also if just one of the totals picks negative
-  values. With two or more such totals, the check may search, and so may be undecided. No fast method is
-  known there, since enough of them can state any Boolean satisfiability problem. The alternative is to
-  refuse negative values, which logs may have today.
 
 ## Rules that must always hold
 1. No snapshot that I'm shown includes a message's receipt without its sending, and the condition

@@ -106,7 +106,10 @@ fn join_conjuncts<State>(formula: Formula<State>, edit budget: Budget) -> List<L
 }
 
 // Takes an "all of" apart, along with any that are inside it.
-fn add_conjuncts<State>(formula: Formula<State>, edit conjuncts: List<read Formula<State>>) {
+internal fn add_conjuncts<State>(
+  formula: Formula<State>,
+  edit conjuncts: List<read Formula<State>>,
+) {
   from formula
   claim every cut: List<Int> {
     all_are_true(conjuncts, cut) == (all_are_true(old conjuncts, cut) and formula.holds(cut))

@@ -1,10 +1,10 @@
 // The fast method, for a formula that's made of local parts and simple counts or totals. It takes
 // the formula's alternatives one at a time.
-import ./alternatives { alternatives, any_holds, are_met }
+import ./alternatives { add_conjuncts, alternatives, any_holds, are_met }
 import ./budget { Budget, Exhausted }
-import ./conjunction { all_hold, earliest, is_answer }
+import ./conjunction { all_hold, earliest, is_answer, move_on }
 import ./counts { Count }
-import ./findings { Findings, avoids, is_unavoidable }
+import ./findings { Findings, avoids, is_impossible, is_unavoidable }
 import ./formula { Formula, Part, Term, can_read_cuts, is_ahead, quiet_steps_change_nothing }
 import ./history { History }
 import ./orderings {
@@ -30,6 +30,7 @@ internal fn try_to_settle<State>(
   claim if earliest returned some(_) or Formula.is_met returned true { found.witness is not none }
   claim if is_avoiding returned true { found.avoiding is not none }
 
+  if is_ruled_out(history, formula, edit budget) { return true }
   ways = alternatives(formula, edit budget) else return false
   quiet = formula.quiet_steps(history)
   for done, terms in ways {
@@ -74,6 +75,91 @@ internal fn try_to_settle<State>(
   found.witness is none
 }
 
+// Whether the formula is an "all of" that one of its counts or totals makes impossible, along with
+// its other simple terms. That leaves out any part that needs a search or has many alternatives, so
+// such a part can't hide the answer.
+fn is_ruled_out<State>(history: History, formula: Formula<State>, edit budget: Budget) -> Bool
+    fails Exhausted {
+  proved require formula.fits(history.end)
+  claim budget.left <= old budget.left
+  claim if succeeds and result { is_impossible(history, formula) }
+
+  var conjuncts = List<read Formula<State>>()
+  add_conjuncts(formula, edit conjuncts)
+  var terms = List<read Term>(), others = List<read Formula<State>>()
+  for conjunct in conjuncts {
+    if conjunct is :term(term) and term.is_simple() {
+      terms.push(term)
+    } else {
+      others.push(conjunct)
+    }
+  }
+
+  // With no other part, the terms are the one alternative, and needn't be tried twice.
+  if others.is_empty() { return false }
+  if terms.any(term => term is :count(_)) and not may_hold(history, terms, edit budget) {
+    return true
+  }
+
+  // The same goes for a count that's split by channel, if it's the only other part.
+  if others.size == 1 { return false }
+  for other in others {
+    if other is :at_least(1, splits) and not may_any_hold(history, terms, splits, edit budget) {
+      return true
+    }
+  }
+
+  false
+}
+
+// Returns false only if the formulas are simple counts, none of which can hold with the terms.
+fn may_any_hold<State>(
+  history: History,
+  terms: [read Term],
+  formulas: [Formula<State>],
+  edit budget: Budget,
+) -> Bool fails Exhausted {
+  proved require every term in terms { term.fits(history.end) and term.is_simple() }
+  proved require every each in formulas { each.fits(history.end) }
+  claim budget.left <= old budget.left
+  claim if succeeds and not result {
+    every cut: List<Int> {
+      if history.is_snapshot(cut) and are_met(terms, cut) {
+        every each in formulas { not each.holds(cut) }
+      }
+    }
+  }
+
+  for formula in formulas {
+    :term(term) = formula else return true
+    if term is not :count(_) or not term.is_simple() { return true }
+    if may_hold(history, terms + [term], edit budget) { return true }
+  }
+
+  false
+}
+
+// Returns false only if no snapshot meets all of the terms.
+fn may_hold(history: History, terms: [read Term], edit budget: Budget) -> Bool fails Exhausted {
+  proved require every term in terms { term.fits(history.end) and term.is_simple() }
+  claim budget.left <= old budget.left
+  claim if succeeds and not result {
+    every cut: List<Int> {
+      if history.is_snapshot(cut) { not are_met(terms, cut) }
+    }
+  }
+
+  budget.spend(terms.size + history.end.size)
+  (parts, counts, signed) = sort_out(terms)
+  ties = ties_for(history, counts, edit budget) else return false
+  for total in signed {
+    if propose(history, parts, ties, total, edit budget) is none { return false }
+  }
+
+  var cut = history.start()
+  not signed.is_empty() or move_on(history, parts, ties, edit cut, ties.first, edit budget)
+}
+
 // Takes each total with negative values by itself, with the parts and ties. Returns true once one
 // is impossible or gives the formula a witness, and false if it's left to the search to make them
 // hold together.
@@ -94,10 +180,15 @@ fn sweep_each<State>(
 
   claim found.are_true(history, formula) and found.avoiding == old found.avoiding
   claim budget.left <= old budget.left
-  claim if old found.witness is not none or Formula.is_met returned true { found.witness is not none }
+  claim if old found.witness is not none or Formula.is_met returned true {
+    found.witness is not none
+  }
+
   claim if succeeds and result and found.witness is none {
     every cut: List<Int> {
-      if is_answer(history, parts, ties, cut) { any total in totals { not total.holds(cut) } }
+      if is_answer(history, parts, ties, cut) {
+        any total in totals { not total.holds(cut) }
+      }
     }
   }
 
