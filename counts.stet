@@ -217,10 +217,14 @@ internal fn Count.as_lead(self, channel: Channel) -> (read Tally, read Tally, i1
   from channel
 
   if @wanted {
-    (channel.sent, channel.received, @needed)
+    (channel.sent, channel.received, @lead())
   } else {
-    (channel.received, channel.sent, 1 - i128(@needed))
+    (channel.received, channel.sent, @lead())
   }
+}
+
+internal fn Count.lead(self) -> i128 {
+  if @wanted { @needed } else { 1 - i128(@needed) }
 }
 
 // Whether it holds just when one of its channels would be enough alone.

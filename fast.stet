@@ -233,6 +233,8 @@ fn sort_out(terms: [read Term]) -> (List<read Part>, List<read Count>, List<read
     }
   }
 
+  // Of several totals of the same messages, the one that asks for most speaks for the others.
+  signed.sort_by(total => -total.lead())
   (parts, counts, signed)
 }
 

@@ -215,6 +215,9 @@ fn check_refunds() {
     :total_in_flight(6001, sent),
     "impossible",
   )
+
+  in_turn: List<Condition<Bool>> = [1, 6000, 6001].map(amount => :total_in_flight(amount, sent))
+  expect_verdict("1, 6,000 and 6,001 bytes of those", windowed, :all_of(in_turn), "impossible")
 }
 
 // Raises the budget in steps, and fails if a verdict or a witness is lost on the way.

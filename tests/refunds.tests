@@ -81,3 +81,21 @@ test "a window with a refund is judged on 3 times a count's budget, with 20 stat
   expect logs.check(:total_in_flight(6000, sent), budget: 450_000).witness() == [300, 140]
   expect logs.check(:none_of([:total_in_flight(-1, sent)]), budget: 450_000) is :impossible(_)
 }
+
+test "totals that hold only late in the logs don't use up the budget of one that's impossible" {
+  // Each message is acked before the next is sent, and only the last is large.
+  var messages = List<Message>()
+  for at in 1..=500 {
+    value = if at == 7 { -1 } else if at == 500 { 100 } else { 1 }
+    messages.push(message("a", at, "b", at, value: value))
+    if at < 500 { messages.push(message("b", at, "a", at + 1)) }
+  }
+
+  logs = logs_of(List.filled(2, ".".repeat(501)[..]), messages)
+  sent = Pick { sender: "a", receiver: "b" }
+  var totals = List.filled_by(20, at => Condition<Char>.total_in_flight(81 + at, sent))
+  totals.insert(each(0, 10, 20), :total_in_flight(101, sent))
+
+  // That pays for the picks, and for about three sweeps.
+  expect logs.check(:all_of(totals), budget: 200_000) is :impossible(_)
+}
