@@ -88,6 +88,12 @@ fn is_ruled_out<State>(history: History, formula: Formula<State>, edit budget: B
   add_conjuncts(formula, edit conjuncts)
   var terms = List<read Term>(), others = List<read Formula<State>>()
   for conjunct in conjuncts {
+    invariant every cut: List<Int> {
+      if formula.holds(cut) {
+        are_met(terms, cut) and every other in others { other.holds(cut) }
+      }
+    }
+
     if conjunct is :term(term) and term.is_simple() {
       terms.push(term)
     } else {
@@ -105,6 +111,12 @@ fn is_ruled_out<State>(history: History, formula: Formula<State>, edit budget: B
   if others.size == 1 { return false }
   for other in others {
     if other is :at_least(1, splits) and not may_any_hold(history, terms, splits, edit budget) {
+      prove every cut: List<Int> {
+        if history.is_snapshot(cut) and are_met(terms, cut) {
+          splits.count(each => each.holds(cut)) == 0
+        }
+      }
+
       return true
     }
   }

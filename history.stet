@@ -46,6 +46,11 @@ fn next_receipts(arrivals: [List<Int>]) -> List<Int> {
 
   var receipts = List.filled(arrivals.size, arrivals.size), next = arrivals.size
   for state in reverse 0..arrivals.size {
+    invariant receipts.size == arrivals.size and is_next_receipt(arrivals, state - 1, next)
+    invariant every later in state..arrivals.size {
+      is_next_receipt(arrivals, later, receipts[later])
+    }
+
     receipts[state] = next
     if not arrivals[state].is_empty() { next = state }
   }
@@ -190,8 +195,11 @@ spec fn is_index(arrivals: [List<List<Int>>], end: [Int], links: [Link], count: 
 }
 
 spec fn are_next_receipts(receipts: [Int], arrivals: [List<Int>]) -> Bool {
-  receipts.size == arrivals.size and every state, next in receipts {
-    state < next <= arrivals.size
-      and every between in state + 1..next { arrivals[between].size == 0 }
-  }
+  receipts.size == arrivals.size
+    and every state, next in receipts { is_next_receipt(arrivals, state, next) }
+}
+
+spec fn is_next_receipt(arrivals: [List<Int>], state: Int, next: Int) -> Bool {
+  -1 <= state < next <= arrivals.size
+    and every between in state + 1..next { arrivals[between].size == 0 }
 }

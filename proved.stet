@@ -111,22 +111,23 @@ pub fn ask(
 
   logs = Logs.new(processes, messages)
   conditions = on_each(logs.names(), is_listed(_, passing))
-  prove every steps: List<Int> {
-    every taken in 0..=steps.size {
-      cut = states_after(processes.size, steps[..taken])
+  prove every cut: List<Int> {
+    if cut.size == processes.size {
       conditions.count(each => logs.holds(each, cut)) == count_passing(processes, passing, cut)
     }
   }
 
-  spec parts = conditions
-  verdict = logs.check(:at_least(needed, conditions), budget)
-
-  // The same goes for a witness.
-  prove if verdict.witness() is some(cut) {
-    parts.count(each => logs.holds(each, cut)) == count_passing(processes, passing, cut)
+  condition: Condition<Int> = :at_least(needed, conditions)
+  prove every steps: List<Int> {
+    logs.passes_through(steps, condition) == meets(processes, passing, needed, steps)
+  } by {
+    prove every taken in 0..=steps.size {
+      cut = states_after(processes.size, steps[..taken])
+      logs.holds(condition, cut) == (count_passing(processes, passing, cut) >= needed)
+    }
   }
 
-  verdict
+  logs.check(condition, budget)
 }
 
 spec fn has_passed(processes: [Process<Int>], name: Str, state: Int, cut: [Int]) -> Bool {

@@ -61,9 +61,7 @@ fn find_lead(
   claim if succeeds and result is some(cut) { history.is_snapshot(cut) }
   claim if succeeds and result is none {
     every answer: List<Int> {
-      if is_answer(history, parts, ties, answer) and is_within(start, answer) {
-        ahead.total(answer) < behind.total(answer) + lead
-      }
+      not is_wanted(history, parts, ties, start, ahead, behind, lead, answer)
     }
   }
 
@@ -71,22 +69,54 @@ fn find_lead(
   // in one answer with `high` are a range, which only moves forward.
   var high = copy start, low = copy start, has_low = true, window = Window {}
   loop {
+    invariant is_answer(history, parts, ties, high)
+    invariant if has_low { is_answer(history, parts, ties, low) }
+    invariant window.fits(behind)
+      and if has_low {
+        every stop in window.stops { stop <= behind.passed(low) }
+      }
+
+    // `high` has passed no answer with the lead, and the window covers any that `low` has passed.
+    invariant every answer: List<Int> {
+      if is_wanted(history, parts, ties, start, ahead, behind, lead, answer) {
+        is_within(high, answer)
+          and ((has_low and is_within(low, answer)) or window.covers(behind, behind.passed(answer)))
+      }
+    }
+
     decreases budget.left
 
     budget.spend(units_per_stop)
     high_passed = ahead.count_passed(high)
     next_high = ahead.step_to(high_passed + 1, history)
+    spec left = budget.left
     while has_low and low[ahead.process] < next_high.state {
+      invariant budget.left <= left
+      invariant if has_low { is_answer(history, parts, ties, low) }
+      invariant window.fits(behind)
+        and if has_low {
+          every stop in window.stops { stop <= behind.passed(low) }
+        }
+
+      invariant every answer: List<Int> {
+        if is_wanted(history, parts, ties, start, ahead, behind, lead, answer) {
+          (has_low and is_within(low, answer)) or window.covers(behind, behind.passed(answer))
+        }
+      }
+
       decreases budget.left
 
       budget.spend(units_per_stop)
       low_passed = behind.count_passed(low)
+      proof later_cuts_pass_more(behind, low)
       window.add(behind, low_passed)
       next_low = behind.step_to(low_passed + 1, history)
       has_low = move_on(history, parts, ties, edit low, [next_low], edit budget)
     }
 
-    if window.least_from(behind.count_passed(high)) is some(least)
+    proof later_cuts_pass_more(behind, high)
+    proof later_cuts_pass_more(ahead, high)
+    if window.least_from(behind, behind.count_passed(high)) is some(least)
         and ahead.weight_of_first(high_passed) >= behind.weight_of_first(least) + lead {
       // Two answers make a third, with the later state of each process, so this comes to both
       // stops. That isn't proved, and the caller checks what's proposed.
@@ -99,6 +129,12 @@ fn find_lead(
       }
     }
 
+    prove every answer: List<Int> {
+      if is_wanted(history, parts, ties, start, ahead, behind, lead, answer) {
+        includes(answer, next_high)
+      }
+    }
+
     if not move_on(history, parts, ties, edit high, [next_high], edit budget) { return none }
   }
 }
@@ -108,9 +144,21 @@ fn find_lead(
 data Window { stops: List<Int> = [], first: Size = 0 }
 
 fn Window.add(edit self, tally: Tally, stop: Int) {
+  proved require @fits(tally) and 0 <= stop <= tally.states.size
+  proved require every earlier in @stops { earlier <= stop }
+  claim @fits(tally) and @covers(tally, stop) and every each in @stops { each <= stop }
+  claim every other: Int {
+    if (old self).covers(tally, other) { @covers(tally, other) }
+  }
+
   // The new stop stands in for any that's dropped, since it's later and no larger.
   while @stops.size > @first
       and tally.weight_of_first(@stops[@stops.size - 1]) >= tally.weight_of_first(stop) {
+    invariant @fits(tally) and every each in @stops { each <= stop }
+    invariant every other: Int {
+      if (old self).covers(tally, other) { @covers(tally, other) or stands_in(tally, stop, other) }
+    }
+
     @stops.pop()
   }
 
@@ -118,7 +166,62 @@ fn Window.add(edit self, tally: Tally, stop: Int) {
 }
 
 // Drops the stops that come before that one, and returns the one with the least total.
-fn Window.least_from(edit self, earliest: Int) -> Int? {
+fn Window.least_from(edit self, tally: Tally, earliest: Int) -> Int? {
+  proved require @fits(tally)
+  claim @fits(tally) and @stops == old @stops
+  claim if result is some(least) { 0 <= least <= tally.states.size }
+  claim every other: Int {
+    if other >= earliest and (old self).covers(tally, other) {
+      @covers(tally, other)
+        and result is some(least)
+        and tally.weight_of_first(least) <= tally.weight_of_first(other)
+    }
+  }
+
   while @first < @stops.size and @stops[@first] < earliest { @first += 1 }
   @stops.get(@first)
+}
+
+// The claims are written in terms of these definitions, which are never compiled.
+
+// Whether this is an answer, from `start` on, that has the lead.
+spec fn is_wanted(
+  history: History,
+  parts: [read Part],
+  ties: Ties,
+  start: [Int],
+  ahead: Tally,
+  behind: Tally,
+  lead: Int,
+  cut: [Int],
+) -> Bool {
+  is_answer(history, parts, ties, cut)
+    and is_within(start, cut)
+    and ahead.total(cut) >= behind.total(cut) + lead
+}
+
+spec fn Window.fits(self, tally: Tally) -> Bool {
+  @first <= @stops.size
+    and (every stop in @stops { 0 <= stop <= tally.states.size })
+    and every i in @first..@stops.size {
+      every j in i..@stops.size {
+        tally.weight_of_first(@stops[i]) <= tally.weight_of_first(@stops[j])
+      }
+    }
+}
+
+spec fn Window.covers(self, tally: Tally, other: Int) -> Bool {
+  any at in @first..@stops.size { stands_in(tally, @stops[at], other) }
+}
+
+// Whether one stop is as late as another, and its total no larger.
+spec fn stands_in(tally: Tally, stop: Int, other: Int) -> Bool {
+  0 <= other <= stop <= tally.states.size
+    and tally.weight_of_first(stop) <= tally.weight_of_first(other)
+}
+
+proof fn later_cuts_pass_more(tally: Tally, cut: [Int]) {
+  claim every later: List<Int> {
+    if is_within(cut, later) { tally.passed(cut) <= tally.passed(later) }
+  }
 }
