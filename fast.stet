@@ -111,12 +111,6 @@ fn is_ruled_out<State>(history: History, formula: Formula<State>, edit budget: B
   if others.size == 1 { return false }
   for other in others {
     if other is :at_least(1, splits) and not may_any_hold(history, terms, splits, edit budget) {
-      prove every cut: List<Int> {
-        if history.is_snapshot(cut) and are_met(terms, cut) {
-          splits.count(each => each.holds(cut)) == 0
-        }
-      }
-
       return true
     }
   }

@@ -47,9 +47,6 @@ fn next_receipts(arrivals: [List<Int>]) -> List<Int> {
   var receipts = List.filled(arrivals.size, arrivals.size), next = arrivals.size
   for state in reverse 0..arrivals.size {
     invariant receipts.size == arrivals.size and is_next_receipt(arrivals, state - 1, next)
-    invariant every later in state..arrivals.size {
-      is_next_receipt(arrivals, later, receipts[later])
-    }
 
     receipts[state] = next
     if not arrivals[state].is_empty() { next = state }

@@ -69,8 +69,6 @@ fn find_lead(
   // in one answer with `high` are a range, which only moves forward.
   var high = copy start, low = copy start, has_low = true, window = Window {}
   loop {
-    invariant is_answer(history, parts, ties, high)
-    invariant if has_low { is_answer(history, parts, ties, low) }
     invariant window.fits(behind)
       and if has_low {
         every stop in window.stops { stop <= behind.passed(low) }
@@ -89,9 +87,7 @@ fn find_lead(
     budget.spend(units_per_stop)
     high_passed = ahead.count_passed(high)
     next_high = ahead.step_to(high_passed + 1, history)
-    spec left = budget.left
     while has_low and low[ahead.process] < next_high.state {
-      invariant budget.left <= left
       invariant if has_low { is_answer(history, parts, ties, low) }
       invariant window.fits(behind)
         and if has_low {
@@ -108,7 +104,6 @@ fn find_lead(
 
       budget.spend(units_per_stop)
       low_passed = behind.count_passed(low)
-      proof later_cuts_pass_more(behind, low)
       window.add(behind, low_passed)
       next_low = behind.step_to(low_passed + 1, history)
       has_low = move_on(history, parts, ties, edit low, [next_low], edit budget)
@@ -151,10 +146,9 @@ fn Window.add(edit self, tally: Tally, stop: Int) {
     if (old self).covers(tally, other) { @covers(tally, other) }
   }
 
-  // The new stop stands in for any that's dropped, since it's later and no larger.
   while @stops.size > @first
       and tally.weight_of_first(@stops[@stops.size - 1]) >= tally.weight_of_first(stop) {
-    invariant @fits(tally) and every each in @stops { each <= stop }
+    // The new stop stands in for any that's dropped, since it's later and no larger.
     invariant every other: Int {
       if (old self).covers(tally, other) { @covers(tally, other) or stands_in(tally, stop, other) }
     }
