@@ -9,11 +9,13 @@ cd "$app"
 stet new . tool empty --name host
 stet add "$package" lab/snapshots
 cat > src/main.stet <<'END'
-import lab/snapshots { Logs, Message, Pick, Process }
+import lab/snapshots { Logs, Message, Pick, Process, on_each }
 
 data Node { load: F64, queues: Map<Text, Int> }
 
 fn has_mail(node: Node) -> Bool { node.queues["mail"] > 0 }
+
+fn has_queued(node: Node, queue: Str) -> Bool { node.queues[queue] > 0 }
 
 fn are_overloaded(nodes: [read Node]) -> Bool { nodes[0].load + nodes[1].load > 1.5 }
 
@@ -27,8 +29,10 @@ fn main() {
   mailed = Logs.new(logs.processes, [Message.never_arrived("a", 1, "b", "mail", 5)])
   Console.print("{mailed.check(:all_of([:in_flight(1, Pick {}), :total_in_flight(5, Pick {}), :joint_in_flight([], Pick {}, is_large)]))}")
   Console.print("{logs.check(:local("a", has_mail))} {logs.check(:joint(["a", "b"], are_overloaded))}")
+  Console.print("{logs.check(:all_of(on_each(List.filled(20, "a"), has_queued(_, "mail"))))}")
 }
 END
 stet release
 test "$(out/main)" = "unavoidable
-unavoidable possible"
+unavoidable possible
+unavoidable"

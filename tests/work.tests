@@ -89,6 +89,7 @@ type Question =
   | one_total
   | many_totals
   | many_sweeps
+  | sweeps_and_splits
 
 fn never_passes(_states: [read Char], _messages: [read Message]) -> Bool { false }
 
@@ -120,6 +121,14 @@ fn Question.condition(self, nodes: [Text], workers: [Text]) -> Condition<Char> {
       sender: workers[1],
       receiver: workers[0],
     })))
+    :sweeps_and_splits => {
+      sent = Pick { sender: workers[1], receiver: workers[0] }
+      :all_of(
+        List.filled_by(5, at => Condition<Char>.total_in_flight(at, sent))
+          + List.filled(3, some_in_flight)
+          + [never_holds]
+      )
+    }
     :many_totals => :at_least(2, List.filled(2000, Condition<Char>.total_in_flight(7, Pick {})))
   }
 }
@@ -139,7 +148,7 @@ test "no shape of logs or condition takes more time or memory than its size and 
   nodes = processes_of("node", 3, ".".repeat(each(20, 2000)) + "L.")
   processes = each(workers + nodes, nodes + workers)
   question = each(Question.all)
-  lowest_value = if question == :many_sweeps { -1 } else { 0 }
+  lowest_value = if question is :many_sweeps | :sweeps_and_splits { -1 } else { 0 }
   var messages = crowd.messages(workers)
   for at, edit message in messages { message.value = at % 5 + lowest_value }
   size = processes.sum(process => process.states.size) + messages.size
