@@ -28,3 +28,5 @@ pub fn spell(states: [read Char], word: Str) -> Bool {
 }
 
 pub fn add_up_to(states: [read Int], total: Int) -> Bool { states.sum(state => state) == total }
+
+pub fn always_passes(_states: [read Char], _messages: [read Message]) -> Bool { true }

@@ -1,5 +1,5 @@
-import snapshots { Condition, UnknownProcess, on_each }
-import ./builders { is_leader, logs_of, message }
+import snapshots { Condition, Pick, UnknownProcess, default_budget, on_each }
+import ./builders { always_passes, is_leader, logs_of, message }
 
 fn kind(words: [Str], condition: Condition<Char>) -> Text { "{logs_of(words).check(condition)}" }
 
@@ -40,4 +40,25 @@ test "a step receives before it sends, unless a state is logged in between" {
     is :impossible(_)
   expect logs_of(["...", ".L", "L."], [orders, message("c", 1, "a", 2)]).check(both_lead)
     is :possible(_, _)
+}
+
+test "a process that crashed stays in its last state, unless its log ends with it down" {
+  two_lead: Condition<Char> = :at_least(2, on_each(["a", "b"], is_leader))
+  expect logs_of(["L", ".L"]).check(two_lead) == :unavoidable([0, 1])
+
+  logs = logs_of(["LD", ".L"])
+  expect logs.describe(logs.check(two_lead)).lines()
+    == ["possible", "  holds at: a[0], b[1]", "  avoided by: a to [1], b to [1]"]
+}
+
+test "the first unknown name is reported, and a joint test's names come before its pick's" {
+  strays = Pick { sender: "y", receiver: "z" }
+  (condition, first) = each<(Condition<Char>, Text)>(
+    (:joint_in_flight(["x"], strays, always_passes), "x"),
+    (:joint_in_flight(["a"], strays, always_passes), "y"),
+    (:any_of([:in_flight(1, Pick { receiver: "z" }), :local("x", is_leader)]), "z"),
+  )
+
+  expect logs_of([".", "."]).check(condition, each(0, default_budget)) fails UnknownProcess { name }
+    and name == first
 }

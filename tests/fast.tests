@@ -99,3 +99,22 @@ test "steps that receive nothing cost the fast method nothing, even beside a cou
   )
   expect acked.check(:in_flight(2, sent), budget: 300) is :impossible(_)
 }
+
+fn any_states(_states: [read Char]) -> Bool { true }
+
+test "an \"any of\" of counts rules out an \"all of\" with a joint test, whether split or written out" {
+  // Once b and c lead, both messages have arrived.
+  logs = logs_of(List.filled(3, ("." + "L".repeat(10_000))[..]), [
+    message("a", 1, "b", 1),
+    message("a", 1, "c", 1),
+  ])
+
+  some_in_flight = each<Condition<Char>>(
+    :in_flight(1, Pick {}),
+    :any_of([:in_flight(1, Pick { receiver: "b" }), :in_flight(1, Pick { receiver: "c" })]),
+  )
+
+  joint: Condition<Char> = :joint(logs.names(), any_states)
+  parts = [joint, some_in_flight] + on_each(["b", "c"], is_leader)
+  expect logs.check(:all_of(each(parts, parts.reversed())), budget: 1000) is :impossible(_)
+}

@@ -73,3 +73,16 @@ test "a cycle is told apart from the messages that never arrived" {
   expect refusal(["..", ".."], [stray, message("a", 1, "b", 1), stray, message("b", 1, "a", 1)])
     == "these messages would have to arrive before they were sent: a[1] -> b[1], b[1] -> a[1]"
 }
+
+test "a cycle through three processes leaves out a message that never arrived" {
+  messages = [
+    message("a", 1, "b", 1, "pay", 5),
+    Message.never_arrived("a", 1, "c"),
+    message("b", 1, "c", 1, "ping"),
+    message("c", 1, "a", 1),
+  ]
+
+  expect refusal(["..", "..", ".."], messages)
+    == "these messages would have to arrive before they were sent: "
+      + "a[1] -> b[1], b[1] -> c[1], c[1] -> a[1]"
+}

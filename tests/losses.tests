@@ -1,4 +1,4 @@
-// README.md's three examples, on logs that list every message that was lost.
+// Messages that never arrived, beginning with README.md's token, books and window.
 import snapshots { Condition, Logs, Message, Pick, Process, on_each }
 import ./builders { is_leader, logs_of, message }
 
@@ -64,4 +64,40 @@ test "a packet that never arrived fills the window, and can be picked apart from
   expect logs.check(:total_in_flight(most + 1, sent)) is :impossible(_)
   expect logs.check(:in_flight(count, sent)) is :unavoidable(_)
   expect logs.check(:in_flight(count + 1, sent)) is :impossible(_)
+}
+
+fn is_first(state: Char) -> Bool { state == 'F' }
+
+fn are_worth(_states: [read Char], messages: [read Message], amount: Int) -> Bool {
+  messages.sum(each => each.value) == amount
+}
+
+test "a joint test can be given just what never arrived, and the report still shows the rest" {
+  logs = logs_of(
+    ["...", "F."],
+    [
+      Message.never_arrived("a", 2, "b", "pay", 5),
+      message("a", 1, "b", 1, "pay", 7),
+      Message.never_arrived("a", 1, "b", "fee", 3),
+    ],
+  )
+
+  condition: Condition<Char> = :all_of([
+    :local("b", is_first),
+    :joint_in_flight([], Pick { has_arrived: false }, are_worth(_, _, 8)),
+  ])
+
+  expect logs.describe(logs.check(condition)).lines() == [
+    "possible",
+    "  holds at: a[2], b[0]",
+    "  in flight: a[2] to b[never] pay 5, a[1] to b[1] pay 7, a[1] to b[never] fee 3",
+    "  avoided by: a to [1], b to [1], a to [2]",
+  ]
+}
+
+test "a message that was sent before the logs began and never arrived is always in flight" {
+  logs = logs_of([".", "."], [Message.never_arrived("a", 0, "b", "token")])
+  expect logs.describe(logs.check(:in_flight(1, Pick {}))).lines()
+    == ["unavoidable", "  holds at: a[0], b[0]", "  in flight: a[0] to b[never] token"]
+  expect logs.check(:in_flight(1, Pick { has_arrived: true })) is :impossible(_)
 }

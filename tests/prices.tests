@@ -1,5 +1,5 @@
-import snapshots { Condition, Message, Pick, UnknownProcess, on_each }
-import ./builders { is_leader, logs_of, message, spell }
+import snapshots { Condition, Pick, UnknownProcess, on_each }
+import ./builders { always_passes, is_leader, logs_of, message, spell }
 
 fn must_not_run(_state: Char) -> Bool { panic("this test wasn't paid for") }
 
@@ -33,8 +33,6 @@ test "a misspelled name is refused, even if the tests can't be paid for" {
   tests = on_each(List.filled(10, "a"), must_not_run) + [stray]
   expect logs_of(["...."]).check(:any_of(tests), budget: 0) fails UnknownProcess { name: "z" }
 }
-
-fn always_passes(_states: [read Char], _messages: [read Message]) -> Bool { true }
 
 test "a pick costs 1 for each message and 12 for each that it picks, and a count 32 for each channel" {
   logs = logs_of(

@@ -99,3 +99,18 @@ test "totals that hold only late in the logs don't use up the budget of one that
   // That pays for the picks, and for about three sweeps.
   expect logs.check(:all_of(totals), budget: 200_000) is :impossible(_)
 }
+
+test "a refund that never arrived lowers the total to the end, if it's picked" {
+  logs = logs_of(
+    ["...", ".."],
+    [message("a", 1, "b", 1, value: 300), Message.never_arrived("a", 2, "b", value: -500)],
+  )
+
+  sent = Pick { sender: "a", receiver: "b" }
+  expect logs.check(:total_in_flight(300, sent)) == :unavoidable([1, 0])
+  expect logs.check(:none_of([:total_in_flight(0, sent)])) == :unavoidable([2, 0])
+  expect logs.check(:none_of([:total_in_flight(-500, sent)])) is :impossible(_)
+  expect logs.check(:none_of([:total_in_flight(0, Pick { ..sent, has_arrived: true })]))
+    is :impossible(_)
+  expect logs.check(:total_in_flight(1, Pick { ..sent, has_arrived: false })) is :impossible(_)
+}
