@@ -2,7 +2,7 @@ import random
 import snapshots { Condition, InvalidLogs, Logs, Message, Pick, Process, Verdict, on_each }
 import ./builders { add_up_to }
 import ./levels { Levels, played_run }
-import ./model { Run, is_picked }
+import ./model { Cargo, Run, is_picked }
 
 test "the two models agree on short logs" {
   var rng = random.new(4)
@@ -58,7 +58,7 @@ test "the messages in flight in every snapshot agree with the model" {
   var rng = random.new(10)
   for _ in 0..100 {
     var run = played_run(edit rng, 1 + rng.below(4), rng.below(20))
-    run.add_cargo(edit rng)
+    run.add_cargo(:for_counts, edit rng)
     logs = Logs.new(run.processes, run.messages)
     for level in Levels.new(run).snapshots {
       for cut in level {
@@ -94,12 +94,11 @@ fn rare_condition(levels: Levels, shape: Shape, edit rng: random.Rng) -> Conditi
 test "a condition on logs of up to 100 steps agrees with the model, whatever its budget" {
   set_time_limit(120s)
   shape = each(Shape.all)
-  (has_cargo, has_amounts, max_steps) =
-    each((false, false, 100), (true, false, 50), (true, true, 40))
+  (cargo, max_steps) = each<(Cargo, Int)>((:nothing, 100), (:for_counts, 50), (:for_totals, 40))
   var rng = random.new(5 + u64(Int(shape))), kinds = Map<Text, Int>()
   for _ in 0..150 {
     var run = played_run(edit rng, 2 + rng.below(5), 9 + rng.below(max_steps - 8))
-    if has_amounts { run.add_amounts(edit rng) } else if has_cargo { run.add_cargo(edit rng) }
+    run.add_cargo(cargo, edit rng)
     logs = Logs.new(run.processes, run.messages)
     levels = Levels.new(run)
     for _ in 0..5 {
@@ -166,11 +165,11 @@ fn has_negative(run: Run, condition: Condition<Int>) -> Bool {
 
 test "local tests, simple counts and totals are found impossible, or given a witness, with no search" {
   set_time_limit(120s)
-  has_amounts = each(false, true)
+  cargo = each(Cargo.for_counts, :for_totals)
   var rng = random.new(11), impossible = 0
   for _ in 0..400 {
     var run = played_run(edit rng, 1 + rng.below(4), rng.below(25))
-    if has_amounts { run.add_amounts(edit rng) } else { run.add_cargo(edit rng) }
+    run.add_cargo(cargo, edit rng)
     drawn = List.filled_by(1 + rng.below(4), _ => run.random_part(edit rng)).filter(is_simple)
 
     // Only one of the totals may pick negative values.
@@ -201,11 +200,11 @@ test "a total that's impossible with no search makes any \"all of\" so, in any o
   var rng = random.new(16), tried = 0
   for _ in 0..600 {
     var run = played_run(edit rng, 2 + rng.below(2), 10 + rng.below(20))
-    run.add_cargo(edit rng)
+    run.add_cargo(:for_counts, edit rng)
     beside = List
       .filled_by(rng.below(3), _ => run.random_part(edit rng))
       .filter(part => is_simple(part) and part is not :in_flight(1, _))
-    run.add_amounts(edit rng)
+    run.add_cargo(:for_totals, edit rng)
     totals = List.filled_by(3, _ => {
       var pick = run.random_pick(edit rng)
       if rng.below(3) > 0 { pick = Pick { sender: "p0", receiver: "p{rng.below(2)}" } }
@@ -234,7 +233,7 @@ test "the highest and lowest totals with negative values are found exactly, with
   var rng = random.new(13), tried = 0
   for _ in 0..300 {
     var run = played_run(edit rng, 2 + rng.below(2), 10 + rng.below(30))
-    run.add_cargo(edit rng)
+    run.add_cargo(:for_counts, edit rng)
     parts = List.filled_by(rng.below(3), _ => run.random_part(edit rng)).filter(is_simple)
     for edit message in run.messages { message.value = rng.below(41) - 20 }
     pick = Pick { sender: "p0", receiver: "p{rng.below(2)}" }
@@ -260,7 +259,7 @@ test "a total of messages whose values are 1 gets the verdict of a count" {
   var rng = random.new(12), kinds = Set<Text>()
   for _ in 0..1000 {
     var run = played_run(edit rng, 1 + rng.below(4), rng.below(25))
-    run.add_cargo(edit rng)
+    run.add_cargo(:for_counts, edit rng)
     pick = run.random_pick(edit rng)
     for edit message in run.messages {
       if pick.kind is none or pick.kind == message.kind { message.value = 1 }

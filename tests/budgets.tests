@@ -2,6 +2,7 @@ import random
 import snapshots { Condition, Logs, Pick, Verdict }
 import ./builders { logs_of, message }
 import ./levels { played_run }
+import ./model { Cargo }
 
 // Expects that each budget tells all that the one before it did, and returns the last verdict.
 fn expect_no_loss<State: Owned>(
@@ -39,11 +40,11 @@ test "no budget up to 1,000 loses the answer for a total of two messages" {
 test "no larger budget loses a verdict, a witness or an ordering, for any kind of condition" {
   set_time_limit(120s)
   has_joints = each(false, true)
-  (has_cargo, has_amounts) = each((false, false), (true, false), (true, true))
+  cargo = each(Cargo.all)
   var rng = random.new(14), kinds = Map<Text, Int>()
   for _ in 0..2000 {
     var run = played_run(edit rng, 2 + rng.below(3), 4 + rng.below(10))
-    if has_amounts { run.add_amounts(edit rng) } else if has_cargo { run.add_cargo(edit rng) }
+    run.add_cargo(cargo, edit rng)
     logs = Logs.new(run.processes, run.messages)
     condition = run.hard_condition(edit rng, has_joints)
 

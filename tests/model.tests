@@ -4,14 +4,15 @@ import random
 import snapshots { Condition, Message, Pick, Process, Verdict }
 import ./builders { add_up_to }
 
-// If it has cargo, its random conditions look at the messages too, and with amounts they total
-// them.
-pub data Run {
-  processes: List<Process<Int>>,
-  messages: List<Message>,
-  has_cargo: Bool = false,
-  has_amounts: Bool = false,
-}
+// What a run's messages carry, and so what its random conditions ask about them.
+pub type Cargo =
+  | nothing
+  // Kinds and small values, which the conditions count or give to joint tests.
+  | for_counts
+  // The same with values that are further apart, which the conditions also total.
+  | for_totals
+
+pub data Run { processes: List<Process<Int>>, messages: List<Message>, cargo: Cargo = :nothing }
 
 // Makes logs of a few steps, whose states are from 0 to 2. Its messages may form a cycle.
 pub fn random_run(edit rng: random.Rng, max_steps: Int = 8) -> Run {
@@ -37,10 +38,11 @@ pub fn random_run(edit rng: random.Rng, max_steps: Int = 8) -> Run {
   Run { processes, messages }
 }
 
-// Gives each message a kind and a value, and lists a few more that never arrived. Those have any
-// `received`, since it's ignored.
-pub fn Run.add_cargo(edit self, edit rng: random.Rng) {
-  @has_cargo = true
+// Any cargo gives each message a kind and a value, and lists a few more that never arrived. Those
+// have any `received`, since it's ignored.
+pub fn Run.add_cargo(edit self, cargo: Cargo, edit rng: random.Rng) {
+  @cargo = cargo
+  if cargo == :nothing { return }
   for _ in 0..rng.below(3) {
     sender = @processes[rng.below(@processes.size)]
     @messages.insert(rng.below(@messages.size + 1), Message {
@@ -56,14 +58,12 @@ pub fn Run.add_cargo(edit self, edit rng: random.Rng) {
     message.kind = random_kind(edit rng)
     message.value = rng.below(4) - 1
   }
-}
 
-// Adds cargo whose values are further apart. In half of the runs, some may be negative.
-pub fn Run.add_amounts(edit self, edit rng: random.Rng) {
-  @add_cargo(edit rng)
-  @has_amounts = true
-  lowest = if rng.below(2) == 0 { 0 } else { -4 }
-  for edit message in @messages { message.value = lowest + rng.below(10) }
+  if cargo == :for_totals {
+    // In half of the runs, some may be negative.
+    lowest = if rng.below(2) == 0 { 0 } else { -4 }
+    for edit message in @messages { message.value = lowest + rng.below(10) }
+  }
 }
 
 fn random_kind(edit rng: random.Rng) -> Text { ["", "pay", "pay", "ping"][rng.below(4)] }
@@ -71,12 +71,12 @@ fn random_kind(edit rng: random.Rng) -> Text { ["", "pay", "pay", "ping"][rng.be
 fn is_among(state: Int, mask: Int) -> Bool { (mask >> state) & 1 == 1 }
 
 pub fn Run.random_part(self, edit rng: random.Rng) -> Condition<Int> {
-  if @has_amounts and rng.below(2) == 0 {
+  if @cargo == :for_totals and rng.below(2) == 0 {
     total: Condition<Int> = :total_in_flight(rng.below(16) - 3, @random_pick(edit rng))
     return if rng.below(2) == 0 { total } else { :none_of([total]) }
   }
 
-  if @has_cargo and rng.below(2) == 0 {
+  if @cargo != :nothing and rng.below(2) == 0 {
     count: Condition<Int> =
       :in_flight([0, 1, 1, 1, 1, 2, 2, 3][rng.below(8)], @random_pick(edit rng))
     return if rng.below(2) == 0 { count } else { :none_of([count]) }
@@ -126,7 +126,7 @@ pub fn Run.random_condition(
   if depth == 0 or rng.below(4) == 0 {
     if not has_joints or rng.below(2) == 0 { return @random_part(edit rng) }
     names = List.filled_by(rng.below(4), _ => @processes[rng.below(@processes.size)].name)
-    if @has_cargo and rng.below(4) > 0 {
+    if @cargo != :nothing and rng.below(4) > 0 {
       return :joint_in_flight(names, @random_pick(edit rng), has_checksum(_, _, rng.below(3)))
     }
 
