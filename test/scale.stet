@@ -1,64 +1,55 @@
 // Runs the built package on large logs, prints how long each takes, and fails on a wrong verdict.
-import snapshots { Condition, Logs, Message, Pick, Process, Verdict, default_budget, on_each }
+import snapshots { Condition, Message, Pick, Verdict, default_budget }
+import ./samples { Sample, followers, is_leading, leaders, names, rallies, stream, streamed }
 
 data WrongVerdict { title: Text, got: Text }
 
-fn is_leader(leads: Bool) -> Bool { leads }
-
 fn all_lead(states: [read Bool]) -> Bool { states.all(leads => leads) }
 
-data Run { processes: List<Process<Bool>>, messages: List<Message> = [] }
-
-fn followers(count: Int, states: Int = 1) -> Run {
-  Run {
-    processes: List.filled_by(count, number => Process {
-      name: "node {number}",
-      states: List.filled(states, false),
-    }),
-  }
-}
-
 // Sends a message, which takes a step of each process and changes neither's role.
-fn Run.send(edit self, sender: Int, receiver: Int) {
+fn send(edit sample: Sample, sender: Int, receiver: Int) {
   for number in [sender, receiver] {
-    edit states = @processes[number].states
+    edit states = sample.processes[number].states
     states.push(states[states.size - 1])
   }
 
-  @messages.push(Message {
-    sender: @processes[sender].name,
-    sent: @processes[sender].states.size - 1,
-    receiver: @processes[receiver].name,
-    received: @processes[receiver].states.size - 1,
+  sample.messages.push(Message {
+    sender: sample.processes[sender].name,
+    sent: sample.processes[sender].states.size - 1,
+    receiver: sample.processes[receiver].name,
+    received: sample.processes[receiver].states.size - 1,
   })
 }
 
 // The nodes lead in turn, and each sends some heartbeats. In a faulty term, the leader hands over
 // before it steps down.
-fn rotation(nodes: Int, terms: Int, faulty_terms: [Int] = []) -> Run {
-  var run = followers(nodes)
+fn rotation(nodes: Int, terms: Int, faulty_terms: [Int] = []) -> Sample {
+  var sample = followers(nodes)
   for term in 0..terms {
     leader = term % nodes
-    run.processes[leader].states.push(true)
-    for beat in 0..48 { run.send(leader, (leader + 1 + beat % (nodes - 1)) % nodes) }
+    sample.processes[leader].states.push(true)
+    for beat in 0..48 {
+      send(edit sample, leader, (leader + 1 + beat % (nodes - 1)) % nodes)
+    }
+
     is_faulty = faulty_terms.has(term)
-    if is_faulty { run.send(leader, (leader + 1) % nodes) }
-    run.processes[leader].states.push(false)
-    if not is_faulty { run.send(leader, (leader + 1) % nodes) }
+    if is_faulty { send(edit sample, leader, (leader + 1) % nodes) }
+    sample.processes[leader].states.push(false)
+    if not is_faulty { send(edit sample, leader, (leader + 1) % nodes) }
   }
 
-  run
+  sample
 }
 
 fn expect_verdict(
   title: Str,
-  run: Run,
+  sample: Sample,
   condition: Condition<Bool>,
   expected: Str,
   budget: Size = default_budget,
 ) {
   start = Clock.monotonic()
-  logs = Logs.new(run.processes, run.messages)
+  logs = sample.load()
   loaded = Clock.monotonic()
   verdict = logs.check(condition, budget)
   Console.print(
@@ -67,32 +58,6 @@ fn expect_verdict(
 
   got = logs.describe(verdict).lines()[0]
   if got != expected { fail WrongVerdict { title, got } }
-}
-
-fn names(count: Int) -> List<Text> { List.filled_by(count, number => "node {number}") }
-
-fn leaders(count: Int) -> List<Condition<Bool>> { on_each(names(count), is_leader) }
-
-// Ten pairs each pass the lead back and forth, and the last few of their messages are left out.
-fn rallies(length: Int, left_out: Int = 0) -> Run {
-  var run = followers(20)
-  for number, edit process in run.processes {
-    process.states = List.filled_by(length + 1, at => (at + number) % 2 == 0)
-  }
-
-  for first in 0..20 by 2 {
-    for at in 0..length - left_out {
-      run.messages.push(Message {
-        sender: "node {first + at % 2}",
-        sent: at + 1,
-        receiver: "node {first + 1 - at % 2}",
-        received: at + 1,
-        kind: "token",
-      })
-    }
-  }
-
-  run
 }
 
 fn has_no_token(states: [read Bool], tokens: [read Message]) -> Bool {
@@ -123,7 +88,7 @@ fn check_messages() {
 
   some_in_flight: Condition<Bool> = :in_flight(1, Pick {})
   var chain = followers(100_000)
-  for number in reverse 1..100_000 { chain.send(number, number - 1) }
+  for number in reverse 1..100_000 { send(edit chain, number, number - 1) }
   expect_verdict("two in flight on a chain of 100,000", chain, :in_flight(2, Pick {}), "undecided")
   expect_verdict("some in flight on it", chain, some_in_flight, "unavoidable")
   expect_verdict(
@@ -134,66 +99,42 @@ fn check_messages() {
   )
 }
 
-// Node 0 sends 1,000 and 500 bytes in turn, and waits for an ack before it gets more than a window
-// of messages ahead. `spacing` is the number of steps from one message to the next.
-fn stream(length: Int, window: Int, spacing: Int = 1, refund_at: Int? = none) -> Run {
-  var run = followers(2, length * spacing + 1)
-  for at in 1..=length {
-    value = if at == refund_at { -1 } else if at % 2 == 1 { 1000 } else { 500 }
-    run.messages.push(Message {
-      sender: "node 0",
-      sent: at * spacing,
-      receiver: "node 1",
-      received: at * spacing,
-      value,
-    })
-
-    if at + window <= length {
-      run.messages.push(Message {
-        sender: "node 1",
-        sent: at * spacing,
-        receiver: "node 0",
-        received: (at + window) * spacing,
-      })
-    }
-  }
-
-  run
-}
-
 fn check_totals() {
-  sent = Pick { sender: "node 0", receiver: "node 1" }
   for length in [100_000, 1_000_000] {
-    run = stream(length, window: 8)
-    expect_verdict("9 of {length} are outstanding", run, :in_flight(9, sent), "impossible")
-    expect_verdict("6,001 bytes of them", run, :total_in_flight(6001, sent), "impossible")
+    sample = stream(length, window: 8)
+    expect_verdict("9 of {length} are outstanding", sample, :in_flight(9, streamed), "impossible")
+    expect_verdict("6,001 bytes of them", sample, :total_in_flight(6001, streamed), "impossible")
   }
 
-  full: Condition<Bool> = :total_in_flight(6000, sent)
+  full: Condition<Bool> = :total_in_flight(6000, streamed)
   expect_verdict("6,000 bytes of 100,000", stream(100_000, window: 8), full, "possible")
 
   unacked = stream(5000, window: 5000)
-  expect_verdict("more than all of 5,000", unacked, :total_in_flight(3_750_001, sent), "impossible")
+  expect_verdict(
+    "more than all of 5,000",
+    unacked,
+    :total_in_flight(3_750_001, streamed),
+    "impossible",
+  )
 
   var refunded = stream(500_000, window: 500_000)
   refunded.messages[250_000].value = -1000
-  too_much: Condition<Bool> = :total_in_flight(374_998_001, sent)
+  too_much: Condition<Bool> = :total_in_flight(374_998_001, streamed)
   expect_verdict("more than all of 500,000, with a refund", refunded, too_much, "impossible")
 
   // Their tallies would fill 4.8 GB.
   expect_verdict(
     "1,000 totals of 100,000",
     stream(100_000, window: 8),
-    :any_of(List.filled(1000, Condition<Bool>.total_in_flight(6001, sent))),
+    :any_of(List.filled(1000, Condition<Bool>.total_in_flight(6001, streamed))),
     "undecided",
   )
 }
 
 fn check_refunds() {
-  sent = Pick { sender: "node 0", receiver: "node 1" }
   sparse = stream(5000, window: 5000, spacing: 200, refund_at: 7)
   for amount in [3_750_001, 3_749_000] {
-    too_much: Condition<Bool> = :total_in_flight(amount, sent)
+    too_much: Condition<Bool> = :total_in_flight(amount, streamed)
     expect_verdict(
       "{amount} of 5,000 in a million states, with a refund",
       sparse,
@@ -203,7 +144,7 @@ fn check_refunds() {
     )
   }
 
-  verdict = Logs.new(sparse.processes, sparse.messages).check(:total_in_flight(3_748_999, sent))
+  verdict = sparse.load().check(:total_in_flight(3_748_999, streamed))
   if verdict is not :possible([1_000_000, 0], _) {
     fail WrongVerdict { title: "all of those", got: "{verdict}" }
   }
@@ -212,23 +153,21 @@ fn check_refunds() {
   expect_verdict(
     "6,001 bytes of a million, with a refund",
     windowed,
-    :total_in_flight(6001, sent),
+    :total_in_flight(6001, streamed),
     "impossible",
   )
 
-  in_turn: List<Condition<Bool>> = [1, 6000, 6001].map(amount => :total_in_flight(amount, sent))
+  in_turn: List<Condition<Bool>> = [1, 6000, 6001].map(amount => :total_in_flight(amount, streamed))
   expect_verdict("1, 6,000 and 6,001 bytes of those", windowed, :all_of(in_turn), "impossible")
 }
 
 // Raises the budget in steps, and fails if a verdict or a witness is lost on the way.
 fn check_budgets() {
-  var run = stream(100_000, window: 8)
-  run.processes[1].states[2000] = true
-  logs = Logs.new(run.processes, run.messages)
-  condition: Condition<Bool> = :all_of([
-    :total_in_flight(1, Pick { sender: "node 0", receiver: "node 1" }),
-    :local("node 1", is_leader),
-  ])
+  var sample = stream(100_000, window: 8)
+  sample.processes[1].states[2000] = true
+  logs = sample.load()
+  condition: Condition<Bool> =
+    :all_of([:total_in_flight(1, streamed), :local("node 1", is_leading)])
 
   var smaller: Verdict = :undecided(none, none)
   for budget in 0..=8_000_000 by 50_000 {
@@ -294,7 +233,7 @@ fn main() {
   }
 
   // Running out of stack is the one panic that the proofs leave possible.
-  var nested: Condition<Bool> = :local("node 0", is_leader)
+  var nested: Condition<Bool> = :local("node 0", is_leading)
   for _ in 0..10_000 { nested = :none_of([nested]) }
   expect_verdict("a condition nested 10,000 deep", followers(1, 3), nested, "impossible")
 
@@ -314,7 +253,7 @@ fn main() {
   expect_verdict("one step hears from 100,000 processes", gather, :all_of(leaders(2)), "impossible")
 
   var chain = followers(100_000)
-  for number in reverse 1..100_000 { chain.send(number, number - 1) }
+  for number in reverse 1..100_000 { send(edit chain, number, number - 1) }
   expect_verdict("a chain of 100,000 processes", chain, :any_of(leaders(3)), "impossible")
 
   for count in [2, 3, 100] {

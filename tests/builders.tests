@@ -30,3 +30,10 @@ pub fn spell(states: [read Char], word: Str) -> Bool {
 pub fn add_up_to(states: [read Int], total: Int) -> Bool { states.sum(state => state) == total }
 
 pub fn always_passes(_states: [read Char], _messages: [read Message]) -> Bool { true }
+
+pub fn is_down(state: Text) -> Bool { state == "down" }
+
+// Whether the balances and the payments fail to add up to 1,000.
+pub fn is_off(balances: [read Int], payments: [read Message]) -> Bool {
+  balances.sum(balance => balance) + payments.sum(payment => payment.value) != 1000
+}

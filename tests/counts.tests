@@ -1,4 +1,5 @@
 import snapshots { Condition, Logs, Message, Pick, Process, UnknownProcess, on_each }
+import ../test/samples { leaders, rallies }
 import ./builders { logs_of, message }
 
 fn is_holding(state: Char) -> Bool { state == 'T' }
@@ -80,36 +81,26 @@ test "the end of the work may be announced while some is in flight" {
     == ["possible", "  holds at: boss[2], u[1], v[1]", "  in flight: u[1] to v[2] work"]
 }
 
-// In each of ten pairs, the two pass a token back and forth in 10,000 messages.
-fn rallies(listed: Int) -> Logs<Char> {
-  var processes = List<Process<Char>>(), messages = List<Message>()
-  for pair in 0..10 {
-    ends = ["first{pair}", "second{pair}"]
-    processes.push(Process { name: ends[0], states: ("T.".repeat(5000) + "T").char_list() })
-    processes.push(Process { name: ends[1], states: (".T".repeat(5000) + ".").char_list() })
-    for at in 0..listed {
-      messages.push(message(ends[at % 2], at + 1, ends[1 - at % 2], at + 1, "token"))
-    }
-  }
-
-  Logs.new(processes, messages)
-}
+const every_token_is_lost: Condition<Bool> =
+  :all_of([:none_of(leaders(20)), :none_of([:in_flight(1, Pick { kind: "token" })])])
 
 test "ten busy pairs never lose every token, or have one both held and in flight" {
   set_time_limit(120s)
-  logs = rallies(listed: 10_000)
-  expect logs.check(lost(logs)) is :impossible(_)
+  logs = rallies(10_000).load()
+  expect logs.check(every_token_is_lost) is :impossible(_)
 
   all_served = List.filled_by(10, pair => {
-    Condition<Char>.in_flight(1, Pick { sender: "first{pair}", receiver: "second{pair}" })
+    Condition<Bool>.in_flight(1, Pick {
+      sender: "node {2 * pair}",
+      receiver: "node {2 * pair + 1}",
+    })
   })
 
-  expect logs.check(:all_of(all_served + [:local("first0", is_holding)])) is :impossible(_)
+  expect logs.check(:all_of(all_served + leaders(1))) is :impossible(_)
 }
 
 test "they may lose every token if each pair's last message is left out" {
   set_time_limit(120s)
-  logs = rallies(listed: 9_999)
-  expect logs.check(lost(logs)) is :possible(witness, _)
+  expect rallies(10_000, left_out: 1).load().check(every_token_is_lost) is :possible(witness, _)
     and witness == List.filled_by(20, number => 9_999 + number % 2)
 }

@@ -1,5 +1,5 @@
 import snapshots { Condition, Logs, Message, Pick, Process, on_each }
-import ./builders { is_leader, logs_of, message, spell }
+import ./builders { is_down, is_leader, logs_of, message, spell }
 
 test "a handover between busy processes is found safe without listing their combinations" {
   // Ten processes flicker freely, which gives some 10^20 snapshots.
@@ -67,8 +67,6 @@ test "thousands of parts beside a count don't cost the square of their number" {
   expect logs.check(:all_of(List.filled(1000, leaders) + [count]), budget: 500_000)
     is :impossible(_)
 }
-
-fn is_down(state: Text) -> Bool { state == "down" }
 
 test "nor do 20,000 parts with no count, even inside another condition" {
   set_time_limit(120s)

@@ -1,9 +1,5 @@
 import snapshots { Condition, Logs, Message, Pick, Process, UnknownProcess }
-import ./builders { logs_of, message }
-
-fn is_off(balances: [read Int], payments: [read Message]) -> Bool {
-  balances.sum(balance => balance) + payments.sum(payment => payment.value) != 1000
-}
+import ./builders { is_off, logs_of, message }
 
 fn audit(credited: Int, times_listed: Int) -> List<Text> {
   logs = Logs.new(

@@ -1,6 +1,6 @@
 // Messages that never arrived, beginning with README.md's token, books and window.
 import snapshots { Condition, Logs, Message, Pick, Process, on_each }
-import ./builders { is_leader, logs_of, message }
+import ./builders { is_leader, is_off, logs_of, message }
 
 fn handover(west: Str, token: Message) -> Logs<Char> {
   Logs.new(
@@ -27,10 +27,6 @@ test "a token that arrived isn't lost" {
   logs = handover(".L", message("east", 1, "west", 1, "token"))
   pick = each(Pick { kind: "token", has_arrived: true }, Pick { kind: "token" })
   expect logs.check(lost(pick)) is :impossible(_)
-}
-
-fn is_off(balances: [read Int], payments: [read Message]) -> Bool {
-  balances.sum(balance => balance) + payments.sum(payment => payment.value) != 1000
 }
 
 fn unbalanced(pick: Pick) -> Condition<Int> { :joint_in_flight(["payer", "payee"], pick, is_off) }

@@ -1,5 +1,6 @@
 import snapshots { Logs, Process, on_each }
 import tasks
+import ./builders { is_down }
 
 fn is_member(state: Text, members: Set<Text>) -> Bool { members.has(state) }
 
@@ -20,8 +21,6 @@ test "a test that holds 4,000 names is given to each of them in under 50 MB" {
   expect logs.check(:all_of(conditions)) is :possible(witness, _)
     and witness == List.filled(4000, 1)
 }
-
-fn is_down(state: Text) -> Bool { state == "down" }
 
 fn node_names(count: Int) -> List<Text> { List.filled_by(count, number => "node{number}") }
 

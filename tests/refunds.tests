@@ -1,6 +1,7 @@
 // What a total costs when some of its values are negative.
 import random
 import snapshots { Condition, Logs, Message, Pick, Process }
+import ../test/samples { stream, streamed }
 import ./builders { logs_of, message }
 import ./levels { played_run }
 import ./model { Run, is_picked }
@@ -67,19 +68,12 @@ test "a total with negative values needs at most 4 times the budget of any count
 
 test "a window with a refund is judged on 3 times a count's budget, with 20 states to a message" {
   set_time_limit(120s)
-  var messages = List<Message>()
-  for at in 1..=5000 {
-    value = if at == 7 { -1 } else if at % 2 == 1 { 1000 } else { 500 }
-    messages.push(message("a", 20 * at, "b", 20 * at, value: value))
-    if at <= 4992 { messages.push(message("b", 20 * at, "a", 20 * (at + 8))) }
-  }
 
   // A count of 5,001 needs 150,000.
-  logs = logs_of(List.filled(2, ".".repeat(100_001)[..]), messages)
-  sent = Pick { sender: "a", receiver: "b" }
-  expect logs.check(:total_in_flight(6001, sent), budget: 450_000) is :impossible(_)
-  expect logs.check(:total_in_flight(6000, sent), budget: 450_000).witness() == [300, 140]
-  expect logs.check(:none_of([:total_in_flight(-1, sent)]), budget: 450_000) is :impossible(_)
+  logs = stream(5000, window: 8, spacing: 20, refund_at: 7).load()
+  expect logs.check(:total_in_flight(6001, streamed), budget: 450_000) is :impossible(_)
+  expect logs.check(:total_in_flight(6000, streamed), budget: 450_000).witness() == [300, 140]
+  expect logs.check(:none_of([:total_in_flight(-1, streamed)]), budget: 450_000) is :impossible(_)
 }
 
 test "totals that hold only late in the logs don't use up the budget of one that's impossible" {

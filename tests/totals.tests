@@ -1,4 +1,5 @@
-import snapshots { Condition, Logs, Message, Pick, UnknownProcess }
+import snapshots { Condition, Message, Pick, UnknownProcess }
+import ../test/samples { stream, streamed }
 import ./builders { is_leader, logs_of, message }
 
 fn total(needed: Int, pick: Pick = Pick { sender: "a", receiver: "b" }) -> Condition<Char> {
@@ -99,29 +100,18 @@ test "values add up exactly, even beyond the range of an Int" {
   expect mixed.check(:none_of([total(-4, pick)])) is :impossible(_)
 }
 
-// The sender waits for an ack before it gets more than eight messages ahead.
-fn windowed(lost_ack: Int? = none) -> Logs<Char> {
-  var messages = List<Message>()
-  for at in 1..=100_000 {
-    messages.push(message("a", at, "b", at, "data", if at % 2 == 1 { 1000 } else { 500 }))
-    if at <= 99_992 and lost_ack != at { messages.push(message("b", at, "a", at + 8, "ack")) }
-  }
-
-  logs_of(List.filled(2, ".".repeat(100_001)[..]), messages)
-}
-
 test "a sender keeps within its window of bytes, over 100,000 messages" {
   set_time_limit(120s)
-  logs = windowed()
-  expect logs.check(total(6001)) is :impossible(_)
-  expect logs.check(total(6000)).witness() == [8, 0]
+  logs = stream(100_000, window: 8).load()
+  expect logs.check(:total_in_flight(6001, streamed)) is :impossible(_)
+  expect logs.check(:total_in_flight(6000, streamed)).witness() == [8, 0]
 }
 
 test "it may overrun the window if one ack is left out" {
   set_time_limit(120s)
-  logs = windowed(lost_ack: 50_000)
-  expect logs.check(total(6001)).witness() == [50_008, 49_999]
-  expect logs.check(total(6501)) is :impossible(_)
+  logs = stream(100_000, window: 8, unacked: 50_000).load()
+  expect logs.check(:total_in_flight(6001, streamed)).witness() == [50_008, 49_999]
+  expect logs.check(:total_in_flight(6501, streamed)) is :impossible(_)
 }
 
 test "refunds among 5,000 payments don't call for a search" {
@@ -150,14 +140,11 @@ test "two totals with negative values have to hold together" {
 
 test "the order of two totals with a refund doesn't decide whether there's an answer" {
   set_time_limit(120s)
-  messages = List.filled_by(2000, at => {
-    value = if at == 6 { -1 } else if at % 2 == 0 { 1000 } else { 500 }
-    message("a", at + 1, "b", at + 1, value: value)
-  })
-
-  logs = logs_of(List.filled(2, ".".repeat(2001)[..]), messages)
-  (first, second) = each((1_499_000, 1), (1, 1_499_000))
-  expect logs.check(:all_of([total(first), total(second)])) is :impossible(_)
-  expect logs.check(:all_of([total(min(first, 1_498_999)), total(min(second, 1_498_999))]))
-    is :possible([2000, 0], _)
+  logs = stream(2000, window: 2000, refund_at: 7).load()
+  amounts = each([1_499_000, 1], [1, 1_499_000])
+  expect logs.check(:all_of(amounts.map(amount => :total_in_flight(amount, streamed))))
+    is :impossible(_)
+  expect logs.check(
+    :all_of(amounts.map(amount => :total_in_flight(min(amount, 1_498_999), streamed)))
+  ) is :possible([2000, 0], _)
 }
