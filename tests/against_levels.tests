@@ -1,8 +1,11 @@
+// Random logs and conditions of every kind, against the model in levels.tests. A test that's about
+// negative values goes in refunds.tests.
 import random
-import snapshots { Condition, InvalidLogs, Logs, Message, Pick, Process, Verdict, on_each }
+import snapshots { Condition, InvalidLogs, Logs, Message, Pick, on_each }
 import ./builders { add_up_to }
 import ./levels { Levels, played_run }
 import ./model { Cargo, Run, is_picked }
+import ./no_search { check_with_no_search, expect_no_search, is_odd, is_simple }
 
 test "the two models agree on short logs" {
   var rng = random.new(4)
@@ -116,45 +119,6 @@ test "a condition on logs of up to 100 steps agrees with the model, whatever its
   expect kinds.size == 4 and kinds.all((_, count) => count > 50)
 }
 
-fn is_odd(state: Int) -> Bool { state % 2 == 1 }
-
-// No search could get through the 10^13 snapshots that the busy processes add.
-fn check_with_no_search(run: Run, parts: [Condition<Int>]) -> Verdict {
-  busy = List.filled_by(10, number => Process {
-    name: "busy{number}",
-    states: List.filled_by(21, at => at),
-  })
-
-  all_odd = on_each(busy.map(process => process.name), is_odd)
-  Logs.new(run.processes + busy, run.messages).check(:all_of(parts + all_odd), 100_000)
-}
-
-// Returns whether the parts are impossible.
-fn expect_no_search(run: Run, parts: [Condition<Int>]) -> Bool {
-  verdict = check_with_no_search(run, parts)
-  if Levels.new(run).answer(:all_of(parts)) == "impossible" {
-    expect verdict is :impossible(_)
-    return true
-  }
-
-  expect verdict.witness() is some(cut)
-    and cut[run.processes.size..].all(is_odd)
-    and run.is_consistent(cut[..run.processes.size])
-    and run.holds(:all_of(parts), cut)
-  false
-}
-
-// Whether README.md promises that the part needs no search.
-fn is_simple(condition: Condition<Int>) -> Bool {
-  match condition {
-    :in_flight(needed, pick) | :none_of([:in_flight(needed, pick)]) =>
-      needed <= 1 or (pick.sender is not none and pick.receiver is not none)
-    :total_in_flight(_, pick) | :none_of([:total_in_flight(_, pick)]) =>
-      pick.sender is not none and pick.receiver is not none
-    else => true
-  }
-}
-
 fn has_negative(run: Run, condition: Condition<Int>) -> Bool {
   match condition {
     :total_in_flight(_, pick) | :none_of([:total_in_flight(_, pick)]) =>
@@ -226,33 +190,6 @@ test "a total that's impossible with no search makes any \"all of\" so, in any o
   }
 
   expect tried > 200
-}
-
-test "the highest and lowest totals with negative values are found exactly, with no search" {
-  set_time_limit(120s)
-  var rng = random.new(13), tried = 0
-  for _ in 0..300 {
-    var run = played_run(edit rng, 2 + rng.below(2), 10 + rng.below(30))
-    run.add_cargo(:for_counts, edit rng)
-    parts = List.filled_by(rng.below(3), _ => run.random_part(edit rng)).filter(is_simple)
-    for edit message in run.messages { message.value = rng.below(41) - 20 }
-    pick = Pick { sender: "p0", receiver: "p{rng.below(2)}" }
-    cuts = Levels.new(run).snapshots.flat_map(level => level.keys())
-    totals = cuts
-      .filter(cut => run.holds(:all_of(parts), cut))
-      .map(cut => run.in_flight(cut, pick).sum(message => message.value))
-    (lowest, highest) = (totals.min() else continue, totals.max() else continue)
-    for beyond in 0..=1 {
-      high: Condition<Int> = :total_in_flight(highest + beyond, pick)
-      low: Condition<Int> = :none_of([:total_in_flight(lowest + 1 - beyond, pick)])
-      expect expect_no_search(run, parts + [high]) == (beyond == 1)
-      expect expect_no_search(run, parts + [low]) == (beyond == 1)
-    }
-
-    if lowest < 0 < highest { tried += 1 }
-  }
-
-  expect tried > 50
 }
 
 test "a total of messages whose values are 1 gets the verdict of a count" {

@@ -1,6 +1,6 @@
 import random
-import snapshots { Condition, Logs, Pick, Verdict }
-import ./builders { logs_of, message }
+import snapshots { Condition, Logs, Verdict }
+import ./builders { logs_of, message, total }
 import ./levels { played_run }
 import ./model { Cargo }
 
@@ -26,15 +26,13 @@ fn budgets_up_to(most: Size, step: Size = 1) -> List<Size> {
   List.filled_by(most / step + 1, count => count * step)
 }
 
-const a_to_b = Pick { sender: "a", receiver: "b" }
-
 test "no budget up to 1,000 loses the answer for a total of two messages" {
   logs = logs_of(
     ["...", "..."],
     [message("a", 1, "b", 1, value: 300), message("a", 2, "b", 2, value: 200)],
   )
 
-  expect expect_no_loss(logs, :total_in_flight(300, a_to_b), budgets_up_to(1000)) is :unavoidable(_)
+  expect expect_no_loss(logs, total(300), budgets_up_to(1000)) is :unavoidable(_)
 }
 
 test "no larger budget loses a verdict, a witness or an ordering, for any kind of condition" {

@@ -1,4 +1,4 @@
-import snapshots { Logs, Message, Process }
+import snapshots { Condition, Logs, Message, Pick, Process }
 
 pub fn message(
   sender: Str,
@@ -20,6 +20,10 @@ pub fn logs_of(words: [Str], messages: [Message] = []) -> Logs<Char> {
 
   Logs.new(processes, messages)
 }
+
+pub const a_to_b = Pick { sender: "a", receiver: "b" }
+
+pub fn total(needed: Int, pick: Pick = a_to_b) -> Condition<Char> { :total_in_flight(needed, pick) }
 
 pub fn is_leader(state: Char) -> Bool { state == 'L' }
 

@@ -1,10 +1,96 @@
-// What a total costs when some of its values are negative.
+// Every test that's about totals with negative values goes here. First comes what they mean, and
+// then what they cost.
 import random
 import snapshots { Condition, Logs, Message, Pick, Process }
 import ../test/samples { stream, streamed }
-import ./builders { logs_of, message }
-import ./levels { played_run }
+import ./builders { a_to_b, is_leader, logs_of, message, total }
+import ./levels { Levels, played_run }
 import ./model { Run, is_picked }
+import ./no_search { expect_no_search, is_simple }
+
+test "a negative value lowers the total, even to less than 0" {
+  logs = logs_of(
+    ["...", ".L."],
+    [message("a", 1, "b", 1, value: 300), message("a", 2, "b", 2, value: -200)],
+  )
+
+  expect logs.check(total(300)) == :unavoidable([1, 0])
+  expect logs.check(total(301)) is :impossible(_)
+  expect logs.check(:none_of([total(each(0, -199))])) == :unavoidable([2, 1])
+  expect logs.check(:none_of([total(-200)])) is :impossible(_)
+
+  // One sender's value is cancelled by another's.
+  cancelled = logs_of(
+    ["..", ".", ".."],
+    [message("a", 1, "c", 1, value: 5), message("b", 0, "c", 1, value: -5)],
+  )
+
+  expect cancelled.check(total(1, Pick {})) is :impossible(_)
+}
+
+test "a refund that never arrived lowers the total to the end, if it's picked" {
+  logs = logs_of(
+    ["...", ".."],
+    [message("a", 1, "b", 1, value: 300), Message.never_arrived("a", 2, "b", value: -500)],
+  )
+
+  expect logs.check(total(300)) == :unavoidable([1, 0])
+  expect logs.check(:none_of([total(0)])) == :unavoidable([2, 0])
+  expect logs.check(:none_of([total(-500)])) is :impossible(_)
+  expect logs.check(:none_of([total(0, Pick { ..a_to_b, has_arrived: true })])) is :impossible(_)
+  expect logs.check(total(1, Pick { ..a_to_b, has_arrived: false })) is :impossible(_)
+}
+
+test "two totals with negative values have to hold together" {
+  // The totals in a's four states are 0, 5, -4 and 2.
+  values = [5, -9, 6]
+  logs = logs_of(
+    ["....", "."],
+    List.filled_by(3, at => Message.never_arrived("a", at + 1, "b", value: values[at])),
+  )
+
+  expect logs.check(:all_of([total(2), :none_of([total(3)])])) == :unavoidable([3, 0])
+  expect logs.check(:all_of([total(3), :none_of([total(5)])])) is :impossible(_)
+}
+
+test "the highest and lowest totals with negative values are found exactly, with no search" {
+  set_time_limit(120s)
+  var rng = random.new(13), tried = 0
+  for _ in 0..300 {
+    var run = played_run(edit rng, 2 + rng.below(2), 10 + rng.below(30))
+    run.add_cargo(:for_counts, edit rng)
+    parts = List.filled_by(rng.below(3), _ => run.random_part(edit rng)).filter(is_simple)
+    for edit message in run.messages { message.value = rng.below(41) - 20 }
+    pick = Pick { sender: "p0", receiver: "p{rng.below(2)}" }
+    cuts = Levels.new(run).snapshots.flat_map(level => level.keys())
+    totals = cuts
+      .filter(cut => run.holds(:all_of(parts), cut))
+      .map(cut => run.in_flight(cut, pick).sum(message => message.value))
+    (lowest, highest) = (totals.min() else continue, totals.max() else continue)
+    for beyond in 0..=1 {
+      high: Condition<Int> = :total_in_flight(highest + beyond, pick)
+      low: Condition<Int> = :none_of([:total_in_flight(lowest + 1 - beyond, pick)])
+      expect expect_no_search(run, parts + [high]) == (beyond == 1)
+      expect expect_no_search(run, parts + [low]) == (beyond == 1)
+    }
+
+    if lowest < 0 < highest { tried += 1 }
+  }
+
+  expect tried > 50
+}
+
+test "refunds among 5,000 payments don't call for a search" {
+  set_time_limit(120s)
+  messages = List.filled_by(5000, at => {
+    message("a", at + 1, "b", at + 1, value: if at % 100 == 0 { -30 } else { 10 })
+  })
+
+  logs = logs_of(List.filled(2, ".".repeat(5001)[..]), messages)
+  expect logs.check(total(48_031), budget: 1_000_000) is :impossible(_)
+  expect logs.check(total(48_030), budget: 1_000_000).witness() == [5000, 1]
+  expect logs.check(:none_of([total(-30)]), budget: 1_000_000) is :impossible(_)
+}
 
 // The same run, with each state logged that many times.
 fn stretched(run: Run, times: Int) -> Logs<Int> {
@@ -57,9 +143,9 @@ test "a total with negative values needs at most 4 times the budget of any count
     // A count of more than there are is the cheapest, since it takes no step.
     price = price_of(logs, :all_of(others + [:in_flight(picked.size + 1, pick)]))
     for amount in -6..30 by 3 {
-      total: Condition<Int> = :total_in_flight(amount, pick)
-      expect is_answered(logs, :all_of(others + [total]), 4 * price)
-      expect is_answered(logs, :all_of(others + [:none_of([total])]), 4 * price)
+      reached: Condition<Int> = :total_in_flight(amount, pick)
+      expect is_answered(logs, :all_of(others + [reached]), 4 * price)
+      expect is_answered(logs, :all_of(others + [:none_of([reached])]), 4 * price)
     }
   }
 
@@ -76,6 +162,17 @@ test "a window with a refund is judged on 3 times a count's budget, with 20 stat
   expect logs.check(:none_of([:total_in_flight(-1, streamed)]), budget: 450_000) is :impossible(_)
 }
 
+test "the order of two totals with a refund doesn't decide whether there's an answer" {
+  set_time_limit(120s)
+  logs = stream(2000, window: 2000, refund_at: 7).load()
+  amounts = each([1_499_000, 1], [1, 1_499_000])
+  expect logs.check(:all_of(amounts.map(amount => :total_in_flight(amount, streamed))))
+    is :impossible(_)
+  expect logs.check(
+    :all_of(amounts.map(amount => :total_in_flight(min(amount, 1_498_999), streamed)))
+  ) is :possible([2000, 0], _)
+}
+
 test "totals that hold only late in the logs don't use up the budget of one that's impossible" {
   // Each message is acked before the next is sent, and only the last is large.
   var messages = List<Message>()
@@ -86,25 +183,9 @@ test "totals that hold only late in the logs don't use up the budget of one that
   }
 
   logs = logs_of(List.filled(2, ".".repeat(501)[..]), messages)
-  sent = Pick { sender: "a", receiver: "b" }
-  var totals = List.filled_by(20, at => Condition<Char>.total_in_flight(81 + at, sent))
-  totals.insert(each(0, 10, 20), :total_in_flight(101, sent))
+  var totals = List.filled_by(20, at => total(81 + at))
+  totals.insert(each(0, 10, 20), total(101))
 
   // That pays for the picks, and for about three sweeps.
   expect logs.check(:all_of(totals), budget: 200_000) is :impossible(_)
-}
-
-test "a refund that never arrived lowers the total to the end, if it's picked" {
-  logs = logs_of(
-    ["...", ".."],
-    [message("a", 1, "b", 1, value: 300), Message.never_arrived("a", 2, "b", value: -500)],
-  )
-
-  sent = Pick { sender: "a", receiver: "b" }
-  expect logs.check(:total_in_flight(300, sent)) == :unavoidable([1, 0])
-  expect logs.check(:none_of([:total_in_flight(0, sent)])) == :unavoidable([2, 0])
-  expect logs.check(:none_of([:total_in_flight(-500, sent)])) is :impossible(_)
-  expect logs.check(:none_of([:total_in_flight(0, Pick { ..sent, has_arrived: true })]))
-    is :impossible(_)
-  expect logs.check(:total_in_flight(1, Pick { ..sent, has_arrived: false })) is :impossible(_)
 }

@@ -1,10 +1,7 @@
-import snapshots { Condition, Message, Pick, UnknownProcess }
+// Totals of the values in flight. A test that's about negative values goes in refunds.tests.
+import snapshots { Message, Pick, UnknownProcess }
 import ../test/samples { stream, streamed }
-import ./builders { is_leader, logs_of, message }
-
-fn total(needed: Int, pick: Pick = Pick { sender: "a", receiver: "b" }) -> Condition<Char> {
-  :total_in_flight(needed, pick)
-}
+import ./builders { is_leader, logs_of, message, total }
 
 test "two values may be in flight at once, and the larger has to be at some moment" {
   logs = logs_of(
@@ -65,26 +62,6 @@ test "a message that's listed twice adds twice, and one that never arrived stays
   expect logs.check(:all_of([:local("b", is_leader), total(8)])) is :impossible(_)
 }
 
-test "a negative value lowers the total, even to less than 0" {
-  logs = logs_of(
-    ["...", ".L."],
-    [message("a", 1, "b", 1, value: 300), message("a", 2, "b", 2, value: -200)],
-  )
-
-  expect logs.check(total(300)) == :unavoidable([1, 0])
-  expect logs.check(total(301)) is :impossible(_)
-  expect logs.check(:none_of([total(each(0, -199))])) == :unavoidable([2, 1])
-  expect logs.check(:none_of([total(-200)])) is :impossible(_)
-
-  // One sender's value is cancelled by another's.
-  cancelled = logs_of(
-    ["..", ".", ".."],
-    [message("a", 1, "c", 1, value: 5), message("b", 0, "c", 1, value: -5)],
-  )
-
-  expect cancelled.check(total(1, Pick {})) is :impossible(_)
-}
-
 test "values add up exactly, even beyond the range of an Int" {
   (least, most) = (Int.min_value(), Int.max_value())
   pick = each(Pick {}, Pick { sender: "a", receiver: "b" })
@@ -112,39 +89,4 @@ test "it may overrun the window if one ack is left out" {
   logs = stream(100_000, window: 8, unacked: 50_000).load()
   expect logs.check(:total_in_flight(6001, streamed)).witness() == [50_008, 49_999]
   expect logs.check(:total_in_flight(6501, streamed)) is :impossible(_)
-}
-
-test "refunds among 5,000 payments don't call for a search" {
-  set_time_limit(120s)
-  messages = List.filled_by(5000, at => {
-    message("a", at + 1, "b", at + 1, value: if at % 100 == 0 { -30 } else { 10 })
-  })
-
-  logs = logs_of(List.filled(2, ".".repeat(5001)[..]), messages)
-  expect logs.check(total(48_031), budget: 1_000_000) is :impossible(_)
-  expect logs.check(total(48_030), budget: 1_000_000).witness() == [5000, 1]
-  expect logs.check(:none_of([total(-30)]), budget: 1_000_000) is :impossible(_)
-}
-
-test "two totals with negative values have to hold together" {
-  // The totals in a's four states are 0, 5, -4 and 2.
-  values = [5, -9, 6]
-  logs = logs_of(
-    ["....", "."],
-    List.filled_by(3, at => Message.never_arrived("a", at + 1, "b", value: values[at])),
-  )
-
-  expect logs.check(:all_of([total(2), :none_of([total(3)])])) == :unavoidable([3, 0])
-  expect logs.check(:all_of([total(3), :none_of([total(5)])])) is :impossible(_)
-}
-
-test "the order of two totals with a refund doesn't decide whether there's an answer" {
-  set_time_limit(120s)
-  logs = stream(2000, window: 2000, refund_at: 7).load()
-  amounts = each([1_499_000, 1], [1, 1_499_000])
-  expect logs.check(:all_of(amounts.map(amount => :total_in_flight(amount, streamed))))
-    is :impossible(_)
-  expect logs.check(
-    :all_of(amounts.map(amount => :total_in_flight(min(amount, 1_498_999), streamed)))
-  ) is :possible([2000, 0], _)
 }
