@@ -64,13 +64,18 @@ fn has_no_token(states: [read Bool], tokens: [read Message]) -> Bool {
   tokens.is_empty() and not states.any(leads => leads)
 }
 
-fn check_messages() {
+fn check_tokens() {
   token: Condition<Bool> = :in_flight(1, Pick { kind: "token" })
   lost: Condition<Bool> = :none_of(leaders(20) + [token])
   expect_verdict("ten tokens are lost, in 100,000 messages", rallies(10_000), lost, "impossible")
   expect_verdict("the same without the last ones", rallies(10_000, left_out: 1), lost, "possible")
-  expect_verdict("the same in a million messages", rallies(100_000), lost, "impossible")
-  expect_verdict("11 of them are in flight", rallies(10_000), :in_flight(11, Pick {}), "undecided")
+  expect_verdict("ten tokens are lost, in a million messages", rallies(100_000), lost, "impossible")
+  expect_verdict(
+    "11 of 100,000 are in flight",
+    rallies(10_000),
+    :in_flight(11, Pick {}),
+    "undecided",
+  )
   expect_verdict(
     "a joint test that's given the tokens",
     rallies(10_000),
@@ -85,7 +90,9 @@ fn check_messages() {
     :any_of(List.filled(1000, token)),
     "undecided",
   )
+}
 
+fn check_counts_on_a_chain() {
   some_in_flight: Condition<Bool> = :in_flight(1, Pick {})
   var chain = followers(100_000)
   for number in reverse 1..100_000 { send(edit chain, number, number - 1) }
@@ -186,14 +193,13 @@ fn check_budgets() {
   }
 }
 
-fn main() {
-  check_messages()
-  check_totals()
-  check_refunds()
-  check_budgets()
+fn check_failovers() {
   safe = rotation(5, 10_000)
   expect_verdict("two of 5 lead, in a million states", safe, :at_least(2, leaders(5)), "impossible")
-  expect_verdict("none of them leads", safe, :none_of(leaders(5)), "unavoidable")
+
+  faulty = rotation(5, 10_000, [3, 5_001, 9_997])
+  expect_verdict("the same with three faults", faulty, :at_least(2, leaders(5)), "possible")
+  expect_verdict("none of 5 leads, with no faults", safe, :none_of(leaders(5)), "unavoidable")
   expect_verdict(
     "a joint test on two of 5, in 100,000 states",
     rotation(5, 1000),
@@ -201,15 +207,15 @@ fn main() {
     "impossible",
   )
 
-  faulty = rotation(5, 10_000, [3, 5_001, 9_997])
-  expect_verdict("the same with three faults", faulty, :at_least(2, leaders(5)), "possible")
   expect_verdict(
     "two of 100 lead, in a million states",
     rotation(100, 10_000),
     :at_least(2, leaders(100)),
     "impossible",
   )
+}
 
+fn check_many_nodes() {
   var flickering = followers(1000)
   for edit process in flickering.processes {
     process.states = List.filled_by(1001, at => at % 2 == 1)
@@ -225,7 +231,9 @@ fn main() {
   // It has a witness, but the budget ends before an ordering that avoids it is found.
   expect_verdict("all of 20,000 lead briefly", brief, :all_of(leaders(20_000)), "undecided")
   expect_verdict("all of 3,000 idle", followers(3000), :none_of(leaders(3000)), "unavoidable")
+}
 
+fn check_large_conditions() {
   // Their answers would fill 676 MB.
   many: Condition<Bool> = :any_of(List.filled(2000, leaders(5)).join([]))
   for budget in [0, default_budget] {
@@ -236,7 +244,9 @@ fn main() {
   var nested: Condition<Bool> = :local("node 0", is_leading)
   for _ in 0..10_000 { nested = :none_of([nested]) }
   expect_verdict("a condition nested 10,000 deep", followers(1, 3), nested, "impossible")
+}
 
+fn check_long_waits() {
   var batch = followers(2, 200_001)
   batch.messages = List.filled_by(200_000, at => Message {
     sender: "node 1",
@@ -255,7 +265,9 @@ fn main() {
   var chain = followers(100_000)
   for number in reverse 1..100_000 { send(edit chain, number, number - 1) }
   expect_verdict("a chain of 100,000 processes", chain, :any_of(leaders(3)), "impossible")
+}
 
+fn check_endless_searches() {
   for count in [2, 3, 100] {
     expect_verdict(
       "a search of {count} that can't end",
@@ -264,4 +276,17 @@ fn main() {
       "undecided",
     )
   }
+}
+
+fn main() {
+  check_tokens()
+  check_counts_on_a_chain()
+  check_totals()
+  check_refunds()
+  check_budgets()
+  check_failovers()
+  check_many_nodes()
+  check_large_conditions()
+  check_long_waits()
+  check_endless_searches()
 }
