@@ -3,7 +3,7 @@
 import ./budget { Budget, Exhausted }
 import ./formula { Formula, Term }
 
-// Returns none if the formula depends on a joint test, or on a count that isn't simple.
+// Returns none if the formula depends on a joint test, or on a bound that isn't simple.
 internal fn alternatives<State>(
   formula: Formula<State>,
   edit budget: Budget,

@@ -1,9 +1,9 @@
-// The fast method, for a formula that's made of local parts and simple counts or totals. It takes
+// The fast method, for a formula that's made of local parts and simple bounds. It takes
 // the formula's alternatives one at a time.
 import ./alternatives { add_conjuncts, alternatives, any_holds, are_met }
 import ./budget { Budget, Exhausted }
 import ./conjunction { all_hold, earliest, is_answer, move_on }
-import ./counts { Count }
+import ./bounds { Bound }
 import ./findings { Findings, avoids, is_impossible, is_unavoidable }
 import ./formula { Formula, Part, Term, can_read_cuts, is_ahead, quiet_steps_change_nothing }
 import ./history { History }
@@ -40,11 +40,11 @@ internal fn try_to_settle<State>(
       }
     }
 
-    // Only the search can tell whether a count can be avoided, so all that it can give here is a
+    // Only the search can tell whether a bound can be avoided, so all that it can give here is a
     // witness.
-    (parts, counts, signed) = sort_out(terms)
-    if not (counts.is_empty() and signed.is_empty()) and found.witness is not none { continue }
-    ties = ties_for(history, counts, edit budget) else continue
+    (parts, bounds, signed) = sort_out(terms)
+    if not (bounds.is_empty() and signed.is_empty()) and found.witness is not none { continue }
+    ties = ties_for(history, bounds, edit budget) else continue
     if not signed.is_empty() {
       if sweep_each(history, formula, parts, ties, signed, edit found, edit budget) { continue }
       return false
@@ -52,7 +52,7 @@ internal fn try_to_settle<State>(
 
     cut = earliest(history, parts, ties, edit budget) else continue
     if found.witness is none { found.witness = cut }
-    if not counts.is_empty() { continue }
+    if not bounds.is_empty() { continue }
 
     exits = escape(history, parts, edit budget) else {
       proof one_alternative_is_enough(history, formula, ways, done, parts)
@@ -75,7 +75,7 @@ internal fn try_to_settle<State>(
   found.witness is none
 }
 
-// Whether the formula is an "all of" that one of its counts or totals makes impossible, along with
+// Whether the formula is an "all of" that one of its bounds makes impossible, along with
 // its other simple terms. That leaves out any part that needs a search or has many alternatives, so
 // such a part can't hide the answer.
 fn is_ruled_out<State>(history: History, formula: Formula<State>, edit budget: Budget) -> Bool
@@ -103,11 +103,11 @@ fn is_ruled_out<State>(history: History, formula: Formula<State>, edit budget: B
 
   // With no other part, the terms are the one alternative, and needn't be tried twice.
   if others.is_empty() { return false }
-  if terms.any(term => term is :count(_)) and not may_hold(history, terms, edit budget) {
+  if terms.any(term => term is :bound(_)) and not may_hold(history, terms, edit budget) {
     return true
   }
 
-  // The same goes for a count that's split by channel, if it's the only other part.
+  // The same goes for a bound that's split by channel, if it's the only other part.
   if others.size == 1 { return false }
   for other in others {
     if other is :at_least(1, splits) and not may_any_hold(history, terms, splits, edit budget) {
@@ -118,7 +118,7 @@ fn is_ruled_out<State>(history: History, formula: Formula<State>, edit budget: B
   false
 }
 
-// Returns false only if the formulas are simple counts, none of which can hold with the terms.
+// Returns false only if the formulas are simple bounds, none of which can hold with the terms.
 fn may_any_hold<State>(
   history: History,
   terms: [read Term],
@@ -138,7 +138,7 @@ fn may_any_hold<State>(
 
   for formula in formulas {
     :term(term) = formula else return true
-    if term is not :count(_) or not term.is_simple() { return true }
+    if term is not :bound(_) or not term.is_simple() { return true }
     if may_hold(history, terms + [term], edit budget) { return true }
   }
 
@@ -156,17 +156,17 @@ fn may_hold(history: History, terms: [read Term], edit budget: Budget) -> Bool f
   }
 
   budget.spend(terms.size + history.end.size)
-  (parts, counts, signed) = sort_out(terms)
-  ties = ties_for(history, counts, edit budget) else return false
-  for total in signed {
-    if propose(history, parts, ties, total, edit budget) is none { return false }
+  (parts, bounds, signed) = sort_out(terms)
+  ties = ties_for(history, bounds, edit budget) else return false
+  for bound in signed {
+    if propose(history, parts, ties, bound, edit budget) is none { return false }
   }
 
   var cut = history.start()
   not signed.is_empty() or move_on(history, parts, ties, edit cut, ties.first, edit budget)
 }
 
-// Takes each total with negative values by itself, with the parts and ties. Returns true once one
+// Takes each signed bound by itself, with the parts and ties. Returns true once one
 // is impossible or gives the formula a witness, and false if it's left to the search to make them
 // hold together.
 fn sweep_each<State>(
@@ -174,14 +174,14 @@ fn sweep_each<State>(
   formula: Formula<State>,
   parts: [read Part],
   ties: Ties,
-  totals: [read Count],
+  bounds: [read Bound],
   edit found: Findings,
   edit budget: Budget,
 ) -> Bool fails Exhausted {
   proved require formula.fits(history.end) and found.are_true(history, formula)
   proved require ties.fit(history) and every part in parts { part.fits(history.end) }
-  proved require every total in totals {
-    total.can_read(history.end) and total.has_negative and total.is_simple()
+  proved require every bound in bounds {
+    bound.can_read(history.end) and bound.is_signed and bound.is_simple()
   }
 
   claim found.are_true(history, formula) and found.avoiding == old found.avoiding
@@ -193,14 +193,14 @@ fn sweep_each<State>(
   claim if succeeds and result and found.witness is none {
     every cut: List<Int> {
       if is_answer(history, parts, ties, cut) {
-        any total in totals { not total.holds(cut) }
+        any bound in bounds { not bound.holds(cut) }
       }
     }
   }
 
   proof can_read_cuts(formula, history)
-  for total in totals {
-    proposed = propose(history, parts, ties, total, edit budget) else return true
+  for bound in bounds {
+    proposed = propose(history, parts, ties, bound, edit budget) else return true
     if formula.is_met(proposed, edit budget) {
       found.witness = proposed
       return true
@@ -210,38 +210,38 @@ fn sweep_each<State>(
   false
 }
 
-// Returns the local parts, the counts that have no negative weights, and those that have some.
-fn sort_out(terms: [read Term]) -> (List<read Part>, List<read Count>, List<read Count>) {
+// Returns the local parts, the bounds that have no negative weights, and those that have some.
+fn sort_out(terms: [read Term]) -> (List<read Part>, List<read Bound>, List<read Bound>) {
   claim every cut: List<Int> {
     are_met(terms, cut)
       == (all_hold(result.0, cut)
-        and (every count in result.1 { count.holds(cut) })
-        and every count in result.2 { count.holds(cut) })
+        and (every bound in result.1 { bound.holds(cut) })
+        and every bound in result.2 { bound.holds(cut) })
   }
 
   claim every end: List<Int> {
     if every term in terms { term.fits(end) and term.is_simple() } {
       (every part in result.0 { part.fits(end) })
-        and (every count in result.1 {
-          count.can_read(end) and count.is_simple() and not count.has_negative
+        and (every bound in result.1 {
+          bound.can_read(end) and bound.is_simple() and not bound.is_signed
         })
-        and every count in result.2 {
-          count.can_read(end) and count.is_simple() and count.has_negative
+        and every bound in result.2 {
+          bound.can_read(end) and bound.is_simple() and bound.is_signed
         }
     }
   }
 
-  var parts = List<read Part>(), counts = List<read Count>(), signed = List<read Count>()
+  var parts = List<read Part>(), bounds = List<read Bound>(), signed = List<read Bound>()
   for term in terms {
     match term {
       :local(part) => parts.push(part)
-      :count(count) => if count.has_negative { signed.push(count) } else { counts.push(count) }
+      :bound(bound) => if bound.is_signed { signed.push(bound) } else { bounds.push(bound) }
     }
   }
 
-  // Of several totals of the same messages, the one that asks for most speaks for the others.
-  signed.sort_by(total => -total.lead())
-  (parts, counts, signed)
+  // Of several bounds of the same messages, the one that asks for most speaks for the others.
+  signed.sort_by(bound => -bound.lead())
+  (parts, bounds, signed)
 }
 
 fn is_avoiding<State>(

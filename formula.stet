@@ -3,7 +3,7 @@
 part proofs/formula
 
 import ./budget { Budget, Exhausted }
-import ./counts { Count, Tally, units_per_search }
+import ./bounds { Bound, Tally, units_per_search }
 import ./flights { Flight, has_happened, messages_in_flight, under_way }
 import ./history { Event, History }
 import ./snapshots { Message }
@@ -29,7 +29,7 @@ internal data JointInFlight<State> {
 }
 
 // A condition that needs none of the tester's code to judge it.
-internal type Term = local(Part) | count(Count)
+internal type Term = local(Part) | bound(Bound)
 
 internal type Formula<State> =
   | term(Term)
@@ -40,7 +40,7 @@ internal type Formula<State> =
 internal fn Term.is_simple(self) -> Bool {
   match self {
     :local(_) => true
-    :count(count) => count.is_simple()
+    :bound(bound) => bound.is_simple()
   }
 }
 
@@ -63,9 +63,9 @@ fn Formula.evaluate(self, cut: [Int], edit budget: Budget) -> Bool fails Exhaust
   budget.spend(1)
   match self {
     :term(:local(part)) => part.holds[cut[part.process]]
-    :term(:count(count)) => {
-      budget.spend(units_per_search * count.channels.size)
-      count.is_met(cut)
+    :term(:bound(bound)) => {
+      budget.spend(units_per_search * bound.channels.size)
+      bound.is_met(cut)
     }
     :joint(joint) => {
       budget.spend(joint.watched.size)
@@ -112,7 +112,7 @@ fn Formula.mark_changes(self, edit quiet: List<List<Bool>>) {
     :term(:local(part)) => for state in 1..part.holds.size {
       if part.holds[state] != part.holds[state - 1] { quiet[part.process][state] = false }
     }
-    :term(:count(count)) => for channel in count.channels {
+    :term(:bound(bound)) => for channel in bound.channels {
       mark_tally(channel.sent, edit quiet)
       mark_tally(channel.received, edit quiet)
     }
@@ -172,7 +172,7 @@ internal spec fn Part.is_true(self, cut: [Int]) -> Bool {
 internal spec fn Term.holds(self, cut: [Int]) -> Bool {
   match self {
     :local(part) => part.is_true(cut)
-    :count(count) => count.holds(cut)
+    :bound(bound) => bound.holds(cut)
   }
 }
 
@@ -198,7 +198,7 @@ internal spec fn Formula.holds(self, cut: [Int]) -> Bool {
 internal spec fn Formula.can_read(self, cut: [Int]) -> Bool {
   match self {
     :term(:local(part)) => 0 <= part.process < cut.size and 0 <= cut[part.process] < part.holds.size
-    :term(:count(count)) => count.can_read(cut)
+    :term(:bound(bound)) => bound.can_read(cut)
     :joint(joint) => every each in joint.watched { each.has_state(cut) }
     :joint_in_flight(joint) => (every each in joint.watched { each.has_state(cut) })
       and every flight in joint.flights { flight.can_read(cut) }
@@ -212,7 +212,7 @@ internal spec fn Formula.price(self) -> Int {
 
   match self {
     :term(:local(_)) => 1
-    :term(:count(count)) => 1 + units_per_search * count.channels.size
+    :term(:bound(bound)) => 1 + units_per_search * bound.channels.size
     :joint(joint) => 1 + joint.watched.size
     :joint_in_flight(joint) => 1 + joint.watched.size + joint.flights.size
     :at_least(_, formulas) => 1 + formulas.sum(formula => formula.price())
@@ -223,7 +223,7 @@ internal spec fn Formula.price(self) -> Int {
 internal spec fn Formula.answers(self) -> Int {
   match self {
     :term(:local(part)) => part.holds.size
-    :term(:count(_)) | :joint(_) | :joint_in_flight(_) => 0
+    :term(:bound(_)) | :joint(_) | :joint_in_flight(_) => 0
     :at_least(_, formulas) => formulas.sum(formula => formula.answers())
   }
 }
@@ -235,7 +235,7 @@ internal spec fn Part.fits(self, end: [Int]) -> Bool {
 internal spec fn Term.fits(self, end: [Int]) -> Bool {
   match self {
     :local(part) => part.fits(end)
-    :count(count) => count.can_read(end)
+    :bound(bound) => bound.can_read(end)
   }
 }
 
@@ -276,7 +276,7 @@ internal spec fn Formula.ignores(self, quiet: [List<Bool>]) -> Bool {
     :term(:local(part)) => every state in 1..part.holds.size {
       if is_quiet(quiet, part.process, state) { part.holds[state] == part.holds[state - 1] }
     }
-    :term(:count(count)) => every channel in count.channels {
+    :term(:bound(bound)) => every channel in bound.channels {
       is_marked(channel.sent, quiet) and is_marked(channel.received, quiet)
     }
     :joint(joint) => every each in joint.watched { is_never_quiet(quiet, each.process) }

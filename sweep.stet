@@ -1,4 +1,4 @@
-// The fast method for a total whose values may be negative. That can't be made into ties, since
+// The fast method for a signed bound. That can't be made into ties, since
 // either process may have to move on to bring it about. Instead each of the two is swept through
 // its messages, to find how far the other has to be at each, and the two sweeps are compared.
 //
@@ -6,7 +6,7 @@
 // earliest answer that has passed more of its messages, so the states between them cost nothing.
 import ./budget { Budget, Exhausted }
 import ./conjunction { is_answer, is_within, move_on }
-import ./counts { Count, Tally }
+import ./bounds { Bound, Tally }
 import ./formula { Part }
 import ./history { History, includes }
 import ./ties { Ties }
@@ -14,27 +14,27 @@ import ./ties { Ties }
 // A stop takes a binary search or two, and may be kept in a window.
 const units_per_stop = 4
 
-// Proposes a snapshot that the ties allow, and in which the parts and the count hold. Returns none
+// Proposes a snapshot that the ties allow, and in which the parts and the bound hold. Returns none
 // only if there's no such snapshot.
 internal fn propose(
   history: History,
   parts: [read Part],
   ties: Ties,
-  count: Count,
+  bound: Bound,
   edit budget: Budget,
 ) -> List<Int>? fails Exhausted {
   proved require ties.fit(history) and every part in parts { part.fits(history.end) }
-  proved require count.can_read(history.end) and count.has_negative and count.is_simple()
+  proved require bound.can_read(history.end) and bound.is_signed and bound.is_simple()
   claim budget.left <= old budget.left
   claim if succeeds and result is some(cut) { history.is_snapshot(cut) }
   claim if succeeds and result is none {
     every cut: List<Int> {
-      if is_answer(history, parts, ties, cut) { not count.holds(cut) }
+      if is_answer(history, parts, ties, cut) { not bound.holds(cut) }
     }
   }
 
   // A lead that's out of reach takes no step, just like a count of more messages than there are.
-  (ahead, behind, lead) = count.as_lead(count.channels[0])
+  (ahead, behind, lead) = bound.as_lead(bound.channels[0])
   budget.spend(history.end.size + ahead.states.size)
   if ahead.highest() < behind.lowest() + lead { return none }
 
@@ -135,7 +135,7 @@ fn find_lead(
 }
 
 // A range of stops, each given by how many of a tally's messages it has passed. From `first` on, it
-// has those whose totals are less than all that follow them in the range, so the least comes first.
+// has those whose sums are less than all that follow them in the range, so the least comes first.
 data Window { stops: List<Int> = [], first: Size = 0 }
 
 fn Window.add(edit self, tally: Tally, stop: Int) {
@@ -159,7 +159,7 @@ fn Window.add(edit self, tally: Tally, stop: Int) {
   @stops.push(stop)
 }
 
-// Drops the stops that come before that one, and returns the one with the least total.
+// Drops the stops that come before that one, and returns the one with the least sum.
 fn Window.least_from(edit self, tally: Tally, earliest: Int) -> Int? {
   proved require @fits(tally)
   claim @fits(tally) and @stops == old @stops
@@ -191,7 +191,7 @@ spec fn is_wanted(
 ) -> Bool {
   is_answer(history, parts, ties, cut)
     and is_within(start, cut)
-    and ahead.total(cut) >= behind.total(cut) + lead
+    and ahead.sum_at(cut) >= behind.sum_at(cut) + lead
 }
 
 spec fn Window.fits(self, tally: Tally) -> Bool {
@@ -208,7 +208,7 @@ spec fn Window.covers(self, tally: Tally, other: Int) -> Bool {
   any at in @first..@stops.size { stands_in(tally, @stops[at], other) }
 }
 
-// Whether one stop is as late as another, and its total no larger.
+// Whether one stop is as late as another, and its sum no larger.
 spec fn stands_in(tally: Tally, stop: Int, other: Int) -> Bool {
   0 <= other <= stop <= tally.states.size
     and tally.weight_of_first(stop) <= tally.weight_of_first(other)

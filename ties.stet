@@ -1,9 +1,9 @@
-// Rewrites simple counts as *ties*, each of which says that a snapshot with one step must also have
+// Rewrites simple bounds as *ties*, each of which says that a snapshot with one step must also have
 // another. "None in flight" ties each sending to a receipt, and "at least 2 in flight" ties the
 // fifth receipt to the seventh sending. "At least 200 bytes" ties each receipt to the first sending
 // by which 200 more have been sent. The fast method follows a tie as it does a message.
 import ./budget { Budget, Exhausted }
-import ./counts { Channel, Count, Tally }
+import ./bounds { Channel, Bound, Tally }
 import ./history { Event, History, includes }
 
 // A step that's needed may be beyond the end of its log, and then no snapshot has it.
@@ -23,11 +23,11 @@ internal const no_ties = Ties {}
 const units_per_tie = 8
 internal const units_per_lookup = 4
 
-// Returns none if one of the counts is always false.
-internal fn ties_for(history: History, counts: [read Count], edit budget: Budget) -> Ties?
+// Returns none if one of the bounds is always false.
+internal fn ties_for(history: History, bounds: [read Bound], edit budget: Budget) -> Ties?
     fails Exhausted {
-  proved require every count in counts {
-    count.can_read(history.end) and count.is_simple() and not count.has_negative
+  proved require every bound in bounds {
+    bound.can_read(history.end) and bound.is_simple() and not bound.is_signed
   }
 
   claim budget.left <= old budget.left
@@ -35,41 +35,41 @@ internal fn ties_for(history: History, counts: [read Count], edit budget: Budget
   claim if succeeds {
     every cut: List<Int> {
       if history.is_cut(cut) {
-        (result is some(ties) and ties.allow(cut)) == every count in counts { count.holds(cut) }
+        (result is some(ties) and ties.allow(cut)) == every bound in bounds { bound.holds(cut) }
       }
     }
   }
 
   var ties = Ties {}
-  for done, count in counts {
+  for done, bound in bounds {
     invariant ties.need_steps_of(history)
 
-    // The ties so far allow just the cuts in which the counts so far hold.
+    // The ties so far allow just the cuts in which the bounds so far hold.
     invariant every cut: List<Int> {
       if history.is_cut(cut) {
-        ties.allow(cut) == every at in 0..done { counts[at].holds(cut) }
+        ties.allow(cut) == every at in 0..done { bounds[at].holds(cut) }
       }
     }
 
     spec before = ties
-    if count.channels.is_empty() and (count.needed <= 0) != count.wanted { return none }
-    for tied, channel in count.channels {
+    if bound.channels.is_empty() and (bound.needed <= 0) != bound.wanted { return none }
+    for tied, channel in bound.channels {
       invariant every cut: List<Int> {
         if history.is_cut(cut) {
           ties.allow(cut)
             == (before.allow(cut)
-              and every at in 0..tied { is_within_limit(count, count.channels[at], cut) })
+              and every at in 0..tied { is_within_limit(bound, bound.channels[at], cut) })
         }
       }
 
       budget.spend(units_per_tie * (1 + channel.sent.states.size))
-      (ahead, behind, lead) = count.as_lead(channel)
+      (ahead, behind, lead) = bound.as_lead(channel)
       ties.keep_ahead(history, ahead, behind, lead)
     }
 
-    // This is where it matters that the count is simple.
+    // This is where it matters that the bound is simple.
     prove every cut: List<Int> {
-      count.holds(cut) == every channel in count.channels { is_within_limit(count, channel, cut) }
+      bound.holds(cut) == every channel in bound.channels { is_within_limit(bound, channel, cut) }
     }
   }
 
@@ -103,7 +103,7 @@ fn Ties.keep_ahead(edit self, history: History, ahead: Tally, behind: Tally, lea
   claim @need_steps_of(history)
   claim every cut: List<Int> {
     if history.is_cut(cut) {
-      @allow(cut) == ((old self).allow(cut) and ahead.total(cut) >= behind.total(cut) + lead)
+      @allow(cut) == ((old self).allow(cut) and ahead.sum_at(cut) >= behind.sum_at(cut) + lead)
     }
   }
 
@@ -118,7 +118,7 @@ fn Ties.keep_ahead(edit self, history: History, ahead: Tally, behind: Tally, lea
         @allow(cut)
           == ((old self).allow(cut)
             and (passed == 0
-              or ahead.total(cut)
+              or ahead.sum_at(cut)
                 >= behind.weight_of_first(min(passed - 1, behind.passed(cut))) + lead))
       }
     }
@@ -175,6 +175,6 @@ spec fn Ties.need_steps_of(self, history: History) -> Bool {
   }
 }
 
-spec fn is_within_limit(count: Count, channel: Channel, cut: [Int]) -> Bool {
-  (count.load(channel, cut) >= count.needed) == count.wanted
+spec fn is_within_limit(bound: Bound, channel: Channel, cut: [Int]) -> Bool {
+  (bound.load(channel, cut) >= bound.needed) == bound.wanted
 }

@@ -2,7 +2,7 @@
 // have them.
 part of snapshots
 
-import ../counts { Count, Measure, units_per_search, weight_under_way }
+import ../bounds { Bound, Measure, units_per_search, weight_under_way }
 import ../formula { Formula, Joint, JointInFlight, Part, Watched }
 
 pub type Condition<State> =
@@ -78,11 +78,11 @@ fn Logs.formula_for(self, condition: Condition<State>, wanted: Bool) -> Formula<
     }
     :in_flight(needed, pick) => {
       @check_ends(pick)
-      @count_for(needed, pick, :one, wanted)
+      @bound_for(needed, pick, :one, wanted)
     }
     :total_in_flight(needed, pick) => {
       @check_ends(pick)
-      @count_for(needed, pick, :value, wanted)
+      @bound_for(needed, pick, :value, wanted)
     }
     :all_of(conditions) => @threshold(conditions.size, conditions, wanted)
     :any_of(conditions) => @threshold(1, conditions, wanted)
@@ -116,7 +116,7 @@ fn Logs.watch(self, names: [Text]) -> List<Watched<State>> fails UnknownProcess 
   })
 }
 
-fn Logs.count_for(self, needed: Int, pick: Pick, measure: Measure, wanted: Bool) -> Formula<State> {
+fn Logs.bound_for(self, needed: Int, pick: Pick, measure: Measure, wanted: Bool) -> Formula<State> {
   proved require @has_ends(pick)
   claim result.fits(@history.end) and result.answers() == 0
   claim result.price() <= 1 + (1 + units_per_search) * @count_picked(pick)
@@ -130,29 +130,29 @@ fn Logs.count_for(self, needed: Int, pick: Pick, measure: Measure, wanted: Bool)
 
   flights = @flights(pick)
 
-  // A count weighs the list that a joint test would be given.
+  // A bound weighs the list that a joint test would be given.
   prove every cut: List<Int> {
     weight_under_way(flights, measure, cut)
       == under_way(flights, cut).sum(message => measure.of(message))
   }
 
-  count_formula<State>(Count.new(flights, measure, needed, wanted))
+  bound_formula<State>(Bound.new(flights, measure, needed, wanted))
 }
 
-// Makes the count out of simple ones where it can, since those need no search.
-fn count_formula<State>(take count: Count) -> Formula<State> {
+// Makes the bound out of simple ones where it can, since those need no search.
+fn bound_formula<State>(take bound: Bound) -> Formula<State> {
   claim result.answers() == 0
-  claim result.price() <= 1 + (1 + units_per_search) * old count.channels.size
+  claim result.price() <= 1 + (1 + units_per_search) * old bound.channels.size
   claim every end: List<Int> {
-    if (old count).can_read(end) { result.fits(end) }
+    if (old bound).can_read(end) { result.fits(end) }
   }
 
-  claim every cut: List<Int> { result.holds(cut) == (old count).holds(cut) }
+  claim every cut: List<Int> { result.holds(cut) == (old bound).holds(cut) }
 
-  if not count.can_split() { return :term(:count(count)) }
+  if not bound.can_split() { return :term(:bound(bound)) }
   var formulas = List<Formula<State>>()
-  formulas.reserve(count.channels.size)
-  for each in take count.split() { formulas.push(:term(:count(each))) }
+  formulas.reserve(bound.channels.size)
+  for each in take bound.split() { formulas.push(:term(:bound(each))) }
   :at_least(1, formulas)
 }
 

@@ -1,7 +1,7 @@
 // Which messages have been sent and not yet received in a snapshot.
 part of snapshots
 
-import ../counts { are_sent_first }
+import ../bounds { are_sent_first }
 import ../flights { Flight, has_happened, messages_in_flight, under_way }
 
 // Picks the messages that match all of the fields that are given, so `Pick {}` picks every one.

@@ -14,9 +14,9 @@ internal proof fn quiet_steps_change_nothing<State>(
 
   match formula {
     :term(:local(_)) | :joint(_) => {}
-    :term(:count(count)) => {
-      prove every channel in count.channels {
-        count.load(channel, later) == count.load(channel, cut)
+    :term(:bound(bound)) => {
+      prove every channel in bound.channels {
+        bound.load(channel, later) == bound.load(channel, cut)
       }
     }
     :joint_in_flight(joint) => {

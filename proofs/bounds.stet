@@ -1,5 +1,5 @@
 // Why a tally can be searched, and why the channels' loads add up to the messages in flight.
-part of counts
+part of bounds
 
 proof fn sorted_count(states: [Int], limit: Int, count: Int) {
   require 1 <= count <= states.size and every i in 1..states.size { states[i - 1] <= states[i] }

@@ -1,7 +1,10 @@
-// Adds up the messages in flight without looking at each. A snapshot has the sending of every
-// message that it has received, so it's enough to take the amount received from the amount sent.
-// A total is a count in which each message weighs its value, and not 1.
-part proofs/counts
+// A *bound* says that the picked messages in flight weigh at least some amount, or that they don't.
+// It stands for both of the tester's conditions: in a count each message weighs 1, and in a total
+// it weighs its value. A bound is *signed* if one of its messages weighs less than 0.
+//
+// It's judged without looking at each message. A snapshot has the sending of every message that it
+// has received, so it's enough to take the weight received from the weight sent.
+part proofs/bounds
 
 import ./flights { Flight, has_happened }
 import ./history { Event, History, includes }
@@ -22,33 +25,33 @@ internal type Tally {
   pub readonly states: List<Int>,
   // What the first none, one, two and so on of them weigh, which needn't fit in an Int. It's empty
   // if each weighs 1, which saves a count time and memory.
-  totals: List<i128>,
+  sums: List<i128>,
 }
   claim @states.is_sorted() and every state in @states { state >= 0 }
-  claim (@totals.is_empty() or @totals.size == @states.size + 1) and are_in_range(@totals)
+  claim (@sums.is_empty() or @sums.size == @states.size + 1) and are_in_range(@sums)
 
 // Some messages that have the same sender and the same receiver.
 internal data Channel { sent: Tally, received: Tally }
 
 // Holds when it's `wanted` whether the channels' messages in flight weigh at least `needed`.
-internal type Count {
+internal type Bound {
   pub readonly channels: List<Channel>,
   pub readonly needed: Int,
   pub readonly wanted: Bool,
-  // Whether a message weighs less than nothing, so that sending it lowers the total.
-  pub readonly has_negative: Bool,
+  // If so, sending a message can lower the weight in flight, and receiving one can raise it.
+  pub readonly is_signed: Bool,
 }
-  claim @has_negative or every channel in @channels { channel.only_rises() }
+  claim @is_signed or every channel in @channels { channel.only_rises() }
   claim @channels.sum(channel => channel.size()) <= 1 << 49
 
-// Counting one channel takes two binary searches.
+// Weighing one channel takes two binary searches.
 internal const units_per_search = 8
 
 internal fn Measure.of(self, message: Message) -> Int {
   if self == :value { message.value } else { 1 }
 }
 
-internal fn Count.new(flights: [Flight], measure: Measure, needed: Int, wanted: Bool) -> Count {
+internal fn Bound.new(flights: [Flight], measure: Measure, needed: Int, wanted: Bool) -> Bound {
   proved require every flight in flights { flight.sent.state >= 0 and flight.received.state >= 0 }
   claim result.channels.size <= flights.size
   claim every end: List<Int> {
@@ -61,12 +64,10 @@ internal fn Count.new(flights: [Flight], measure: Measure, needed: Int, wanted: 
     }
   }
 
-  has_negative = flights.any(flight => measure.of(flight.message) < 0)
-  if needed <= 0 and not has_negative {
-    return Count { channels: [], needed, wanted, has_negative }
-  }
+  is_signed = flights.any(flight => measure.of(flight.message) < 0)
+  if needed <= 0 and not is_signed { return Bound { channels: [], needed, wanted, is_signed } }
 
-  Count { channels: channels_of(flights, measure), needed, wanted, has_negative }
+  Bound { channels: channels_of(flights, measure), needed, wanted, is_signed }
 }
 
 fn channels_of(flights: [Flight], measure: Measure) -> List<Channel> {
@@ -152,7 +153,7 @@ fn Tally.new(process: Int, take marks: List<Mark>) -> Tally {
   proved require every mark in marks { mark.state >= 0 }
   claim result.process == process and result.states.size == old marks.size
   claim if every mark in old marks { mark.weight >= 0 } { result.only_rises() }
-  claim every cut: List<Int> { result.total(cut) == weight_passed(old marks, process, cut) }
+  claim every cut: List<Int> { result.sum_at(cut) == weight_passed(old marks, process, cut) }
 
   marks.sort_by(mark => mark.state)
   states = marks.map(mark => mark.state)
@@ -169,20 +170,20 @@ fn Tally.new(process: Int, take marks: List<Mark>) -> Tally {
     passed_come_first(marks, states, cut[process])
   }
 
-  if marks.all(mark => mark.weight == 1) { return Tally { process, states, totals: [] } }
+  if marks.all(mark => mark.weight == 1) { return Tally { process, states, sums: [] } }
 
-  var totals = List.filled(marks.size + 1, i128(0))
+  var sums = List.filled(marks.size + 1, i128(0))
   for done, mark in marks {
-    invariant totals.size == marks.size + 1 and are_in_range(totals)
-    invariant every count in 0..=done { totals[count] == marks[..count].sum(each => each.weight) }
+    invariant sums.size == marks.size + 1 and are_in_range(sums)
+    invariant every count in 0..=done { sums[count] == marks[..count].sum(each => each.weight) }
 
-    totals[done + 1] = totals[done] + mark.weight
+    sums[done + 1] = sums[done] + mark.weight
   }
 
-  Tally { process, states, totals }
+  Tally { process, states, sums }
 }
 
-internal fn Count.is_met(self, cut: [Int]) -> Bool {
+internal fn Bound.is_met(self, cut: [Int]) -> Bool {
   proved require @can_read(cut)
   claim result == @holds(cut)
 
@@ -195,25 +196,25 @@ internal fn Count.is_met(self, cut: [Int]) -> Bool {
 
     prove messages + channel.size() <= 1 << 49
 
-    if in_flight >= @needed and not @has_negative { return @wanted }
+    if in_flight >= @needed and not @is_signed { return @wanted }
 
-    // With no negative weights, the balance is only negative in a cut that isn't a snapshot.
+    // Unless it's signed, the balance is only negative in a cut that isn't a snapshot.
     balance = channel.sent.look_up(cut) - channel.received.look_up(cut)
-    if balance > 0 or @has_negative { in_flight += balance }
+    if balance > 0 or @is_signed { in_flight += balance }
   }
 
   (in_flight >= @needed) == @wanted
 }
 
-// Whether the count is a constant, or a limit on each of its channels, and so needs no search.
-internal fn Count.is_simple(self) -> Bool {
-  if @has_negative { return @channels.size == 1 }
+// Whether the bound is a constant, or a limit on each of its channels, and so needs no search.
+internal fn Bound.is_simple(self) -> Bool {
+  if @is_signed { return @channels.size == 1 }
   @channels.is_empty() or (@channels.size == 1 and @needed > 0) or (@needed == 1 and not @wanted)
 }
 
 // Restates the limit on a channel as one of its tallies being at least some lead ahead of the
 // other.
-internal fn Count.as_lead(self, channel: Channel) -> (read Tally, read Tally, i128) {
+internal fn Bound.as_lead(self, channel: Channel) -> (read Tally, read Tally, i128) {
   from channel
 
   if @wanted {
@@ -223,36 +224,36 @@ internal fn Count.as_lead(self, channel: Channel) -> (read Tally, read Tally, i1
   }
 }
 
-internal fn Count.lead(self) -> i128 {
+internal fn Bound.lead(self) -> i128 {
   if @wanted { @needed } else { 1 - i128(@needed) }
 }
 
 // Whether it holds just when one of its channels would be enough alone.
-internal fn Count.can_split(self) -> Bool {
-  @wanted and @needed == 1 and @channels.size > 1 and not @has_negative
+internal fn Bound.can_split(self) -> Bool {
+  @wanted and @needed == 1 and @channels.size > 1 and not @is_signed
 }
 
-// Returns the same count for each channel.
-internal fn Count.split(take self) -> List<Count> {
+// Returns the same bound for each channel.
+internal fn Bound.split(take self) -> List<Bound> {
   proved require @can_split()
-  claim result.size == old @channels.size and every count in result { count.channels.size == 1 }
+  claim result.size == old @channels.size and every bound in result { bound.channels.size == 1 }
   claim every end: List<Int> {
     if (old self).can_read(end) {
-      every count in result { count.can_read(end) }
+      every bound in result { bound.can_read(end) }
     }
   }
 
   claim every cut: List<Int> {
-    (old self).holds(cut) == result.any(count => count.holds(cut))
+    (old self).holds(cut) == result.any(bound => bound.holds(cut))
   }
 
-  Count { channels, needed, wanted, has_negative } = take self
-  var counts = List<Count>()
+  Bound { channels, needed, wanted, is_signed } = take self
+  var bounds = List<Bound>()
   for channel in take channels {
-    counts.push(Count { channels: [channel], needed, wanted, has_negative })
+    bounds.push(Bound { channels: [channel], needed, wanted, is_signed })
   }
 
-  counts
+  bounds
 }
 
 // The step by which that many of the tally's messages have been passed.
@@ -277,7 +278,7 @@ internal fn Tally.step_to(self, count: Int, history: History) -> Event {
 
 fn Tally.look_up(self, cut: [Int]) -> Weight {
   proved require 0 <= @process < cut.size
-  claim result == @total(cut)
+  claim result == @sum_at(cut)
 
   @weight_of_first(@count_passed(cut))
 }
@@ -291,21 +292,21 @@ internal fn Tally.count_passed(self, cut: [Int]) -> Int {
 
 // The most that the tally ever comes to.
 internal fn Tally.highest(self) -> Weight {
-  claim every cut: List<Int> { @total(cut) <= result }
+  claim every cut: List<Int> { @sum_at(cut) <= result }
 
-  @totals.max() else @states.size
+  @sums.max() else @states.size
 }
 
 internal fn Tally.lowest(self) -> Weight {
-  claim every cut: List<Int> { result <= @total(cut) }
+  claim every cut: List<Int> { result <= @sum_at(cut) }
 
-  @totals.min() else 0
+  @sums.min() else 0
 }
 
 internal fn Tally.weight_of_first(self, count: Int) -> i128 {
   proved require 0 <= count <= @states.size
 
-  if @totals.is_empty() { count } else { @totals[count] }
+  if @sums.is_empty() { count } else { @sums[count] }
 }
 
 // The claims are written in terms of these definitions, which are never compiled.
@@ -317,23 +318,23 @@ internal spec fn Tally.passed(self, cut: [Int]) -> Int {
   if 0 <= @process < cut.size { @states.count(state => state <= cut[@process]) } else { 0 }
 }
 
-internal spec fn Tally.total(self, cut: [Int]) -> Int { @weight_of_first(@passed(cut)) }
+internal spec fn Tally.sum_at(self, cut: [Int]) -> Int { @weight_of_first(@passed(cut)) }
 
-internal spec fn Tally.only_rises(self) -> Bool { @totals.is_sorted() }
+internal spec fn Tally.only_rises(self) -> Bool { @sums.is_sorted() }
 
 internal spec fn Channel.only_rises(self) -> Bool { @sent.only_rises() and @received.only_rises() }
 
 spec fn Channel.size(self) -> Int { @sent.states.size + @received.states.size }
 
 internal spec fn Channel.balance(self, cut: [Int]) -> Int {
-  @sent.total(cut) - @received.total(cut)
+  @sent.sum_at(cut) - @received.sum_at(cut)
 }
 
-internal spec fn Count.load(self, channel: Channel, cut: [Int]) -> Int {
-  if @has_negative { channel.balance(cut) } else { max(0, channel.balance(cut)) }
+internal spec fn Bound.load(self, channel: Channel, cut: [Int]) -> Int {
+  if @is_signed { channel.balance(cut) } else { max(0, channel.balance(cut)) }
 }
 
-internal spec fn Count.holds(self, cut: [Int]) -> Bool {
+internal spec fn Bound.holds(self, cut: [Int]) -> Bool {
   (@channels.sum(channel => @load(channel, cut)) >= @needed) == @wanted
 }
 
@@ -341,7 +342,7 @@ internal spec fn Channel.can_read(self, cut: [Int]) -> Bool {
   0 <= @sent.process < cut.size and 0 <= @received.process < cut.size
 }
 
-internal spec fn Count.can_read(self, cut: [Int]) -> Bool {
+internal spec fn Bound.can_read(self, cut: [Int]) -> Bool {
   every channel in @channels { channel.can_read(cut) }
 }
 
@@ -371,9 +372,9 @@ spec fn has_no_negative(flights: [Flight], measure: Measure) -> Bool {
   every flight in flights { measure.of(flight.message) >= 0 }
 }
 
-// Each could be the sum of as many Ints as there are totals before it.
-spec fn are_in_range(totals: [i128]) -> Bool {
-  every count, total in totals { Int.min_value() * count <= total <= Int.max_value() * count }
+// Each could be the sum of as many Ints as there are sums before it.
+spec fn are_in_range(sums: [i128]) -> Bool {
+  every count, sum in sums { Int.min_value() * count <= sum <= Int.max_value() * count }
 }
 
 internal spec fn are_sent_first(flights: [Flight], cut: [Int]) -> Bool {
