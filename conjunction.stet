@@ -1,5 +1,7 @@
 // The fast method for a list of parts that must all hold at once, after Garg and Waldecker. It only
 // ever moves forward through the logs, so it never lists combinations of states.
+//
+// A *solution* is a snapshot that the ties allow, and in which every part holds.
 import ./budget { Budget, Exhausted }
 import ./formula { Part }
 import ./history { Event, History, includes }
@@ -8,7 +10,7 @@ import ./ties { Ties, units_per_lookup }
 // A part keeps a byte for each state, and this many are scanned in about the time of a unit.
 const states_per_unit = 256
 
-// Returns the earliest snapshot that the ties allow, and in which every part holds.
+// Returns the earliest solution.
 internal fn earliest(
   history: History,
   parts: [read Part],
@@ -33,8 +35,8 @@ internal fn earliest(
 }
 
 // Moves a snapshot forward as little as it can, so that it includes the targets, follows the ties
-// and has every part hold. A part that's false in the current snapshot is false in any answer until
-// its next true state, so the snapshot can skip to there. Returns false if there's no such
+// and has every part hold. A part that's false in the current snapshot is false in any solution
+// until its next true state, so the snapshot can skip to there. Returns false if there's no such
 // snapshot.
 internal fn move_on(
   history: History,
@@ -189,7 +191,7 @@ internal spec fn is_within(cut: [Int], later: [Int]) -> Bool {
   cut.size == later.size and every process, state in cut { state <= later[process] }
 }
 
-internal spec fn is_answer(history: History, parts: [read Part], ties: Ties, cut: [Int]) -> Bool {
+internal spec fn is_solution(history: History, parts: [read Part], ties: Ties, cut: [Int]) -> Bool {
   history.is_snapshot(cut) and ties.allow(cut) and all_hold(parts, cut)
 }
 

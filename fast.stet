@@ -2,7 +2,7 @@
 // the formula's alternatives one at a time.
 import ./alternatives { add_conjuncts, alternatives, any_holds, are_met }
 import ./budget { Budget, Exhausted }
-import ./conjunction { all_hold, earliest, is_answer, move_on }
+import ./conjunction { all_hold, earliest, is_solution, move_on }
 import ./bounds { Bound }
 import ./findings { Findings, avoids, is_impossible, is_unavoidable }
 import ./formula { Formula, Part, Term, can_read_cuts, is_ahead, quiet_steps_change_nothing }
@@ -192,7 +192,7 @@ fn sweep_each<State>(
 
   claim if succeeds and result and found.witness is none {
     every cut: List<Int> {
-      if is_answer(history, parts, ties, cut) {
+      if is_solution(history, parts, ties, cut) {
         any bound in bounds { not bound.holds(cut) }
       }
     }

@@ -56,7 +56,7 @@ internal fn escape(history: History, parts: [read Part], edit budget: Budget) ->
     invariant every i in unchecked { 0 <= i < parts.size }
     invariant every i in 0..parts.size {
       every j in 0..parts.size {
-        unchecked.has(i) or unchecked.has(j) or are_tied(parts, spans, i, j)
+        unchecked.has(i) or unchecked.has(j) or must_overlap(parts, spans, i, j)
       }
     }
 
@@ -89,7 +89,7 @@ fn find_early(parts: [read Part], spans: [Span], at: Int) -> Int? {
   }
 
   claim if result is none {
-    every other in 0..parts.size { are_tied(parts, spans, at, other) }
+    every other in 0..parts.size { must_overlap(parts, spans, at, other) }
   }
 
   for other in 0..parts.size {

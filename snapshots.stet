@@ -56,13 +56,14 @@ pub fn Logs.check(self, condition: Condition<State>, budget: Size = default_budg
   // Otherwise it only gives up when there's too little left in the budget for the search's next
   // piece of work.
   claim if succeeds {
-    (result is :undecided(_, _)) == (@price_of_tests(condition) > budget or explore failed _)
+    (result is :undecided(_, _))
+      == (@price_of_tests_and_picks(condition) > budget or explore failed _)
   }
 
-  // The fast method gets half of what the tests leave, and the search the other half. The search
-  // only gets more if the fast method finished, which costs the same on every budget. What's left
-  // when it runs out can fall as the budget rises, and the search's share must never do that.
-  spec left = budget - @price_of_tests(condition)
+  // The fast method gets half of what the tests and picks leave, and the search the other half. The
+  // search only gets more if the fast method finished, which costs the same on every budget. What's
+  // left when it runs out can fall as the budget rises, and the search's share must never do that.
+  spec left = budget - @price_of_tests_and_picks(condition)
   claim before try_to_settle(budget: given) { given.left == left / 2 }
   claim before explore(budget: given) {
     (any try_to_settle(budget: unspent) returned _ { given.left == left - left / 2 + unspent.left })
@@ -93,7 +94,7 @@ pub fn Logs.check(self, condition: Condition<State>, budget: Size = default_budg
 
   claim if succeeds { result is not :undecided(some(_), some(_)) }
 
-  available = @pay_for_tests(condition, budget) else return :undecided(none, none)
+  available = @pay_for_tests_and_picks(condition, budget) else return :undecided(none, none)
   formula = @formula_for(condition, wanted: true)
   proof same_orderings_avoid(self, formula, condition)
   proof ends_cannot_be_avoided(self, formula, condition)

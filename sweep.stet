@@ -2,10 +2,10 @@
 // either process may have to move on to bring it about. Instead each of the two is swept through
 // its messages, to find how far the other has to be at each, and the two sweeps are compared.
 //
-// An *answer* is a snapshot that the ties allow and in which the parts hold. A sweep *stops* at the
-// earliest answer that has passed more of its messages, so the states between them cost nothing.
+// A sweep *stops* at the earliest solution (see conjunction.stet) that has passed more of its
+// messages, so the states between them cost nothing.
 import ./budget { Budget, Exhausted }
-import ./conjunction { is_answer, is_within, move_on }
+import ./conjunction { is_solution, is_within, move_on }
 import ./bounds { Bound, Tally }
 import ./formula { Part }
 import ./history { History, includes }
@@ -14,8 +14,7 @@ import ./ties { Ties }
 // A stop takes a binary search or two, and may be kept in a window.
 const units_per_stop = 4
 
-// Proposes a snapshot that the ties allow, and in which the parts and the bound hold. Returns none
-// only if there's no such snapshot.
+// Proposes a solution in which the bound holds. Returns none only if there's no such solution.
 internal fn propose(
   history: History,
   parts: [read Part],
@@ -29,7 +28,7 @@ internal fn propose(
   claim if succeeds and result is some(cut) { history.is_snapshot(cut) }
   claim if succeeds and result is none {
     every cut: List<Int> {
-      if is_answer(history, parts, ties, cut) { not bound.holds(cut) }
+      if is_solution(history, parts, ties, cut) { not bound.holds(cut) }
     }
   }
 
@@ -43,7 +42,8 @@ internal fn propose(
   find_lead(history, parts, ties, cut, ahead, behind, lead, edit budget)
 }
 
-// Sweeps on from the earliest answer, until it comes to one with one tally `lead` ahead of another.
+// Sweeps on from the earliest solution, until it comes to one with one tally `lead` ahead of
+// another.
 fn find_lead(
   history: History,
   parts: [read Part],
@@ -55,18 +55,18 @@ fn find_lead(
   edit budget: Budget,
 ) -> List<Int>? fails Exhausted {
   proved require ties.fit(history) and every part in parts { part.fits(history.end) }
-  proved require is_answer(history, parts, ties, start) and -(1 << 64) <= lead <= 1 << 64
+  proved require is_solution(history, parts, ties, start) and -(1 << 64) <= lead <= 1 << 64
   proved require 0 <= ahead.process < history.end.size and 0 <= behind.process < history.end.size
   claim budget.left <= old budget.left
   claim if succeeds and result is some(cut) { history.is_snapshot(cut) }
   claim if succeeds and result is none {
-    every answer: List<Int> {
-      not is_wanted(history, parts, ties, start, ahead, behind, lead, answer)
+    every solution: List<Int> {
+      not is_wanted(history, parts, ties, start, ahead, behind, lead, solution)
     }
   }
 
   // `high` sweeps the tally that's to be ahead, and `low` the other. The stops of `low` that can be
-  // in one answer with `high` are a range, which only moves forward.
+  // in one solution with `high` are a range, which only moves forward.
   var high = copy start, low = copy start, has_low = true, window = Window {}
   loop {
     invariant window.fits(behind)
@@ -74,11 +74,12 @@ fn find_lead(
         every stop in window.stops { stop <= behind.passed(low) }
       }
 
-    // `high` has passed no answer with the lead, and the window covers any that `low` has passed.
-    invariant every answer: List<Int> {
-      if is_wanted(history, parts, ties, start, ahead, behind, lead, answer) {
-        is_within(high, answer)
-          and ((has_low and is_within(low, answer)) or window.covers(behind, behind.passed(answer)))
+    // `high` has passed no solution with the lead, and the window covers any that `low` has passed.
+    invariant every solution: List<Int> {
+      if is_wanted(history, parts, ties, start, ahead, behind, lead, solution) {
+        is_within(high, solution)
+          and ((has_low and is_within(low, solution))
+            or window.covers(behind, behind.passed(solution)))
       }
     }
 
@@ -88,15 +89,15 @@ fn find_lead(
     high_passed = ahead.count_passed(high)
     next_high = ahead.step_to(high_passed + 1, history)
     while has_low and low[ahead.process] < next_high.state {
-      invariant if has_low { is_answer(history, parts, ties, low) }
+      invariant if has_low { is_solution(history, parts, ties, low) }
       invariant window.fits(behind)
         and if has_low {
           every stop in window.stops { stop <= behind.passed(low) }
         }
 
-      invariant every answer: List<Int> {
-        if is_wanted(history, parts, ties, start, ahead, behind, lead, answer) {
-          (has_low and is_within(low, answer)) or window.covers(behind, behind.passed(answer))
+      invariant every solution: List<Int> {
+        if is_wanted(history, parts, ties, start, ahead, behind, lead, solution) {
+          (has_low and is_within(low, solution)) or window.covers(behind, behind.passed(solution))
         }
       }
 
@@ -113,7 +114,7 @@ fn find_lead(
     proof later_cuts_pass_more(ahead, high)
     if window.least_from(behind, behind.count_passed(high)) is some(least)
         and ahead.weight_of_first(high_passed) >= behind.weight_of_first(least) + lead {
-      // Two answers make a third, with the later state of each process, so this comes to both
+      // Two solutions make a third, with the later state of each process, so this comes to both
       // stops. That isn't proved, and the caller checks what's proposed.
       var joined = copy high
       target = behind.step_to(least, history)
@@ -124,9 +125,9 @@ fn find_lead(
       }
     }
 
-    prove every answer: List<Int> {
-      if is_wanted(history, parts, ties, start, ahead, behind, lead, answer) {
-        includes(answer, next_high)
+    prove every solution: List<Int> {
+      if is_wanted(history, parts, ties, start, ahead, behind, lead, solution) {
+        includes(solution, next_high)
       }
     }
 
@@ -178,7 +179,7 @@ fn Window.least_from(edit self, tally: Tally, earliest: Int) -> Int? {
 
 // The claims are written in terms of these definitions, which are never compiled.
 
-// Whether this is an answer, from `start` on, that has the lead.
+// Whether this is a solution, from `start` on, that has the lead.
 spec fn is_wanted(
   history: History,
   parts: [read Part],
@@ -189,7 +190,7 @@ spec fn is_wanted(
   lead: Int,
   cut: [Int],
 ) -> Bool {
-  is_answer(history, parts, ties, cut)
+  is_solution(history, parts, ties, cut)
     and is_within(start, cut)
     and ahead.sum_at(cut) >= behind.sum_at(cut) + lead
 }

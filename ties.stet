@@ -53,12 +53,12 @@ internal fn ties_for(history: History, bounds: [read Bound], edit budget: Budget
 
     spec before = ties
     if bound.channels.is_empty() and (bound.needed <= 0) != bound.wanted { return none }
-    for tied, channel in bound.channels {
+    for taken, channel in bound.channels {
       invariant every cut: List<Int> {
         if history.is_cut(cut) {
           ties.allow(cut)
             == (before.allow(cut)
-              and every at in 0..tied { is_within_limit(bound, bound.channels[at], cut) })
+              and every at in 0..taken { is_within_limit(bound, bound.channels[at], cut) })
         }
       }
 

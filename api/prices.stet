@@ -1,6 +1,7 @@
-// What it costs to run a condition's local tests. Each is run on every state of its process and its
-// answers are kept, so many tests on long logs can fill far more memory than either takes alone.
-// The same goes for many picks on many messages.
+// What it costs to run a condition's local tests and to pick its messages. An *answer* is what a
+// local test returns for one state. Each test is run on every state of its process and its answers
+// are kept, so many tests on long logs can fill far more memory than either takes alone. The same
+// goes for many picks on many messages.
 part of snapshots
 
 // An answer takes a byte, and this many take about the time and memory of any other unit of work.
@@ -16,12 +17,15 @@ const units_per_channel = 32
 // Returns what's left of the budget once the local tests and the picks are paid for, or none if
 // it's too small. There's one free answer for each state in the logs, which covers one test on
 // every process.
-fn Logs.pay_for_tests(self, condition: Condition<State>, budget: Size) -> Size?
+fn Logs.pay_for_tests_and_picks(self, condition: Condition<State>, budget: Size) -> Size?
     fails UnknownProcess {
   claim succeeds == @has_names(condition)
-  claim if succeeds { (result is none) == (@price_of_tests(condition) > budget) }
+  claim if succeeds {
+    (result is none) == (@price_of_tests_and_picks(condition) > budget)
+  }
+
   claim if succeeds and result is some(left) {
-    left == budget - @price_of_tests(condition)
+    left == budget - @price_of_tests_and_picks(condition)
       and @answers_in(condition) <= @state_count() + answers_per_unit * budget
       and @price_of_picks(condition) <= budget
   }
@@ -93,7 +97,7 @@ fn Logs.count_answers(self, condition: Condition<State>) -> Int fails UnknownPro
 
 // The claims are written in terms of these definitions, which are never compiled.
 
-spec fn Logs.price_of_tests(self, condition: Condition<State>) -> Int {
+spec fn Logs.price_of_tests_and_picks(self, condition: Condition<State>) -> Int {
   opaque
 
   max(0, @answers_in(condition) - @state_count()).ceil_div(answers_per_unit)

@@ -1,4 +1,4 @@
-// The answer to a question about some logs.
+// What a check says of a condition on some logs.
 part of snapshots
 
 import ../findings { Findings, avoids, is_impossible }

@@ -17,7 +17,7 @@ spec fn is_span(history: History, part: Part, span: Span) -> Bool {
 }
 
 // Neither span can end before the other begins.
-spec fn are_tied(parts: [read Part], spans: [Span], i: Int, j: Int) -> Bool {
+spec fn must_overlap(parts: [read Part], spans: [Span], i: Int, j: Int) -> Bool {
   0 <= i < min(parts.size, spans.size)
     and 0 <= j < min(parts.size, spans.size)
     and not can_end_before(parts[i], spans[i], parts[j], spans[j])
@@ -30,7 +30,7 @@ spec fn are_locked(history: History, parts: [read Part], spans: [Span]) -> Bool 
       parts[i].fits(history.end) and is_span(history, parts[i], spans[i])
     })
     and every i in 0..parts.size {
-      every j in 0..parts.size { are_tied(parts, spans, i, j) }
+      every j in 0..parts.size { must_overlap(parts, spans, i, j) }
     }
 }
 

@@ -14,7 +14,7 @@ test "the two models agree on short logs" {
     condition = run.hard_condition(edit rng, has_joints: true)
     orderings = run.orderings()
     meeting = orderings.count(path => path.any(cut => run.holds(condition, cut)))
-    expect Levels.new(run).answer(condition)
+    expect Levels.new(run).verdict_name(condition)
       == if meeting == 0 {
         "impossible"
       } else if meeting < orderings.size {
@@ -106,10 +106,10 @@ test "a condition on logs of up to 100 steps agrees with the model, whatever its
     levels = Levels.new(run)
     for _ in 0..5 {
       condition = rare_condition(levels, shape, edit rng)
-      answer = levels.answer(condition)
+      expected = levels.verdict_name(condition)
       for budget in [rng.below(300), rng.below(3000), 1 << 56] {
         verdict = logs.check(condition, budget)
-        expect "{verdict}" == answer or (budget < 3000 and verdict is :undecided(_, _))
+        expect "{verdict}" == expected or (budget < 3000 and verdict is :undecided(_, _))
         levels.expect_evidence(verdict, condition)
         kinds.increment("{verdict}")
       }

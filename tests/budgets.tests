@@ -26,7 +26,7 @@ fn budgets_up_to(most: Size, step: Size = 1) -> List<Size> {
   List.filled_by(most / step + 1, count => count * step)
 }
 
-test "no budget up to 1,000 loses the answer for a total of two messages" {
+test "no budget up to 1,000 loses the verdict for a total of two messages" {
   logs = logs_of(
     ["...", "..."],
     [message("a", 1, "b", 1, value: 300), message("a", 2, "b", 2, value: 200)],

@@ -73,7 +73,7 @@ fn successors(cuts: Set<List<Int>>) -> Set<List<Int>> {
 pub fn Levels.has_ordering(self) -> Bool { @snapshots.all(level => not level.is_empty()) }
 
 // The name of the verdict that an endless budget has to give.
-pub fn Levels.answer(self, condition: Condition<Int>) -> Text {
+pub fn Levels.verdict_name(self, condition: Condition<Int>) -> Text {
   if not @snapshots.any(level => level.any(cut => @run.holds(condition, cut))) {
     return "impossible"
   }

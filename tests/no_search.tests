@@ -19,7 +19,7 @@ pub fn check_with_no_search(run: Run, parts: [Condition<Int>]) -> Verdict {
 // Returns whether the parts are impossible.
 pub fn expect_no_search(run: Run, parts: [Condition<Int>]) -> Bool {
   verdict = check_with_no_search(run, parts)
-  if Levels.new(run).answer(:all_of(parts)) == "impossible" {
+  if Levels.new(run).verdict_name(:all_of(parts)) == "impossible" {
     expect verdict is :impossible(_)
     return true
   }

@@ -107,13 +107,13 @@ fn stretched(run: Run, times: Int) -> Logs<Int> {
   )
 }
 
-fn is_answered(logs: Logs<Int>, condition: Condition<Int>, budget: Size) -> Bool {
+fn is_impossible_or_witnessed(logs: Logs<Int>, condition: Condition<Int>, budget: Size) -> Bool {
   logs.check(condition, budget) is not :undecided(none, _)
 }
 
 // The least budget on which the condition is found impossible, or given a witness.
 fn price_of(logs: Logs<Int>, condition: Condition<Int>) -> Size {
-  1_000_000.partition_point(budget => not is_answered(logs, condition, Size(budget)))
+  1_000_000.partition_point(budget => not is_impossible_or_witnessed(logs, condition, Size(budget)))
 }
 
 fn is_not(state: Int, other: Int) -> Bool { state != other }
@@ -144,8 +144,8 @@ test "a total with negative values needs at most 4 times the budget of any count
     price = price_of(logs, :all_of(others + [:in_flight(picked.size + 1, pick)]))
     for amount in -6..30 by 3 {
       reached: Condition<Int> = :total_in_flight(amount, pick)
-      expect is_answered(logs, :all_of(others + [reached]), 4 * price)
-      expect is_answered(logs, :all_of(others + [:none_of([reached])]), 4 * price)
+      expect is_impossible_or_witnessed(logs, :all_of(others + [reached]), 4 * price)
+      expect is_impossible_or_witnessed(logs, :all_of(others + [:none_of([reached])]), 4 * price)
     }
   }
 
