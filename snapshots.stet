@@ -94,7 +94,9 @@ pub fn Logs.check(self, condition: Condition<State>, budget: Size = default_budg
 
   claim if succeeds { result is not :undecided(some(_), some(_)) }
 
-  available = @pay_for_tests_and_picks(condition, budget) else return :undecided(none, none)
+  answers = @check_names_and_count_answers(condition)
+  available =
+    @pay_for_tests_and_picks(condition, answers, budget) else return :undecided(none, none)
   formula = @formula_for(condition, wanted: true)
   proof same_orderings_avoid(self, formula, condition)
   proof ends_cannot_be_avoided(self, formula, condition)

@@ -50,40 +50,74 @@ data SharedTest<State> { test: fn(State) -> Bool }
 
 fn passes<State>(state: State, one_copy: Frozen<SharedTest<State>>) -> Bool { one_copy.test(state) }
 
-// Returns a formula that holds where the condition's truth is `wanted`.
-fn Logs.formula_for(self, condition: Condition<State>, wanted: Bool) -> Formula<State>
+// This is the one place that refuses a condition's unknown names, and it reports the first. It also
+// returns how many answers the local tests will give, since looking each name up again for that
+// would slow a condition with many parts. It stops counting at the largest Int, which is more than
+// any budget covers.
+fn Logs.check_names_and_count_answers(self, condition: Condition<State>) -> Int
     fails UnknownProcess {
   claim succeeds == @has_names(condition)
-  claim if succeeds { @means(result, condition, wanted) }
-  claim if succeeds { result.answers() == @answers_in(condition) }
-  claim if succeeds { result.price() <= @size_of(condition) }
+  claim if succeeds { result == min(@answers_in(condition), Int.max_value()) }
+
+  match condition {
+    :local(name, _) => @processes[number_of(name, @numbers)].states.size
+    :joint(names, _) => {
+      for name in names { _ = number_of(name, @numbers) }
+      0
+    }
+    :joint_in_flight(names, pick, _) => {
+      for name in names { _ = number_of(name, @numbers) }
+      @check_ends(pick)
+      0
+    }
+    :in_flight(_, pick) | :total_in_flight(_, pick) => {
+      @check_ends(pick)
+      0
+    }
+    :all_of(conditions) | :any_of(conditions) | :none_of(conditions) | :at_least(_, conditions) => {
+      var count = 0
+      for done, inner in conditions {
+        invariant count == min(conditions[..done].sum(each => @answers_in(each)), Int.max_value())
+
+        count = count.saturating_add(@check_names_and_count_answers(inner))
+      }
+
+      count
+    }
+  }
+}
+
+fn Logs.check_ends(self, pick: Pick) fails UnknownProcess {
+  claim succeeds == @has_ends(pick)
+
+  if pick.sender is some(name) { _ = number_of(name, @numbers) }
+  if pick.receiver is some(name) { _ = number_of(name, @numbers) }
+}
+
+// Returns a formula that holds where the condition's truth is `wanted`.
+fn Logs.formula_for(self, condition: Condition<State>, wanted: Bool) -> Formula<State> {
+  proved require @has_names(condition)
+  claim @means(result, condition, wanted)
+  claim result.answers() == @answers_in(condition)
+  claim result.price() <= @size_of(condition)
 
   match condition {
     :local(name, test) => {
-      process = number_of(name, @numbers)
+      process = @numbers[name]
       :term(:local(Part {
         process,
         holds: @processes[process].states.map(state => test(state) == wanted),
       }))
     }
     :joint(names, test) => :joint(Joint { watched: @watch(names), test, wanted })
-    :joint_in_flight(names, pick, test) => {
-      @check_ends(pick)
-      :joint_in_flight(JointInFlight {
-        watched: @watch(names),
-        flights: @flights(pick),
-        test,
-        wanted,
-      })
-    }
-    :in_flight(needed, pick) => {
-      @check_ends(pick)
-      @bound_for(needed, pick, :one, wanted)
-    }
-    :total_in_flight(needed, pick) => {
-      @check_ends(pick)
-      @bound_for(needed, pick, :value, wanted)
-    }
+    :joint_in_flight(names, pick, test) => :joint_in_flight(JointInFlight {
+      watched: @watch(names),
+      flights: @flights(pick),
+      test,
+      wanted,
+    })
+    :in_flight(needed, pick) => @bound_for(needed, pick, :one, wanted)
+    :total_in_flight(needed, pick) => @bound_for(needed, pick, :value, wanted)
     :all_of(conditions) => @threshold(conditions.size, conditions, wanted)
     :any_of(conditions) => @threshold(1, conditions, wanted)
     :none_of(conditions) => @threshold(1, conditions, not wanted)
@@ -91,27 +125,22 @@ fn Logs.formula_for(self, condition: Condition<State>, wanted: Bool) -> Formula<
   }
 }
 
-fn Logs.watch(self, names: [Text]) -> List<Watched<State>> fails UnknownProcess {
-  claim succeeds == every name in names { @numbers.has(name) }
-  claim if succeeds {
-    result.size == names.size and every each in result { each.fits(@history.end) }
-  }
-
-  claim if succeeds {
-    every cut: List<Int> {
-      if @history.is_cut(cut) {
-        (every name in names { @has_state(name, cut) })
-          and (every each in result { each.has_state(cut) })
-          and identical(
-            result.map(each => each.states[cut[each.process]]),
-            names.map(name => @state_in(name, cut)),
-          )
-      }
+fn Logs.watch(self, names: [Text]) -> List<Watched<State>> {
+  proved require every name in names { @numbers.has(name) }
+  claim result.size == names.size and every each in result { each.fits(@history.end) }
+  claim every cut: List<Int> {
+    if @history.is_cut(cut) {
+      (every name in names { @has_state(name, cut) })
+        and (every each in result { each.has_state(cut) })
+        and identical(
+          result.map(each => each.states[cut[each.process]]),
+          names.map(name => @state_in(name, cut)),
+        )
     }
   }
 
   names.map(name => {
-    process = number_of(name, @numbers)
+    process = @numbers[name]
     Watched { process, states: @processes[process].states }
   })
 }
@@ -161,19 +190,14 @@ fn Logs.threshold(
   needed: Size,
   conditions: [Condition<State>],
   wanted: Bool,
-) -> Formula<State> fails UnknownProcess {
-  claim succeeds == every each in conditions { @has_names(each) }
-  claim if succeeds { result.fits(@history.end) }
-  claim if succeeds { result.price() <= 1 + conditions.sum(each => @size_of(each)) }
-  claim if succeeds {
-    result.answers() == conditions.sum(each => @answers_in(each))
-  }
-
-  claim if succeeds {
-    every cut: List<Int> {
-      if @history.is_snapshot(cut) {
-        result.holds(cut) == ((conditions.count(each => @holds(each, cut)) >= needed) == wanted)
-      }
+) -> Formula<State> {
+  proved require every each in conditions { @has_names(each) }
+  claim result.fits(@history.end)
+  claim result.price() <= 1 + conditions.sum(each => @size_of(each))
+  claim result.answers() == conditions.sum(each => @answers_in(each))
+  claim every cut: List<Int> {
+    if @history.is_snapshot(cut) {
+      result.holds(cut) == ((conditions.count(each => @holds(each, cut)) >= needed) == wanted)
     }
   }
 

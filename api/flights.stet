@@ -77,13 +77,6 @@ fn Logs.flights(self, pick: Pick) -> List<Flight> {
   flights
 }
 
-fn Logs.check_ends(self, pick: Pick) fails UnknownProcess {
-  claim succeeds == @has_ends(pick)
-
-  if pick.sender is some(name) { _ = number_of(name, @numbers) }
-  if pick.receiver is some(name) { _ = number_of(name, @numbers) }
-}
-
 // The claims are written in terms of these definitions, which are never compiled.
 
 pub spec fn Logs.picked_in_flight(self, pick: Pick, cut: [Int]) -> [Message] {

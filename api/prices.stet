@@ -17,14 +17,15 @@ const units_per_channel = 32
 // Returns what's left of the budget once the local tests and the picks are paid for, or none if
 // it's too small. There's one free answer for each state in the logs, which covers one test on
 // every process.
-fn Logs.pay_for_tests_and_picks(self, condition: Condition<State>, budget: Size) -> Size?
-    fails UnknownProcess {
-  claim succeeds == @has_names(condition)
-  claim if succeeds {
-    (result is none) == (@price_of_tests_and_picks(condition) > budget)
-  }
-
-  claim if succeeds and result is some(left) {
+fn Logs.pay_for_tests_and_picks(
+  self,
+  condition: Condition<State>,
+  answers: Int,
+  budget: Size,
+) -> Size? {
+  proved require @has_names(condition) and answers == min(@answers_in(condition), Int.max_value())
+  claim (result is none) == (@price_of_tests_and_picks(condition) > budget)
+  claim if result is some(left) {
     left == budget - @price_of_tests_and_picks(condition)
       and @answers_in(condition) <= @state_count() + answers_per_unit * budget
       and @price_of_picks(condition) <= budget
@@ -33,7 +34,7 @@ fn Logs.pay_for_tests_and_picks(self, condition: Condition<State>, budget: Size)
   proof steps_add_up(@history, @ordering)
   states = @ordering.size + @processes.size
   prove states == @state_count()
-  price = max(0, @count_answers(condition) - states).ceil_div(answers_per_unit)
+  price = max(0, answers - states).ceil_div(answers_per_unit)
   var rest = Budget.new(try Size.of(budget - price))
   @pay_for_picks(condition, edit rest) catch _ { return none }
   rest.left
@@ -58,39 +59,6 @@ fn Logs.pay_for_picks(self, condition: Condition<State>, edit budget: Budget) fa
     }
     :all_of(conditions) | :any_of(conditions) | :none_of(conditions) | :at_least(_, conditions) => {
       for inner in conditions { @pay_for_picks(inner, edit budget) }
-    }
-  }
-}
-
-// It stops counting at the largest Int, which is more than any budget covers.
-fn Logs.count_answers(self, condition: Condition<State>) -> Int fails UnknownProcess {
-  claim succeeds == @has_names(condition)
-  claim if succeeds { result == min(@answers_in(condition), Int.max_value()) }
-
-  match condition {
-    :local(name, _) => @processes[number_of(name, @numbers)].states.size
-    :joint(names, _) => {
-      for name in names { _ = number_of(name, @numbers) }
-      0
-    }
-    :joint_in_flight(names, pick, _) => {
-      for name in names { _ = number_of(name, @numbers) }
-      @check_ends(pick)
-      0
-    }
-    :in_flight(_, pick) | :total_in_flight(_, pick) => {
-      @check_ends(pick)
-      0
-    }
-    :all_of(conditions) | :any_of(conditions) | :none_of(conditions) | :at_least(_, conditions) => {
-      var count = 0
-      for done, inner in conditions {
-        invariant count == min(conditions[..done].sum(each => @answers_in(each)), Int.max_value())
-
-        count = count.saturating_add(@count_answers(inner))
-      }
-
-      count
     }
   }
 }
