@@ -7,7 +7,7 @@
 part proofs/bounds
 
 import ./flights { Flight, has_happened }
-import ./history { Event, History, includes }
+import ./history { Event, History, beyond, includes }
 import ./snapshots { Message }
 
 // What a message weighs.
@@ -264,7 +264,7 @@ internal fn Tally.step_to(self, count: Int, history: History) -> Event {
     if history.is_cut(cut) { includes(cut, result) == (@passed(cut) >= count) }
   }
 
-  if count > @states.size { return history.beyond(@process) }
+  if count > @states.size { return beyond(history.end, @process) }
   prove every cut: List<Int> {
     if history.is_cut(cut) and count > 0 {
       (@passed(cut) >= count) == (@states[count - 1] <= cut[@process])

@@ -2,8 +2,7 @@
 import ./history { Event }
 import ./snapshots { Message }
 
-// A message and the steps that send and receive it. One that never arrived is received beyond the
-// end of its receiver's log.
+// A message and the two steps of its link.
 internal data Flight { message: read Message, sent: Event, received: Event }
 
 internal fn Flight.ends(self) -> (Int, Int) { (@sent.process, @received.process) }

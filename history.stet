@@ -8,7 +8,12 @@
 // includes it.
 internal data Event { process: Int, state: Int }
 
+// A message's two steps. One that never arrived is received `beyond` the end of its receiver's log.
+// No cut includes that step, so the link orders nothing, and is in flight from its sending on.
 internal data Link { sent: Event, received: Event }
+
+// A step after the last of a process, which no cut includes.
+internal fn beyond(end: [Int], process: Int) -> Event { Event { process, state: end[process] + 1 } }
 
 internal type History {
   // The last state of each process.
@@ -34,7 +39,9 @@ internal fn History.new(take end: List<Int>, take links: List<Link>) -> History 
 
   var arrivals = end.map(last => List.filled(last + 1, List<Int>()))
   for position, link in links {
-    arrivals[link.received.process][link.received.state].push(position)
+    if link.received != beyond(end, link.received.process) {
+      arrivals[link.received.process][link.received.state].push(position)
+    }
   }
 
   receipts = arrivals.map(states => next_receipts(states))
@@ -60,11 +67,6 @@ internal fn History.start(self) -> List<Int> {
   claim result == zeros(@end.size) and @is_snapshot(result)
 
   List.filled(@end.size, 0)
-}
-
-// A step after the last of a process, which no cut includes.
-internal fn History.beyond(self, process: Int) -> Event {
-  Event { process, state: @end[process] + 1 }
 }
 
 // Returns the positions of the links that a step receives.
@@ -126,10 +128,12 @@ internal spec fn includes(cut: [Int], event: Event) -> Bool {
   0 <= event.process < cut.size and 0 <= event.state <= cut[event.process]
 }
 
-// Both ends of the link are in the logs, and it doesn't make the first states inconsistent.
+// Both ends of the link are in the logs, unless it never arrived, and it doesn't make the first
+// states inconsistent.
 internal spec fn fits(link: Link, end: [Int]) -> Bool {
   includes(end, link.sent)
-    and includes(end, link.received)
+    and 0 <= link.received.process < end.size
+    and 0 <= link.received.state <= end[link.received.process] + 1
     and (link.received.state > 0 or link.sent.state == 0)
 }
 
@@ -173,7 +177,8 @@ internal spec fn stepped(cut: [Int], process: Int) -> [Int] {
   if 0 <= process < cut.size { cut.with_item_at(process, cut[process] + 1) } else { cut }
 }
 
-// Whether arrivals lists exactly the first `count` links, each under the event that receives it.
+// Whether arrivals lists exactly those of the first `count` links that arrived, each under the
+// event that receives it.
 spec fn is_index(arrivals: [List<List<Int>>], end: [Int], links: [Link], count: Int) -> Bool {
   arrivals.size == end.size
     and 0 <= count <= links.size
@@ -187,7 +192,7 @@ spec fn is_index(arrivals: [List<List<Int>>], end: [Int], links: [Link], count: 
     })
     and every position in 0..count {
       at = links[position].received
-      includes(end, at) and arrivals[at.process][at.state].has(position)
+      if includes(end, at) { arrivals[at.process][at.state].has(position) }
     }
 }
 

@@ -56,15 +56,7 @@ fn Logs.flights(self, pick: Pick) -> List<Flight> {
         and (receiver is none or receiver == link.received.process)
         and (pick.kind is none or pick.kind == message.kind)
         and (pick.has_arrived is none or pick.has_arrived == message.has_arrived) {
-      flights.push(Flight {
-        message,
-        sent: Event { ..link.sent, state: message.sent },
-        received: if message.has_arrived {
-          link.received
-        } else {
-          @history.beyond(link.received.process)
-        },
-      })
+      flights.push(Flight { message, sent: link.sent, received: link.received })
     }
   }
 

@@ -1,7 +1,7 @@
 // What the tester supplies: each process's states, and the messages that link them.
 part of snapshots
 
-import ../history { Event, History, Link, fits, includes, zeros }
+import ../history { Event, History, Link, beyond, fits, includes, zeros }
 import ../orderings {
   after, cycle_has_no_ordering, is_cycle, is_ordering, ordering_through, steps_add_up,
 }
@@ -110,9 +110,6 @@ pub fn Logs.new(take processes: List<Process<State>>, messages: [Message]) -> Lo
       fits(link, end) and stands_for(link, messages[done], processes)
     }
 
-    // A link doesn't show this of a message that never arrived.
-    invariant every done in 0..position { has_both_ends(processes, messages[done]) }
-
     links.push(link_for(message, numbers, end))
   }
 
@@ -131,10 +128,8 @@ fn link_for(message: Message, numbers: Map<Text, Int>, end: [Int]) -> Link {
   sent = Event { process: number_of(message.sender, numbers), state: message.sent }
   received = Event { process: number_of(message.receiver, numbers), state: message.received }
   if not (0 <= sent.state <= end[sent.process]) { fail InvalidLogs.no_such_state(message) }
-
-  // A link between first states orders nothing, and keeps each link at its message's position.
   if not message.has_arrived {
-    return Link { sent: Event { ..sent, state: 0 }, received: Event { ..received, state: 0 } }
+    return Link { sent, received: beyond(end, received.process) }
   }
 
   if not (0 <= received.state <= end[received.process]) { fail InvalidLogs.no_such_state(message) }
@@ -203,7 +198,9 @@ spec fn stands_for<State: Owned>(
   processes: [Process<State>],
 ) -> Bool {
   processes.get(link.sent.process)?.name == message.sender
-    and link.sent.state == (if message.has_arrived { message.sent } else { 0 })
-    and processes.get(link.received.process)?.name == message.receiver
-    and link.received.state == if message.has_arrived { message.received } else { 0 }
+    and link.sent.state == message.sent
+    and processes.get(link.received.process) is some(receiver)
+    and receiver.name == message.receiver
+    and message.has_arrived == (link.received.state < receiver.states.size)
+    and if message.has_arrived { link.received.state == message.received }
 }
