@@ -34,6 +34,23 @@ internal fn earliest(
   if move_on(history, parts, ties, edit cut, ties.first, edit budget) { cut } else { none }
 }
 
+// Whether there's a solution, for a caller that has paid for one cut and has no use for it.
+internal fn has_solution(
+  history: History,
+  parts: [read Part],
+  ties: Ties,
+  edit budget: Budget,
+) -> Bool fails Exhausted {
+  proved require ties.fit(history) and every part in parts { part.fits(history.end) }
+  claim budget.left <= old budget.left
+  claim if succeeds and not result {
+    every cut: List<Int> { not is_solution(history, parts, ties, cut) }
+  }
+
+  var cut = history.start()
+  move_on(history, parts, ties, edit cut, ties.first, edit budget)
+}
+
 // Moves a snapshot forward as little as it can, so that it includes the targets, follows the ties
 // and has every part hold. A part that's false in the current snapshot is false in any solution
 // until its next true state, so the snapshot can skip to there. Returns false if there's no such

@@ -2,8 +2,7 @@
 // the formula's alternatives one at a time.
 import ./alternatives { add_conjuncts, alternatives, any_holds, are_met }
 import ./budget { Budget, Exhausted }
-import ./conjunction { all_hold, earliest, is_solution, move_on }
-import ./bounds { Bound }
+import ./conjunction { all_hold, earliest }
 import ./findings { Findings, avoids, is_impossible, is_unavoidable }
 import ./formula { Formula, Part, Term, can_read_cuts, is_ahead, quiet_steps_change_nothing }
 import ./history { History }
@@ -11,8 +10,7 @@ import ./orderings {
   after, cycle_has_no_ordering, is_ordering, is_walk, ordering_through, step_count, step_taken,
 }
 import ./overlap { escape, meets }
-import ./sweep { propose }
-import ./ties { Ties, ties_for }
+import ./terms { Terms, try_terms }
 
 // Returns whether the question is settled.
 internal fn try_to_settle<State>(
@@ -33,7 +31,7 @@ internal fn try_to_settle<State>(
   if is_ruled_out(history, formula, edit budget) { return true }
   ways = alternatives(formula, edit budget) else return false
   quiet = formula.quiet_steps(history)
-  for done, terms in ways {
+  for done, way in ways {
     invariant if found.witness is none {
       every cut: List<Int> {
         if history.is_snapshot(cut) { not any_holds(ways[..done], cut) }
@@ -42,20 +40,17 @@ internal fn try_to_settle<State>(
 
     // Only the search can tell whether a bound can be avoided, so all that it can give here is a
     // witness.
-    (parts, bounds, signed) = sort_out(terms)
-    if not (bounds.is_empty() and signed.is_empty()) and found.witness is not none { continue }
-    ties = ties_for(history, bounds, edit budget) else continue
-    if not signed.is_empty() {
-      if sweep_each(history, formula, parts, ties, signed, edit found, edit budget) { continue }
-      return false
+    terms = Terms.of(way)
+    if not terms.are_all_local() and found.witness is not none { continue }
+    match try_terms<State>(history, terms, formula, edit budget) {
+      :impossible => continue
+      :unknown => return false
+      :witness(cut) => if found.witness is none { found.witness = cut }
     }
 
-    cut = earliest(history, parts, ties, edit budget) else continue
-    if found.witness is none { found.witness = cut }
-    if not bounds.is_empty() { continue }
-
-    exits = escape(history, parts, edit budget) else {
-      proof one_alternative_is_enough(history, formula, ways, done, parts)
+    if not terms.are_all_local() { continue }
+    exits = escape(history, terms.parts, edit budget) else {
+      proof one_alternative_is_enough(history, formula, ways, done, terms.parts)
       return true
     }
 
@@ -103,7 +98,7 @@ fn is_ruled_out<State>(history: History, formula: Formula<State>, edit budget: B
 
   // With no other part, the terms are the one alternative, and needn't be tried twice.
   if others.is_empty() { return false }
-  if terms.any(term => term is :bound(_)) and not may_hold(history, terms, edit budget) {
+  if terms.any(term => term is :bound(_)) and not may_hold<State>(history, terms, edit budget) {
     return true
   }
 
@@ -139,14 +134,15 @@ fn may_any_hold<State>(
   for formula in formulas {
     :term(term) = formula else return true
     if term is not :bound(_) or not term.is_simple() { return true }
-    if may_hold(history, terms + [term], edit budget) { return true }
+    if may_hold<State>(history, terms + [term], edit budget) { return true }
   }
 
   false
 }
 
 // Returns false only if no snapshot meets all of the terms.
-fn may_hold(history: History, terms: [read Term], edit budget: Budget) -> Bool fails Exhausted {
+fn may_hold<State>(history: History, terms: [read Term], edit budget: Budget) -> Bool
+    fails Exhausted {
   proved require every term in terms { term.fits(history.end) and term.is_simple() }
   claim budget.left <= old budget.left
   claim if succeeds and not result {
@@ -156,92 +152,7 @@ fn may_hold(history: History, terms: [read Term], edit budget: Budget) -> Bool f
   }
 
   budget.spend(terms.size + history.end.size)
-  (parts, bounds, signed) = sort_out(terms)
-  ties = ties_for(history, bounds, edit budget) else return false
-  for bound in signed {
-    if propose(history, parts, ties, bound, edit budget) is none { return false }
-  }
-
-  var cut = history.start()
-  not signed.is_empty() or move_on(history, parts, ties, edit cut, ties.first, edit budget)
-}
-
-// Takes each signed bound by itself, with the parts and ties. Returns true once one
-// is impossible or gives the formula a witness, and false if it's left to the search to make them
-// hold together.
-fn sweep_each<State>(
-  history: History,
-  formula: Formula<State>,
-  parts: [read Part],
-  ties: Ties,
-  bounds: [read Bound],
-  edit found: Findings,
-  edit budget: Budget,
-) -> Bool fails Exhausted {
-  proved require formula.fits(history.end) and found.are_true(history, formula)
-  proved require ties.fit(history) and every part in parts { part.fits(history.end) }
-  proved require every bound in bounds {
-    bound.can_read(history.end) and bound.is_signed and bound.is_simple()
-  }
-
-  claim found.are_true(history, formula) and found.avoiding == old found.avoiding
-  claim budget.left <= old budget.left
-  claim if old found.witness is not none or Formula.is_met returned true {
-    found.witness is not none
-  }
-
-  claim if succeeds and result and found.witness is none {
-    every cut: List<Int> {
-      if is_solution(history, parts, ties, cut) {
-        any bound in bounds { not bound.holds(cut) }
-      }
-    }
-  }
-
-  proof can_read_cuts(formula, history)
-  for bound in bounds {
-    proposed = propose(history, parts, ties, bound, edit budget) else return true
-    if formula.is_met(proposed, edit budget) {
-      found.witness = proposed
-      return true
-    }
-  }
-
-  false
-}
-
-// Returns the local parts, the bounds that have no negative weights, and those that have some.
-fn sort_out(terms: [read Term]) -> (List<read Part>, List<read Bound>, List<read Bound>) {
-  claim every cut: List<Int> {
-    are_met(terms, cut)
-      == (all_hold(result.0, cut)
-        and (every bound in result.1 { bound.holds(cut) })
-        and every bound in result.2 { bound.holds(cut) })
-  }
-
-  claim every end: List<Int> {
-    if every term in terms { term.fits(end) and term.is_simple() } {
-      (every part in result.0 { part.fits(end) })
-        and (every bound in result.1 {
-          bound.can_read(end) and bound.is_simple() and not bound.is_signed
-        })
-        and every bound in result.2 {
-          bound.can_read(end) and bound.is_simple() and bound.is_signed
-        }
-    }
-  }
-
-  var parts = List<read Part>(), bounds = List<read Bound>(), signed = List<read Bound>()
-  for term in terms {
-    match term {
-      :local(part) => parts.push(part)
-      :bound(bound) => if bound.is_signed { signed.push(bound) } else { bounds.push(bound) }
-    }
-  }
-
-  // Of several bounds of the same messages, the one that asks for most speaks for the others.
-  signed.sort_by(bound => -bound.lead())
-  (parts, bounds, signed)
+  try_terms<State>(history, Terms.of(terms), whole: none, edit budget) is not :impossible
 }
 
 fn is_avoiding<State>(
