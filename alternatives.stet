@@ -1,6 +1,7 @@
 // Rewrites a formula as a list of alternatives, each a list of terms that must all hold. "Two of a,
 // b and c" becomes "a and b, a and c, or b and c". The list can be huge, so each item is paid for.
 import ./budget { Budget, Exhausted }
+import ./conjuncts { Conjuncts, all_are_true, are_met }
 import ./formula { Formula, Term }
 
 // Returns none if the formula depends on a joint test, or on a bound that isn't simple.
@@ -82,58 +83,22 @@ fn join_conjuncts<State>(formula: Formula<State>, edit budget: Budget) -> List<L
     }
   }
 
-  var conjuncts = List<read Formula<State>>()
-  add_conjuncts(formula, edit conjuncts)
-  budget.spend(conjuncts.size)
-  var ways: List<List<read Term>> = [[]], shared_terms = List<read Term>()
-  for done, conjunct in conjuncts {
+  conjuncts = Conjuncts.of(formula)
+  budget.spend(conjuncts.terms.size + conjuncts.others.size)
+  var ways: List<List<read Term>> = [[]]
+  for done, other in conjuncts.others {
     invariant every cut: List<Int> {
-      (any_holds(ways, cut) and are_met(shared_terms, cut)) == all_are_true(conjuncts[..done], cut)
+      any_holds(ways, cut) == all_are_true(conjuncts.others[..done], cut)
     }
 
     invariant every end: List<Int> {
-      if formula.fits(end) { all_fit(ways, end) and all_fit([shared_terms], end) }
+      if formula.fits(end) { all_fit(ways, end) }
     }
 
-    if conjunct is :term(term) and term.is_simple() {
-      shared_terms.push(term)
-    } else {
-      ways = product(ways, try alternatives(conjunct, edit budget), edit budget)
-    }
+    ways = product(ways, try alternatives(other, edit budget), edit budget)
   }
 
-  if shared_terms.is_empty() { ways } else { product(ways, [shared_terms], edit budget) }
-}
-
-// Takes an "all of" apart, along with any that are inside it.
-internal fn add_conjuncts<State>(
-  formula: Formula<State>,
-  edit conjuncts: List<read Formula<State>>,
-) {
-  from formula
-  claim every cut: List<Int> {
-    all_are_true(conjuncts, cut) == (all_are_true(old conjuncts, cut) and formula.holds(cut))
-  }
-
-  claim every end: List<Int> {
-    if formula.fits(end) and every each in old conjuncts { each.fits(end) } {
-      every each in conjuncts { each.fits(end) }
-    }
-  }
-
-  if formula is :at_least(needed, formulas) and needed == formulas.size {
-    for done, inner in formulas {
-      invariant every cut: List<Int> {
-        all_are_true(conjuncts, cut)
-          == (all_are_true(old conjuncts, cut)
-            and formulas[..done].count(each => each.holds(cut)) == done)
-      }
-
-      add_conjuncts(inner, edit conjuncts)
-    }
-  } else {
-    conjuncts.push(formula)
-  }
+  if conjuncts.terms.is_empty() { ways } else { product(ways, [take conjuncts.terms], edit budget) }
 }
 
 // Joins each alternative of one list to each of another.
@@ -190,18 +155,10 @@ internal spec fn any_holds(ways: [List<read Term>], cut: [Int]) -> Bool {
   ways.count(terms => are_met(terms, cut)) > 0
 }
 
-internal spec fn are_met(terms: [read Term], cut: [Int]) -> Bool {
-  every term in terms { term.holds(cut) }
-}
-
 internal spec fn all_fit(ways: [List<read Term>], end: [Int]) -> Bool {
   every terms in ways {
     every term in terms { term.fits(end) and term.is_simple() }
   }
-}
-
-spec fn all_are_true<State>(formulas: [read Formula<State>], cut: [Int]) -> Bool {
-  every formula in formulas { formula.holds(cut) }
 }
 
 spec fn are_ways<State>(ways: [List<read Term>], formulas: [Formula<State>], count: Int) -> Bool {

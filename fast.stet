@@ -1,8 +1,10 @@
-// The fast method, for a formula that's made of local parts and simple bounds. It takes
-// the formula's alternatives one at a time.
-import ./alternatives { add_conjuncts, alternatives, any_holds, are_met }
+// The fast method, for a formula that's made of local parts and simple bounds. It tries the
+// formula's relaxations, which can only rule it out, and then its alternatives, one at a time. Each
+// of either comes down to a list of terms.
+import ./alternatives { alternatives, any_holds }
 import ./budget { Budget, Exhausted }
 import ./conjunction { all_hold, earliest }
+import ./conjuncts { are_met }
 import ./findings { Findings, avoids, is_impossible, is_unavoidable }
 import ./formula { Formula, Part, Term, can_read_cuts, is_ahead, quiet_steps_change_nothing }
 import ./history { History }
@@ -10,6 +12,7 @@ import ./orderings {
   after, cycle_has_no_ordering, is_ordering, is_walk, ordering_through, step_count, step_taken,
 }
 import ./overlap { escape, meets }
+import ./relaxations { is_ruled_out }
 import ./terms { Terms, try_terms }
 
 // Returns whether the question is settled.
@@ -68,91 +71,6 @@ internal fn try_to_settle<State>(
   }
 
   found.witness is none
-}
-
-// Whether the formula is an "all of" that one of its bounds makes impossible, along with
-// its other simple terms. That leaves out any part that needs a search or has many alternatives, so
-// such a part can't hide the answer.
-fn is_ruled_out<State>(history: History, formula: Formula<State>, edit budget: Budget) -> Bool
-    fails Exhausted {
-  proved require formula.fits(history.end)
-  claim budget.left <= old budget.left
-  claim if succeeds and result { is_impossible(history, formula) }
-
-  var conjuncts = List<read Formula<State>>()
-  add_conjuncts(formula, edit conjuncts)
-  var terms = List<read Term>(), others = List<read Formula<State>>()
-  for conjunct in conjuncts {
-    invariant every cut: List<Int> {
-      if formula.holds(cut) {
-        are_met(terms, cut) and every other in others { other.holds(cut) }
-      }
-    }
-
-    if conjunct is :term(term) and term.is_simple() {
-      terms.push(term)
-    } else {
-      others.push(conjunct)
-    }
-  }
-
-  // With no other part, the terms are the one alternative, and needn't be tried twice.
-  if others.is_empty() { return false }
-  if terms.any(term => term is :bound(_)) and not may_hold<State>(history, terms, edit budget) {
-    return true
-  }
-
-  // The same goes for a bound that's split by channel, if it's the only other part.
-  if others.size == 1 { return false }
-  for other in others {
-    if other is :at_least(1, splits) and not may_any_hold(history, terms, splits, edit budget) {
-      return true
-    }
-  }
-
-  false
-}
-
-// Returns false only if the formulas are simple bounds, none of which can hold with the terms.
-fn may_any_hold<State>(
-  history: History,
-  terms: [read Term],
-  formulas: [Formula<State>],
-  edit budget: Budget,
-) -> Bool fails Exhausted {
-  proved require every term in terms { term.fits(history.end) and term.is_simple() }
-  proved require every each in formulas { each.fits(history.end) }
-  claim budget.left <= old budget.left
-  claim if succeeds and not result {
-    every cut: List<Int> {
-      if history.is_snapshot(cut) and are_met(terms, cut) {
-        every each in formulas { not each.holds(cut) }
-      }
-    }
-  }
-
-  for formula in formulas {
-    :term(term) = formula else return true
-    if term is not :bound(_) or not term.is_simple() { return true }
-    if may_hold<State>(history, terms + [term], edit budget) { return true }
-  }
-
-  false
-}
-
-// Returns false only if no snapshot meets all of the terms.
-fn may_hold<State>(history: History, terms: [read Term], edit budget: Budget) -> Bool
-    fails Exhausted {
-  proved require every term in terms { term.fits(history.end) and term.is_simple() }
-  claim budget.left <= old budget.left
-  claim if succeeds and not result {
-    every cut: List<Int> {
-      if history.is_snapshot(cut) { not are_met(terms, cut) }
-    }
-  }
-
-  budget.spend(terms.size + history.end.size)
-  try_terms<State>(history, Terms.of(terms), whole: none, edit budget) is not :impossible
 }
 
 fn is_avoiding<State>(

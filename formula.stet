@@ -44,6 +44,11 @@ internal fn Term.is_simple(self) -> Bool {
   }
 }
 
+// Returns the parts of an "any of", or none for any other formula.
+internal fn Formula.choices(self) -> [Formula<State>]? {
+  if self is :at_least(1, formulas) { formulas } else { none }
+}
+
 internal fn Formula.is_met(self, cut: [Int], edit budget: Budget) -> Bool fails Exhausted {
   proved require @can_read(cut)
   claim if succeeds { result == @holds(cut) }

@@ -1,8 +1,8 @@
 // The fast method's one job, which is to try some simple terms that all have to hold at once.
-import ./alternatives { are_met }
 import ./bounds { Bound }
 import ./budget { Budget, Exhausted }
 import ./conjunction { all_hold, earliest, has_solution, is_solution }
+import ./conjuncts { are_met }
 import ./formula { Formula, Part, Term, can_read_cuts }
 import ./history { History }
 import ./sweep { propose }
