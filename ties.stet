@@ -6,16 +6,26 @@ import ./budget { Budget, Exhausted }
 import ./bounds { Channel, Bound, Tally }
 import ./history { Event, History, includes }
 
-// A step that's needed may be beyond the end of its log, and then no snapshot has it.
-internal type Ties {
+// The ties that have been gathered so far. A step that's needed may be beyond the end of its log,
+// and then no snapshot has it.
+type Draft {
   // The steps that are needed from the start.
-  pub readonly first: List<Event> = [],
+  first: List<Event> = [],
   // The steps that each other step needs.
-  pub readonly later: Map<Event, List<Event>> = Map(),
-  // The keys of `later`, in order of process and state. It's filled in once they're all there.
-  steps: List<Event> = [],
+  later: Map<Event, List<Event>> = Map(),
 }
   claim every step, _ in @later { step.state > 0 }
+
+// A finished draft, which never changes.
+internal type Ties {
+  pub readonly first: List<Event> = [],
+  pub readonly later: Map<Event, List<Event>> = Map(),
+  // The keys of `later` in order, for next_tied. A sweep was a quarter slower when that searched
+  // the Map's own keys, which lie further apart.
+  index: List<Event> = [],
+}
+  claim every step, _ in @later { step.state > 0 and @index.has(step) }
+  claim @index.is_sorted_by(step => (step.process, step.state))
 
 internal const no_ties = Ties {}
 
@@ -40,23 +50,23 @@ internal fn ties_for(history: History, bounds: [read Bound], edit budget: Budget
     }
   }
 
-  var ties = Ties {}
+  var draft = Draft {}
   for done, bound in bounds {
-    invariant ties.need_steps_of(history)
+    invariant draft.need_steps_of(history)
 
     // The ties so far allow just the cuts in which the bounds so far hold.
     invariant every cut: List<Int> {
       if history.is_cut(cut) {
-        ties.allow(cut) == every at in 0..done { bounds[at].holds(cut) }
+        draft.allow(cut) == every at in 0..done { bounds[at].holds(cut) }
       }
     }
 
-    spec before = ties
+    spec before = draft
     if bound.channels.is_empty() and (bound.needed <= 0) != bound.wanted { return none }
     for taken, channel in bound.channels {
       invariant every cut: List<Int> {
         if history.is_cut(cut) {
-          ties.allow(cut)
+          draft.allow(cut)
             == (before.allow(cut)
               and every at in 0..taken { is_within_limit(bound, bound.channels[at], cut) })
         }
@@ -64,7 +74,7 @@ internal fn ties_for(history: History, bounds: [read Bound], edit budget: Budget
 
       budget.spend(units_per_tie * (1 + channel.sent.states.size))
       (ahead, behind, lead) = bound.as_lead(channel)
-      ties.keep_ahead(history, ahead, behind, lead)
+      draft.keep_ahead(history, ahead, behind, lead)
     }
 
     // This is where it matters that the bound is simple.
@@ -73,22 +83,29 @@ internal fn ties_for(history: History, bounds: [read Bound], edit budget: Budget
     }
   }
 
-  ties.steps = ties.later.keys()
-  ties.steps.sort_by(step => (step.process, step.state))
-  ties
+  draft.finish()
+}
+
+fn Draft.finish(take self) -> Ties {
+  claim identical(result.draft(), old self)
+
+  var index = @later.keys()
+  index.sort_by(step => (step.process, step.state))
+  Draft { first, later } = take self
+  Ties { first, later, index }
 }
 
 // Returns the next state of the process whose step needs another, or the limit if that comes first.
 internal fn Ties.next_tied(self, process: Int, state: Int, limit: Int) -> Int {
-  proved require @are_listed() and state < limit
+  proved require state < limit
   claim state < result <= limit
   claim every step, _ in @later {
     if step.process == process { not (state < step.state < result) }
   }
 
   if limit - 1 == state { return limit }
-  passed = @steps.partition_point(step => (step.process, step.state) <= (process, state))
-  if @steps.get(passed) is some(step) and step.process == process {
+  passed = @index.partition_point(step => (step.process, step.state) <= (process, state))
+  if @index.get(passed) is some(step) and step.process == process {
     min(step.state, limit)
   } else {
     limit
@@ -96,7 +113,7 @@ internal fn Ties.next_tied(self, process: Int, state: Int, limit: Int) -> Int {
 }
 
 // Adds the ties that keep one tally at least `lead` ahead of another. The lead may be negative.
-fn Ties.keep_ahead(edit self, history: History, ahead: Tally, behind: Tally, lead: i128) {
+fn Draft.keep_ahead(edit self, history: History, ahead: Tally, behind: Tally, lead: i128) {
   proved require 0 <= ahead.process < history.end.size and 0 <= behind.process < history.end.size
   proved require @need_steps_of(history) and -(1 << 64) <= lead <= 1 << 64
   proved require ahead.only_rises() and behind.only_rises()
@@ -129,7 +146,7 @@ fn Ties.keep_ahead(edit self, history: History, ahead: Tally, behind: Tally, lea
   }
 }
 
-fn Ties.add(edit self, step: Event, needed: Event) {
+fn Draft.add(edit self, step: Event, needed: Event) {
   proved require step.state >= 0
   claim every cut: List<Int> {
     if includes(cut, Event { process: step.process, state: 0 }) {
@@ -148,11 +165,19 @@ fn Ties.add(edit self, step: Event, needed: Event) {
 
 // The claims are written in terms of these definitions, which are never compiled.
 
-internal spec fn Ties.allow(self, cut: [Int]) -> Bool {
+internal spec fn Ties.allow(self, cut: [Int]) -> Bool { @draft().allow(cut) }
+
+internal spec fn Ties.are_followed(self, cut: [Int]) -> Bool { @draft().are_followed(cut) }
+
+internal spec fn Ties.fit(self, history: History) -> Bool { @draft().need_steps_of(history) }
+
+spec fn Ties.draft(self) -> Draft { Draft { first: @first, later: @later } }
+
+spec fn Draft.allow(self, cut: [Int]) -> Bool {
   (every needed in @first { includes(cut, needed) }) and @are_followed(cut)
 }
 
-internal spec fn Ties.are_followed(self, cut: [Int]) -> Bool {
+spec fn Draft.are_followed(self, cut: [Int]) -> Bool {
   every step, events in @later {
     if includes(cut, step) {
       every needed in events { includes(cut, needed) }
@@ -160,16 +185,7 @@ internal spec fn Ties.are_followed(self, cut: [Int]) -> Bool {
   }
 }
 
-internal spec fn Ties.fit(self, history: History) -> Bool {
-  @need_steps_of(history) and @are_listed()
-}
-
-spec fn Ties.are_listed(self) -> Bool {
-  (every step, _ in @later { @steps.has(step) })
-    and @steps.is_sorted_by(step => (step.process, step.state))
-}
-
-spec fn Ties.need_steps_of(self, history: History) -> Bool {
+spec fn Draft.need_steps_of(self, history: History) -> Bool {
   (every needed in @first { history.has_process_of(needed) }) and every _, events in @later {
     every needed in events { history.has_process_of(needed) }
   }
