@@ -18,8 +18,12 @@ internal fn Budget.spend(edit self, units: Int) fails Exhausted {
   @left -= units
 }
 
-// Pays for a list that's kept. It costs more than its items, since it has to be allocated.
-internal fn Budget.spend_on_list(edit self, size: Int) fails Exhausted { @spend(size + 16) }
+// A list that's kept costs this much more than its items, since it has to be allocated.
+internal const units_per_list = 16
+
+internal fn Budget.spend_on_list(edit self, size: Int) fails Exhausted {
+  @spend(size + units_per_list)
+}
 
 // Whether some work took no more than this price, and only ran out if it began with less.
 internal spec fn Budget.costs_at_most(self, before: Budget, price: Int, ran_out: Bool) -> Bool {

@@ -5,7 +5,7 @@
 // closes off a route, so the search takes each as soon as it can, and only branches on the others.
 part proofs/costs, proofs/search
 
-import ./budget { Budget, Exhausted }
+import ./budget { Budget, Exhausted, units_per_list }
 import ./findings { Findings, avoids, is_impossible, is_unavoidable }
 import ./formula { Formula, can_read_cuts, covers_events, is_ahead, quiet_steps_change_nothing }
 import ./history { History, stepped, zeros }
@@ -293,11 +293,17 @@ spec fn quiet_price(history: History) -> Int {
   (history.end.sum() + 1) * pass_price(history)
 }
 
-// The most that it costs to try one step from a snapshot.
+// The most that it costs to try one step from a snapshot. That pays for can_step, for copying the
+// cut, for keeping it, for the formula and for the quiet steps. The formula is counted twice, so
+// that the same price covers the search's first looks at both ends of the logs.
 spec fn turn_price(history: History, formula_price: Int) -> Int {
   opaque
 
-  17 + history.links.size + 2 * history.end.size + 2 * formula_price + quiet_price(history)
+  (1 + history.links.size)
+    + history.end.size
+    + (history.end.size + units_per_list)
+    + 2 * formula_price
+    + quiet_price(history)
 }
 
 // Whether there are so many snapshots that the units couldn't pay for trying every step from each.

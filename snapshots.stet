@@ -104,15 +104,18 @@ pub fn Logs.check(self, condition: Condition<State>, budget: Size = default_budg
   // The fast method leaves half of the rest alone, since a condition with very many alternatives
   // may still be easy to search.
   var found = Findings {}, first_half = Budget.new(available / 2)
-  is_settled = try_to_settle(@history, formula, edit found, edit first_half) catch _ {
-    // A larger budget could leave less here, so the search isn't given it.
-    first_half = Budget.new(0)
-    false
+  leftover = {
+    if try_to_settle(@history, formula, edit found, edit first_half) {
+      return @verdict(found, is_settled: true)
+    }
+
+    first_half.left
+  } catch _ {
+    // A larger budget could leave less when it runs out, so the search gets none of that.
+    0
   }
 
-  if is_settled { return @verdict(found, is_settled) }
-
-  var rest = Budget.new(available - available / 2 + first_half.left)
+  var rest = Budget.new(available - available / 2 + leftover)
   explore(@history, formula, edit found, edit rest) catch _ {
     return @verdict(found, is_settled: false)
   }

@@ -8,8 +8,9 @@ import ../formula { Formula, Joint, JointInFlight, Part, Watched }
 pub type Condition<State> =
   // The named process is in a state that passes the test.
   | local(Text, fn(State) -> Bool)
-  // The named processes' states, in that order, pass the test together. A condition that has one of
-  // these is searched, and the work can grow with the product of the lengths of their logs.
+  // The named processes' states, in that order, pass the test together. Unless its other parts rule
+  // it out first, a condition that has one of these is searched, and the work can grow with the
+  // product of the lengths of their logs.
   | joint(List<Text>, fn([read State]) -> Bool)
   // The same, but the test is also given the picked messages that are in flight, in the order that
   // they were listed.
@@ -35,20 +36,23 @@ pub fn on_each<State>(names: [Text], take test: fn(State) -> Bool) -> List<Condi
       and every state: State { own_test(state) == (old test)(state) }
   }
 
-  // A copy of the test has its own copy of each argument that's filled in, and a test is shown with
-  // a … for each of those. Sharing is kept for where it matters, since a constant can't hold a
-  // Frozen.
-  if names.size <= most_copies or not "{test}".contains("…") {
-    return names.map(name => :local(name, test))
+  // A copy of the test has its own copy of each argument that's filled in. Sharing is kept for
+  // where it matters, since a constant can't hold a Frozen.
+  held = HeldTest { test }
+  if names.size <= most_copies or not held.has_filled_in_arguments() {
+    return names.map(name => :local(name, held.test))
   }
 
-  one_copy = Frozen.of(SharedTest { test })
+  one_copy = Frozen.of(held)
   names.map(name => :local(name, passes(_, one_copy)))
 }
 
-data SharedTest<State> { test: fn(State) -> Bool }
+data HeldTest<State> { test: fn(State) -> Bool }
 
-fn passes<State>(state: State, one_copy: Frozen<SharedTest<State>>) -> Bool { one_copy.test(state) }
+// Stet has no call that asks this, but it prints a function with a … for each such argument.
+fn HeldTest.has_filled_in_arguments(self) -> Bool { "{@test}".contains("…") }
+
+fn passes<State>(state: State, one_copy: Frozen<HeldTest<State>>) -> Bool { one_copy.test(state) }
 
 // This is the one place that refuses a condition's unknown names, and it reports the first. It also
 // returns how many answers the local tests will give, since looking each name up again for that

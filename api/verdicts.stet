@@ -47,7 +47,8 @@ pub fn Verdict.avoiding(self) -> Ordering? {
   }
 }
 
-// Spending all of this takes about a second, and about 700 MB at most beyond the size of the logs.
+// Spending all of this can take several seconds, and about 700 MB at most beyond the size of the
+// logs.
 pub const default_budget = 100_000_000
 
 // `is_settled` says that a method ran to its end, so that whatever it didn't find isn't there.
