@@ -48,6 +48,7 @@ pub fn Logs.check(self, condition: Condition<State>, budget: Size = default_budg
   }
 
   // No local test is run, and no answer or picked message kept, unless the budget covers them all.
+  claim never uses Logs.translate except [Logs.formula_for]
   claim before Logs.formula_for {
     @answers_in(condition) <= @state_count() + answers_per_unit * budget
       and @price_of_picks(condition) <= budget
@@ -97,7 +98,7 @@ pub fn Logs.check(self, condition: Condition<State>, budget: Size = default_budg
   answers = @check_names_and_count_answers(condition)
   available =
     @pay_for_tests_and_picks(condition, answers, budget) else return :undecided(none, none)
-  formula = @formula_for(condition, wanted: true)
+  formula = @formula_for(condition)
   proof same_orderings_avoid(self, formula, condition)
   proof ends_cannot_be_avoided(self, formula, condition)
 

@@ -98,8 +98,19 @@ fn Logs.check_ends(self, pick: Pick) fails UnknownProcess {
   if pick.receiver is some(name) { _ = number_of(name, @numbers) }
 }
 
+// Runs the local tests and picks the messages. The recursion is kept out of this, so that a claim
+// about its calls is about whole conditions.
+fn Logs.formula_for(self, condition: Condition<State>) -> Formula<State> {
+  proved require @has_names(condition)
+  claim @means(result, condition, true)
+  claim result.answers() == @answers_in(condition)
+  claim result.price() <= @size_of(condition)
+
+  @translate(condition, wanted: true)
+}
+
 // Returns a formula that holds where the condition's truth is `wanted`.
-fn Logs.formula_for(self, condition: Condition<State>, wanted: Bool) -> Formula<State> {
+fn Logs.translate(self, condition: Condition<State>, wanted: Bool) -> Formula<State> {
   proved require @has_names(condition)
   claim @means(result, condition, wanted)
   claim result.answers() == @answers_in(condition)
@@ -209,7 +220,7 @@ fn Logs.threshold(
   for done, condition in conditions {
     invariant formulas.size == done
 
-    formulas.push(@formula_for(condition, wanted))
+    formulas.push(@translate(condition, wanted))
   }
 
   prove every cut: List<Int> {
