@@ -74,6 +74,17 @@ internal fn try_terms<State>(
   }
 
   ties = ties_for(history, terms.unsigned, edit budget) else return :impossible
+  if terms.signed.is_empty() {
+    if whole is not none {
+      return :witness(earliest(history, terms.parts, ties, edit budget) else return :impossible)
+    }
+
+    return if has_solution(history, terms.parts, ties, edit budget) {
+      :unknown
+    } else {
+      :impossible
+    }
+  }
 
   // Any of these may have to be swept. Of several on the same messages, the one that asks for most
   // is the likeliest to be impossible, or to propose a snapshot that suits the others.
@@ -85,16 +96,7 @@ internal fn try_terms<State>(
   }
 
   // Only the search can make several signed bounds hold together.
-  if not terms.signed.is_empty() { return :unknown }
-  if whole is none {
-    return if has_solution(history, terms.parts, ties, edit budget) {
-      :unknown
-    } else {
-      :impossible
-    }
-  }
-
-  :witness(earliest(history, terms.parts, ties, edit budget) else return :impossible)
+  :unknown
 }
 
 // The claims are written in terms of these definitions, which are never compiled.
