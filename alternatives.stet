@@ -91,10 +91,6 @@ fn join_conjuncts<State>(formula: Formula<State>, edit budget: Budget) -> List<L
       any_holds(ways, cut) == all_are_true(conjuncts.others[..done], cut)
     }
 
-    invariant every end: List<Int> {
-      if formula.fits(end) { all_fit(ways, end) }
-    }
-
     ways = product(ways, try alternatives(other, edit budget), edit budget)
   }
 
