@@ -2,7 +2,6 @@
 // have them.
 part of snapshots
 
-import hint
 import ../bounds { Bound, Measure, units_per_search, weight_under_way }
 import ../formula { Formula, Joint, JointInFlight, Part, Watched }
 
@@ -118,7 +117,13 @@ fn Logs.translate(self, condition: Condition<State>, wanted: Bool) -> Formula<St
   claim result.price() <= @size_of(condition)
 
   match condition {
-    :local(name, test) => :term(:local(@part_for(name, test, wanted)))
+    :local(name, test) => {
+      process = @numbers[name]
+      :term(:local(Part {
+        process,
+        holds: @processes[process].states.map(state => test(state) == wanted),
+      }))
+    }
     :joint(names, test) => :joint(Joint { watched: @watch(names), test, wanted })
     :joint_in_flight(names, pick, test) => :joint_in_flight(JointInFlight {
       watched: @watch(names),
@@ -135,15 +140,6 @@ fn Logs.translate(self, condition: Condition<State>, wanted: Bool) -> Formula<St
   }
 }
 
-// This and `watch` aren't inlined, or each level of a nested condition would take more stack.
-fn Logs.part_for(self, name: Str, test: fn(State) -> Bool, wanted: Bool) -> Part {
-  proved require @numbers.has(name)
-
-  hint.no_inline()
-  process = @numbers[name]
-  Part { process, holds: @processes[process].states.map(state => test(state) == wanted) }
-}
-
 fn Logs.watch(self, names: [Text]) -> List<Watched<State>> {
   proved require every name in names { @numbers.has(name) }
   claim result.size == names.size and every each in result { each.fits(@history.end) }
@@ -158,7 +154,6 @@ fn Logs.watch(self, names: [Text]) -> List<Watched<State>> {
     }
   }
 
-  hint.no_inline()
   names.map(name => {
     process = @numbers[name]
     Watched { process, states: @processes[process].states }
